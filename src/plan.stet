@@ -1,0 +1,133 @@
+// The meetings of one sitting, the interpreters, and who sits where. All of a plan's meetings run
+// at the same time.
+import unicode
+
+// A code such as EN, YUE or PT-BR.
+pub type Language = Text where is_language_code(it), "must be a code in capitals, such as EN"
+
+pub type Name = Text where is_name(it), "can't be blank or hold control characters"
+
+// The upper limit only keeps the totals from overflowing.
+pub type Listeners = Int where 1 <= it <= 1_000_000_000
+
+// A booth speaks one language, to the people who listen to its channel.
+pub data Booth { language: Language, listeners: Listeners }
+
+// `spoken` has the languages in which speeches may be given.
+pub data Meeting { name: Name, spoken: List<Language>, booths: List<Booth> }
+
+// A booth, named by its meeting and its language.
+pub data Seat { meeting: Name, booth: Language }
+
+// An interpreter works into the languages in `speaks`, from those and the ones in `understands`.
+// There's room for just one seat, so nobody can be in two meetings or two booths. Someone who has
+// no seat is off duty.
+pub data Interpreter {
+  name: Name,
+  speaks: List<Language>,
+  understands: List<Language> = [],
+  seat: Seat? = none,
+}
+
+pub type Plan {
+  pub readonly meetings: List<Meeting> = [],
+  pub readonly people: List<Interpreter> = [],
+}
+  // Nobody is listed twice, which would give them a second seat.
+  claim every i in 0..@people.size {
+    every j in 0..@people.size { i == j or @people[i].name != @people[j].name }
+  }
+  claim every i in 0..@meetings.size {
+    every j in 0..@meetings.size { i == j or @meetings[i].name != @meetings[j].name }
+  }
+  // Everyone on duty is in a booth that exists, and speaks its language.
+  claim every person in @people {
+    if person.seat is some(seat) { person.speaks.has(seat.booth) and has_seat(@meetings, seat) }
+  }
+
+// Why a plan can't be changed in some way.
+pub type Refusal =
+  | name_taken(Name)
+  | repeated_language(Language)
+  | speaks_nothing(Name)
+  | does_not_speak(Name, Language)
+  | no_such_booth(Seat)
+
+pub fn Refusal.message(self) -> Text {
+  match self {
+    :name_taken(name) => "The name {name} is already taken."
+    :repeated_language(language) => "{language} is listed twice."
+    :speaks_nothing(name) => "{name} has to speak at least one language."
+    :does_not_speak(name, language) =>
+      "{name} can't be in the {language} booth without speaking it."
+    :no_such_booth(seat) => "There's no {seat.booth} booth in {seat.meeting}."
+  }
+}
+
+fn is_language_code(text: Str) -> Bool {
+  text.get(0) is some('A'..='Z') and text.bytes.all(byte => byte is 'A'..='Z' | '0'..='9' | '-')
+}
+
+fn is_name(text: Str) -> Bool {
+  not unicode.trim(text).is_empty() and text.bytes.all(byte => byte >= ' ' and byte != 0x7f)
+}
+
+pub fn Meeting.has_booth(self, language: Str) -> Bool {
+  @booths.any(booth => booth.language == language)
+}
+
+fn has_seat(meetings: [Meeting], seat: Seat) -> Bool {
+  meetings.any(meeting => meeting.name == seat.meeting and meeting.has_booth(seat.booth))
+}
+
+pub fn Plan.new() -> Plan { Plan {} }
+
+pub fn Plan.add_meeting(edit self, take meeting: Meeting) {
+  claim @meetings == if succeeds { old @meetings + [old meeting] } else { old @meetings }
+  claim @people == old @people
+
+  @check_meeting(meeting)
+  @meetings.push(meeting)
+}
+
+pub fn Plan.add_person(edit self, take person: Interpreter) {
+  claim @people == if succeeds { old @people + [old person] } else { old @people }
+  claim @meetings == old @meetings
+
+  @check_person(person)
+  @people.push(person)
+}
+
+fn Plan.check_meeting(self, meeting: Meeting) {
+  for other in @meetings {
+    if is_same_name(other.name, meeting.name) { fail Refusal.name_taken(other.name) }
+  }
+
+  check_no_repeats(meeting.spoken)
+  check_no_repeats(meeting.booths.map(booth => booth.language))
+}
+
+fn Plan.check_person(self, person: Interpreter) {
+  for other in @people {
+    if is_same_name(other.name, person.name) { fail Refusal.name_taken(other.name) }
+  }
+
+  if person.speaks.is_empty() { fail Refusal.speaks_nothing(person.name) }
+  check_no_repeats(person.speaks + person.understands)
+  @check_seat(person, person.seat)
+}
+
+fn Plan.check_seat(self, person: Interpreter, wanted: Seat?) {
+  seat = wanted else return
+  if not has_seat(@meetings, seat) { fail Refusal.no_such_booth(seat) }
+  if not person.speaks.has(seat.booth) { fail Refusal.does_not_speak(person.name, seat.booth) }
+}
+
+// "ann" and "Ann " are one person, who mustn't get a seat under each spelling.
+fn is_same_name(a: Str, b: Str) -> Bool { a == b or unicode.name_key(a) == unicode.name_key(b) }
+
+fn check_no_repeats(languages: [Language]) {
+  for index, language in languages {
+    if languages[..index].has(language) { fail Refusal.repeated_language(language) }
+  }
+}

@@ -1,0 +1,64 @@
+const plenary = Meeting {
+  name: "Plenary",
+  spoken: ["EN", "FR"],
+  booths: [Booth { language: "EN", listeners: 20 }, Booth { language: "FR", listeners: 10 }],
+}
+
+const english = Seat { meeting: "Plenary", booth: "EN" }
+const french = Seat { meeting: "Plenary", booth: "FR" }
+
+fn plan_with(people: [Interpreter]) -> Plan {
+  var plan = Plan.new()
+  plan.add_meeting(plenary)
+  for person in people { plan.add_person(person) }
+  plan
+}
+
+test "nobody is listed twice, however their name is spelled" {
+  var plan = plan_with([Interpreter { name: "Zoë", speaks: ["EN", "FR"], seat: english }])
+  name: Name = each("Zoë", "ZOË", " zoë ", "Zoe\u{308}")
+  expect plan.add_person(Interpreter {
+    name,
+    speaks: ["FR"],
+    seat: french,
+  }) fails Refusal.name_taken("Zoë")
+
+  expect plan.people.size == 1
+}
+
+test "a seat has to exist, and be in a language that the person speaks" {
+  ann = Interpreter { name: "Ann", speaks: ["EN", "DE"], understands: ["FR"] }
+  german = Seat { meeting: "Plenary", booth: "DE" }
+  elsewhere = Seat { meeting: "Budget", booth: "EN" }
+  expect plan_with([Interpreter { ..ann, seat: english }]).people[0].seat == english
+  expect plan_with([Interpreter { ..ann, seat: french }]) fails Refusal.does_not_speak("Ann", "FR")
+  expect plan_with([Interpreter { ..ann, seat: german }]) fails Refusal.no_such_booth(_)
+  expect plan_with([Interpreter { ..ann, seat: elsewhere }]) fails Refusal.no_such_booth(_)
+}
+
+test "an interpreter speaks something, and lists each language once" {
+  expect plan_with([Interpreter { name: "Ann", speaks: [] }]) fails Refusal.speaks_nothing("Ann")
+  expect plan_with([
+    Interpreter { name: "Ann", speaks: ["EN"], understands: ["EN"] },
+  ]) fails Refusal.repeated_language("EN")
+}
+
+test "a meeting has its own name, and one booth at most for a language" {
+  var plan = plan_with([])
+  expect plan.add_meeting(Meeting { ..plenary, name: "plenary" }) fails Refusal.name_taken(_)
+  expect plan.add_meeting(Meeting {
+    ..plenary,
+    name: "B",
+    booths: plenary.booths + plenary.booths,
+  }) fails Refusal.repeated_language("EN")
+
+  expect plan.add_meeting(Meeting {
+    ..plenary,
+    name: "B",
+    spoken: ["FR", "FR"],
+  }) fails Refusal.repeated_language("FR")
+}
+
+expect ["EN", "PT-BR", "ES-419"].all(code => is_language_code(code))
+expect not ["", "en", "12", "E N", "É"].any(code => is_language_code(code))
+expect is_name("李 明") and not ["", " ", "a\nb", "\x1b[2J"].any(name => is_name(name))
