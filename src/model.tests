@@ -1,0 +1,84 @@
+// Plans for tests, and a slow model of the spec's words that calls none of the program's rules.
+import random
+import ./plan { Booth, Interpreter, Language, Listeners, Meeting, Name, Plan, Seat }
+
+pub fn languages(words: Str) -> List<Language> {
+  words.words().map(word => Language.of(word) else panic("not a language"))
+}
+
+// Returns a plan with up to three meetings and a dozen people. It has so few languages that
+// relays, gaps and stand-ins are all common.
+pub fn random_plan(seed: u64) -> Plan {
+  var rng = random.new(seed), made = Plan.new(), codes = languages("EN FR DE PL ES")
+  for number in 0..=rng.below(3) {
+    rng.shuffle(edit codes)
+    spoken = copy codes[..rng.below(5)]
+    rng.shuffle(edit codes)
+    booths =
+      codes[..rng.below(5)].map(language => Booth { language, listeners: 1 + rng.below(150) })
+    made.add_meeting(Meeting { name: "M{number}", spoken, booths })
+  }
+
+  for number in 0..rng.below(13) {
+    rng.shuffle(edit codes)
+    active = 1 + rng.below(2)
+    speaks = copy codes[..active]
+    understands = copy codes[active..active + rng.below(3)]
+    seats = all_seats(made).filter(seat => speaks.has(seat.booth))
+    seat: Seat? = if seats.is_empty() or rng.below(5) == 0 {
+      none
+    } else {
+      seats[rng.below(seats.size)]
+    }
+
+    made.add_person(Interpreter { name: "P{number}", speaks, understands, seat })
+  }
+
+  made
+}
+
+pub fn all_seats(made: Plan) -> List<Seat> {
+  made.meetings.flat_map(meeting => meeting.booths.map(booth => Seat {
+    meeting: meeting.name,
+    booth: booth.language,
+  }))
+}
+
+// Returns the booths that could speak if they could listen to any of these languages.
+pub fn booths_following(people: [Interpreter], meeting: Meeting, heard: [Text]) -> List<Text> {
+  var booths = List<Text>()
+  for person in people {
+    seat = person.seat else continue
+    can_follow = (person.speaks + person.understands).any(known => heard.has(known))
+    if seat.meeting == meeting.name and can_follow { booths.push(seat.booth) }
+  }
+
+  booths
+}
+
+// Gives a speech in each language, and passes it on twice: from the floor, and then from the
+// booths.
+pub fn covered_pairs(people: [Interpreter], meeting: Meeting) -> List<(Text, Text)> {
+  var pairs = List<(Text, Text)>()
+  for from in meeting.spoken {
+    first = booths_following(people, meeting, [from])
+    second = booths_following(people, meeting, first)
+    for booth in meeting.booths {
+      if booth.language != from and (first + second).has(booth.language) {
+        pairs.push((from, booth.language))
+      }
+    }
+  }
+
+  pairs
+}
+
+// Sends this person home, and returns the pairs that are no longer covered.
+pub fn pairs_lost_without(
+  people: [Interpreter],
+  meeting: Meeting,
+  name: Str,
+) -> List<(Text, Text)> {
+  left = covered_pairs(people.filter(person => person.name != name), meeting)
+  covered_pairs(people, meeting).filter(pair => not left.has(pair))
+}

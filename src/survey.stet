@@ -1,0 +1,106 @@
+// Every pair of languages in one meeting, and how many listeners depend on each interpreter. The
+// screen, the team sheets and the suggestions all read their answers from here.
+import ./coverage { Member, Route, is_covered, is_direct, is_key }
+import ./plan { Booth, Interpreter, Meeting }
+
+// What one booth's listeners get of the speeches in one language.
+pub type Link =
+  | floor  // It's their own language, so they listen to the speaker.
+  | gap
+  | covered(route: Route, key_members: List<Size>)
+
+pub data Survey {
+  team: List<Member>,
+  // A row for each of the meeting's booths, with a link for each of its spoken languages.
+  lanes: List<List<Link>>,
+  // For each member of the team, the listeners who would lose some language without them.
+  dependents: List<Int>,
+}
+
+// How much hangs on one person.
+pub table Mark | sign: Str {
+  spare        | ""
+  key          | "!"
+  key_for_many | "!!"
+}
+
+pub fn mark_for(dependents: Int, many_listeners: Int) -> Mark {
+  claim (result is :spare) == (dependents <= 0)
+  claim (result is :key_for_many) == (dependents > 0 and dependents >= many_listeners)
+
+  if dependents <= 0 { :spare } else if dependents < many_listeners { :key } else { :key_for_many }
+}
+
+pub fn Link.depends_on(self, at: Size) -> Bool { self is :covered(_, keys) and keys.has(at) }
+
+spec fn describes(link: Link, team: [Member], from: Str, to: Str) -> Bool {
+  match link {
+    :floor => from == to
+    :gap => from != to and not is_covered(team, from, to, none)
+    :covered(route, keys) => from != to
+      and is_covered(team, from, to, none)
+      and (route is :direct(_)) == is_direct(team, from, to, none)
+      and every at in 0..team.size { keys.has(at) == is_key(team, at, from, to) }
+  }
+}
+
+// Whether this booth's listeners would lose some language without the member at this position.
+spec fn relies_on(booth: Booth, at: Size, team: [Member], meeting: Meeting) -> Bool {
+  any from in meeting.spoken {
+    from != booth.language and is_key(team, at, from, booth.language)
+  }
+}
+
+pub fn Survey.new(people: [Interpreter], meeting: Meeting) -> Survey {
+  claim result.team == coverage.team_of(people, meeting.name)
+  claim result.lanes.size == meeting.booths.size and result.dependents.size == result.team.size
+  claim every row, booth in meeting.booths {
+    result.lanes[row].size == meeting.spoken.size and every column, from in meeting.spoken {
+      describes(result.lanes[row][column], result.team, from, booth.language)
+    }
+  }
+
+  // Everyone whose absence would break a pair has dependents, and nobody else has.
+  claim every at in 0..result.team.size {
+    (result.dependents[at] > 0)
+      == any booth in meeting.booths { relies_on(booth, at, result.team, meeting) }
+  }
+
+  team = coverage.team_of(people, meeting.name)
+  lanes =
+    meeting.booths.map(booth => meeting.spoken.map(from => link_for(team, from, booth.language)))
+  dependents = List.filled_by(team.size, at => count_dependents(meeting.booths, lanes, at))
+  Survey { team, lanes, dependents }
+}
+
+fn link_for(team: [Member], from: Str, to: Str) -> Link {
+  claim describes(result, team, from, to)
+
+  if from == to { return :floor }
+  route = coverage.find_route(team, from, to) else return :gap
+  :covered(route, coverage.key_members(team, from, to))
+}
+
+// An audience counts once, however many languages it would lose.
+fn count_dependents(booths: [Booth], lanes: [List<Link>], at: Size) -> Int {
+  require booths.size == lanes.size
+
+  claim (result > 0) == any lane in lanes {
+    any link in lane { link.depends_on(at) }
+  }
+
+  var total = 0
+  for row, lane in lanes {
+    if lane.any(link => link.depends_on(at)) { total += booths[row].listeners }
+  }
+
+  total
+}
+
+// The most listeners who depend on any one of this link's key people.
+pub fn Survey.dependents_at(self, link: Link) -> Int {
+  :covered(_, keys) = link else return 0
+  keys.map(at => @dependents[at]).max() else 0
+}
+
+pub fn Survey.gap_count(self) -> Int { @lanes.sum(lane => lane.count(link => link is :gap)) }
