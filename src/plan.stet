@@ -10,6 +10,8 @@ pub type Name = Text where is_name(it), "can't be blank or hold control characte
 // The upper limit only keeps the totals from overflowing.
 pub type Listeners = Int where 1 <= it <= 1_000_000_000
 
+pub const usual_many_listeners = 100
+
 // A booth speaks one language, to the people who listen to its channel.
 pub data Booth { language: Language, listeners: Listeners }
 
@@ -32,6 +34,8 @@ pub data Interpreter {
 pub type Plan {
   pub readonly meetings: List<Meeting> = [],
   pub readonly people: List<Interpreter> = [],
+  // Someone on whom this many listeners depend gets the stronger mark.
+  pub many_listeners: Listeners = usual_many_listeners,
 }
   // Nobody is listed twice, which would give them a second seat.
   claim every i in 0..@people.size {

@@ -1,0 +1,47 @@
+// A plan as JSON. The file may have been written by hand, so what's in it is entered through the
+// same checks as anything that's typed.
+import json { Json }
+import ./plan { Interpreter, Listeners, Meeting, Plan }
+
+const sample_json: [u8] = embed "sample.json"
+
+data PlanFile {
+  many_listeners: Listeners = plan.usual_many_listeners,
+  meetings: List<Meeting>,
+  interpreters: List<Interpreter>,
+}
+
+PlanFile is Json { is_saved = true }
+
+pub data Invalid { reason: Text }
+
+pub fn encode(saved: Plan) -> Text {
+  file = PlanFile {
+    many_listeners: saved.many_listeners,
+    meetings: saved.meetings,
+    interpreters: saved.people,
+  }
+
+  json.pretty(json.encode(file)) + "\n"
+}
+
+// A field that isn't known is refused, because the next save would drop it.
+pub fn decode(bytes: [u8]) -> Plan {
+  file = json.decode_saved<PlanFile>(bytes) catch e { fail Invalid { reason: "{e}" } }
+  var loaded = Plan.new()
+  loaded.many_listeners = file.many_listeners
+  for meeting in file.meetings {
+    loaded.add_meeting(meeting) catch e { fail Invalid { reason: "{meeting.name}: {e.message()}" } }
+  }
+
+  for person in file.interpreters {
+    loaded.add_person(person) catch e { fail Invalid { reason: "{person.name}: {e.message()}" } }
+  }
+
+  loaded
+}
+
+// A small conference to try the program on.
+pub fn sample() -> Plan {
+  decode(sample_json) catch _ { panic("the sample is a valid plan") }
+}

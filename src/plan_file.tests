@@ -1,0 +1,46 @@
+import ./model
+
+// Returns why the sample is refused after this edit.
+fn refusal_after(before: Str, after: Str) -> Text {
+  _ = decode(sample_json.replace(before, after)) catch e { return e.reason }
+  "it was accepted"
+}
+
+test "a plan reads back as it was saved" (seed: u64, many_listeners: Listeners) {
+  var made = model.random_plan(seed)
+  made.many_listeners = many_listeners
+  expect decode(encode(made)) == made
+}
+
+test "any name reads back" (name: plan.Name) {
+  var made = Plan.new()
+  made.add_person(Interpreter { name, speaks: ["EN"] })
+  expect decode(encode(made)) == made
+}
+
+test "a file can't put one person in two places" {
+  expect refusal_after("Nora Quinn", "alice hart")
+    == "alice hart: The name Alice Hart is already taken."
+  second_seat = `"name": "Nora Quinn", "seat": {"meeting": "Plenary", "booth": "EN"}`
+  expect refusal_after(`"name": "Nora Quinn"`, second_seat).contains("seat")
+}
+
+test "a file can't seat someone in a booth whose language they don't speak" {
+  expect refusal_after(`"booth": "PT"`, `"booth": "ES"`)
+    == "Rui Costa: Rui Costa can't be in the ES booth without speaking it."
+}
+
+test "a mistake in a file is named" {
+  expect refusal_after(`"understands": ["EN", "IT"]`, `"knows": ["EN"]`)
+    .contains("interpreters[20]")
+  expect refusal_after(`"IT"`, `"it"`).contains("must be a code in capitals")
+  expect refusal_after("220", "0").contains("meetings[0].booths[0].listeners")
+}
+
+test "a damaged file is read or refused, and never causes a panic" (position: u16, byte: u8?) {
+  var bytes = copy sample_json
+  index = Int(position) % bytes.size
+  if byte is some(new_byte) { bytes[index] = new_byte } else { bytes.truncate(index) }
+  loaded = decode(bytes) catch _ { return }
+  expect decode(encode(loaded)) == loaded
+}
