@@ -1,17 +1,23 @@
-// booths
+// booths [--sample] FOLDER
 //
 // Plans teams of interpreters on a full screen.
 import cli
 import io
 import screen_io { ScreenIo }
+import system
 import terminal
 import extra/term_ui as ui
 import ./app { App }
-import ./plan { Plan }
+import ./folder
 import ./view
 
 // Plans teams of interpreters for meetings that run at the same time.
-data Options is cli.Cli {}
+data Options {
+  folder: cli.File,  // where the plan and the team sheets are kept
+  sample: Bool,      // start a new folder with a sample conference
+}
+
+Options is cli.Cli { folder as "FOLDER" }
 
 // How long the program has to finish after a signal such as SIGTERM.
 const time_to_stop = 5s
@@ -30,8 +36,12 @@ fn run_on_screen(edit app: App) -> ui.Ending {
 }
 
 fn main() -> u8 {
-  _ = cli.read<Options>("booths") catch e { return cli.report(e) }
-  var app = App.new(Plan.new())
+  options = cli.read<Options>("booths") catch e { return cli.report(e) }
+  opened = folder.open(options.folder.path(), options.sample) catch problem {
+    return io.report(1, "booths: {system.unquoted_line(problem.message)}")
+  }
+
+  var app = App.new(opened)
   ending = run_on_screen(edit app) catch e {
     return io.report(1, "booths: can't use the terminal: {e}")
   }

@@ -1,9 +1,10 @@
 // These tests run the real main on a fake terminal. Time is simulated, so waiting takes no time.
 import sockets { FakeSignals }
-import system { FakeEnv, FakeLog, FakeStdin, FakeStdout }
+import system { FakeDisk, FakeEnv, FakeLog, FakeStdin, FakeStdout }
 import unix { FakeTerminal }
 
-with Env = FakeEnv.new(),
+with Env = FakeEnv { vars: Map(), arguments: ["summit"] },
+  Fs, Disk, FileInfo, FileControl = FakeDisk.new(),
   Log = FakeLog.new(),
   Signals = FakeSignals.new(),
   Stdin = FakeStdin { input: [], stays_open: true },
@@ -34,4 +35,21 @@ test "the terminal is put back after SIGTERM" {
 test "it says so if there's no terminal" {
   Terminal.attached = false
   expect main() == 1 and Log.lines.any(line => line.contains("can't use the terminal"))
+}
+
+test "--sample starts a new folder with the sample conference" {
+  run_as_written()
+  Env.arguments = ["--sample", "summit"]
+  Stdin.after(1s, "q")
+  expect main() == 0 and Stdout.out.contains("Fisheries")
+}
+
+test "--sample never replaces a plan, and a file that isn't a plan is left alone" {
+  run_as_written()
+  (arguments, reason): (List<Text>, Str) =
+    each((["--sample", "summit"], "already has a plan"), (["summit"], "isn't a valid plan"))
+  Env.arguments = arguments
+  Fs.files["summit/plan.json"] = copy "shopping list".bytes
+  expect main() == 1 and Log.lines.any(line => line.contains(reason))
+  expect Fs.files["summit/plan.json"] == "shopping list"
 }
