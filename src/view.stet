@@ -1,10 +1,35 @@
 // What the screen shows, and what each key does.
 import extra/term_ui as ui
+import extra/tui { Style }
 import ./app { App }
+import ./lanes
 
-pub fn show(edit app: App) {
-  if app.plan.meetings.is_empty() { ui.label("There are no meetings yet.") }
-  for meeting in app.plan.meetings { ui.label(meeting.name) }
-  if ui.is_pressed(:char('q'), help: "quit") { ui.quit() }
+// The lanes draw their own cursor, since it's on one cell and not on a whole row.
+pub const theme = ui.Theme { selection: Style {}, inactive_selection: Style {} }
+
+pub fn show(edit state: App) {
+  ui.with_size(height: :fixed(1), (width, _) => {
+    if state.board.plan.meetings.is_empty() {
+      ui.label("There are no meetings yet.")
+    } else {
+      ui.styled_text(lanes.tabs(state, width), wraps: false)
+    }
+  })
+
+  lanes.show(edit state)
+  ui.styled_text(lanes.legend(state.board.plan.many_listeners), wraps: false)
   ui.key_help()
+  cursor_keys(edit state)
+  if ui.is_pressed(:char('q'), help: "quit") { ui.quit() }
+}
+
+// The list of lanes takes Up, Down and the like by itself.
+fn cursor_keys(edit state: App) {
+  if ui.is_pressed(:left) { state.select_column(state.column - 1) }
+  if ui.is_pressed(:right) { state.select_column(state.column + 1) }
+  if ui.is_pressed(:tab, help: "meeting") { state.step_meeting(1) }
+  if ui.is_pressed(:tab, mods: :shift) { state.step_meeting(-1) }
+  for index, digit in "123456789".char_list() {
+    if ui.is_pressed(:char(digit)) { state.show_meeting(index) }
+  }
 }

@@ -1,0 +1,190 @@
+// Draws the meeting that's shown: a lane for each booth, crossed by a column for each language of
+// the speeches, with the booth's interpreters below it.
+import extra/term_ui as ui
+import extra/tui { Run, Style }
+import ./app { App, Row }
+import ./plan { Interpreter, Language }
+import ./survey { Link, Mark }
+
+const plain = Style {}
+const faint = Style { dim: true }
+const direct_style = Style { color: :green }
+const relay_style = Style { color: :cyan }
+const gap_style = Style { color: :red, bold: true }
+
+table mark_style(mark: Mark) -> Style {
+  :spare        => plain
+  :key          => Style { color: :yellow }
+  :key_for_many => Style { color: :magenta, bold: true }
+}
+
+const mark_width = 3
+const name_width = 18
+
+// There's room at the end of a lane for "▶ 1,000 listeners" and a scrollbar.
+const end_width = 18
+
+// `languages` are the columns that fit on the screen, of which the first is column `first`.
+data Columns { first: Size, languages: List<Language>, width: Size, has_more: Bool }
+
+fn visible_columns(state: App, screen_width: Size) -> Columns {
+  meeting = state.board.plan.meetings.get(state.meeting)
+    else return Columns { first: 0, languages: [], width: 0, has_more: false }
+  codes = meeting.spoken + meeting.booths.map(booth => booth.language)
+  width = (codes.map(code => code.size).max() else 0) + "↳!! ".char_count() + 1
+  room = max((screen_width - mark_width - name_width - end_width) / width, 1)
+  count = min(room, meeting.spoken.size)
+
+  // They scroll a screenful at a time.
+  first = min(state.column / room * room, meeting.spoken.size - count)
+  languages = copy meeting.spoken[first..first + count]
+  Columns { first, languages, width, has_more: first + count < meeting.spoken.size }
+}
+
+pub fn show(edit state: App) {
+  ui.with_size((screen_width, _) => {
+    columns = visible_columns(state, screen_width)
+    rows = state.rows()
+    ui.styled_text(heading(columns), wraps: false)
+    selected = ui.list("lanes", rows.size, state.row, index => {
+      ui.styled_text(line(state, rows[index], index == state.row, columns), wraps: false)
+    })
+
+    if selected != state.row { state.select_row(selected) }
+  })
+}
+
+// The meetings' names, each with its gaps and its strongest mark.
+pub fn tabs(state: App, screen_width: Size) -> List<Run> {
+  var runs = List<Run>()
+  for index, meeting in state.board.plan.meetings {
+    found = state.board.surveys[index]
+    is_shown = index == state.meeting
+    var tab = [run(" {index + 1} {meeting.name} ", Style { reverse: is_shown, bold: is_shown })]
+      + List<Run>()
+    if found.gap_count() > 0 { tab.push(run(" ✗{found.gap_count()}", gap_style)) }
+    mark = state.board.mark(found.dependents.max() else 0)
+    if mark is not :spare { tab.push(run(" {mark.sign}", mark_style(mark))) }
+    if is_shown and index > 0 and tui.row_width(runs) + tui.row_width(tab) >= screen_width {
+      runs = [run("…", faint)]
+    }
+
+    runs.append(tab)
+    runs.push(run("  "))
+  }
+
+  runs
+}
+
+pub fn legend(many_listeners: Int) -> List<Run> {
+  [
+    run("●", direct_style),
+    run(" direct  ", faint),
+    run("↳EN", relay_style),
+    run(" relay via EN  ", faint),
+    run("✗", gap_style),
+    run(" gap  ", faint),
+    run("!", mark_style(:key)),
+    run(" on one person  ", faint),
+    run("!!", mark_style(:key_for_many)),
+    run(" for {many_listeners.with_commas()}+ listeners", faint),
+  ]
+}
+
+fn run(text: Str, style: Style = plain) -> Run { Run { text, style } }
+
+// Returns the runs, followed by enough of `filler` to make them this wide.
+fn filled(take runs: List<Run>, width: Size, filler: Str) -> List<Run> {
+  runs.push(run(filler.repeat(max(width - tui.row_width(runs), 0)), faint))
+  runs
+}
+
+fn heading(columns: Columns) -> List<Run> {
+  if columns.languages.is_empty() { return [] }
+  var runs = filled([run("Speeches in", faint)], mark_width + name_width - 2, " ")
+  runs.push(run(if columns.first > 0 { "‹ " } else { "  " }))
+  for language in columns.languages {
+    runs.push(run(language.pad_end(columns.width), Style { bold: true }))
+  }
+
+  if columns.has_more { runs.push(run("›")) }
+  runs
+}
+
+fn line(state: App, row: Row, is_selected: Bool, columns: Columns) -> List<Run> {
+  match row {
+    :booth(index) => booth_line(state, index, is_selected, columns)
+    :member(_, at) => {
+      found = state.board.surveys[state.meeting]
+      dependents = found.dependents[at]
+      mark = state.board.mark(dependents)
+      var runs = person_line(
+        state.board.plan.people[found.team[at].id],
+        mark,
+        Style { reverse: is_selected },
+        columns,
+      )
+      if dependents > 0 {
+        runs.push(run("  {dependents.with_commas()} depend", mark_style(mark)))
+      }
+
+      runs
+    }
+    :off_duty_heading => [run("Off duty", Style { bold: true, reverse: is_selected })]
+    :off_duty(id) => {
+      person = state.board.plan.people[id]
+      person_line(person, :spare, Style { reverse: is_selected }, columns)
+        + [run("  speaks {person.speaks.join(" ")}", faint)]
+    }
+  }
+}
+
+fn booth_line(state: App, index: Size, is_selected: Bool, columns: Columns) -> List<Run> {
+  booth = state.board.plan.meetings[state.meeting].booths[index]
+  links = state.board.surveys[state.meeting].lanes[index]
+  title = run("{booth.language} booth", Style { bold: true, reverse: is_selected })
+  var runs = filled([title, run(" ")], mark_width + name_width, "─")
+  for column in columns.first..columns.first + columns.languages.size {
+    var cell = link_cell(state, links[column])
+    if is_selected and column == state.column {
+      for edit piece in cell { piece.style.reverse = true }
+    }
+
+    runs.append(filled(cell, columns.width, "─"))
+  }
+
+  runs.push(run("▶ ", faint))
+  runs.push(run(booth.listeners.with_noun("listener", "listeners")))
+  runs
+}
+
+fn link_cell(state: App, link: Link) -> List<Run> {
+  found = state.board.surveys[state.meeting]
+  symbol = match link {
+    :floor => run("·", faint)
+    :gap => run("✗", gap_style)
+    :covered(:direct(_), _) => run("●", direct_style)
+    :covered(:relay(giver, _), _) => run("↳{found.team[giver].booth}", relay_style)
+  }
+
+  mark = state.board.mark(found.dependents_at(link))
+  [symbol, run(mark.sign, mark_style(mark))]
+}
+
+// A person's mark and name, and then the languages of the speeches that they understand.
+fn person_line(person: Interpreter, mark: Mark, style: Style, columns: Columns) -> List<Run> {
+  sign = run("{mark.sign.pad_start(mark_width - 1)} ", mark_style(mark))
+  var runs = filled(
+    [sign, run(tui.truncate(person.name, name_width - 1), style)],
+    mark_width + name_width,
+    " ",
+  )
+  for language in columns.languages {
+    is_known = person.speaks.has(language) or person.understands.has(language)
+    runs.push(
+      run((if is_known { language.lower_ascii() } else { "" }).pad_end(columns.width), faint)
+    )
+  }
+
+  runs
+}

@@ -1,0 +1,70 @@
+import ./model
+import ./plan { Booth, Meeting, Plan }
+import ./screen { Screen, down, left, right }
+
+test "each lane shows how every language reaches its listeners" {
+  shown = Screen()
+  expect shown.line("Speeches") == "Speeches in EN FR DE ES PL"
+  expect shown.line("EN booth")
+    == "EN booth ────────────·──────●──────●──────●──────●!!────▶ 220 listeners"
+  expect shown.line("ES booth")
+    == "ES booth ────────────↳FR────●──────●──────·──────✗──────▶ 45 listeners"
+}
+
+test "key people are marked, with the listeners who depend on them" {
+  shown = Screen()
+  expect shown.line("Alice") == "!! Alice Hart en fr pl 370 depend"
+  expect shown.line("Jonas") == "! Jonas Weber en fr de 60 depend"
+  expect shown.line("Tom") == "Tom Reed en fr de es"
+  expect shown.line("Plenary") == "1 Plenary ✗1 !! 2 Budget 3 Fisheries !"
+}
+
+test "the screen marks just the people whose absence would break coverage" (seed: u64) {
+  made = model.random_plan(seed)
+  var shown = Screen(made, (100, 40))
+  for meeting in made.meetings {
+    for person in made.people.filter(each_one => each_one.seat?.meeting == meeting.name) {
+      is_key = not model.pairs_lost_without(made.people, meeting, person.name).is_empty()
+      expect shown.shows("! {person.name} ") == is_key
+    }
+
+    shown.press("\t")
+  }
+}
+
+test "the arrows move the cursor, and stop at the edges" {
+  var shown = Screen()
+  shown.press(down.repeat(3) + right.repeat(9))
+  expect shown.highlighted().contains("FR booth") and shown.highlighted().contains("↳EN!!")
+  shown.press(left.repeat(9))
+  expect shown.state.column == 0
+}
+
+test "Tab, Shift-Tab and the digits choose a meeting" {
+  var shown = Screen()
+  (keys, expected): (Str, Str) =
+    each(("\t", "Budget"), ("\x1b[Z", "Fisheries"), ("3\t", "Plenary"), ("24", "Budget"))
+  shown.press(keys)
+  expect shown.highlighted().contains(expected)
+}
+
+test "languages and meetings that don't fit are scrolled to" {
+  var made = Plan.new()
+  spoken = model.languages("BG CS DA DE EL ES ET FI FR GA HR HU")
+  for number in 1..=20 {
+    made.add_meeting(Meeting {
+      name: "Room {number}",
+      spoken,
+      booths: [Booth { language: "EN", listeners: 5 }],
+    })
+  }
+
+  var shown = Screen(made)
+  expect shown.line("Speeches") == "Speeches in BG CS DA DE EL ›"
+  shown.press("\x1b[Z" + right.repeat(11))
+  expect shown.line("Speeches") == "Speeches in ‹ FI FR GA HR HU" and shown.shows("Room 20")
+}
+
+test "a screen of any size can be drawn" (columns: u8, rows: u8, seed: u64) {
+  _ = Screen(model.random_plan(seed), (Int(columns), Int(rows)))
+}

@@ -1,0 +1,43 @@
+// Runs the view with no terminal, for tests.
+import extra/term_ui as ui
+import extra/tui
+import ./app { App }
+import ./plan { Plan }
+import ./plan_file
+import ./view
+
+pub const up = "\x1b[A"
+pub const down = "\x1b[B"
+pub const right = "\x1b[C"
+pub const left = "\x1b[D"
+pub const end = "\x1b[F"
+pub const escape = "\x1b"
+
+pub data Screen { state: App, session: ui.Session, frame: tui.Frame }
+
+pub fn Screen.new(opened: Plan = plan_file.sample(), size: (Int, Int) = (80, 24)) -> Screen {
+  var screen = Screen {
+    state: App(opened),
+    session: ui.Session.new(size, view.theme),
+    frame: tui.Frame.new(size),
+  }
+
+  screen.press("")
+  screen
+}
+
+pub fn Screen.press(edit self, keys: Str) {
+  @session.send_keys(keys)
+  @frame =
+    @session.render((edit provider) => with ui.View = edit provider { view.show(edit @state) })
+}
+
+// Returns the first line that has this text, with single spaces between its words.
+pub fn Screen.line(self, text: Str) -> Text {
+  lines = @frame.text().lines().map(line => line.words().list().join(" "))
+  lines.first_where(line => line.contains(text)) else panic("no {text} in\n{@frame.text()}")
+}
+
+pub fn Screen.shows(self, text: Str) -> Bool { @frame.text().contains(text) }
+
+pub fn Screen.highlighted(self) -> Text { ui.highlighted_text(@frame) }
