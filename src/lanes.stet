@@ -142,11 +142,15 @@ fn line(state: App, row: Row, is_selected: Bool, columns: Columns) -> List<Run> 
 fn booth_line(state: App, index: Size, is_selected: Bool, columns: Columns) -> List<Run> {
   booth = state.board.plan.meetings[state.meeting].booths[index]
   links = state.board.surveys[state.meeting].lanes[index]
+  cursor = state.selected_row()
   title = run("{booth.language} booth", Style { bold: true, reverse: is_selected })
   var runs = filled([title, run(" ")], mark_width + name_width, "─")
   for column in columns.first..columns.first + columns.languages.size {
     var cell = link_cell(state, links[column])
-    if is_selected and column == state.column {
+
+    // With the cursor on a person, the pairs that would be lost without them light up.
+    if is_selected and column == state.column
+        or cursor is :member(_, at) and links[column].depends_on(at) {
       for edit piece in cell { piece.style.reverse = true }
     }
 

@@ -68,3 +68,10 @@ test "languages and meetings that don't fit are scrolled to" {
 test "a screen of any size can be drawn" (columns: u8, rows: u8, seed: u64) {
   _ = Screen(model.random_plan(seed), (Int(columns), Int(rows)))
 }
+
+test "with the cursor on a key person, the pairs that need them light up" {
+  var shown = Screen()
+  shown.press(down)
+  expect shown.highlighted().lines()[1..] == ["●!!", "Alice Hart", "↳EN!!", "↳EN!!"]
+  expect shown.shows("Without them, 370 listeners")
+}

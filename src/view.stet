@@ -2,6 +2,7 @@
 import extra/term_ui as ui
 import extra/tui { Style }
 import ./app { App }
+import ./explain
 import ./lanes
 
 // The lanes draw their own cursor, since it's on one cell and not on a whole row.
@@ -18,9 +19,27 @@ pub fn show(edit state: App) {
 
   lanes.show(edit state)
   ui.styled_text(lanes.legend(state.board.plan.many_listeners), wraps: false)
+  ui.separator()
+  ui.column(height: :fixed(4), () => {
+    for index, line in details(state) { ui.text(line, style: Style { bold: index == 0 }) }
+  })
+
   ui.key_help()
   cursor_keys(edit state)
   if ui.is_pressed(:char('q'), help: "quit") { ui.quit() }
+}
+
+// Says more about whatever the cursor is on.
+fn details(state: App) -> List<Text> {
+  match state.selected_row() {
+    :booth(_) if state.board.plan.meetings[state.meeting].spoken.is_empty() => [
+      "No speeches are planned.",
+    ]
+    :booth(lane) => explain.link(state.board, state.meeting, lane, state.column)
+    :member(_, at) => explain.member(state.board, state.meeting, at)
+    :off_duty_heading => ["These interpreters aren't in any meeting."]
+    :off_duty(id) => [explain.skills(state.board.plan.people[id]), "They aren't in any meeting."]
+  }
 }
 
 // The list of lanes takes Up, Down and the like by itself.

@@ -1,0 +1,96 @@
+// Puts a route, or what depends on a person, into words.
+import ./board { Board }
+import ./coverage { Member }
+import ./plan { Interpreter, Language }
+
+// Returns a heading, and then a line for each thing to know about this booth and spoken language.
+pub fn link(shown: Board, meeting: Size, lane: Size, column: Size) -> List<Text> {
+  found = shown.surveys[meeting]
+  from = shown.plan.meetings[meeting].spoken[column]
+  booth = shown.plan.meetings[meeting].booths[lane]
+  to = booth.language
+  heading = "{from} → {to}, for {listeners(booth.listeners)}:"
+  (route, keys) = match found.lanes[lane][column] {
+    :floor => return ["{heading} they listen to the speaker."]
+    :gap => return ["{heading} not covered.", why_not_covered(found.team, from, to)]
+    :covered(route, keys) => (route, keys)
+  }
+
+  var lines: List<Text> = [
+    if route is :direct(_) { "{heading} direct." } else { "{heading} by relay." },
+  ]
+  if not keys.is_empty() {
+    lines.push("Lost without {names(shown, keys.map(at => found.team[at]))}.")
+  }
+
+  direct = working(found.team, from, to)
+  if not direct.is_empty() { lines.push("Direct: {names(shown, direct)}.") }
+  for through in direct_booths(found.team, from) {
+    takers = working(found.team, through, to)
+    if through == to or takers.is_empty() { continue }
+    givers = working(found.team, from, through)
+    lines.push("Via {through}: {names(shown, givers)}, and then {names(shown, takers)}.")
+  }
+
+  lines
+}
+
+pub fn member(shown: Board, meeting: Size, at: Size) -> List<Text> {
+  found = shown.surveys[meeting]
+  lost = pairs_depending_on(shown, meeting, at)
+  [
+    skills(shown.plan.people[found.team[at].id]),
+    if lost.is_empty() {
+      "No pair would be lost without them."
+    } else {
+      "Without them, {listeners(found.dependents[at])} would lose a language: {lost.join(", ")}."
+    },
+  ]
+}
+
+pub fn skills(person: Interpreter) -> Text {
+  speaks = "{person.name} speaks {person.speaks.join(", ")}"
+  if person.understands.is_empty() { return "{speaks}." }
+  "{speaks}, and understands {person.understands.join(", ")}."
+}
+
+pub fn pairs_depending_on(shown: Board, meeting: Size, at: Size) -> List<Text> {
+  var pairs = List<Text>()
+  for lane, booth in shown.plan.meetings[meeting].booths {
+    for column, from in shown.plan.meetings[meeting].spoken {
+      if shown.surveys[meeting].lanes[lane][column].depends_on(at) {
+        pairs.push("{from} → {booth.language}")
+      }
+    }
+  }
+
+  pairs
+}
+
+pub fn listeners(count: Int) -> Text { count.with_noun("listener", "listeners") }
+
+// The people in the booth `to` who understand `from`.
+pub fn working(team: [Member], from: Str, to: Str) -> List<Member> {
+  team.filter(each_one => each_one.booth == to and each_one.follows(from))
+}
+
+// The other booths that can take this language from the floor, and so could give a relay.
+fn direct_booths(team: [Member], from: Str) -> List<Language> {
+  var booths = List<Language>()
+  for giver in team {
+    if giver.booth != from and giver.follows(from) { _ = booths.push_unique(giver.booth) }
+  }
+
+  booths
+}
+
+fn why_not_covered(team: [Member], from: Str, to: Str) -> Text {
+  if not team.any(each_one => each_one.booth == to) { return "The {to} booth is empty." }
+  booths = direct_booths(team, from)
+  if booths.is_empty() { return "No booth interprets from {from}." }
+  "Nobody in the {to} booth understands {from}, or could take a relay from {booths.join(" or ")}."
+}
+
+pub fn names(shown: Board, members: [Member]) -> Text {
+  members.map(each_one => shown.plan.people[each_one.id].name).join(" or ")
+}
