@@ -1,6 +1,6 @@
 // Plans for tests, and a slow model of the spec's words that calls none of the program's rules.
 import random
-import ./plan { Booth, Interpreter, Language, Listeners, Meeting, Name, Plan, Seat }
+import ./plan { Booth, Change, Interpreter, Language, Listeners, Meeting, Name, Plan, Seat }
 
 pub fn languages(words: Str) -> List<Language> {
   words.words().map(word => Language.of(word) else panic("not a language"))
@@ -81,4 +81,28 @@ pub fn pairs_lost_without(
 ) -> List<(Text, Text)> {
   left = covered_pairs(people.filter(person => person.name != name), meeting)
   covered_pairs(people, meeting).filter(pair => not left.has(pair))
+}
+
+// Returns every move and swap that puts people only in booths whose language they speak.
+pub fn all_changes(made: Plan) -> List<Change> {
+  var changes = List<Change>()
+  for id, person in made.people {
+    if person.seat is not none { changes.push(:move(id, none)) }
+    for seat in all_seats(made) {
+      if person.seat != seat and fits(person, seat) { changes.push(:move(id, seat)) }
+    }
+
+    for other_id, other in made.people[..id] {
+      if person.seat != other.seat and fits(person, other.seat) and fits(other, person.seat) {
+        changes.push(:swap(id, other_id))
+      }
+    }
+  }
+
+  changes
+}
+
+fn fits(person: Interpreter, wanted: Seat?) -> Bool {
+  seat = wanted else return true
+  person.speaks.has(seat.booth)
 }

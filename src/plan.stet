@@ -49,6 +49,9 @@ pub type Plan {
     if person.seat is some(seat) { person.speaks.has(seat.booth) and has_seat(@meetings, seat) }
   }
 
+// The numbers are positions among the plan's people. A move to no seat takes someone off duty.
+pub type Change = move(Size, Seat?) | swap(Size, Size)
+
 // Why a plan can't be changed in some way.
 pub type Refusal =
   | name_taken(Name)
@@ -100,6 +103,71 @@ pub fn Plan.add_person(edit self, take person: Interpreter) {
 
   @check_person(person)
   @people.push(person)
+}
+
+pub fn Plan.apply(edit self, change: Change) {
+  require change.is_within(@people.size)
+
+  claim succeeds == (old self).allows(change)
+  claim @people == if succeeds { reseated(old @people, change) } else { old @people }
+  claim @meetings == old @meetings
+
+  match change {
+    :move(id, seat) => @check_seat(@people[id], seat)
+    :swap(a, b) => {
+      @check_seat(@people[a], @people[b].seat)
+      @check_seat(@people[b], @people[a].seat)
+    }
+  }
+
+  @people = reseated(@people, change)
+}
+
+spec fn Plan.allows(self, change: Change) -> Bool {
+  match change {
+    :move(id, seat) => @can_seat(@people[id], seat)
+    :swap(a, b) => @can_seat(@people[a], @people[b].seat) and @can_seat(@people[b], @people[a].seat)
+  }
+}
+
+spec fn Plan.can_seat(self, person: Interpreter, wanted: Seat?) -> Bool {
+  seat = wanted else return true
+  person.speaks.has(seat.booth) and has_seat(@meetings, seat)
+}
+
+pub fn Change.is_within(self, people_count: Size) -> Bool {
+  match self {
+    :move(id, _) => id < people_count
+    :swap(a, b) => a < people_count and b < people_count
+  }
+}
+
+// Returns the people as they would be after the change.
+pub fn reseated(people: [Interpreter], change: Change) -> List<Interpreter> {
+  require change.is_within(people.size)
+
+  // Only the seats change, and only for the people who are named.
+  claim result.size == people.size
+  claim every id, person in people {
+    result[id] == Interpreter { ..person, seat: seat_after(people, change, id) }
+  }
+
+  var after = copy people
+  match change {
+    :move(id, seat) => after[id].seat = seat
+    :swap(a, b) => (after[a].seat, after[b].seat) = (people[b].seat, people[a].seat)
+  }
+
+  after
+}
+
+spec fn seat_after(people: [Interpreter], change: Change, id: Size) -> Seat? {
+  match change {
+    :move(moved, seat) if moved == id => seat
+    :swap(a, b) if a == id => people[b].seat
+    :swap(a, b) if b == id => people[a].seat
+    else => people[id].seat
+  }
 }
 
 fn Plan.check_meeting(self, meeting: Meeting) {

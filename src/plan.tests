@@ -59,6 +59,26 @@ test "a meeting has its own name, and one booth at most for a language" {
   }) fails Refusal.repeated_language("FR")
 }
 
+test "a move gives up the old seat" {
+  var plan = plan_with([Interpreter { name: "Ann", speaks: ["EN", "FR"], seat: english }])
+  plan.apply(:move(0, french))
+  expect plan.people[0].seat == french
+  plan.apply(:move(0, none))
+  expect plan.people[0].seat is none
+}
+
+test "a swap is made for both people or for neither" {
+  var plan = plan_with([
+    Interpreter { name: "Ann", speaks: ["EN", "FR"], seat: english },
+    Interpreter { name: "Luc", speaks: ["FR"], seat: french },
+    Interpreter { name: "Tom", speaks: ["EN"] },
+  ])
+  expect plan.apply(each(:swap(0, 1), :swap(1, 0))) fails Refusal.does_not_speak("Luc", "EN")
+  expect plan.people.map(person => person.seat) == [english, french, none]
+  plan.apply(:swap(0, 2))
+  expect plan.people.map(person => person.seat) == [none, french, english]
+}
+
 expect ["EN", "PT-BR", "ES-419"].all(code => is_language_code(code))
 expect not ["", "en", "12", "E N", "É"].any(code => is_language_code(code))
 expect is_name("李 明") and not ["", " ", "a\nb", "\x1b[2J"].any(name => is_name(name))

@@ -1,0 +1,102 @@
+// What a move or a swap would do to every pair of languages, in every meeting.
+import ./board { Board }
+import ./coverage { is_covered }
+import ./plan { Change, Interpreter, Meeting, Plan }
+import ./survey { Link, Survey }
+
+// What can happen to one pair. If several things do, the first of these names it.
+pub table Shift | label: Str     | is_good: Bool {
+  lost          | "lost"         | false
+  covered       | "covered"      | true
+  riskier       | "riskier"      | false
+  safer         | "safer"        | true
+  relayed       | "put on relay" | false
+  made_direct   | "made direct"  | true
+}
+
+pub data PairShift { meeting: Size, lane: Size, column: Size, shift: Shift }
+
+// What's wrong with some pairs, or how much worse a change makes them. Each pair counts once for
+// each of its listeners. The parts are compared in order, so a gap outweighs any risk, and a risk
+// outweighs any relay.
+pub data Cost { gaps: Int = 0, key_people: Int = 0, relays: Int = 0 }
+pub Cost is Ordered
+
+pub fn Cost.add(edit self, other: Cost, times: Int) {
+  @gaps += other.gaps * times
+  @key_people += other.key_people * times
+  @relays += other.relays * times
+}
+
+pub data Effect { change: Change, shifts: List<PairShift>, cost: Cost }
+
+spec fn keeps_meeting(before: [Interpreter], after: [Interpreter], meeting: Meeting) -> Bool {
+  every booth in meeting.booths {
+    every from in meeting.spoken {
+      if from != booth.language
+          and is_covered(coverage.team_of(before, meeting.name), from, booth.language, none) {
+        is_covered(coverage.team_of(after, meeting.name), from, booth.language, none)
+      }
+    }
+  }
+}
+
+// Whether every pair that's covered now, in any meeting, would still be covered after the change.
+pub spec fn keeps_coverage(now: Plan, change: Change) -> Bool {
+  every meeting in now.meetings {
+    keeps_meeting(now.people, plan.reseated(now.people, change), meeting)
+  }
+}
+
+pub fn Effect.new(now: Board, change: Change) -> Effect {
+  require change.is_within(now.plan.people.size)
+
+  claim result.change == change
+  claim if not result.loses_a_pair() { keeps_coverage(now.plan, change) }
+
+  people = plan.reseated(now.plan.people, change)
+  var effect = Effect { change, shifts: [], cost: Cost {} }
+  for index, meeting in now.plan.meetings {
+    before = now.surveys[index]
+    if coverage.team_of(people, meeting.name) == before.team { continue }
+    effect.compare(index, meeting, before, Survey(people, meeting))
+  }
+
+  effect
+}
+
+pub fn Effect.loses_a_pair(self) -> Bool { @shifts.any(pair => pair.shift is :lost) }
+
+fn Effect.compare(edit self, index: Size, meeting: Meeting, before: Survey, after: Survey) {
+  for lane, booth in meeting.booths {
+    for column in 0..meeting.spoken.size {
+      was = cost_of(before.lanes[lane][column])
+      becomes = cost_of(after.lanes[lane][column])
+      shift = shift_between(was, becomes) else continue
+      @shifts.push(PairShift { meeting: index, lane, column, shift })
+      @cost.add(becomes, booth.listeners)
+      @cost.add(was, -booth.listeners)
+    }
+  }
+}
+
+fn cost_of(link: Link) -> Cost {
+  match link {
+    :floor => Cost {}
+    :gap => Cost { gaps: 1 }
+    :covered(route, keys) => Cost {
+      key_people: keys.size,
+      relays: if route is :direct(_) { 0 } else { 1 },
+    }
+  }
+}
+
+fn shift_between(was: Cost, becomes: Cost) -> Shift? {
+  if becomes.gaps > was.gaps { return :lost }
+  if becomes.gaps < was.gaps { return :covered }
+  if becomes.key_people > was.key_people { return :riskier }
+  if becomes.key_people < was.key_people { return :safer }
+  if becomes.relays > was.relays { return :relayed }
+  if becomes.relays < was.relays { return :made_direct }
+  none
+}
