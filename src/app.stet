@@ -1,11 +1,24 @@
 // The state of the interface, and what the coordinator can do to it. This module knows nothing
 // about keys or the screen.
 import ./board { Board }
-import ./plan { Plan }
+import ./choices
+import ./effect { Effect }
+import ./plan { Plan, Seat }
 
 // A line of the lanes. Booths and members are positions in the meeting that's shown and in its
 // team, and someone who is off duty is a position among the plan's people.
 pub type Row = booth(Size) | member(booth: Size, at: Size) | off_duty_heading | off_duty(Size)
+
+// Changes to pick one of.
+pub data Menu { title: Text, effects: List<Effect>, if_empty: Text }
+
+pub type Dialog = menu(Frozen<Menu>)
+
+// A message about what the last key did.
+pub data Notice { text: Text, is_warning: Bool = false }
+
+// The plan on the other side of an edit, for undo or redo, and the meeting that was being shown.
+type Step { plan: Frozen<Plan>, meeting: Size, description: Text }
 
 pub type App {
   // The state is copied for each key, so its large parts are shared.
@@ -14,6 +27,12 @@ pub type App {
   pub readonly meeting: Size = 0,
   pub readonly row: Size = 0,
   pub readonly column: Size = 0,
+  pub readonly dialog: Dialog? = none,
+  // The cursor in a menu.
+  pub choice: Size = 0,
+  pub notice: Notice? = none,
+  past: List<Step> = [],
+  future: List<Step> = [],
 }
 
 pub fn App.new(opened: Plan) -> App { App { board: Frozen.of(Board(opened)) } }
@@ -67,4 +86,85 @@ pub fn App.show_meeting(edit self, index: Size) {
 pub fn App.step_meeting(edit self, step: Int) {
   count = @board.plan.meetings.size
   if count > 0 { @show_meeting((@meeting + step).floor_mod(count)) }
+}
+
+pub fn App.close_dialog(edit self) { @dialog = none }
+
+fn App.open_menu(edit self, take menu: Menu) { (@dialog, @choice) = (:menu(Frozen.of(menu)), 0) }
+
+// Offers places for the person under the cursor, or people for the booth under it.
+pub fn App.offer_moves(edit self) {
+  row = @selected_row()
+  if @person_in(row) is some(id) {
+    @open_menu(Menu {
+      title: "Move {@board.plan.people[id].name}",
+      effects: choices.for_person(@board, id),
+      if_empty: "No meeting has a booth for a language that they speak.",
+    })
+  } else if row is :booth(lane) {
+    shown = @board.plan.meetings[@meeting]
+    seat = Seat { meeting: shown.name, booth: shown.booths[lane].language }
+    @open_menu(Menu {
+      title: "Bring someone to {choices.place(seat)}",
+      effects: choices.for_booth(@board, seat),
+      if_empty: "Nobody else speaks {seat.booth}.",
+    })
+  }
+}
+
+pub fn App.apply(edit self, chosen: Effect) {
+  var next = copy @board.plan
+  next.apply(chosen.change) catch _ { panic("a menu offers only changes that the plan allows") }
+  @adopt(next, choices.describe(@board.plan, chosen.change))
+  summary = choices.counts(chosen).map(((_, phrase)) => phrase).join(", ")
+  @notice = Notice {
+    text: if summary.is_empty() { "Done." } else { "Done: {summary}." },
+    is_warning: chosen.loses_a_pair(),
+  }
+
+  match chosen.change {
+    :move(id, _) | :swap(id, _) => @follow(id)
+  }
+}
+
+// Puts the cursor on this person, if they're on the screen.
+fn App.follow(edit self, id: Size) {
+  if @rows().find_where(row => @person_in(row) == id) is some(index) { @row = index }
+}
+
+// Every edit of the plan comes through here, so that it can be undone.
+fn App.adopt(edit self, take next: Plan, description: Str) {
+  @past.push(Step { plan: Frozen.of(@board.plan), meeting: @meeting, description })
+  @future.clear()
+  @dialog = none
+  @show_plan(next, @meeting)
+}
+
+pub fn App.undo(edit self) {
+  step = @past.pop() else {
+    @notice = Notice { text: "There's nothing to undo." }
+    return
+  }
+
+  @future.push(Step { ..step, plan: Frozen.of(@board.plan) })
+  @show_plan(step.plan.value, step.meeting)
+  @notice = Notice { text: "Undone: {step.description}." }
+}
+
+pub fn App.redo(edit self) {
+  step = @future.pop() else {
+    @notice = Notice { text: "There's nothing to redo." }
+    return
+  }
+
+  @past.push(Step { ..step, plan: Frozen.of(@board.plan) })
+  @show_plan(step.plan.value, step.meeting)
+  @notice = Notice { text: "Redone: {step.description}." }
+}
+
+fn App.show_plan(edit self, take next: Plan, meeting: Size) {
+  @meeting = nearest(meeting, next.meetings.size)
+  @board = Frozen.of(Board(next))
+  @select_row(@row)
+  @select_column(@column)
 }

@@ -5,13 +5,13 @@ import ./plan { Change, Interpreter, Meeting, Plan }
 import ./survey { Link, Survey }
 
 // What can happen to one pair. If several things do, the first of these names it.
-pub table Shift | label: Str     | is_good: Bool {
-  lost          | "lost"         | false
-  covered       | "covered"      | true
-  riskier       | "riskier"      | false
-  safer         | "safer"        | true
-  relayed       | "put on relay" | false
-  made_direct   | "made direct"  | true
+pub table Shift | label: Str {
+  lost          | "lost"
+  covered       | "covered"
+  riskier       | "riskier"
+  safer         | "safer"
+  relayed       | "put on relay"
+  made_direct   | "made direct"
 }
 
 pub data PairShift { meeting: Size, lane: Size, column: Size, shift: Shift }

@@ -9,7 +9,7 @@ pub fn link(shown: Board, meeting: Size, lane: Size, column: Size) -> List<Text>
   from = shown.plan.meetings[meeting].spoken[column]
   booth = shown.plan.meetings[meeting].booths[lane]
   to = booth.language
-  heading = "{from} → {to}, for {listeners(booth.listeners)}:"
+  heading = "{from}→{to}, for {listeners(booth.listeners)}:"
   (route, keys) = match found.lanes[lane][column] {
     :floor => return ["{heading} they listen to the speaker."]
     :gap => return ["{heading} not covered.", why_not_covered(found.team, from, to)]
@@ -59,7 +59,7 @@ pub fn pairs_depending_on(shown: Board, meeting: Size, at: Size) -> List<Text> {
   for lane, booth in shown.plan.meetings[meeting].booths {
     for column, from in shown.plan.meetings[meeting].spoken {
       if shown.surveys[meeting].lanes[lane][column].depends_on(at) {
-        pairs.push("{from} → {booth.language}")
+        pairs.push("{from}→{booth.language}")
       }
     }
   }

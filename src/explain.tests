@@ -5,7 +5,7 @@ fn sample() -> Board { Board(plan_file.sample()) }
 
 test "a relay names the people at both ends, and who can't be spared" {
   expect link(sample(), 0, 2, 4) == [
-    "PL → DE, for 60 listeners: by relay.",
+    "PL→DE, for 60 listeners: by relay.",
     "Lost without Alice Hart or Jonas Weber.",
     "Via EN: Alice Hart, and then Jonas Weber.",
   ]
@@ -13,7 +13,7 @@ test "a relay names the people at both ends, and who can't be spared" {
 
 test "a direct route lists the relays that would stand in for it" {
   expect link(sample(), 1, 1, 2) == [
-    "DE → FR, for 18 listeners: direct.",
+    "DE→FR, for 18 listeners: direct.",
     "Direct: Agnès Nowak.",
     "Via EN: Nora Quinn or Sam Okafor, and then Agnès Nowak or Yves Marchand.",
   ]
@@ -21,7 +21,7 @@ test "a direct route lists the relays that would stand in for it" {
 
 test "a gap says what's missing" {
   expect link(sample(), 0, 3, 4) == [
-    "PL → ES, for 45 listeners: not covered.",
+    "PL→ES, for 45 listeners: not covered.",
     "Nobody in the ES booth understands PL, or could take a relay from EN.",
   ]
 
@@ -33,7 +33,7 @@ test "a gap says what's missing" {
   })
 
   expect link(Board(made), 0, 0, 0)
-    == ["FR → EN, for 1 listener: not covered.", "The EN booth is empty."]
+    == ["FR→EN, for 1 listener: not covered.", "The EN booth is empty."]
   made.add_person(Interpreter {
     name: "Ann",
     speaks: ["EN"],
@@ -46,7 +46,7 @@ test "a gap says what's missing" {
 test "a person's lines say what would be lost without them" {
   expect member(sample(), 0, 0) == [
     "Alice Hart speaks EN, and understands FR, PL.",
-    "Without them, 370 listeners would lose a language: PL → EN, PL → FR, PL → DE.",
+    "Without them, 370 listeners would lose a language: PL→EN, PL→FR, PL→DE.",
   ]
   expect member(sample(), 0, 1)[1] == "No pair would be lost without them."
 }

@@ -79,6 +79,11 @@ fn is_name(text: Str) -> Bool {
   not unicode.trim(text).is_empty() and text.bytes.all(byte => byte >= ' ' and byte != 0x7f)
 }
 
+// Whether a move to this seat would be a change, and one that suits the person's languages.
+pub fn Interpreter.could_move_to(self, wanted: Seat?) -> Bool {
+  @seat != wanted and not (wanted is some(seat) and not @speaks.has(seat.booth))
+}
+
 pub fn Meeting.has_booth(self, language: Str) -> Bool {
   @booths.any(booth => booth.language == language)
 }

@@ -2,11 +2,14 @@
 import extra/term_ui as ui
 import extra/tui { Style }
 import ./app { App }
+import ./dialogs
 import ./explain
 import ./lanes
 
 // The lanes draw their own cursor, since it's on one cell and not on a whole row.
 pub const theme = ui.Theme { selection: Style {}, inactive_selection: Style {} }
+
+const notice_time = 6s
 
 pub fn show(edit state: App) {
   ui.with_size(height: :fixed(1), (width, _) => {
@@ -18,15 +21,28 @@ pub fn show(edit state: App) {
   })
 
   lanes.show(edit state)
-  ui.styled_text(lanes.legend(state.board.plan.many_listeners), wraps: false)
+  notice_or_legend(edit state)
   ui.separator()
   ui.column(height: :fixed(4), () => {
     for index, line in details(state) { ui.text(line, style: Style { bold: index == 0 }) }
   })
 
-  ui.key_help()
+  if state.dialog is none { ui.key_help() } else { ui.label("") }
   cursor_keys(edit state)
+  if ui.is_pressed(:enter, help: "move") { state.offer_moves() }
+  if ui.is_pressed(:char('u'), help: "undo") { state.undo() }
+  if ui.is_pressed(:char('r')) { state.redo() }
   if ui.is_pressed(:char('q'), help: "quit") { ui.quit() }
+  dialogs.show(edit state)
+}
+
+fn notice_or_legend(edit state: App) {
+  notice = copy state.notice
+    else return ui.styled_text(lanes.legend(state.board.plan.many_listeners), wraps: false)
+  ui.text(notice.text, style: Style { color: if notice.is_warning { :red } else { :green } })
+
+  // The timer is named after the notice, so that a new one gets its full time.
+  if ui.after("notice {notice.text}", notice_time) { state.notice = none }
 }
 
 // Says more about whatever the cursor is on.
