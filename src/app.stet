@@ -4,6 +4,7 @@ import ./board { Board }
 import ./choices
 import ./effect { Effect }
 import ./plan { Plan, Seat }
+import ./suggest
 
 // A line of the lanes. Booths and members are positions in the meeting that's shown and in its
 // team, and someone who is off duty is a position among the plan's people.
@@ -110,6 +111,15 @@ pub fn App.offer_moves(edit self) {
       if_empty: "Nobody else speaks {seat.booth}.",
     })
   }
+}
+
+pub fn App.offer_suggestions(edit self) {
+  shown = copy @board.plan.meetings.get(@meeting) else return
+  @open_menu(Menu {
+    title: "Suggestions for {shown.name}",
+    effects: suggest.exchanges(@board, shown),
+    if_empty: "No single move or swap would help this meeting without greater harm elsewhere.",
+  })
 }
 
 pub fn App.apply(edit self, chosen: Effect) {

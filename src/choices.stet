@@ -17,9 +17,7 @@ pub fn for_person(now: Board, id: Size) -> List<Effect> {
 
   if person.could_move_to(none) { moves.push(Effect(now, :move(id, none))) }
   for other_id, other in now.plan.people {
-    if person.could_move_to(other.seat) and other.could_move_to(person.seat) {
-      swaps.push(Effect(now, :swap(id, other_id)))
-    }
+    if person.could_swap_with(other) { swaps.push(Effect(now, :swap(id, other_id))) }
   }
 
   swaps.sort_by(swap => swap.cost)

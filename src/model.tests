@@ -106,3 +106,42 @@ fn fits(person: Interpreter, wanted: Seat?) -> Bool {
   seat = wanted else return true
   person.speaks.has(seat.booth)
 }
+
+// Returns how many listeners' gaps, key people and relays a change would do away with, or none if
+// it would lose a pair, or wouldn't help both this meeting and the whole plan.
+pub fn gain(before: Plan, change: Change, helped: Meeting) -> (Int, Int, Int)? {
+  var after = copy before.people
+  match change {
+    :move(id, seat) => after[id].seat = seat
+    :swap(a, b) => (after[a].seat, after[b].seat) = (before.people[b].seat, before.people[a].seat)
+  }
+
+  for meeting in before.meetings {
+    left = covered_pairs(after, meeting)
+    if covered_pairs(before.people, meeting).any(pair => not left.has(pair)) { return none }
+  }
+
+  if troubles(after, [helped]) >= troubles(before.people, [helped]) { return none }
+  (was, becomes) = (troubles(before.people, before.meetings), troubles(after, before.meetings))
+  if becomes < was { (was.0 - becomes.0, was.1 - becomes.1, was.2 - becomes.2) } else { none }
+}
+
+fn troubles(people: [Interpreter], meetings: [Meeting]) -> (Int, Int, Int) {
+  var gaps = 0, key_people = 0, relays = 0
+  for meeting in meetings {
+    covered = covered_pairs(people, meeting)
+    lost = people.flat_map(person => pairs_lost_without(people, meeting, person.name))
+    for booth in meeting.booths {
+      for from in meeting.spoken.filter(language => language != booth.language) {
+        key_people += booth.listeners * lost.count(pair => pair == (from, booth.language))
+        if not covered.has((from, booth.language)) {
+          gaps += booth.listeners
+        } else if not booths_following(people, meeting, [from]).has(booth.language) {
+          relays += booth.listeners
+        }
+      }
+    }
+  }
+
+  (gaps, key_people, relays)
+}

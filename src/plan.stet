@@ -84,6 +84,14 @@ pub fn Interpreter.could_move_to(self, wanted: Seat?) -> Bool {
   @seat != wanted and not (wanted is some(seat) and not @speaks.has(seat.booth))
 }
 
+pub fn Interpreter.could_swap_with(self, other: Interpreter) -> Bool {
+  @could_move_to(other.seat) and other.could_move_to(@seat)
+}
+
+pub fn Interpreter.is_in(self, meeting: Str) -> Bool {
+  @seat is some(seat) and seat.meeting == meeting
+}
+
 pub fn Meeting.has_booth(self, language: Str) -> Bool {
   @booths.any(booth => booth.language == language)
 }

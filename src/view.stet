@@ -30,6 +30,7 @@ pub fn show(edit state: App) {
   if state.dialog is none { ui.key_help() } else { ui.label("") }
   cursor_keys(edit state)
   if ui.is_pressed(:enter, help: "move") { state.offer_moves() }
+  if ui.is_pressed(:char('s'), help: "suggest") { state.offer_suggestions() }
   if ui.is_pressed(:char('u'), help: "undo") { state.undo() }
   if ui.is_pressed(:char('r')) { state.redo() }
   if ui.is_pressed(:char('q'), help: "quit") { ui.quit() }

@@ -47,3 +47,12 @@ test "a notice goes away by itself" {
   shown.press("")
   expect not shown.shows("There's nothing to undo.")
 }
+
+test "s suggests exchanges for the meeting that's shown" {
+  var shown = Screen()
+  shown.press("s")
+  expect shown.shows("Suggestions for Plenary") and shown.shows("Plenary, covered: PL→ES")
+  shown.press("\r")
+  expect shown.shows("Done: 1 pair covered")
+    and shown.line("Plenary") == "1 Plenary ! 2 Budget 3 Fisheries !"
+}

@@ -1,0 +1,72 @@
+// Finds the moves and swaps that would most help one meeting.
+import ./board { Board }
+import ./effect { Cost, Effect, keeps_coverage }
+import ./plan { Change, Meeting, Plan, Seat }
+import ./tally { Tally }
+
+const max_suggestions = 10
+
+// Returns the best changes first.
+pub fn exchanges(now: Board, meeting: Meeting) -> List<Effect> {
+  // Whatever the quick prices said, the survey has the last word.
+  claim every suggestion in result {
+    suggestion.change.is_within(now.plan.people.size)
+      and keeps_coverage(now.plan, suggestion.change)
+  }
+
+  var suggestions = List<Effect>()
+  for change in ranked(now.plan, meeting).first_items(max_suggestions) {
+    suggestion = Effect(now, change)
+    if suggestion.loses_a_pair() { panic("the tally and the survey agree on what's lost") }
+    suggestions.push(suggestion)
+  }
+
+  suggestions
+}
+
+fn ranked(now: Plan, meeting: Meeting) -> List<Change> {
+  var tally = Tally(now), helpful = List<(Cost, Change)>()
+  for change in candidates(now, meeting) {
+    cost = cost_if_helpful(edit tally, now, change, meeting) else continue
+
+    // There's no point in disturbing two people if moving one does as well.
+    is_needless = halves(now, change)
+      .any(half => cost_if_helpful(edit tally, now, half, meeting) is some(alone) and alone <= cost)
+    if not is_needless { helpful.push((cost, change)) }
+  }
+
+  helpful.sort_by(((cost, _)) => cost)
+  helpful.map(((_, change)) => change)
+}
+
+// A change has to help the plan as a whole too, or two meetings would keep asking for one person.
+fn cost_if_helpful(edit tally: Tally, now: Plan, change: Change, meeting: Meeting) -> Cost? {
+  price = try tally.price(now.people, change, meeting.name)
+  if price.here < Cost {} and price.overall < Cost {} { price.overall } else { none }
+}
+
+fn halves(now: Plan, change: Change) -> List<Change> {
+  :swap(a, b) = change else return []
+  [:move(a, now.people[b].seat), :move(b, now.people[a].seat)]
+}
+
+// Returns every change that brings someone to one of the meeting's booths, with the moves first.
+fn candidates(now: Plan, meeting: Meeting) -> List<Change> {
+  var changes = List<Change>()
+  for booth in meeting.booths {
+    seat = Seat { meeting: meeting.name, booth: booth.language }
+    for id, person in now.people {
+      if person.could_move_to(seat) { changes.push(:move(id, seat)) }
+    }
+  }
+
+  for id, member in now.people {
+    if not member.is_in(meeting.name) { continue }
+    for other_id, other in now.people {
+      is_listed = other_id < id and other.is_in(meeting.name)
+      if not is_listed and member.could_swap_with(other) { changes.push(:swap(other_id, id)) }
+    }
+  }
+
+  changes
+}

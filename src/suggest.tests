@@ -1,0 +1,58 @@
+import ./choices
+import ./model
+import ./plan_file
+
+fn after(now: Plan, change: Change) -> Plan {
+  var next = copy now
+  next.apply(change)
+  next
+}
+
+test "the sample's gap is closed by a swap with another meeting" {
+  now = Board(plan_file.sample())
+  best = exchanges(now, now.plan.meetings[0])[0]
+  expect choices.describe(now.plan, best.change)
+    == "Swap Agnès Nowak (Budget FR) and Claire Dubois (Plenary FR)"
+  expect Board(after(now.plan, best.change)).surveys[0].gap_count() == 0
+}
+
+test "a gap isn't closed by opening another, however few listeners that has" {
+  var made = Plan.new()
+  for (name, listeners) in [("Large", 900), ("Small", 1)] {
+    made.add_meeting(Meeting {
+      name,
+      spoken: ["FR"],
+      booths: [plan.Booth { language: "EN", listeners }],
+    })
+  }
+
+  seat = Seat { meeting: "Small", booth: "EN" }
+  made.add_person(plan.Interpreter { name: "Ann", speaks: ["EN"], understands: ["FR"], seat })
+  expect exchanges(Board(made), made.meetings[0]).is_empty()
+}
+
+test "the suggestions are the best of the changes that the model finds helpful" (seed: u64) {
+  now = Board(model.random_plan(seed))
+  for meeting in now.plan.meetings {
+    helpful =
+      model.all_changes(now.plan).filter_map(change => model.gain(now.plan, change, meeting))
+    gains = exchanges(now, meeting)
+      .map(found => model.gain(now.plan, found.change, meeting) else panic("it doesn't help"))
+    expect gains.first() == helpful.max() and gains.reversed().is_sorted()
+  }
+}
+
+test "taking the best suggestion again and again comes to an end, with nothing lost" (seed: u64) {
+  start = model.random_plan(seed)
+  var now = copy start, steps = 0
+  while now.meetings.flat_map(meeting => exchanges(Board(now), meeting)).first() is some(best) {
+    now = after(now, best.change)
+    steps += 1
+    expect steps < 100
+  }
+
+  for meeting in start.meetings {
+    left = model.covered_pairs(now.people, meeting)
+    expect model.covered_pairs(start.people, meeting).all(pair => left.has(pair))
+  }
+}
