@@ -32,6 +32,10 @@ pub type App {
   // The cursor in a menu.
   pub choice: Size = 0,
   pub notice: Notice? = none,
+  // Why the plan on the screen couldn't be saved, for as long as that's so.
+  pub save_problem: Text? = none,
+  // Goes up each time that the plan changes.
+  pub readonly revision: Size = 0,
   past: List<Step> = [],
   future: List<Step> = [],
 }
@@ -175,6 +179,7 @@ pub fn App.redo(edit self) {
 fn App.show_plan(edit self, take next: Plan, meeting: Size) {
   @meeting = nearest(meeting, next.meetings.size)
   @board = Frozen.of(Board(next))
+  @revision += 1
   @select_row(@row)
   @select_column(@column)
 }

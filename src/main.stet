@@ -1,6 +1,6 @@
 // booths [--sample] FOLDER
 //
-// Plans teams of interpreters on a full screen.
+// Plans teams of interpreters on a full screen. The plan is saved in FOLDER as it changes.
 import cli
 import io
 import screen_io { ScreenIo }
@@ -8,7 +8,9 @@ import system
 import terminal
 import extra/term_ui as ui
 import ./app { App }
-import ./folder
+import ./folder { Problem }
+import ./plan_file
+import ./saving { Saver }
 import ./view
 
 // Plans teams of interpreters for meetings that run at the same time.
@@ -22,14 +24,16 @@ Options is cli.Cli { folder as "FOLDER" }
 // How long the program has to finish after a signal such as SIGTERM.
 const time_to_stop = 5s
 
+type State { app: App, saver: Saver }
+
 // Takes over the terminal, runs the view until it ends, and then puts the terminal back.
-fn run_on_screen(edit app: App) -> ui.Ending {
+fn run_on_screen(path: Path, edit state: State) -> ui.Ending {
   (ending, received) = terminal.full_screen(time_to_stop, screen => with ScreenIo = screen.io() {
-    ui.run(
-      edit app,
-      ui.Options { theme: view.theme },
-      (edit draft, edit provider) => with ui.View = edit provider { view.show(edit draft) },
-    )
+    options = ui.Options { theme: view.theme }
+    ui.run(edit state, options, (edit draft, edit provider) => with ui.View = edit provider {
+      view.show(edit draft.app)
+      draft.saver.attend(path, edit draft.app)
+    })
   })
 
   // If a signal stopped the program, it exits by that signal once main has returned.
@@ -37,18 +41,32 @@ fn run_on_screen(edit app: App) -> ui.Ending {
   ending
 }
 
+fn save_before_exit(path: Path, edit state: State) {
+  state.saver.save_changes(path, state.app) catch problem {
+    Console.print(plan_file.encode(state.app.board.plan).trim_end())
+    fail Problem { message: "can't save the plan, so it's printed above: {problem.message}" }
+  }
+}
+
+fn run(path: Path, wants_sample: Bool) -> ui.Ending {
+  _lock = folder.occupy(path)
+  (opened, known) = folder.open(path, wants_sample)
+  var state = State { app: App(opened), saver: Saver(known, wants_sample) }
+  ending = run_on_screen(path, edit state) catch e {
+    if state.app.revision > 0 { save_before_exit(path, edit state) }
+    fail Problem { message: "can't use the terminal: {e}" }
+  }
+
+  save_before_exit(path, edit state)
+  ending
+}
+
 fn main() -> u8 {
   options = cli.read<Options>("booths") catch e { return cli.report(e) }
-  opened = folder.open(options.folder.path(), options.sample) catch problem {
+  ending = run(options.folder.path(), options.sample) catch problem {
     return io.report(1, "booths: {system.unquoted_line(problem.message)}")
   }
 
-  var app = App.new(opened)
-  ending = run_on_screen(edit app) catch e {
-    return io.report(1, "booths: can't use the terminal: {e}")
-  }
-
-  // Save the user's work however it ended, but act on what they chose only after a quit.
   match ending {
     :quit => 0
     :interrupted => 130  // as a shell reports Ctrl-C

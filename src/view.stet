@@ -21,6 +21,10 @@ pub fn show(edit state: App) {
   })
 
   lanes.show(edit state)
+  if state.save_problem is some(problem) {
+    ui.text("Not saved: {problem}", style: Style { color: :red, bold: true })
+  }
+
   notice_or_legend(edit state)
   ui.separator()
   ui.column(height: :fixed(4), () => {

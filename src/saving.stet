@@ -1,0 +1,27 @@
+// Keeps the folder up to date with what's on the screen.
+import extra/term_ui as ui
+import ./app { App }
+import ./folder { KnownFile }
+
+const save_interval = 250ms
+
+// `saved_revision` is the revision of the plan that needs no saving, if there is one.
+pub type Saver { known: KnownFile, saved_revision: Size? }
+
+pub fn Saver.new(take known: KnownFile, is_sample: Bool) -> Saver {
+  Saver { known, saved_revision: if is_sample { none } else { 0 } }
+}
+
+// This is part of the view. After a failure the work goes on, and the save is tried again.
+pub fn Saver.attend(edit self, path: Path, edit state: App) {
+  if @saved_revision != state.revision and ui.every("save", save_interval) {
+    state.save_problem = none
+    @save_changes(path, state) catch problem { state.save_problem = problem.message }
+  }
+}
+
+pub fn Saver.save_changes(edit self, path: Path, state: App) {
+  if @saved_revision == state.revision { return }
+  folder.save_plan(path, edit @known, state.board.plan)
+  @saved_revision = state.revision
+}

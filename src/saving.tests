@@ -1,0 +1,116 @@
+// These tests run the real main on a simulated machine.
+import extra/tui
+import server/scenarios { HostProcess, becomes_true, read_file, start_command, write_file }
+import ./main as program
+import ./plan { Plan }
+import ./plan_file
+
+fn with_sample(scene: fn()) {
+  files = [("summit/plan.json", plan_file.encode(plan_file.sample()).bytes)]
+  scenarios.run(program.main, autostart: false, files: files, scene)
+}
+
+fn screen(process: HostProcess) -> Text {
+  var pane = tui.Pane.new(80, 24, 0)
+  _ = pane.push(process.terminal_output().bytes)
+  pane.frame(0).text()
+}
+
+// Types the keys, and waits for the screen to show the text.
+fn press(process: HostProcess, keys: Str, expected: Str) {
+  process.type_text(keys)
+  expect becomes_true(2s, () => screen(process).contains(expected))
+}
+
+fn start() -> HostProcess {
+  process = start_command("summit", has_terminal: true)
+  press(process, "", "Plenary")
+  process
+}
+
+fn saved_plan() -> Plan {
+  plan_file.decode(read_file("summit/plan.json") else panic("there's no plan"))
+}
+
+// The sample after its first suggestion.
+fn improved() -> Plan {
+  var made = plan_file.sample()
+  made.apply(:swap(2, 10))
+  made
+}
+
+test "a change is saved within a moment, and so is its undoing" with scenarios {
+  with_sample(() => {
+    process = start()
+    press(process, "s\r", "Done")
+    expect becomes_true(1s, () => saved_plan() == improved())
+    press(process, "u", "Undone")
+    expect becomes_true(1s, () => saved_plan() == plan_file.sample())
+  })
+}
+
+test "the last change is saved however the program is ended" with scenarios {
+  ending = each("q", "\x03", "hang up")
+  with_sample(() => {
+    process = start()
+    if ending == "hang up" {
+      press(process, "s\r", "Done")
+      process.signal(:hup)
+    } else {
+      process.type_text("s\r{ending}")
+    }
+
+    expect process.wait_for_exit(5s) is not none and saved_plan() == improved()
+  })
+}
+
+test "a second coordinator is kept out until the first has left" with scenarios {
+  with_sample(() => {
+    first = start()
+    second = start_command("summit", has_terminal: true)
+    press(first, "s\r", "Done")
+    expect second.wait_for_exit(1s) == 1
+    expect (second.terminal_output() + second.stderr()).contains("already open")
+    first.type_text("q")
+    expect first.wait_for_exit(1s) == 0
+    press(start(), "", "Agnès Nowak")
+  })
+}
+
+test "an edit by another program isn't overwritten, and the plan is printed instead"
+    with scenarios {
+  with_sample(() => {
+    process = start()
+    write_file("summit/plan.json", "edited by hand")
+    press(process, "s\r", "Not saved: another program has changed plan.json")
+    process.type_text("q")
+    expect process.wait_for_exit(1s) == 1 and read_file("summit/plan.json") == "edited by hand"
+    expect process.terminal_output().contains(`"name": "Agnès Nowak"`)
+  })
+}
+
+test "a failed save leaves a whole plan, and is tried again" with scenarios {
+  // A save syncs the new file and then the folder. If only the second fails, the file is replaced.
+  fault = each(scenarios.DiskFault.full, :error, :error_after(0), :error_after(1))
+  with_sample(() => {
+    process = start()
+    scenarios.set_disk_fault(fault)
+    press(process, "s\r", "Not saved")
+    expect saved_plan() == plan_file.sample() or saved_plan() == improved()
+    press(process, "u", "Not saved")
+    scenarios.set_disk_fault(:ok)
+    expect becomes_true(2s, () => not screen(process).contains("Not saved"))
+    expect saved_plan() == plan_file.sample()
+  })
+}
+
+test "a power cut at any moment leaves the old plan or the new one" (delay: u8) with scenarios {
+  with_sample(() => {
+    process = start()
+    scenarios.set_disk_fault(:slow(20ms), optional: true)
+    process.type_text("s\r")
+    scenarios.wait(200ms + 1ms * Int(delay))
+    scenarios.power_loss()
+    expect saved_plan() == plan_file.sample() or saved_plan() == improved()
+  })
+}
