@@ -36,6 +36,8 @@ pub type App {
   pub save_problem: Text? = none,
   // Goes up each time that the plan changes.
   pub readonly revision: Size = 0,
+  // The revision that the saved team sheets show, if they show any.
+  pub sheets_revision: Size? = none,
   past: List<Step> = [],
   future: List<Step> = [],
 }

@@ -12,6 +12,8 @@ pub type KnownFile { versions: List<Frozen<List<u8>>> }
 
 fn plan_path(folder: Path) -> Path { "{folder}/plan.json" }
 
+fn sheets_path(folder: Path) -> Path { "{folder}/team-sheets.txt" }
+
 // Makes the folder if it's missing, and keeps other runs out of it until the lock is dropped.
 pub fn occupy(folder: Path) -> io.Lock {
   io.make_folders(folder) catch e { fail Problem { message: "can't make the folder: {e}" } }
@@ -57,4 +59,14 @@ pub fn save_plan(folder: Path, edit known: KnownFile, current: Plan) {
   }
 
   known.versions = [bytes]
+}
+
+pub fn save_sheets(folder: Path, text: Str) {
+  io.save(sheets_path(folder), text) catch e { fail Problem { message: "{e}" } }
+}
+
+// Sheets that can't be read aren't known to say this, so they count as needing a save.
+pub fn has_sheets(folder: Path, text: Str) -> Bool {
+  saved = io.read(sheets_path(folder)) catch _ { return false }
+  saved == text.bytes
 }

@@ -11,6 +11,7 @@ import ./app { App }
 import ./folder { Problem }
 import ./plan_file
 import ./saving { Saver }
+import ./sheets
 import ./view
 
 // Plans teams of interpreters for meetings that run at the same time.
@@ -52,6 +53,10 @@ fn run(path: Path, wants_sample: Bool) -> ui.Ending {
   _lock = folder.occupy(path)
   (opened, known) = folder.open(path, wants_sample)
   var state = State { app: App(opened), saver: Saver(known, wants_sample) }
+  if folder.has_sheets(path, sheets.render(state.app.board)) {
+    state.app.sheets_revision = state.app.revision
+  }
+
   ending = run_on_screen(path, edit state) catch e {
     if state.app.revision > 0 { save_before_exit(path, edit state) }
     fail Problem { message: "can't use the terminal: {e}" }

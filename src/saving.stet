@@ -1,7 +1,8 @@
 // Keeps the folder up to date with what's on the screen.
 import extra/term_ui as ui
-import ./app { App }
+import ./app { App, Notice }
 import ./folder { KnownFile }
+import ./sheets
 
 const save_interval = 250ms
 
@@ -14,6 +15,7 @@ pub fn Saver.new(take known: KnownFile, is_sample: Bool) -> Saver {
 
 // This is part of the view. After a failure the work goes on, and the save is tried again.
 pub fn Saver.attend(edit self, path: Path, edit state: App) {
+  if ui.is_pressed(:char('w'), help: "save sheets") { save_sheets(path, edit state) }
   if @saved_revision != state.revision and ui.every("save", save_interval) {
     state.save_problem = none
     @save_changes(path, state) catch problem { state.save_problem = problem.message }
@@ -24,4 +26,15 @@ pub fn Saver.save_changes(edit self, path: Path, state: App) {
   if @saved_revision == state.revision { return }
   folder.save_plan(path, edit @known, state.board.plan)
   @saved_revision = state.revision
+}
+
+fn save_sheets(path: Path, edit state: App) {
+  state.sheets_revision = none
+  folder.save_sheets(path, sheets.render(state.board)) catch problem {
+    state.notice = Notice { text: "The sheets weren't saved: {problem.message}", is_warning: true }
+    return
+  }
+
+  state.sheets_revision = state.revision
+  state.notice = Notice { text: "Saved the sheets as team-sheets.txt, in the plan's folder." }
 }

@@ -1,6 +1,7 @@
 // These tests run the real main on a simulated machine.
 import extra/tui
 import server/scenarios { HostProcess, becomes_true, read_file, start_command, write_file }
+import ./board
 import ./main as program
 import ./plan { Plan }
 import ./plan_file
@@ -112,5 +113,30 @@ test "a power cut at any moment leaves the old plan or the new one" (delay: u8) 
     scenarios.wait(200ms + 1ms * Int(delay))
     scenarios.power_loss()
     expect saved_plan() == plan_file.sample() or saved_plan() == improved()
+  })
+}
+
+test "w saves the sheets, and the screen says when they're behind the plan" with scenarios {
+  with_sample(() => {
+    first = start()
+    press(first, "", "sheets not saved")
+    press(first, "w", "sheets saved")
+    press(first, "s\r", "sheets not saved")
+    press(first, "w", "sheets saved")
+    expect read_file("summit/team-sheets.txt") == sheets.render(board.Board(improved()))
+    first.type_text("q")
+    expect first.wait_for_exit(1s) == 0
+    press(start(), "", "sheets saved")
+  })
+}
+
+test "sheets that can't be saved leave the earlier ones" with scenarios {
+  with_sample(() => {
+    write_file("summit/team-sheets.txt", "yesterday's")
+    process = start()
+    scenarios.set_disk_fault(:full)
+    press(process, "w", "The sheets weren't saved")
+    expect screen(process).contains("sheets not saved")
+    expect read_file("summit/team-sheets.txt") == "yesterday's"
   })
 }

@@ -26,7 +26,7 @@ pub fn show(edit state: App) {
   }
 
   notice_or_legend(edit state)
-  ui.separator()
+  sheets_rule(state)
   ui.column(height: :fixed(4), () => {
     for index, line in details(state) { ui.text(line, style: Style { bold: index == 0 }) }
   })
@@ -39,6 +39,15 @@ pub fn show(edit state: App) {
   if ui.is_pressed(:char('r')) { state.redo() }
   if ui.is_pressed(:char('q'), help: "quit") { ui.quit() }
   dialogs.show(edit state)
+}
+
+// The line above the details also says whether the team sheets are behind the plan.
+fn sheets_rule(state: App) {
+  status = if state.sheets_revision == state.revision { "sheets saved" } else { "sheets not saved" }
+  ui.canvas(height: :fixed(1), (edit frame) => {
+    frame.put(0, 0, "─".repeat(frame.columns), Style { dim: true })
+    frame.put(frame.columns - status.size - 4, 0, " {status} ", Style { dim: true })
+  })
 }
 
 fn notice_or_legend(edit state: App) {

@@ -4,4 +4,15 @@ from terminal import Terminal
 
 terminal = Terminal("--sample", "summit")
 terminal.press("", "Plenary")
+terminal.press("s", "Swap Agnès Nowak (Budget FR) and Claire Dubois (Plenary FR)")
+terminal.press("\r", "Done: 1 pair covered")
+terminal.press("w", "sheets saved")
+terminal.quit()
+
+with open("summit/team-sheets.txt", encoding="utf-8") as file:
+    plenary = file.read().split("Budget")[0]
+assert "Agnès Nowak" in plenary and "NOT COVERED" not in plenary, plenary
+
+terminal = Terminal("summit")
+terminal.press("", "! Agnès Nowak")
 terminal.quit()
