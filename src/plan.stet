@@ -106,7 +106,7 @@ pub fn Plan.add_meeting(edit self, take meeting: Meeting) {
   claim @meetings == if succeeds { old @meetings + [old meeting] } else { old @meetings }
   claim @people == old @people
 
-  @check_meeting(meeting)
+  @check_meeting(meeting, replacing: none)
   @meetings.push(meeting)
 }
 
@@ -114,8 +114,51 @@ pub fn Plan.add_person(edit self, take person: Interpreter) {
   claim @people == if succeeds { old @people + [old person] } else { old @people }
   claim @meetings == old @meetings
 
-  @check_person(person)
+  @check_person(person, replacing: none)
   @people.push(person)
+}
+
+pub fn Plan.replace_person(edit self, id: Size, take person: Interpreter) {
+  require id < @people.size
+
+  @check_person(person, replacing: id)
+  @people[id] = person
+}
+
+pub fn Plan.remove_person(edit self, id: Size) {
+  require id < @people.size
+
+  _ = @people.remove(id)
+}
+
+// The meeting's people keep their seats, even under a new name, unless their booth has gone.
+pub fn Plan.replace_meeting(edit self, index: Size, take meeting: Meeting) {
+  require index < @meetings.size
+
+  @check_meeting(meeting, replacing: index)
+  @people = @people.map(person => carried_over(person, @meetings[index].name, meeting))
+  @meetings[index] = meeting
+}
+
+fn carried_over(person: Interpreter, old_name: Str, meeting: Meeting) -> Interpreter {
+  seat = person.seat else return person
+  if seat.meeting != old_name { return person }
+  if not meeting.has_booth(seat.booth) { return Interpreter { ..person, seat: none } }
+  Interpreter { ..person, seat: Seat { ..seat, meeting: meeting.name } }
+}
+
+// The meeting's people go off duty.
+pub fn Plan.remove_meeting(edit self, index: Size) {
+  require index < @meetings.size
+
+  name = copy @meetings[index].name
+  @people = @people.map(person => if person.is_in(name) {
+    Interpreter { ..person, seat: none }
+  } else {
+    person
+  })
+
+  _ = @meetings.remove(index)
 }
 
 pub fn Plan.apply(edit self, change: Change) {
@@ -183,18 +226,22 @@ spec fn seat_after(people: [Interpreter], change: Change, id: Size) -> Seat? {
   }
 }
 
-fn Plan.check_meeting(self, meeting: Meeting) {
-  for other in @meetings {
-    if is_same_name(other.name, meeting.name) { fail Refusal.name_taken(other.name) }
+fn Plan.check_meeting(self, meeting: Meeting, replacing: Size?) {
+  for index, other in @meetings {
+    if replacing != index and is_same_name(other.name, meeting.name) {
+      fail Refusal.name_taken(other.name)
+    }
   }
 
   check_no_repeats(meeting.spoken)
   check_no_repeats(meeting.booths.map(booth => booth.language))
 }
 
-fn Plan.check_person(self, person: Interpreter) {
-  for other in @people {
-    if is_same_name(other.name, person.name) { fail Refusal.name_taken(other.name) }
+fn Plan.check_person(self, person: Interpreter, replacing: Size?) {
+  for id, other in @people {
+    if replacing != id and is_same_name(other.name, person.name) {
+      fail Refusal.name_taken(other.name)
+    }
   }
 
   if person.speaks.is_empty() { fail Refusal.speaks_nothing(person.name) }

@@ -27,13 +27,16 @@ test "nobody is listed twice, however their name is spelled" {
 }
 
 test "a seat has to exist, and be in a language that the person speaks" {
-  ann = Interpreter { name: "Ann", speaks: ["EN", "DE"], understands: ["FR"] }
+  person = Interpreter { name: "Ann", speaks: ["EN", "DE"], understands: ["FR"] }
   german = Seat { meeting: "Plenary", booth: "DE" }
   elsewhere = Seat { meeting: "Budget", booth: "EN" }
-  expect plan_with([Interpreter { ..ann, seat: english }]).people[0].seat == english
-  expect plan_with([Interpreter { ..ann, seat: french }]) fails Refusal.does_not_speak("Ann", "FR")
-  expect plan_with([Interpreter { ..ann, seat: german }]) fails Refusal.no_such_booth(_)
-  expect plan_with([Interpreter { ..ann, seat: elsewhere }]) fails Refusal.no_such_booth(_)
+  expect plan_with([Interpreter { ..person, seat: english }]).people[0].seat == english
+  expect plan_with([Interpreter { ..person, seat: french }]) fails Refusal.does_not_speak(
+    "Ann",
+    "FR",
+  )
+  expect plan_with([Interpreter { ..person, seat: german }]) fails Refusal.no_such_booth(_)
+  expect plan_with([Interpreter { ..person, seat: elsewhere }]) fails Refusal.no_such_booth(_)
 }
 
 test "an interpreter speaks something, and lists each language once" {
@@ -77,6 +80,38 @@ test "a swap is made for both people or for neither" {
   expect plan.people.map(person => person.seat) == [english, french, none]
   plan.apply(:swap(0, 2))
   expect plan.people.map(person => person.seat) == [none, french, english]
+}
+
+const ann = Interpreter { name: "Ann", speaks: ["EN"], seat: english }
+const luc = Interpreter { name: "Luc", speaks: ["FR"], seat: french }
+
+test "a person can be edited, but not into a colleague or out of their booth's language" {
+  var plan = plan_with([ann, luc])
+  plan.replace_person(0, Interpreter { ..ann, name: "ANN", understands: ["PL"] })
+  expect plan.people[0].understands == ["PL"]
+  expect plan.replace_person(0, Interpreter { ..ann, name: "luc" }) fails Refusal.name_taken("Luc")
+  expect plan.replace_person(1, Interpreter { ..luc, speaks: ["EN"] }) fails Refusal.does_not_speak(
+    "Luc",
+    "FR",
+  )
+  plan.remove_person(0)
+  expect plan.people == [luc]
+}
+
+test "people follow a meeting that's renamed, and go off duty if their booth closes" {
+  var plan = plan_with([ann, luc])
+  plan.replace_meeting(0, Meeting { ..plenary, name: "Opening", booths: [plenary.booths[0]] })
+  expect plan.people.map(person => person.seat) == [Seat { meeting: "Opening", booth: "EN" }, none]
+}
+
+test "removing a meeting frees its people, and nobody else" {
+  var plan = plan_with([ann, luc])
+  plan.add_meeting(Meeting { ..plenary, name: "Budget" })
+  budget = Seat { meeting: "Budget", booth: "FR" }
+  plan.apply(:move(1, budget))
+  expect plan.replace_meeting(0, Meeting { ..plenary, name: "Budget" }) fails Refusal.name_taken(_)
+  plan.remove_meeting(0)
+  expect plan.people.map(person => person.seat) == [none, budget]
 }
 
 expect ["EN", "PT-BR", "ES-419"].all(code => is_language_code(code))
