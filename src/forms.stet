@@ -1,0 +1,127 @@
+// What the coordinator types to describe a person or a meeting, and how it goes into the plan.
+import unicode
+import ./plan { Booth, Interpreter, Language, Listeners, Meeting, Name, Plan, Seat }
+
+// A new person takes the seat if they speak its language. The numbers are positions in the plan.
+pub type Subject = new_person(Seat?) | person(Size) | new_meeting | meeting(Size) | many_listeners
+
+pub data Field { label: Text, example: Text, value: Text }
+
+pub data Form { subject: Subject, title: Text, fields: List<Field>, mistake: Text? = none }
+
+pub data Mistake { message: Text }
+
+// Returns a form that's filled in with what the plan has now.
+pub fn Form.new(now: Plan, subject: Subject) -> Form {
+  (title, fields): (Text, List<Field>) = match subject {
+    :new_person(seat) => ("Add an interpreter", person_fields("", seat?.booth else "", ""))
+    :person(id) => {
+      person = now.people[id]
+      (
+        "Edit {person.name}",
+        person_fields(person.name, person.speaks.join(" "), person.understands.join(" ")),
+      )
+    }
+    :new_meeting => ("Add a meeting", meeting_fields("", "", ""))
+    :meeting(index) => {
+      meeting = now.meetings[index]
+      booths = meeting.booths.map(booth => "{booth.language} {booth.listeners}").join(", ")
+      ("Edit {meeting.name}", meeting_fields(meeting.name, meeting.spoken.join(" "), booths))
+    }
+    :many_listeners => (
+      "Set how many listeners earn a !!",
+      [Field { label: "Listeners", example: "100", value: "{now.many_listeners}" }],
+    )
+  }
+
+  Form { subject, title, fields }
+}
+
+fn person_fields(name: Str, speaks: Str, understands: Str) -> List<Field> {
+  [
+    Field { label: "Name", example: "Alice Hart", value: name },
+    Field { label: "Speaks", example: "EN", value: speaks },
+    Field { label: "Also understands", example: "FR PL", value: understands },
+  ]
+}
+
+fn meeting_fields(name: Str, spoken: Str, booths: Str) -> List<Field> {
+  [
+    Field { label: "Name", example: "Plenary", value: name },
+    Field { label: "Speeches in", example: "EN FR PL", value: spoken },
+    Field { label: "Booths, listeners", example: "EN 220, FR 90", value: booths },
+  ]
+}
+
+// Returns the plan with what was typed in it.
+pub fn Form.submit(self, now: Plan) -> Plan {
+  var next = copy now
+  @enter_into(edit next) catch plan.Refusal(refusal) { fail Mistake { message: refusal.message() } }
+  next
+}
+
+fn Form.enter_into(self, edit next: Plan) {
+  match @subject {
+    :new_person(offered) => {
+      var person = read_person(@fields)
+      if person.could_move_to(offered) { person.seat = offered }
+      next.add_person(person)
+    }
+    :person(id) =>
+      next.replace_person(id, Interpreter { ..read_person(@fields), seat: next.people[id].seat })
+    :new_meeting => next.add_meeting(read_meeting(@fields))
+    :meeting(index) => next.replace_meeting(index, read_meeting(@fields))
+    :many_listeners => next.many_listeners = read_listeners(@fields[0].value.trim())
+  }
+}
+
+fn read_person(fields: [Field]) -> Interpreter {
+  Interpreter {
+    name: read_name(fields[0].value),
+    speaks: read_languages(fields[1].value),
+    understands: read_languages(fields[2].value),
+  }
+}
+
+fn read_meeting(fields: [Field]) -> Meeting {
+  Meeting {
+    name: read_name(fields[0].value),
+    spoken: read_languages(fields[1].value),
+    booths: read_booths(fields[2].value),
+  }
+}
+
+fn read_name(typed: Str) -> Name {
+  Name.of(unicode.trim(typed))
+    else fail Mistake { message: "Type a name, with no control characters." }
+}
+
+fn read_languages(typed: Str) -> List<Language> {
+  var languages = List<Language>()
+  for word in typed.replace(",", " ").words() { languages.push(read_language(word)) }
+  languages
+}
+
+fn read_language(word: Str) -> Language {
+  Language.of(word.upper_ascii())
+    else fail Mistake { message: "{word} isn't a language code, such as EN or PT-BR." }
+}
+
+fn read_booths(typed: Str) -> List<Booth> {
+  var booths = List<Booth>()
+  for entry in typed.split(',') {
+    if entry.is_blank() { continue }
+    [language, listeners] = entry.words().list() else fail Mistake {
+      message: "Write each booth's language and listeners, as in EN 1200, FR 90.",
+    }
+
+    booths.push(Booth { language: read_language(language), listeners: read_listeners(listeners) })
+  }
+
+  booths
+}
+
+fn read_listeners(word: Str) -> Listeners {
+  if word.to_int() is some(number) and Listeners.of(number) is some(listeners) { return listeners }
+  fail Mistake { message: "Listeners have to be a whole number, from 1 to a billion." }
+}
