@@ -3,6 +3,7 @@
 import ./board { Board }
 import ./choices
 import ./effect { Effect }
+import ./forms { Form, Subject }
 import ./plan { Plan, Seat }
 import ./suggest
 
@@ -13,7 +14,7 @@ pub type Row = booth(Size) | member(booth: Size, at: Size) | off_duty_heading | 
 // Changes to pick one of.
 pub data Menu { title: Text, effects: List<Effect>, if_empty: Text }
 
-pub type Dialog = menu(Frozen<Menu>)
+pub type Dialog = menu(Frozen<Menu>) | form(Form) | help
 
 // A message about what the last key did.
 pub data Notice { text: Text, is_warning: Bool = false }
@@ -74,6 +75,17 @@ pub fn App.person_in(self, row: Row) -> Size? {
   }
 }
 
+// The booth that a row belongs to.
+fn App.seat_of(self, row: Row) -> Seat? {
+  match row {
+    :booth(lane) | :member(lane, _) => {
+      shown = @board.plan.meetings[@meeting]
+      Seat { meeting: shown.name, booth: shown.booths[lane].language }
+    }
+    :off_duty_heading | :off_duty(_) => none
+  }
+}
+
 fn App.column_count(self) -> Size {
   if @board.plan.meetings.get(@meeting) is some(shown) { shown.spoken.size } else { 0 }
 }
@@ -97,6 +109,8 @@ pub fn App.step_meeting(edit self, step: Int) {
 
 pub fn App.close_dialog(edit self) { @dialog = none }
 
+pub fn App.open_help(edit self) { @dialog = :help }
+
 fn App.open_menu(edit self, take menu: Menu) { (@dialog, @choice) = (:menu(Frozen.of(menu)), 0) }
 
 // Offers places for the person under the cursor, or people for the booth under it.
@@ -108,9 +122,7 @@ pub fn App.offer_moves(edit self) {
       effects: choices.for_person(@board, id),
       if_empty: "No meeting has a booth for a language that they speak.",
     })
-  } else if row is :booth(lane) {
-    shown = @board.plan.meetings[@meeting]
-    seat = Seat { meeting: shown.name, booth: shown.booths[lane].language }
+  } else if @seat_of(row) is some(seat) {
     @open_menu(Menu {
       title: "Bring someone to {choices.place(seat)}",
       effects: choices.for_booth(@board, seat),
@@ -143,6 +155,55 @@ pub fn App.apply(edit self, chosen: Effect) {
   }
 }
 
+pub fn App.open_form(edit self, subject: Subject) { @dialog = :form(Form(@board.plan, subject)) }
+
+pub fn App.add_person(edit self) { @open_form(:new_person(@seat_of(@selected_row()))) }
+
+// Edits the person under the cursor, or else the meeting.
+pub fn App.edit_selected(edit self) {
+  if @person_in(@selected_row()) is some(id) {
+    @open_form(:person(id))
+  } else if not @board.plan.meetings.is_empty() {
+    @open_form(:meeting(@meeting))
+  }
+}
+
+pub fn App.update_form(edit self, take form: Form) { @dialog = :form(form) }
+
+// A form that has a mistake stays open.
+pub fn App.submit(edit self, form: Form) {
+  next = form.submit(@board.plan) catch mistake {
+    return @update_form(Form { ..form, mistake: mistake.message })
+  }
+
+  if next == @board.plan { return @close_dialog() }
+  @adopt(next, form.title)
+  match form.subject {
+    :new_person(_) => @follow(@board.plan.people.size - 1)
+    :new_meeting => @show_meeting(@board.plan.meetings.size - 1)
+    :person(_) | :meeting(_) | :many_listeners => {}
+  }
+}
+
+pub fn App.remove_person(edit self) {
+  id = @person_in(@selected_row()) else return
+  var next = copy @board.plan
+  next.remove_person(id)
+  @adopt_removal(next, @board.plan.people[id].name)
+}
+
+pub fn App.remove_meeting(edit self) {
+  if @board.plan.meetings.is_empty() { return }
+  var next = copy @board.plan
+  next.remove_meeting(@meeting)
+  @adopt_removal(next, @board.plan.meetings[@meeting].name)
+}
+
+fn App.adopt_removal(edit self, take next: Plan, name: Str) {
+  @adopt(next, "Remove {name}")
+  @notice = Notice { text: "Removed {name} from the plan. Press u to undo that.", is_warning: true }
+}
+
 // Puts the cursor on this person, if they're on the screen.
 fn App.follow(edit self, id: Size) {
   if @rows().find_where(row => @person_in(row) == id) is some(index) { @row = index }
@@ -152,7 +213,7 @@ fn App.follow(edit self, id: Size) {
 fn App.adopt(edit self, take next: Plan, description: Str) {
   @past.push(Step { plan: Frozen.of(@board.plan), meeting: @meeting, description })
   @future.clear()
-  @dialog = none
+  (@dialog, @notice) = (none, none)
   @show_plan(next, @meeting)
 }
 

@@ -4,12 +4,15 @@ import extra/tui { Run, Style }
 import ./app { App, Menu }
 import ./choices
 import ./effect { Effect, Shift }
+import ./forms { Form }
 
 const width = ui.Length.fixed(80)
 
 pub fn show(edit state: App) {
   match copy state.dialog else return {
     :menu(offered) => menu(edit state, offered)
+    :form(typed) => form(edit state, typed)
+    :help => help(edit state)
   }
 }
 
@@ -62,6 +65,75 @@ table shift_style(shift: Shift) -> Style {
   :covered               => Style { color: :green, bold: true }
   :riskier or :relayed   => Style { color: :yellow }
   :safer or :made_direct => Style { color: :green }
+}
+
+fn form(edit state: App, typed: Form) {
+  ui.dialog("form", typed.title, width: width, () => {
+    var draft = copy typed, is_finished = false
+    for index in 0..draft.fields.size {
+      field = typed.fields[index]
+      ui.row(() => {
+        ui.label(field.label, style: Style { bold: ui.has_focus(field.label) }, width: :fixed(19))
+        if ui.text_input(
+          field.label,
+          edit draft.fields[index].value,
+          placeholder: "as in {field.example}",
+        ) {
+          if typed.fields.get(index + 1) is some(next) {
+            ui.focus(next.label)
+          } else {
+            is_finished = true
+          }
+        }
+      })
+    }
+
+    if is_finished {
+      state.submit(draft)
+    } else if draft != typed {
+      state.update_form(Form { ..draft, mistake: none })
+    }
+
+    ui.text(
+      typed.mistake else "Enter goes to the next field, and saves after the last.",
+      style: Style {
+        color: if typed.mistake is none { :usual } else { :red },
+        dim: typed.mistake is none,
+      },
+    )
+    close_on_escape(edit state)
+  })
+}
+
+const keys: List<(Text, Text)> = [
+  ("arrows", "choose a booth or a person, and a language of the speeches"),
+  ("Tab, 1 to 9", "show another meeting"),
+  ("Enter", "move or swap this person, or bring someone to this booth"),
+  ("s", "suggest exchanges that would help this meeting"),
+  ("a, n", "add an interpreter, or a new meeting"),
+  ("e", "edit this person, or on a booth, the meeting and its booths"),
+  ("x, X", "remove this person, or the meeting"),
+  ("!", "set how many listeners earn a !!"),
+  ("u, r", "undo, or redo"),
+  ("w", "save the team sheets"),
+  ("q", "quit. The plan is saved as it changes"),
+]
+
+fn help(edit state: App) {
+  ui.dialog("help", "Help", width: width, () => {
+    ui.text(
+      "Each lane is a booth, and shows how speeches in each language reach its listeners. Below it are its interpreters, with the languages that they understand. A person is marked if some pair of languages would be lost without them."
+    )
+    ui.separator()
+    for (key, meaning) in keys {
+      ui.styled_text([
+        Run { text: key.pad_end(13), style: Style { bold: true } },
+        Run { text: meaning },
+      ])
+    }
+
+    close_on_escape(edit state)
+  })
 }
 
 fn close_on_escape(edit state: App) {

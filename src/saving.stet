@@ -15,7 +15,7 @@ pub fn Saver.new(take known: KnownFile, is_sample: Bool) -> Saver {
 
 // This is part of the view. After a failure the work goes on, and the save is tried again.
 pub fn Saver.attend(edit self, path: Path, edit state: App) {
-  if ui.is_pressed(:char('w'), help: "save sheets") { save_sheets(path, edit state) }
+  if ui.is_pressed(:char('w'), help: "sheets") { save_sheets(path, edit state) }
   if @saved_revision != state.revision and ui.every("save", save_interval) {
     state.save_problem = none
     @save_changes(path, state) catch problem { state.save_problem = problem.message }

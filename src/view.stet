@@ -14,7 +14,7 @@ const notice_time = 6s
 pub fn show(edit state: App) {
   ui.with_size(height: :fixed(1), (width, _) => {
     if state.board.plan.meetings.is_empty() {
-      ui.label("There are no meetings yet.")
+      ui.label("There are no meetings yet. Press n to add one, or a to add an interpreter.")
     } else {
       ui.styled_text(lanes.tabs(state, width), wraps: false)
     }
@@ -33,10 +33,8 @@ pub fn show(edit state: App) {
 
   if state.dialog is none { ui.key_help() } else { ui.label("") }
   cursor_keys(edit state)
-  if ui.is_pressed(:enter, help: "move") { state.offer_moves() }
-  if ui.is_pressed(:char('s'), help: "suggest") { state.offer_suggestions() }
-  if ui.is_pressed(:char('u'), help: "undo") { state.undo() }
-  if ui.is_pressed(:char('r')) { state.redo() }
+  editing_keys(edit state)
+  if ui.is_pressed(:char('?'), help: "help") { state.open_help() }
   if ui.is_pressed(:char('q'), help: "quit") { ui.quit() }
   dialogs.show(edit state)
 }
@@ -81,4 +79,17 @@ fn cursor_keys(edit state: App) {
   for index, digit in "123456789".char_list() {
     if ui.is_pressed(:char(digit)) { state.show_meeting(index) }
   }
+}
+
+fn editing_keys(edit state: App) {
+  if ui.is_pressed(:enter, help: "move") { state.offer_moves() }
+  if ui.is_pressed(:char('s'), help: "suggest") { state.offer_suggestions() }
+  if ui.is_pressed(:char('e'), help: "edit") { state.edit_selected() }
+  if ui.is_pressed(:char('a')) { state.add_person() }
+  if ui.is_pressed(:char('n')) { state.open_form(:new_meeting) }
+  if ui.is_pressed(:char('x')) { state.remove_person() }
+  if ui.is_pressed(:char('X')) { state.remove_meeting() }
+  if ui.is_pressed(:char('!')) { state.open_form(:many_listeners) }
+  if ui.is_pressed(:char('u'), help: "undo") { state.undo() }
+  if ui.is_pressed(:char('r')) { state.redo() }
 }

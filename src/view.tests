@@ -1,3 +1,5 @@
+import ./board { Board }
+import ./model
 import ./plan
 import ./plan_file
 import ./screen { Screen, down, escape }
@@ -55,4 +57,59 @@ test "s suggests exchanges for the meeting that's shown" {
   shown.press("\r")
   expect shown.shows("Done: 1 pair covered")
     and shown.line("Plenary") == "1 Plenary ! 2 Budget 3 Fisheries !"
+}
+
+test "a plan can be typed in from nothing" {
+  var shown = Screen(plan.Plan.new())
+  shown.press("nPress\rpl\ren 120, fr 8\r")
+  expect shown.line("Press") == "1 Press ✗2"
+  shown.press("aAnn\r\rpl\r{down}aLuc\r\ren\r")
+  expect shown.line("Ann") == "!! Ann pl 128 depend" and shown.line("Luc") == "! Luc 8 depend"
+  expect shown.line("FR booth").contains("↳EN!!")
+  shown.press("!\x15129\r")
+  expect shown.line("Ann") == "! Ann pl 128 depend" and shown.shows("129+ listeners")
+}
+
+test "a form with a mistake stays open, and its letters aren't shortcuts" {
+  var shown = Screen()
+  shown.press("{down}e\r\r qux?\r")
+  expect shown.shows("qux? isn't a language code") and not shown.session.has_quit()
+  shown.press("\x7f\r")
+  expect shown.state.dialog is none and shown.shows("understands FR, PL, QUX.")
+}
+
+test "removing a person or a meeting can be undone" {
+  var shown = Screen()
+  shown.press("{down}x")
+  expect shown.shows("Removed Alice Hart") and shown.shows("✗4")
+  shown.press("3XXXX")
+  expect shown.shows("There are no meetings yet")
+  shown.press("uuuu")
+  expect shown.state.board.plan == plan_file.sample()
+}
+
+test "? lists the keys" {
+  var shown = Screen()
+  shown.press("?")
+  expect shown.shows("add an interpreter")
+}
+
+test "no keys spoil the plan or lose the cursor, and undo takes it all back" (
+  seed: u64,
+  steps: List<u8>,
+) {
+  start = model.random_plan(seed)
+  var shown = Screen(start)
+  for step in steps.first_items(40) {
+    events = shown.session.active_events().filter(event => event is not :key(:char('q'), _))
+    shown.session.send_event(events[step % events.size])
+    shown.press("")
+    now = shown.state.board.plan
+    expect plan_file.decode(plan_file.encode(now)) == now and shown.state.board.value == Board(now)
+    expect shown.state.row < shown.state.rows().size
+  }
+
+  shown.press(escape)
+  shown.press("u".repeat(min(steps.size, 40)))
+  expect shown.state.board.plan == start
 }
