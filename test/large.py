@@ -1,0 +1,60 @@
+#!/usr/bin/env python3
+"""Times each command on ten meetings in 24 languages, with 800 interpreters."""
+import json
+import os
+import random
+import time
+
+from terminal import Terminal
+
+LANGUAGES = "BG CS DA DE EL EN ES ET FI FR GA HR HU IT LT LV MT NL PL PT RO SK SL SV".split()
+DOWN = "\x1b[B"
+rng = random.Random(1)
+
+
+def interpreter(number, language, meeting):
+    known = rng.sample(["EN", "FR", "DE"], 1) + rng.sample(LANGUAGES, 3)
+    known = [code for code in dict.fromkeys(known) if code != language]
+    active = rng.randrange(2)
+    person = {
+        "name": f"Person {number}",
+        "speaks": [language] + known[:active],
+        "understands": known[active:],
+    }
+    return person | ({"seat": {"meeting": meeting, "booth": language}} if meeting else {})
+
+
+names = [f"Room {number}" for number in range(1, 11)]
+seats = [(language, name) for name in names for language in LANGUAGES for _ in range(3)]
+seats += [(rng.choice(LANGUAGES), None) for _ in range(80)]
+meetings = [
+    {
+        "name": name,
+        "spoken": LANGUAGES,
+        "booths": [{"language": code, "listeners": rng.randint(5, 90)} for code in LANGUAGES],
+    }
+    for name in names
+]
+os.mkdir("large")
+with open("large/plan.json", "w") as file:
+    people = [interpreter(number, *seat) for number, seat in enumerate(seats)]
+    json.dump({"meetings": meetings, "interpreters": people}, file)
+
+terminal = Terminal("large", columns=200, rows=50)
+for name, keys, expected in [
+    ("start", "", "Person 0"),
+    ("suggest", "s", "Suggestions for Room 1"),
+    ("exchange", "\r", "Done"),
+    ("undo", "u", "Undone"),
+    ("menu of people", "1" + DOWN * 20 + "\r", "Bring someone to Room 1 EN"),
+    ("move", "\r", "Done"),
+    ("menu of places", "\r", "╭ Move Person"),
+    ("sheets", "\rw", "sheets saved"),
+]:
+    start = time.monotonic()
+    terminal.press(keys, expected, seconds=20)
+    print(f"{name}: {time.monotonic() - start:.2f} s")
+terminal.quit()
+
+with open("large/team-sheets.txt", encoding="utf-8") as file:
+    assert file.read().count(" speaks ") == 800
