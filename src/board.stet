@@ -5,7 +5,7 @@ import ./survey { Mark, Survey }
 pub type Board { pub readonly plan: Plan, pub readonly surveys: List<Survey> }
   // What's shown is never left over from an earlier plan.
   claim @surveys.size == @plan.meetings.size
-  claim every index, meeting in @plan.meetings { @surveys[index] == Survey(@plan.people, meeting) }
+  claim every index, meeting in @plan.meetings { @surveys[index].is_right(@plan.people, meeting) }
 
 pub fn Board.new(take current: Plan) -> Board {
   claim result.plan == old current

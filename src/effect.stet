@@ -57,9 +57,18 @@ pub fn Effect.new(now: Board, change: Change) -> Effect {
   people = plan.reseated(now.plan.people, change)
   var effect = Effect { change, shifts: [], cost: Cost {} }
   for index, meeting in now.plan.meetings {
+    invariant effect.change == change
+    invariant if not effect.loses_a_pair() {
+      every done in 0..index {
+        keeps_meeting(now.plan.people, people, now.plan.meetings[done])
+      }
+    }
+
     before = now.surveys[index]
     if coverage.team_of(people, meeting.name) == before.team { continue }
-    effect.compare(index, meeting, before, Survey(people, meeting))
+    after = Survey(people, meeting)
+    effect.compare(index, meeting, before, after)
+    prove if not effect.loses_a_pair() { keeps_meeting(now.plan.people, people, meeting) }
   }
 
   effect
@@ -68,8 +77,26 @@ pub fn Effect.new(now: Board, change: Change) -> Effect {
 pub fn Effect.loses_a_pair(self) -> Bool { @shifts.any(pair => pair.shift is :lost) }
 
 fn Effect.compare(edit self, index: Size, meeting: Meeting, before: Survey, after: Survey) {
+  claim @change == old @change
+  claim if not @loses_a_pair() {
+    not (old self).loses_a_pair() and every lane in 0..meeting.booths.size {
+      opens_no_gap(before, after, lane, meeting.spoken.size)
+    }
+  }
+
   for lane, booth in meeting.booths {
+    invariant if not @loses_a_pair() {
+      not (old self).loses_a_pair()
+        and every done in 0..lane { opens_no_gap(before, after, done, meeting.spoken.size) }
+    }
+
     for column in 0..meeting.spoken.size {
+      invariant if not @loses_a_pair() {
+        not (old self).loses_a_pair()
+          and opens_no_gap(before, after, lane, column)
+          and every done in 0..lane { opens_no_gap(before, after, done, meeting.spoken.size) }
+      }
+
       was = cost_of(before.lanes[lane][column])
       becomes = cost_of(after.lanes[lane][column])
       shift = shift_between(was, becomes) else continue
@@ -78,6 +105,19 @@ fn Effect.compare(edit self, index: Size, meeting: Meeting, before: Survey, afte
       @cost.add(was, -booth.listeners)
     }
   }
+}
+
+// Whether any gap in this many columns of the lane was there before.
+spec fn opens_no_gap(before: Survey, after: Survey, lane: Int, columns: Int) -> Bool {
+  every column in 0..columns {
+    is_gap(before, lane, column) or not is_gap(after, lane, column)
+  }
+}
+
+spec fn is_gap(found: Survey, lane: Int, column: Int) -> Bool {
+  0 <= lane < found.lanes.size
+    and 0 <= column < found.lanes[lane].size
+    and found.lanes[lane][column] is :gap
 }
 
 fn cost_of(link: Link) -> Cost {

@@ -121,6 +121,11 @@ pub fn Plan.add_person(edit self, take person: Interpreter) {
 pub fn Plan.replace_person(edit self, id: Size, take person: Interpreter) {
   require id < @people.size
 
+  claim @meetings == old @meetings and @people.size == old @people.size
+  claim every other, was in old @people {
+    @people[other] == if succeeds and other == id { old person } else { was }
+  }
+
   @check_person(person, replacing: id)
   @people[id] = person
 }

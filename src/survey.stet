@@ -51,20 +51,24 @@ spec fn relies_on(booth: Booth, at: Size, team: [Member], meeting: Meeting) -> B
   }
 }
 
-pub fn Survey.new(people: [Interpreter], meeting: Meeting) -> Survey {
-  claim result.team == coverage.team_of(people, meeting.name)
-  claim result.lanes.size == meeting.booths.size and result.dependents.size == result.team.size
-  claim every row, booth in meeting.booths {
-    result.lanes[row].size == meeting.spoken.size and every column, from in meeting.spoken {
-      describes(result.lanes[row][column], result.team, from, booth.language)
+// Every link follows the rule, and the people who have dependents are just those whose absence
+// would break a pair.
+pub spec fn Survey.is_right(self, people: [Interpreter], meeting: Meeting) -> Bool {
+  @team == coverage.team_of(people, meeting.name)
+    and @lanes.size == meeting.booths.size
+    and @dependents.size == @team.size
+    and every row, booth in meeting.booths {
+      @lanes[row].size == meeting.spoken.size and every column, from in meeting.spoken {
+        describes(@lanes[row][column], @team, from, booth.language)
+      }
     }
-  }
+    and every at in 0..@team.size {
+      (@dependents[at] > 0) == any booth in meeting.booths { relies_on(booth, at, @team, meeting) }
+    }
+}
 
-  // Everyone whose absence would break a pair has dependents, and nobody else has.
-  claim every at in 0..result.team.size {
-    (result.dependents[at] > 0)
-      == any booth in meeting.booths { relies_on(booth, at, result.team, meeting) }
-  }
+pub fn Survey.new(people: [Interpreter], meeting: Meeting) -> Survey {
+  claim result.is_right(people, meeting)
 
   team = coverage.team_of(people, meeting.name)
   lanes =
