@@ -81,6 +81,9 @@ pub fn find_route(team: [Member], from: Str, to: Str, absent: Size? = none) -> R
   claim if result is some(:direct(at)) { interprets(team, at, from, to, absent) }
   claim if result is some(:relay(giver, taker)) { relays(team, giver, taker, from, to, absent) }
 
+  // A relay never asks one person, or one booth, to speak two languages.
+  claim if result is some(:relay(giver, taker)) { team[giver].booth != team[taker].booth }
+
   for at, member in team {
     if absent != at and member.booth == to and member.follows(from) { return :direct(at) }
   }
@@ -116,4 +119,31 @@ pub fn key_members(team: [Member], from: Str, to: Str) -> List<Size> {
   }
 
   on_route.filter(at => find_route(team, from, to, absent: at) is none)
+}
+
+// Someone who isn't a key person can really leave the team, and the pair is still covered.
+pub proof fn others_can_leave(team: [Member], at: Size, from: Str, to: Str) {
+  require at < team.size, is_covered(team, from, to, none), not is_key(team, at, from, to)
+
+  claim is_covered(team[..at] + team[at + 1..], from, to, none)
+
+  rest = team[..at] + team[at + 1..]
+  prove every other in 0..team.size { other == at or team[other] == rest[shifted(other, at)] }
+  prove every other in 0..team.size {
+    if interprets(team, other, from, to, at) {
+      interprets(rest, shifted(other, at), from, to, none)
+    }
+  }
+
+  prove every taker in 0..team.size {
+    every giver in 0..team.size {
+      if relays(team, giver, taker, from, to, at) {
+        relays(rest, shifted(giver, at), shifted(taker, at), from, to, none)
+      }
+    }
+  }
+}
+
+spec fn shifted(position: Int, removed: Int) -> Int {
+  if position > removed { position - 1 } else { position }
 }
