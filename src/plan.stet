@@ -76,7 +76,8 @@ fn is_language_code(text: Str) -> Bool {
 }
 
 fn is_name(text: Str) -> Bool {
-  not unicode.trim(text).is_empty() and text.bytes.all(byte => byte >= ' ' and byte != 0x7f)
+  not unicode.trim(text).is_empty()
+    and not text.char_list().any(char => char < ' ' or char is '\u{7f}'..='\u{9f}')
 }
 
 // Whether a move to this seat would be a change, and one that suits the person's languages.

@@ -116,4 +116,4 @@ test "removing a meeting frees its people, and nobody else" {
 
 expect ["EN", "PT-BR", "ES-419"].all(code => is_language_code(code))
 expect not ["", "en", "12", "E N", "É"].any(code => is_language_code(code))
-expect is_name("李 明") and not ["", " ", "a\nb", "\x1b[2J"].any(name => is_name(name))
+expect is_name("李 明") and not ["", " ", "a\nb", "\x1b[2J", "\u{9b}2J"].any(name => is_name(name))
