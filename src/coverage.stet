@@ -89,10 +89,6 @@ pub fn find_route(team: [Member], from: Str, to: Str, absent: Size? = none) -> R
   }
 
   for taker, listener in team {
-    invariant every earlier in 0..taker {
-      every giver in 0..team.size { not relays(team, giver, earlier, from, to, absent) }
-    }
-
     if absent == taker or listener.booth != to { continue }
     for giver, source in team {
       invariant every earlier in 0..giver { not relays(team, earlier, taker, from, to, absent) }
@@ -126,24 +122,4 @@ pub proof fn others_can_leave(team: [Member], at: Size, from: Str, to: Str) {
   require at < team.size, is_covered(team, from, to, none), not is_key(team, at, from, to)
 
   claim is_covered(team[..at] + team[at + 1..], from, to, none)
-
-  rest = team[..at] + team[at + 1..]
-  prove every other in 0..team.size { other == at or team[other] == rest[shifted(other, at)] }
-  prove every other in 0..team.size {
-    if interprets(team, other, from, to, at) {
-      interprets(rest, shifted(other, at), from, to, none)
-    }
-  }
-
-  prove every taker in 0..team.size {
-    every giver in 0..team.size {
-      if relays(team, giver, taker, from, to, at) {
-        relays(rest, shifted(giver, at), shifted(taker, at), from, to, none)
-      }
-    }
-  }
-}
-
-spec fn shifted(position: Int, removed: Int) -> Int {
-  if position > removed { position - 1 } else { position }
 }

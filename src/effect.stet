@@ -57,7 +57,6 @@ pub fn Effect.new(now: Board, change: Change) -> Effect {
   people = plan.reseated(now.plan.people, change)
   var effect = Effect { change, shifts: [], cost: Cost {} }
   for index, meeting in now.plan.meetings {
-    invariant effect.change == change
     invariant if not effect.loses_a_pair() {
       every done in 0..index {
         keeps_meeting(now.plan.people, people, now.plan.meetings[done])
@@ -85,18 +84,7 @@ fn Effect.compare(edit self, index: Size, meeting: Meeting, before: Survey, afte
   }
 
   for lane, booth in meeting.booths {
-    invariant if not @loses_a_pair() {
-      not (old self).loses_a_pair()
-        and every done in 0..lane { opens_no_gap(before, after, done, meeting.spoken.size) }
-    }
-
     for column in 0..meeting.spoken.size {
-      invariant if not @loses_a_pair() {
-        not (old self).loses_a_pair()
-          and opens_no_gap(before, after, lane, column)
-          and every done in 0..lane { opens_no_gap(before, after, done, meeting.spoken.size) }
-      }
-
       was = cost_of(before.lanes[lane][column])
       becomes = cost_of(after.lanes[lane][column])
       shift = shift_between(was, becomes) else continue
