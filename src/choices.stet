@@ -50,14 +50,13 @@ fn with_place(person: Interpreter) -> Text {
 
 pub fn place(seat: Seat) -> Text { "{seat.meeting} {seat.booth}" }
 
-// Returns a phrase such as "2 pairs covered" for each thing that happens.
+// Returns a phrase for each thing that happens, as in "2 pairs covered" and then "3 safer".
 pub fn counts(outcome: Effect) -> List<(Shift, Text)> {
   var phrases = List<(Shift, Text)>()
   for shift in Shift.all {
     count = outcome.shifts.count(pair => pair.shift == shift)
-    if count > 0 {
-      phrases.push((shift, "{count.with_noun("pair", "pairs")} {shift.label}"))
-    }
+    amount = if phrases.is_empty() { count.with_noun("pair", "pairs") } else { "{count}" }
+    if count > 0 { phrases.push((shift, "{amount} {shift.label}")) }
   }
 
   phrases

@@ -55,7 +55,7 @@ test "s suggests exchanges for the meeting that's shown" {
   shown.press("s")
   expect shown.shows("Suggestions for Plenary") and shown.shows("Plenary, covered: PL→ES")
   shown.press("\r")
-  expect shown.shows("Done: 1 pair covered")
+  expect shown.shows("Done: 1 pair covered, 3 safer.")
     and shown.line("Plenary") == "1 Plenary ! 2 Budget 3 Fisheries !"
 }
 
