@@ -19,3 +19,26 @@
 5. A suggested exchange never takes a covered pair away from any audience, in any meeting.
 6. The saved plan and team sheets say what the screen said, and a failed save never spoils the
    last good one.
+
+## Other rules
+- A meeting's pairs go from each language of its speeches to each of its booths. People who share
+  the speaker's language listen to the floor, so that pair needs nobody.
+- An interpreter also understands every language that they speak.
+- A language is a code of letters, digits and hyphens that begins with a letter. It's kept in
+  capitals, and has to be written that way in plan.json.
+- A booth has from 1 to a billion listeners, so one that's there only to give relay still needs 1.
+- A pair that would fall from direct to relay without someone is still covered, and marks nobody.
+- A booth's listeners count once toward a person's total, however many languages they would lose.
+- If several booths could give a relay, the lane and the sheets name one, and the lines below the
+  lanes list as many as fit.
+- A suggestion is one move or one swap, so a gap that takes two at once to close isn't found. It has
+  to help both the meeting that's shown and the plan as a whole. The best ten are listed.
+- Changes are ranked by gaps, then by key people, and then by relays, with each pair counting once
+  for each listener. A swap isn't suggested if moving just one of the two does as well.
+- The coordinator may make a move that loses pairs. The menu says so in red first.
+- Someone who's added while the cursor is in a lane joins that booth, if they speak its language.
+- The people of a booth or a meeting that's removed go off duty. Undo lasts until the program ends.
+- A folder can be open in one window at a time.
+- If another program changes plan.json while it's open, the file is left alone and the screen says
+  "Not saved". A plan that still can't be saved at the end is printed, and the exit code is 1.
+- The team sheets are saved only by `w`. The screen says when they're behind the plan.
