@@ -21,15 +21,12 @@ fn menu(edit state: App, offered: Menu) {
     if offered.effects.is_empty() {
       ui.text(offered.if_empty)
     } else {
-      height = ui.Length.fixed(2 * min(offered.effects.size, 6))
       state.choice = ui.list(
         "changes",
         offered.effects.size,
         state.choice,
-        height: height,
-        index => {
-          menu_item(state, offered.effects[index], index == state.choice)
-        },
+        height: :at_most(12),
+        index => menu_item(state, offered.effects[index], index == state.choice),
       )
       chosen = offered.effects[state.choice]
       ui.separator()
@@ -47,10 +44,8 @@ fn menu(edit state: App, offered: Menu) {
 }
 
 fn menu_item(state: App, outcome: Effect, is_selected: Bool) {
-  ui.label(choices.describe(state.board.plan, outcome.change), style: Style {
-    reverse: is_selected,
-  })
-
+  description = choices.describe(state.board.plan, outcome.change)
+  ui.text(description, style: Style { reverse: is_selected })
   var runs = choices.counts(outcome)
     .map(((shift, phrase)) => Run { text: "  {phrase}", style: shift_style(shift) })
   if runs.is_empty() {

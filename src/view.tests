@@ -113,3 +113,15 @@ test "no keys spoil the plan or lose the cursor, and undo takes it all back" (
   shown.press("u".repeat(min(steps.size, 40)))
   expect shown.state.board.plan == start
 }
+
+test "long names don't push a move's destination or its effect out of the menu" {
+  var made = plan_file.sample()
+  made.replace_meeting(0, plan.Meeting {
+    ..made.meetings[0],
+    name: "Committee on the Environment, Public Health and Food Safety",
+  })
+
+  var shown = Screen(made)
+  shown.press("{down}\r")
+  expect shown.shows("Budget EN") and shown.shows("3 pairs lost")
+}
