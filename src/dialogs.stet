@@ -89,16 +89,21 @@ fn form(edit state: App, typed: Form) {
       state.update_form(Form { ..draft, mistake: none })
     }
 
-    ui.text(
-      typed.mistake else "Enter goes to the next field, and saves after the last.",
-      style: Style {
-        color: if typed.mistake is none { :usual } else { :red },
-        dim: typed.mistake is none,
-      },
-    )
+    if typed.mistake is some(mistake) {
+      ui.text(mistake, style: Style { color: :red })
+    } else {
+      ui.text("Enter goes to the next field, and saves after the last.", style: Style { dim: true })
+    }
+
     close_on_escape(edit state)
   })
 }
+
+const introduction = """
+  Each lane is a booth, and shows how each language reaches its listeners.
+  Below it are its interpreters, with the languages that they understand.
+  A person is marked if some pair of languages would be lost without them.
+  """
 
 const keys: List<(Text, Text)> = [
   ("arrows", "choose a booth or a person, and a language of the speeches"),
@@ -116,9 +121,7 @@ const keys: List<(Text, Text)> = [
 
 fn help(edit state: App) {
   ui.dialog("help", "Help", width: width, () => {
-    ui.text(
-      "Each lane is a booth, and shows how speeches in each language reach its listeners. Below it are its interpreters, with the languages that they understand. A person is marked if some pair of languages would be lost without them."
-    )
+    ui.text(introduction)
     ui.separator()
     for (key, meaning) in keys {
       ui.styled_text([

@@ -60,11 +60,13 @@ pub fn tabs(state: App, screen_width: Size) -> List<Run> {
   for index, meeting in state.board.plan.meetings {
     found = state.board.surveys[index]
     is_shown = index == state.meeting
-    var tab = [run(" {index + 1} {meeting.name} ", Style { reverse: is_shown, bold: is_shown })]
-      + List<Run>()
+    style = Style { reverse: is_shown, bold: is_shown }
+    var tab: List<Run> = [run(" {index + 1} {meeting.name} ", style)]
     if found.gap_count() > 0 { tab.push(run(" ✗{found.gap_count()}", gap_style)) }
     mark = state.board.mark(found.dependents.max() else 0)
     if mark is not :spare { tab.push(run(" {mark.sign}", mark_style(mark))) }
+
+    // The earlier meetings give way if they'd push this one off the screen.
     if is_shown and index > 0 and tui.row_width(runs) + tui.row_width(tab) >= screen_width {
       runs = [run("…", faint)]
     }
