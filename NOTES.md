@@ -9,11 +9,15 @@
   speaks one language.
 - **How many people fit in a booth, and how many does it need?** The spec gives neither, so any
   number may sit there. Someone who is alone in a booth is marked like any other key person.
+- **When are two names one person?** The spec doesn't say. Here, it's when they read the same: case,
+  extra or unusual spaces, invisible characters and common look-alikes (’ for ', or a Cyrillic С for
+  a C) make no difference. Accents, word breaks and word order do, so "Rene Li", "René Li" and
+  "Li René" are three people. Real namesakes need something added, such as an initial.
 
 ## Rules that must always hold
 1. A pair of languages is shown as covered exactly when the speech reaches that audience directly
    or through one relay. Two relays are a gap.
-2. Nobody is in two meetings at once.
+2. Nobody is in two meetings at once, even under two names that read the same.
 3. Nobody has to produce two languages at once, or a language that they don't speak.
 4. Everyone whose absence would break coverage is marked, and nobody else is.
 5. A suggested exchange never takes a covered pair away from any audience, in any meeting.
@@ -26,6 +30,8 @@
 - An interpreter also understands every language that they speak.
 - A language is a code of letters, digits and hyphens that begins with a letter. It's kept in
   capitals, and has to be written that way in plan.json.
+- Meetings' names are compared as people's are. A plan.json with two names that read the same isn't
+  opened, and the message gives both.
 - A booth has from 1 to a billion listeners, so one that's there only to give relay still needs 1.
 - A pair that would fall from direct to relay without someone is still covered, and marks nobody.
 - A booth's listeners count once toward a person's total, however many languages they would lose.

@@ -36,6 +36,12 @@ test "each mistake is explained" {
     .starts_with("Listeners have")
 }
 
+test "a name that reads like a colleague's can't be typed in" {
+  typed: Str = each("Tom  Reed", "Tom\u{a0}Reed", "Tom Reed\u{200b}")
+  expect mistake_in(each(Subject.new_person(none), :person(0)), [typed, "EN", ""])
+    == "The name Tom Reed is already taken."
+}
+
 test "a form that's submitted as it opened changes nothing" (seed: u64) {
   made = model.random_plan(seed)
   for id in 0..made.people.size { expect Form(made, :person(id)).submit(made) == made }

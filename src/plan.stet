@@ -1,6 +1,7 @@
 // The meetings of one sitting, the interpreters, and who sits where. All of a plan's meetings run
 // at the same time.
 import unicode
+import ./names
 
 // A code such as EN, YUE or PT-BR.
 pub type Language = Text where is_language_code(it), "must be a code in capitals, such as EN"
@@ -36,13 +37,21 @@ pub type Plan {
   pub readonly people: List<Interpreter> = [],
   // Someone on whom this many listeners depend gets the stronger mark.
   pub many_listeners: Listeners = usual_many_listeners,
+  // The key of each person's name. Without these, loading would work one out for every two people.
+  name_keys: List<Text> = [],
 }
-  // Nobody is listed twice, which would give them a second seat.
+  claim @name_keys.size == @people.size
+  claim every id, person in @people { @name_keys[id] == names.key(person.name) }
+  // Nobody is listed twice, even under another spelling, which would give them a second seat.
   claim every i in 0..@people.size {
-    every j in 0..@people.size { i == j or @people[i].name != @people[j].name }
+    every j in 0..@people.size {
+      i == j or names.key(@people[i].name) != names.key(@people[j].name)
+    }
   }
   claim every i in 0..@meetings.size {
-    every j in 0..@meetings.size { i == j or @meetings[i].name != @meetings[j].name }
+    every j in 0..@meetings.size {
+      i == j or names.key(@meetings[i].name) != names.key(@meetings[j].name)
+    }
   }
   // Everyone on duty is in a booth that exists, and speaks its language.
   claim every person in @people {
@@ -116,6 +125,7 @@ pub fn Plan.add_person(edit self, take person: Interpreter) {
   claim @meetings == old @meetings
 
   @check_person(person, replacing: none)
+  @name_keys.push(names.key(person.name))
   @people.push(person)
 }
 
@@ -128,12 +138,14 @@ pub fn Plan.replace_person(edit self, id: Size, take person: Interpreter) {
   }
 
   @check_person(person, replacing: id)
+  @name_keys[id] = names.key(person.name)
   @people[id] = person
 }
 
 pub fn Plan.remove_person(edit self, id: Size) {
   require id < @people.size
 
+  _ = @name_keys.remove(id)
   _ = @people.remove(id)
 }
 
@@ -233,10 +245,9 @@ spec fn seat_after(people: [Interpreter], change: Change, id: Size) -> Seat? {
 }
 
 fn Plan.check_meeting(self, meeting: Meeting, replacing: Size?) {
+  key = names.key(meeting.name)
   for index, other in @meetings {
-    if replacing != index and is_same_name(other.name, meeting.name) {
-      fail Refusal.name_taken(other.name)
-    }
+    if replacing != index and names.key(other.name) == key { fail Refusal.name_taken(other.name) }
   }
 
   check_no_repeats(meeting.spoken)
@@ -244,10 +255,9 @@ fn Plan.check_meeting(self, meeting: Meeting, replacing: Size?) {
 }
 
 fn Plan.check_person(self, person: Interpreter, replacing: Size?) {
+  key = names.key(person.name)
   for id, other in @people {
-    if replacing != id and is_same_name(other.name, person.name) {
-      fail Refusal.name_taken(other.name)
-    }
+    if replacing != id and @name_keys[id] == key { fail Refusal.name_taken(other.name) }
   }
 
   if person.speaks.is_empty() { fail Refusal.speaks_nothing(person.name) }
@@ -260,9 +270,6 @@ fn Plan.check_seat(self, person: Interpreter, wanted: Seat?) {
   if not has_seat(@meetings, seat) { fail Refusal.no_such_booth(seat) }
   if not person.speaks.has(seat.booth) { fail Refusal.does_not_speak(person.name, seat.booth) }
 }
-
-// "ann" and "Ann " are one person, who mustn't get a seat under each spelling.
-fn is_same_name(a: Str, b: Str) -> Bool { a == b or unicode.name_key(a) == unicode.name_key(b) }
 
 fn check_no_repeats(languages: [Language]) {
   for index, language in languages {

@@ -26,6 +26,25 @@ test "nobody is listed twice, however their name is spelled" {
   expect plan.people.size == 1
 }
 
+test "someone who's seated can't join another meeting under a name that reads the same" {
+  var plan = plan_with([Interpreter { ..ann, name: "Ann Lee" }, luc])
+  plan.add_meeting(Meeting { ..plenary, name: "Budget" })
+  name: Name = each("Ann  Lee", "Ann\u{a0}Lee", "Ann Lee\u{200b}")
+  double = Interpreter { ..ann, name, seat: Seat { meeting: "Budget", booth: "EN" } }
+  expect plan.add_person(double) fails Refusal.name_taken("Ann Lee")
+  expect plan.replace_person(1, double) fails Refusal.name_taken("Ann Lee")
+}
+
+test "a name is free again once its owner is renamed or removed" {
+  var plan = plan_with([ann, luc])
+  plan.replace_person(0, Interpreter { ..ann, name: "Anne" })
+  plan.add_person(ann)
+  plan.remove_person(1)
+  plan.add_person(luc)
+  expect plan.people.map(person => person.name) == ["Anne", "Ann", "Luc"]
+  expect plan.add_person(Interpreter { ..ann, name: "ANNE" }) fails Refusal.name_taken("Anne")
+}
+
 test "a seat has to exist, and be in a language that the person speaks" {
   person = Interpreter { name: "Ann", speaks: ["EN", "DE"], understands: ["FR"] }
   german = Seat { meeting: "Plenary", booth: "DE" }

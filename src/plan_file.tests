@@ -25,6 +25,12 @@ test "a file can't put one person in two places" {
   expect refusal_after(`"name": "Nora Quinn"`, second_seat).contains("seat")
 }
 
+test "a file can't list a person or a meeting again under a name that reads the same" {
+  person: Str = each("Alice  Hart", "Alice\u{a0}Hart", "Alice Hart\u{200b}")
+  expect refusal_after("Nora Quinn", person) == "{person}: The name Alice Hart is already taken."
+  expect refusal_after("Budget", "Plenary\u{200b}").ends_with("The name Plenary is already taken.")
+}
+
 test "a file can't seat someone in a booth whose language they don't speak" {
   expect refusal_after(`"booth": "PT"`, `"booth": "ES"`)
     == "Rui Costa: Rui Costa can't be in the ES booth without speaking it."

@@ -1,0 +1,60 @@
+// Tells whether two names read the same. One person mustn't get a seat under each way of typing
+// their name.
+import unicode
+
+// Each entry has a character, and then the others that are taken for it, in lower case. Most are
+// Cyrillic and Greek letters whose capitals have the shape of a Latin one.
+const look_alikes: List<Text> = [
+  "'\u{2018}\u{2019}\u{2bc}",
+  "-\u{2010}\u{2012}\u{2013}\u{2014}\u{2212}",
+  "a\u{430}\u{3b1}",
+  "b\u{432}\u{3b2}",
+  "c\u{441}",
+  "e\u{435}\u{3b5}",
+  "h\u{43d}\u{3b7}",
+  "i\u{456}\u{3b9}\u{131}",
+  "j\u{458}",
+  "k\u{43a}\u{3ba}",
+  "m\u{43c}\u{3bc}",
+  "n\u{3bd}",
+  "o\u{43e}\u{3bf}",
+  "p\u{440}\u{3c1}",
+  "s\u{455}",
+  "t\u{442}\u{3c4}",
+  "x\u{445}\u{3c7}",
+  "y\u{443}\u{3c5}",
+  "z\u{3b6}",
+]
+
+// Returns what's left of a name without its case, its extra spaces, its invisible characters and
+// the choice among characters that look alike. Accents count, and so does where the words break.
+pub fn key(name: Str) -> Text {
+  // Invisible characters go first, since one could keep two accents from being put in order.
+  var visible = ""
+  for char in name.chars {
+    if is_blank(char) {
+      visible.push(' ')
+    } else if not unicode.is_default_ignorable(char) {
+      visible.push_char(char)
+    }
+  }
+
+  var plain = ""
+  for char in unicode.nfkd(unicode.fold_full(unicode.nfkd(visible))).chars {
+    plain.push_char(usual_form(char))
+  }
+
+  // The capital of a Turkish i has a dot, which it keeps as an accent when it's folded.
+  plain.replace("i\u{307}", "i").words().list().join(" ")
+}
+
+// The Hangul fillers and the empty Braille cell aren't whitespace, but are drawn as a space.
+fn is_blank(char: Char) -> Bool {
+  char.is_space() or char is '\u{115f}' | '\u{3164}' | '\u{ffa0}' | '\u{2800}'
+}
+
+fn usual_form(char: Char) -> Char {
+  if Int(char) < 128 { return char }
+  alike = look_alikes.first_where(entry => entry.chars.any(other => other == char)) else return char
+  Char(alike[0])
+}

@@ -1,0 +1,57 @@
+test "spaces and invisible characters don't make a new name" {
+  typed: Str = each(
+    "Ann  Lee",
+    "Ann\u{a0}Lee",
+    "Ann Lee\u{200b}",
+    "\u{feff}Ann \u{200d} Lee\u{3000}",
+    "A\u{ad}nn\u{202f}Lee\u{200e}",
+    "Ann\u{3164}Lee\u{2800}",
+  )
+  expect key(typed) == key("Ann Lee")
+}
+
+test "nor does case, or a character that looks like another" {
+  (a, b): (Str, Str) = each(
+    ("Zoë", "ZOE\u{308}"),
+    ("Strauß", "STRAUSS"),
+    ("Işık", "IŞIK"),
+    ("İpek", "ipek"),
+    ("Οδυσσεύς", "ΟΔΥΣΣΕΎΣ"),
+    ("Sofia", "So\u{fb01}a"),
+    ("Ann", "\u{ff21}nn"),
+    ("O'Neil", "O\u{2019}Neil"),
+    ("Jean-Luc", "Jean\u{2011}Luc"),
+    ("Claire", "\u{421}laire"),
+    ("Le\u{323}\u{302}", "Le\u{302}\u{200b}\u{323}"),
+  )
+  expect key(a) == key(b)
+}
+
+test "names that read differently are kept apart" {
+  different = "Ann Lee,Ann Le,Lee Ann,Ann-Lee,Ann Lee 2,Li Na,Lina,Rene,René,Renè,Anna,Анна,Άννα,李明,李朋".split(
+    ','
+  ).list()
+  expect Set.of(different.map(name => key(name))).size == different.size
+}
+
+test "no character that takes up no room, other than an accent, makes a new name" {
+  for code in range_of("Default_Ignorable_Code_Point") + range_of("White_Space") {
+    char = Char.of(u32(code)) else continue
+    expect key("{char}Ann {char}Lee{char}") == "ann lee"
+  }
+}
+
+fn range_of(property: Str) -> List<Int> {
+  var codes = List<Int>()
+  for ends in (unicode.property_ranges(property) else panic("not a property")).chunks(2) {
+    for code in ends[0]..=ends[1] { codes.push(code) }
+  }
+
+  codes
+}
+
+test "any name keeps its key when it's padded, or put in capitals or another form" (name: Text) {
+  expect key(" {name.replace(" ", "\u{a0} ")}\u{200b}") == key(name)
+  expect key(unicode.nfd(name)) == key(name) and key(unicode.nfc(name)) == key(name)
+  expect key(unicode.upper(unicode.nfd(name))) == key(name)
+}
