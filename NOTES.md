@@ -32,6 +32,8 @@
   capitals, and has to be written that way in plan.json.
 - Meetings' names are compared as people's are. A plan.json with two names that read the same isn't
   opened, and the message gives both.
+- A name that's invisible, breaks its line or overrides the text's direction is refused, whether it's
+  typed or in plan.json.
 - A booth has from 1 to a billion listeners, so one that's there only to give relay still needs 1.
 - A pair that would fall from direct to relay without someone is still covered, and marks nobody.
 - A booth's listeners count once toward a person's total, however many languages they would lose.

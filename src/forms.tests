@@ -27,6 +27,7 @@ test "a new person takes the offered seat only if they speak its language" {
 
 test "each mistake is explained" {
   expect mistake_in(:new_person(none), [" ", "EN"]).starts_with("Type a name")
+  expect mistake_in(:new_person(none), ["\u{200b}", "EN"]).starts_with("A name can't be invisible")
   expect mistake_in(:new_person(none), ["Ola", "español"]).starts_with("español isn't a language")
   expect mistake_in(:new_person(none), ["tom reed", "EN"]) == "The name Tom Reed is already taken."
   expect mistake_in(:person(0), ["Alice", "DE"]).contains("can't be in the EN booth")

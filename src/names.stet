@@ -48,6 +48,13 @@ pub fn key(name: Str) -> Text {
   plain.replace("i\u{307}", "i").words().list().join(" ")
 }
 
+// Whether a name shows, on one line, in the order in which it's stored. After an override of the
+// text's direction, "eeL nnA" would read as "Ann Lee" and have another key.
+pub fn is_readable(name: Str) -> Bool {
+  not key(name).is_empty()
+    and not name.chars.any(char => char is '\u{2028}' | '\u{2029}' | '\u{202d}' | '\u{202e}')
+}
+
 // The Hangul fillers and the empty Braille cell aren't whitespace, but are drawn as a space.
 fn is_blank(char: Char) -> Bool {
   char.is_space() or char is '\u{115f}' | '\u{3164}' | '\u{ffa0}' | '\u{2800}'

@@ -55,3 +55,6 @@ test "any name keeps its key when it's padded, or put in capitals or another for
   expect key(unicode.nfd(name)) == key(name) and key(unicode.nfc(name)) == key(name)
   expect key(unicode.upper(unicode.nfd(name))) == key(name)
 }
+
+// Persian needs the non-joiner, and a name that's pasted often comes with a direction mark.
+expect is_readable("علی\u{200c}رضا\u{200f}") and is_readable("\u{202a}Ann Lee\u{202c}")

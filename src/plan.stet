@@ -64,6 +64,7 @@ pub type Change = move(Size, Seat?) | swap(Size, Size)
 // Why a plan can't be changed in some way.
 pub type Refusal =
   | name_taken(Name)
+  | unreadable_name
   | repeated_language(Language)
   | speaks_nothing(Name)
   | does_not_speak(Name, Language)
@@ -72,6 +73,8 @@ pub type Refusal =
 pub fn Refusal.message(self) -> Text {
   match self {
     :name_taken(name) => "The name {name} is already taken."
+    :unreadable_name =>
+      "A name can't be invisible, break its line or override the text's direction."
     :repeated_language(language) => "{language} is listed twice."
     :speaks_nothing(name) => "{name} has to speak at least one language."
     :does_not_speak(name, language) =>
@@ -245,6 +248,7 @@ spec fn seat_after(people: [Interpreter], change: Change, id: Size) -> Seat? {
 }
 
 fn Plan.check_meeting(self, meeting: Meeting, replacing: Size?) {
+  if not names.is_readable(meeting.name) { fail Refusal.unreadable_name }
   key = names.key(meeting.name)
   for index, other in @meetings {
     if replacing != index and names.key(other.name) == key { fail Refusal.name_taken(other.name) }
@@ -255,6 +259,7 @@ fn Plan.check_meeting(self, meeting: Meeting, replacing: Size?) {
 }
 
 fn Plan.check_person(self, person: Interpreter, replacing: Size?) {
+  if not names.is_readable(person.name) { fail Refusal.unreadable_name }
   key = names.key(person.name)
   for id, other in @people {
     if replacing != id and @name_keys[id] == key { fail Refusal.name_taken(other.name) }

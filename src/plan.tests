@@ -35,6 +35,13 @@ test "someone who's seated can't join another meeting under a name that reads th
   expect plan.replace_person(1, double) fails Refusal.name_taken("Ann Lee")
 }
 
+test "a name can't be invisible, run backward or break a line of the sheets" {
+  var plan = plan_with([])
+  name: Name = each("\u{200b}", " \u{feff}\u{3164}", "\u{202e}eeL nnA", "Ann\u{2028}Lee")
+  expect plan.add_person(Interpreter { ..ann, name }) fails Refusal.unreadable_name
+  expect plan.add_meeting(Meeting { ..plenary, name }) fails Refusal.unreadable_name
+}
+
 test "a name is free again once its owner is renamed or removed" {
   var plan = plan_with([ann, luc])
   plan.replace_person(0, Interpreter { ..ann, name: "Anne" })

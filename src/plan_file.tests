@@ -1,4 +1,5 @@
 import ./model
+import ./names
 
 // Returns why the sample is refused after this edit.
 fn refusal_after(before: Str, after: Str) -> Text {
@@ -12,10 +13,15 @@ test "a plan reads back as it was saved" (seed: u64, many_listeners: Listeners) 
   expect decode(encode(made)) == made
 }
 
-test "any name reads back" (name: plan.Name) {
+test "any name reads back, unless the plan refuses it as unreadable" (name: plan.Name) {
   var made = Plan.new()
-  made.add_person(Interpreter { name, speaks: ["EN"] })
-  expect decode(encode(made)) == made
+  person = Interpreter { name, speaks: ["EN"] }
+  if names.is_readable(name) {
+    made.add_person(person)
+    expect decode(encode(made)) == made
+  } else {
+    expect made.add_person(person) fails plan.Refusal.unreadable_name
+  }
 }
 
 test "a file can't put one person in two places" {
