@@ -117,7 +117,7 @@ pub fn Plan.new() -> Plan { Plan {} }
 
 pub fn Plan.add_meeting(edit self, take meeting: Meeting) {
   claim @meetings == if succeeds { old @meetings + [old meeting] } else { old @meetings }
-  claim @people == old @people
+  claim @people == old @people and @many_listeners == old @many_listeners
 
   @check_meeting(meeting, replacing: none)
   @meetings.push(meeting)
@@ -125,7 +125,7 @@ pub fn Plan.add_meeting(edit self, take meeting: Meeting) {
 
 pub fn Plan.add_person(edit self, take person: Interpreter) {
   claim @people == if succeeds { old @people + [old person] } else { old @people }
-  claim @meetings == old @meetings
+  claim @meetings == old @meetings and @many_listeners == old @many_listeners
 
   @check_person(person, replacing: none)
   @name_keys.push(names.key(person.name))
@@ -135,7 +135,8 @@ pub fn Plan.add_person(edit self, take person: Interpreter) {
 pub fn Plan.replace_person(edit self, id: Size, take person: Interpreter) {
   require id < @people.size
 
-  claim @meetings == old @meetings and @people.size == old @people.size
+  claim @meetings == old @meetings and @many_listeners == old @many_listeners
+  claim @people.size == old @people.size
   claim every other, was in old @people {
     @people[other] == if succeeds and other == id { old person } else { was }
   }
@@ -148,6 +149,9 @@ pub fn Plan.replace_person(edit self, id: Size, take person: Interpreter) {
 pub fn Plan.remove_person(edit self, id: Size) {
   require id < @people.size
 
+  claim @people == (old @people).without(id)
+  claim @meetings == old @meetings and @many_listeners == old @many_listeners
+
   _ = @name_keys.remove(id)
   _ = @people.remove(id)
 }
@@ -156,9 +160,38 @@ pub fn Plan.remove_person(edit self, id: Size) {
 pub fn Plan.replace_meeting(edit self, index: Size, take meeting: Meeting) {
   require index < @meetings.size
 
+  claim if fails { self == old self }
+  claim if succeeds {
+    @meetings == (old @meetings).with_item_at(index, old meeting)
+  }
+
+  claim @people.size == old @people.size and @many_listeners == old @many_listeners
+  claim if succeeds {
+    every id, was in old @people {
+      is_carried_over(was, @people[id], (old @meetings)[index].name, old meeting)
+    }
+  }
+
   @check_meeting(meeting, replacing: index)
   @people = @people.map(person => carried_over(person, @meetings[index].name, meeting))
   @meetings[index] = meeting
+}
+
+// Only a seat in the edited meeting changes, and never to another booth.
+spec fn is_carried_over(
+  was: Interpreter,
+  now: Interpreter,
+  old_name: Str,
+  edited: Meeting,
+) -> Bool {
+  if was.seat is some(before) and before.meeting == old_name {
+    now == Interpreter { ..was, seat: now.seat } and match now.seat {
+      some(seat) => seat.meeting == edited.name and seat.booth == before.booth
+      none => every booth in edited.booths { booth.language != before.booth }
+    }
+  } else {
+    now == was
+  }
 }
 
 fn carried_over(person: Interpreter, old_name: Str, meeting: Meeting) -> Interpreter {
@@ -171,6 +204,17 @@ fn carried_over(person: Interpreter, old_name: Str, meeting: Meeting) -> Interpr
 // The meeting's people go off duty.
 pub fn Plan.remove_meeting(edit self, index: Size) {
   require index < @meetings.size
+
+  claim @meetings == (old @meetings).without(index)
+  claim @people.size == old @people.size and @many_listeners == old @many_listeners
+  claim every id, was in old @people {
+    @people[id]
+      == if was.seat is some(seat) and seat.meeting == (old @meetings)[index].name {
+        Interpreter { ..was, seat: none }
+      } else {
+        was
+      }
+  }
 
   name = copy @meetings[index].name
   @people = @people.map(person => if person.is_in(name) {
@@ -187,7 +231,7 @@ pub fn Plan.apply(edit self, change: Change) {
 
   claim succeeds == (old self).allows(change)
   claim @people == if succeeds { reseated(old @people, change) } else { old @people }
-  claim @meetings == old @meetings
+  claim @meetings == old @meetings and @many_listeners == old @many_listeners
 
   match change {
     :move(id, seat) => @check_seat(@people[id], seat)

@@ -1,4 +1,5 @@
 import ./board { Board }
+import ./choices
 import ./model
 import ./plan
 import ./plan_file
@@ -124,4 +125,44 @@ test "long names don't push a move's destination or its effect out of the menu" 
   var shown = Screen(made)
   shown.press("{down}\r")
   expect shown.shows("Budget EN") and shown.shows("3 pairs lost")
+}
+
+test "x removes the person under the cursor, and nobody else" (seed: u64, steps: u8) {
+  start = model.random_plan(seed)
+  var shown = Screen(start, (100, 40))
+  shown.press("\t" + down.repeat(steps % 12))
+  chosen = shown.highlighted().words().map(word => copy word)
+  shown.press("x")
+  now = shown.state.board.plan
+  expect now.people == start.people.filter(person => not chosen.has(person.name))
+  expect now.meetings == start.meetings
+}
+
+test "X removes the meeting that's shown, and frees just its people" (seed: u64, tabs: u8) {
+  start = model.random_plan(seed)
+  var shown = Screen(start)
+  shown.press("\t".repeat(tabs % 3) + "X")
+  removed = "M{tabs % 3 % start.meetings.size}"
+  now = shown.state.board.plan
+  expect now.meetings == start.meetings.filter(meeting => meeting.name != removed)
+  expect now.people == start.people.map(person => plan.Interpreter {
+    ..person,
+    seat: if person.seat?.meeting == removed { none } else { person.seat },
+  })
+}
+
+test "e edits the meeting that's shown, and only the people of a closed booth lose their seats" {
+  start = plan_file.sample()
+  var shown = Screen(start)
+  shown.press("2e\x15Finance\r\r\x15de 12, en 30\r")
+  now = shown.state.board.plan
+  expect now.meetings.map(meeting => meeting.name) == ["Plenary", "Finance", "Fisheries"]
+  expect now.people[..8] == start.people[..8] and now.people[14..] == start.people[14..]
+  seats = now.people[8..14].map(person => if person.seat is some(seat) {
+    choices.place(seat)
+  } else {
+    "off"
+  })
+
+  expect seats == ["Finance EN", "Finance EN", "off", "off", "Finance DE", "Finance DE"]
 }
