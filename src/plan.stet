@@ -53,6 +53,8 @@ pub type Plan {
       i == j or names.key(@meetings[i].name) != names.key(@meetings[j].name)
     }
   }
+  // No audience or language is listed twice, which would count its listeners or its gaps twice.
+  claim every meeting in @meetings { lists_each_language_once(meeting) }
   // Everyone on duty is in a booth that exists, and speaks its language.
   claim every person in @people {
     if person.seat is some(seat) { person.speaks.has(seat.booth) and has_seat(@meetings, seat) }
@@ -116,6 +118,7 @@ fn has_seat(meetings: [Meeting], seat: Seat) -> Bool {
 pub fn Plan.new() -> Plan { Plan {} }
 
 pub fn Plan.add_meeting(edit self, take meeting: Meeting) {
+  claim succeeds == (old self).accepts_meeting(old meeting, none)
   claim @meetings == if succeeds { old @meetings + [old meeting] } else { old @meetings }
   claim @people == old @people and @many_listeners == old @many_listeners
 
@@ -124,6 +127,7 @@ pub fn Plan.add_meeting(edit self, take meeting: Meeting) {
 }
 
 pub fn Plan.add_person(edit self, take person: Interpreter) {
+  claim succeeds == (old self).accepts_person(old person, none)
   claim @people == if succeeds { old @people + [old person] } else { old @people }
   claim @meetings == old @meetings and @many_listeners == old @many_listeners
 
@@ -135,6 +139,7 @@ pub fn Plan.add_person(edit self, take person: Interpreter) {
 pub fn Plan.replace_person(edit self, id: Size, take person: Interpreter) {
   require id < @people.size
 
+  claim succeeds == (old self).accepts_person(old person, id)
   claim @meetings == old @meetings and @many_listeners == old @many_listeners
   claim @people.size == old @people.size
   claim every other, was in old @people {
@@ -160,6 +165,7 @@ pub fn Plan.remove_person(edit self, id: Size) {
 pub fn Plan.replace_meeting(edit self, index: Size, take meeting: Meeting) {
   require index < @meetings.size
 
+  claim succeeds == (old self).accepts_meeting(old meeting, index)
   claim if fails { self == old self }
   claim if succeeds {
     @meetings == (old @meetings).with_item_at(index, old meeting)
@@ -291,7 +297,39 @@ spec fn seat_after(people: [Interpreter], change: Change, id: Size) -> Seat? {
   }
 }
 
+spec fn has_no_repeats(languages: [Language]) -> Bool {
+  every i in 0..languages.size {
+    every j in 0..i { languages[j] != languages[i] }
+  }
+}
+
+spec fn lists_each_language_once(meeting: Meeting) -> Bool {
+  has_no_repeats(meeting.spoken) and every i in 0..meeting.booths.size {
+    every j in 0..i { meeting.booths[j].language != meeting.booths[i].language }
+  }
+}
+
+spec fn Plan.accepts_meeting(self, meeting: Meeting, replacing: Size?) -> Bool {
+  names.is_readable(meeting.name)
+    and lists_each_language_once(meeting)
+    and every index, other in @meetings {
+      replacing == index or names.key(other.name) != names.key(meeting.name)
+    }
+}
+
+spec fn Plan.accepts_person(self, person: Interpreter, replacing: Size?) -> Bool {
+  names.is_readable(person.name)
+    and person.speaks.size > 0
+    and has_no_repeats(person.speaks + person.understands)
+    and @can_seat(person, person.seat)
+    and every id, other in @people {
+      replacing == id or names.key(other.name) != names.key(person.name)
+    }
+}
+
 fn Plan.check_meeting(self, meeting: Meeting, replacing: Size?) {
+  claim succeeds == @accepts_meeting(meeting, replacing)
+
   if not names.is_readable(meeting.name) { fail Refusal.unreadable_name }
   key = names.key(meeting.name)
   for index, other in @meetings {
@@ -303,6 +341,8 @@ fn Plan.check_meeting(self, meeting: Meeting, replacing: Size?) {
 }
 
 fn Plan.check_person(self, person: Interpreter, replacing: Size?) {
+  claim succeeds == @accepts_person(person, replacing)
+
   if not names.is_readable(person.name) { fail Refusal.unreadable_name }
   key = names.key(person.name)
   for id, other in @people {
@@ -321,6 +361,8 @@ fn Plan.check_seat(self, person: Interpreter, wanted: Seat?) {
 }
 
 fn check_no_repeats(languages: [Language]) {
+  claim succeeds == has_no_repeats(languages)
+
   for index, language in languages {
     if languages[..index].has(language) { fail Refusal.repeated_language(language) }
   }

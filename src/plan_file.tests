@@ -13,7 +13,8 @@ test "a plan reads back as it was saved" (seed: u64, many_listeners: Listeners) 
   expect decode(encode(made)) == made
 }
 
-test "any name reads back, unless the plan refuses it as unreadable" (name: plan.Name) {
+test "any name reads back, unless the plan refuses it as unreadable" (drawn: plan.Name) {
+  name: plan.Name = each(drawn, "\u{200b}")
   var made = Plan.new()
   person = Interpreter { name, speaks: ["EN"] }
   if names.is_readable(name) {
