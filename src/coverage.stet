@@ -9,7 +9,7 @@ pub data Member { id: Size, booth: Language, understands: List<Language> }
 pub type Route = direct(Size) | relay(giver: Size, taker: Size)
 
 // Whether the member at this position is at work, is in the booth and understands the language.
-spec fn interprets(team: [Member], at: Int, from: Str, to: Str, absent: Size?) -> Bool {
+pub spec fn interprets(team: [Member], at: Int, from: Str, to: Str, absent: Size?) -> Bool {
   0 <= at < team.size
     and not (absent is some(missing) and missing == at)
     and team[at].booth == to
@@ -20,7 +20,14 @@ pub spec fn is_direct(team: [Member], from: Str, to: Str, absent: Size?) -> Bool
   any at in 0..team.size { interprets(team, at, from, to, absent) }
 }
 
-spec fn relays(team: [Member], giver: Int, taker: Int, from: Str, to: Str, absent: Size?) -> Bool {
+pub spec fn relays(
+  team: [Member],
+  giver: Int,
+  taker: Int,
+  from: Str,
+  to: Str,
+  absent: Size?,
+) -> Bool {
   0 <= giver < team.size
     and interprets(team, giver, from, team[giver].booth, absent)
     and interprets(team, taker, team[giver].booth, to, absent)
@@ -106,6 +113,9 @@ pub fn find_route(team: [Member], from: Str, to: Str, absent: Size? = none) -> R
 pub fn key_members(team: [Member], from: Str, to: Str) -> List<Size> {
   claim every at in result { at < team.size }
   claim every at in 0..team.size { result.has(at) == is_key(team, at, from, to) }
+  claim every i in 0..result.size {
+    every j in 0..i { result[j] != result[i] }
+  }
 
   // Any one route goes on working without the people who aren't on it, so only those who are on it
   // have to be tried.

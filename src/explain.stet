@@ -1,6 +1,6 @@
 // Puts a route, or what depends on a person, into words.
 import ./board { Board }
-import ./coverage { Member }
+import ./coverage { Member, interprets }
 import ./plan { Interpreter, Language }
 
 // Returns a heading, and then a line for each thing to know about this booth and spoken language.
@@ -71,6 +71,14 @@ pub fn listeners(count: Int) -> Text { count.with_noun("listener", "listeners") 
 
 // The people in the booth `to` who understand `from`.
 pub fn working(team: [Member], from: Str, to: Str) -> List<Member> {
+  claim every one in result {
+    team.has(one) and one.booth == to and one.understands.any(known => known == from)
+  }
+
+  claim every at, one in team {
+    if interprets(team, at, from, to, none) { result.has(one) }
+  }
+
   team.filter(each_one => each_one.booth == to and each_one.follows(from))
 }
 

@@ -1,6 +1,6 @@
 // Every pair of languages in one meeting, and how many listeners depend on each interpreter. The
 // screen, the team sheets and the suggestions all read their answers from here.
-import ./coverage { Member, Route, is_covered, is_direct, is_key }
+import ./coverage { Member, Route, interprets, is_covered, is_direct, is_key, relays }
 import ./plan { Booth, Interpreter, Meeting }
 
 // What one booth's listeners get of the speeches in one language.
@@ -33,6 +33,17 @@ pub fn mark_for(dependents: Int, many_listeners: Int) -> Mark {
 
 pub fn Link.depends_on(self, at: Size) -> Bool { self is :covered(_, keys) and keys.has(at) }
 
+// Whether the people on a route can do their parts. A relay comes from a third language's booth,
+// where the giver understands the speaker, and the taker understands that booth.
+spec fn works(route: Route, team: [Member], from: Str, to: Str) -> Bool {
+  match route {
+    :direct(at) => interprets(team, at, from, to, none)
+    :relay(giver, taker) => relays(team, giver, taker, from, to, none)
+      and team[giver].booth != from
+      and team[giver].booth != to
+  }
+}
+
 spec fn describes(link: Link, team: [Member], from: Str, to: Str) -> Bool {
   match link {
     :floor => from == to
@@ -40,6 +51,8 @@ spec fn describes(link: Link, team: [Member], from: Str, to: Str) -> Bool {
     :covered(route, keys) => from != to
       and is_covered(team, from, to, none)
       and (route is :direct(_)) == is_direct(team, from, to, none)
+      and works(route, team, from, to)
+      and every at in keys { at < team.size }
       and every at in 0..team.size { keys.has(at) == is_key(team, at, from, to) }
   }
 }
