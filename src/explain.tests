@@ -1,3 +1,4 @@
+import ./model
 import ./plan { Booth, Meeting, Plan }
 import ./plan_file
 
@@ -49,6 +50,26 @@ test "a person's lines say what would be lost without them" {
     "Without them, 370 listeners would lose a language: PL→EN, PL→FR, PL→DE.",
   ]
   expect member(sample(), 0, 1)[1] == "No pair would be lost without them."
+}
+
+test "a pair's lines list everyone who could do it directly, and every relay" (seed: u64) {
+  made = each(model.random_plan(seed), model.busy_plan(seed))
+  shown = Board(made)
+  for index, meeting in made.meetings {
+    for lane, booth in meeting.booths {
+      for column, from in meeting.spoken {
+        if from == booth.language { continue }
+        var expected = model.relays(made.people, meeting, from, booth.language).map(
+          relay => "Via {relay.through}: {relay.givers.join(" or ")}, and then {relay.takers.join(" or ")}."
+        )
+        direct = model.interpreters(made.people, meeting, from, booth.language)
+        if not direct.is_empty() { expected.push("Direct: {direct.join(" or ")}.") }
+        routes = link(shown, index, lane, column)
+          .filter(line => line.starts_with("Via") or line.starts_with("Direct"))
+        expect routes.sorted() == expected.sorted()
+      }
+    }
+  }
 }
 
 expect listeners(1200) == "1,200 listeners"

@@ -75,3 +75,30 @@ test "with the cursor on a key person, the pairs that need them light up" {
   expect shown.highlighted().lines()[1..] == ["●!!", "Alice Hart", "↳EN!!", "↳EN!!"]
   expect shown.shows("Without them, 370 listeners")
 }
+
+// Returns each symbol that a lane could rightly have for this pair.
+fn right_symbols(made: Plan, meeting: Meeting, from: Str, to: Str) -> List<Text> {
+  if from == to { return ["·"] }
+  if not model.interpreters(made.people, meeting, from, to).is_empty() { return ["●"] }
+  relays = model.relays(made.people, meeting, from, to)
+  if relays.is_empty() { ["✗"] } else { relays.map(relay => "↳{relay.through}") }
+}
+
+test "each cell shows a route that works, under the right language" (seed: u64) {
+  made = each(model.random_plan(seed), model.busy_plan(seed))
+
+  // The screen is narrow enough that the columns have to scroll.
+  var shown = Screen(made, (60, 40))
+  for meeting in made.meetings {
+    for from in meeting.spoken {
+      for booth in meeting.booths {
+        symbol = shown.cell(booth.language, from).replace("!", "")
+        expect right_symbols(made, meeting, from, booth.language).has(symbol)
+      }
+
+      shown.press(right)
+    }
+
+    shown.press("\t")
+  }
+}

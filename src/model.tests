@@ -19,7 +19,28 @@ pub fn random_plan(seed: u64) -> Plan {
     made.add_meeting(Meeting { name: "M{number}", spoken, booths })
   }
 
-  for number in 0..rng.below(13) {
+  count = rng.below(13)
+  add_people(edit made, edit rng, edit codes, count)
+  made
+}
+
+// Returns two meetings with fuller booths, where a relay often has a choice of booths, and several
+// people at each end.
+pub fn busy_plan(seed: u64) -> Plan {
+  var rng = random.new(seed), made = Plan.new(), codes = languages("EN FR DE PL PT-BR")
+  for number in 0..2 {
+    rng.shuffle(edit codes)
+    booths = codes[..4].map(language => Booth { language, listeners: 1 + rng.below(150) })
+    rng.shuffle(edit codes)
+    made.add_meeting(Meeting { name: "M{number}", spoken: codes, booths })
+  }
+
+  add_people(edit made, edit rng, edit codes, 24)
+  made
+}
+
+fn add_people(edit made: Plan, edit rng: random.Rng, edit codes: List<Language>, count: Int) {
+  for number in 0..count {
     rng.shuffle(edit codes)
     active = 1 + rng.below(2)
     speaks = copy codes[..active]
@@ -33,8 +54,6 @@ pub fn random_plan(seed: u64) -> Plan {
 
     made.add_person(Interpreter { name: "P{number}", speaks, understands, seat })
   }
-
-  made
 }
 
 pub fn all_seats(made: Plan) -> List<Seat> {
@@ -54,6 +73,27 @@ pub fn booths_following(people: [Interpreter], meeting: Meeting, heard: [Text]) 
   }
 
   booths
+}
+
+// Returns the names of the people in the booth `to` who could work from this language.
+pub fn interpreters(people: [Interpreter], meeting: Meeting, from: Str, to: Str) -> List<Text> {
+  people
+    .filter(person => booths_following([person], meeting, [from]).has(to))
+    .map(person => person.name)
+}
+
+// A booth that could give a relay, with the people who could give it and those who could take it.
+pub data Relay { through: Text, givers: List<Text>, takers: List<Text> }
+
+pub fn relays(people: [Interpreter], meeting: Meeting, from: Str, to: Str) -> List<Relay> {
+  meeting.booths
+    .filter(booth => booth.language != from and booth.language != to)
+    .map(booth => Relay {
+      through: booth.language,
+      givers: interpreters(people, meeting, from, booth.language),
+      takers: interpreters(people, meeting, booth.language, to),
+    })
+    .filter(relay => not relay.givers.is_empty() and not relay.takers.is_empty())
 }
 
 // Gives a speech in each language, and passes it on twice: from the floor, and then from the

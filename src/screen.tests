@@ -41,3 +41,18 @@ pub fn Screen.line(self, text: Str) -> Text {
 pub fn Screen.shows(self, text: Str) -> Bool { @frame.text().contains(text) }
 
 pub fn Screen.highlighted(self) -> Text { ui.highlighted_text(@frame) }
+
+// Returns what's drawn in this booth's lane, right under the heading of this language.
+pub fn Screen.cell(self, booth: Str, language: Str) -> Text {
+  lines = @frame.text().lines().map(line => "{line} ")
+  heading = lines.first_where(line => line.starts_with("Speeches in")) else panic("no heading")
+  lane = lines.first_where(line => line.starts_with("{booth} booth")) else panic("no {booth} lane")
+  (before, some(_)) = heading.cut_text(" {language} ") else panic("no {language} in {heading}")
+  var cell = ""
+  for char in lane.char_list()[before.char_count() + 1..] {
+    if char == '─' { break }
+    cell.push_char(char)
+  }
+
+  cell
+}

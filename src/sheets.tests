@@ -1,4 +1,5 @@
 import ./model
+import ./plan { Booth, Meeting, Plan }
 import ./plan_file
 
 test "a sheet tells each booth whom to listen to, and who can't be spared" {
@@ -39,4 +40,40 @@ test "everyone is on the sheets once, and the marks and gaps are the model's" (s
   }
 
   expect text.count(": NOT COVERED") == gaps
+}
+
+// Returns the lines under a booth's title, on this meeting's sheet.
+fn booth_lines(text: Str, meeting: Meeting, booth: Booth) -> List<Text> {
+  (_, some(sheet)) = text.cut_text("{meeting.name}\n=") else panic("no {meeting.name} in\n{text}")
+  title = "\n{booth.language} booth, for {booth.listeners.with_noun("listener", "listeners")}\n"
+  (_, some(rest)) = sheet.cut_text(title) else panic("no {title} in\n{sheet}")
+  rest.cut_text("\n\n").0.lines().map(line => copy line.trim())
+}
+
+// Returns each thing that a sheet could rightly tell this booth about this language.
+fn right_instructions(made: Plan, meeting: Meeting, from: Str, to: Str) -> List<Text> {
+  if from == to { return ["nothing to interpret"] }
+  direct = model.interpreters(made.people, meeting, from, to)
+  if not direct.is_empty() { return ["direct ({direct.join(" or ")})"] }
+  relays = model.relays(made.people, meeting, from, to)
+  if relays.is_empty() { return ["NOT COVERED"] }
+  relays.map(relay => {
+    (takers, givers) = (relay.takers.join(" or "), relay.givers.join(" or "))
+    "relay ({takers}), listening to the {relay.through} booth ({givers})"
+  })
+}
+
+test "a sheet names a booth that can give each relay, and everyone at both ends" (seed: u64) {
+  made = each(model.random_plan(seed), model.busy_plan(seed))
+  text = render(Board(made))
+  for meeting in made.meetings {
+    for booth in meeting.booths {
+      lines = booth_lines(text, meeting, booth).filter(line => line.starts_with("From "))
+      expect lines.size == meeting.spoken.size
+      for column, from in meeting.spoken {
+        right = right_instructions(made, meeting, from, booth.language)
+        expect right.any(words => lines[column] == "From {from}: {words}")
+      }
+    }
+  }
 }

@@ -48,4 +48,23 @@ test "the random plans have every kind of link" {
   expect links.count(link => link is :covered(_, [])) > 10
 }
 
+test "the busy plans have relays with a choice of booths, and of people at each end" {
+  var choices = List<List<model.Relay>>()
+  for seed in 0..50 {
+    made = model.busy_plan(u64(seed))
+    meeting = made.meetings[0]
+    for booth in meeting.booths {
+      for from in meeting.spoken {
+        if model.interpreters(made.people, meeting, from, booth.language).is_empty() {
+          choices.push(model.relays(made.people, meeting, from, booth.language))
+        }
+      }
+    }
+  }
+
+  expect choices.count(relays => relays.size > 1) > 10
+  expect choices.count(relays => relays is [only] and only.givers.size > 1) > 10
+  expect choices.count(relays => relays is [only] and only.takers.size > 1) > 10
+}
+
 expect [0, 1, 99, 100].map(count => mark_for(count, 100).sign) == ["", "!", "!", "!!"]
