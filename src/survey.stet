@@ -57,6 +57,14 @@ spec fn describes(link: Link, team: [Member], from: Str, to: Str) -> Bool {
   }
 }
 
+spec fn describes_all(lanes: [List<Link>], team: [Member], meeting: Meeting) -> Bool {
+  lanes.size == meeting.booths.size and every row, booth in meeting.booths {
+    lanes[row].size == meeting.spoken.size and every column, from in meeting.spoken {
+      describes(lanes[row][column], team, from, booth.language)
+    }
+  }
+}
+
 // Whether this booth's listeners would lose some language without the member at this position.
 spec fn relies_on(booth: Booth, at: Size, team: [Member], meeting: Meeting) -> Bool {
   any from in meeting.spoken {
@@ -64,16 +72,19 @@ spec fn relies_on(booth: Booth, at: Size, team: [Member], meeting: Meeting) -> B
   }
 }
 
-// Every link follows the rule, and the people who have dependents are just those whose absence
-// would break a pair.
+// How many of these booths' listeners would lose some language without the member at this position.
+pub spec fn listeners_relying(booths: [Booth], at: Size, team: [Member], meeting: Meeting) -> Int {
+  booths.sum(booth => if relies_on(booth, at, team, meeting) { Int(booth.listeners) } else { 0 })
+}
+
+// Every link follows the rule, each person's dependents are counted exactly, and the people who
+// have any are just those whose absence would break a pair.
 pub spec fn Survey.is_right(self, people: [Interpreter], meeting: Meeting) -> Bool {
   @team == coverage.team_of(people, meeting.name)
-    and @lanes.size == meeting.booths.size
+    and describes_all(@lanes, @team, meeting)
     and @dependents.size == @team.size
-    and every row, booth in meeting.booths {
-      @lanes[row].size == meeting.spoken.size and every column, from in meeting.spoken {
-        describes(@lanes[row][column], @team, from, booth.language)
-      }
+    and every at in 0..@team.size {
+      @dependents[at] == listeners_relying(meeting.booths, at, @team, meeting)
     }
     and every at in 0..@team.size {
       (@dependents[at] > 0) == any booth in meeting.booths { relies_on(booth, at, @team, meeting) }
@@ -86,7 +97,7 @@ pub fn Survey.new(people: [Interpreter], meeting: Meeting) -> Survey {
   team = coverage.team_of(people, meeting.name)
   lanes =
     meeting.booths.map(booth => meeting.spoken.map(from => link_for(team, from, booth.language)))
-  dependents = List.filled_by(team.size, at => count_dependents(meeting.booths, lanes, at))
+  dependents = List.filled_by(team.size, at => count_dependents(meeting, team, lanes, at))
   Survey { team, lanes, dependents }
 }
 
@@ -99,16 +110,18 @@ fn link_for(team: [Member], from: Str, to: Str) -> Link {
 }
 
 // An audience counts once, however many languages it would lose.
-fn count_dependents(booths: [Booth], lanes: [List<Link>], at: Size) -> Int {
-  require booths.size == lanes.size
+fn count_dependents(meeting: Meeting, team: [Member], lanes: [List<Link>], at: Size) -> Int {
+  proved require at < team.size and describes_all(lanes, team, meeting)
 
-  claim (result > 0) == any lane in lanes {
-    any link in lane { link.depends_on(at) }
-  }
+  claim result == listeners_relying(meeting.booths, at, team, meeting)
+  claim (result > 0) == any booth in meeting.booths { relies_on(booth, at, team, meeting) }
 
   var total = 0
-  for row, lane in lanes {
-    if lane.any(link => link.depends_on(at)) { total += booths[row].listeners }
+  for row, booth in meeting.booths {
+    invariant total == listeners_relying(meeting.booths[..row], at, team, meeting)
+
+    prove lanes[row].any(link => link.depends_on(at)) == relies_on(booth, at, team, meeting)
+    if lanes[row].any(link => link.depends_on(at)) { total += booth.listeners }
   }
 
   total
