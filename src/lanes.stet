@@ -4,7 +4,7 @@ import extra/term_ui as ui
 import extra/tui { Run, Style }
 import ./app { App, Row }
 import ./plan { Interpreter, Language }
-import ./survey { Link, Mark }
+import ./survey { Mark }
 
 const plain = Style {}
 const faint = Style { dim: true }
@@ -63,7 +63,7 @@ pub fn tabs(state: App, screen_width: Size) -> List<Run> {
     style = Style { reverse: is_shown, bold: is_shown }
     var tab: List<Run> = [run(" {index + 1} {meeting.name} ", style)]
     if found.gap_count() > 0 { tab.push(run(" ✗{found.gap_count()}", gap_style)) }
-    mark = state.board.mark(found.dependents.max() else 0)
+    mark = state.board.meeting_mark(index)
     if mark is not :spare { tab.push(run(" {mark.sign}", mark_style(mark))) }
 
     // The earlier meetings give way if they'd push this one off the screen.
@@ -119,7 +119,7 @@ fn line(state: App, row: Row, is_selected: Bool, columns: Columns) -> List<Run> 
     :member(_, at) => {
       found = state.board.surveys[state.meeting]
       dependents = found.dependents[at]
-      mark = state.board.mark(dependents)
+      mark = state.board.member_mark(state.meeting, at)
       var runs = person_line(
         state.board.plan.people[found.team[at].id],
         mark,
@@ -148,7 +148,7 @@ fn booth_line(state: App, index: Size, is_selected: Bool, columns: Columns) -> L
   title = run("{booth.language} booth", Style { bold: true, reverse: is_selected })
   var runs = filled([title, run(" ")], mark_width + name_width, "─")
   for column in columns.first..columns.first + columns.languages.size {
-    var cell = link_cell(state, links[column])
+    var cell = link_cell(state, index, column)
 
     // With the cursor on a person, the pairs that would be lost without them light up.
     if is_selected and column == state.column
@@ -164,16 +164,16 @@ fn booth_line(state: App, index: Size, is_selected: Bool, columns: Columns) -> L
   runs
 }
 
-fn link_cell(state: App, link: Link) -> List<Run> {
+fn link_cell(state: App, lane: Size, column: Size) -> List<Run> {
   found = state.board.surveys[state.meeting]
-  symbol = match link {
+  symbol = match found.lanes[lane][column] {
     :floor => run("·", faint)
     :gap => run("✗", gap_style)
     :covered(:direct(_), _) => run("●", direct_style)
     :covered(:relay(giver, _), _) => run("↳{found.team[giver].booth}", relay_style)
   }
 
-  mark = state.board.mark(found.dependents_at(link))
+  mark = state.board.pair_mark(state.meeting, lane, column)
   [symbol, run(mark.sign, mark_style(mark))]
 }
 

@@ -55,9 +55,8 @@ fn team_lines(shown: Board, meeting: Size, booth: Str) -> List<Text> {
   for at, member in found.team {
     if member.booth != booth { continue }
     dependents = found.dependents[at]
-    lines.push(
-      "  {shown.mark(dependents).sign.pad_start(2)} {explain.skills(shown.plan.people[member.id])}"
-    )
+    mark = shown.member_mark(meeting, at)
+    lines.push("  {mark.sign.pad_start(2)} {explain.skills(shown.plan.people[member.id])}")
     if dependents > 0 {
       pairs = explain.pairs_depending_on(shown, meeting, at).join(", ")
       lines.push("       Needed by {explain.listeners(dependents)}, for {pairs}.")

@@ -127,10 +127,4 @@ fn count_dependents(meeting: Meeting, team: [Member], lanes: [List<Link>], at: S
   total
 }
 
-// The most listeners who depend on any one of this link's key people.
-pub fn Survey.dependents_at(self, link: Link) -> Int {
-  :covered(_, keys) = link else return 0
-  keys.map(at => @dependents[at]).max() else 0
-}
-
 pub fn Survey.gap_count(self) -> Int { @lanes.sum(lane => lane.count(link => link is :gap)) }
