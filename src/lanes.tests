@@ -102,3 +102,46 @@ test "each cell shows a route that works, under the right language" (seed: u64) 
     shown.press("\t")
   }
 }
+
+test "after ! sets the number, each person, pair and tab has the model's mark" (
+  seed: u64,
+  pick: u8,
+) {
+  made = each(model.random_plan(seed), model.busy_plan(seed))
+  many = model.close_threshold(made, pick)
+  var shown = Screen(made, (100, 45))
+  shown.press("!\x15{many}\r")
+  expect shown.shows("!! for {many}+ listeners")
+  for index, meeting in made.meetings {
+    absences = model.absences(made.people, meeting)
+    for absence in absences {
+      line = shown.person_line(absence.name)
+      expect line.cut_text(absence.name).0.trim() == model.sign([absence], many)
+      expect line.ends_with(" {absence.listeners} depend") == (absence.listeners > 0)
+    }
+
+    for booth in meeting.booths {
+      for from in meeting.spoken {
+        needed = absences.filter(absence => absence.pairs.has((from, booth.language)))
+        expect shown.cell(booth.language, from).count("!") == model.sign(needed, many).size
+      }
+    }
+
+    // A tab has its marks whichever meeting is shown.
+    shown.press("\t")
+    gaps = model.gap_count(made.people, meeting)
+    tab = "{meeting.name} {if gaps > 0 { "✗{gaps}" } else { "" }} {model.sign(absences, many)}"
+    next = if index + 1 < made.meetings.size { "{index + 2} M" } else { "end" }
+    expect "{shown.line("M0")} end".contains("{tab} {next}".words().list().join(" "))
+  }
+}
+
+test "the marks follow the number of listeners as it's changed, and as that's undone" {
+  var shown = Screen()
+  shown.press("!\x15371\r")
+  expect shown.line("Alice").starts_with("! Alice") and shown.cell("DE", "PL") == "↳EN!"
+  shown.press("!\x1560\r")
+  expect shown.line("Jonas").starts_with("!! Jonas") and shown.cell("DE", "PL") == "↳EN!!"
+  shown.press("u")
+  expect shown.line("Jonas").starts_with("! Jonas") and shown.cell("DE", "PL") == "↳EN!"
+}

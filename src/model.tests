@@ -113,6 +113,11 @@ pub fn covered_pairs(people: [Interpreter], meeting: Meeting) -> List<(Text, Tex
   pairs
 }
 
+pub fn gap_count(people: [Interpreter], meeting: Meeting) -> Int {
+  pairs = meeting.booths.sum(booth => meeting.spoken.count(from => from != booth.language))
+  pairs - covered_pairs(people, meeting).size
+}
+
 // Sends this person home, and returns the pairs that are no longer covered.
 pub fn pairs_lost_without(
   people: [Interpreter],
@@ -121,6 +126,38 @@ pub fn pairs_lost_without(
 ) -> List<(Text, Text)> {
   left = covered_pairs(people.filter(person => person.name != name), meeting)
   covered_pairs(people, meeting).filter(pair => not left.has(pair))
+}
+
+// What a meeting would lose without one of its people.
+pub data Absence { name: Text, booth: Text, pairs: List<(Text, Text)>, listeners: Int }
+
+pub fn absences(people: [Interpreter], meeting: Meeting) -> List<Absence> {
+  var found = List<Absence>()
+  for person in people {
+    seat = person.seat else continue
+    if seat.meeting != meeting.name { continue }
+    pairs = pairs_lost_without(people, meeting, person.name)
+    losers = meeting.booths.filter(booth => pairs.any(((_, to)) => to == booth.language))
+    listeners = losers.sum(booth => Int(booth.listeners))
+    found.push(Absence { name: person.name, booth: seat.booth, pairs, listeners })
+  }
+
+  found
+}
+
+// Returns the mark for something that needs all of these people.
+pub fn sign(needed: [Absence], many: Int) -> Text {
+  if needed.any(absence => absence.listeners >= many) { return "!!" }
+  if needed.any(absence => absence.listeners > 0) { "!" } else { "" }
+}
+
+// Returns a number of listeners at which one key person just earns a !!, or just misses it.
+pub fn close_threshold(made: Plan, pick: u8) -> Listeners {
+  counts = made.meetings
+    .flat_map(meeting => absences(made.people, meeting))
+    .filter(absence => absence.listeners > 0)
+    .flat_map(absence => [absence.listeners, absence.listeners + 1])
+  if counts.is_empty() { 1 } else { counts[pick % counts.size] }
 }
 
 // Returns every move and swap that puts people only in booths whose language they speak.

@@ -33,6 +33,10 @@ fn saved_plan() -> Plan {
   plan_file.decode(read_file("summit/plan.json") else panic("there's no plan"))
 }
 
+fn saved_sheets() -> Text {
+  read_file("summit/team-sheets.txt") else panic("there are no sheets")
+}
+
 // The sample after its first suggestion.
 fn improved() -> Plan {
   var made = plan_file.sample()
@@ -127,6 +131,23 @@ test "w saves the sheets, and the screen says when they're behind the plan" with
     first.type_text("q")
     expect first.wait_for_exit(1s) == 0
     press(start(), "", "sheets saved")
+  })
+}
+
+test "a new number of listeners for !! reaches the saved sheets, and the next run" with scenarios {
+  with_sample(() => {
+    first = start()
+    press(first, "w", "sheets saved")
+    expect saved_sheets().contains("!! Alice Hart") and saved_sheets().contains(" ! Jonas Weber")
+    press(first, "!\x15371\r", "sheets not saved")
+    press(first, "w", "sheets saved")
+    expect saved_sheets().contains(" ! Alice Hart") and saved_sheets().contains("371 or more")
+    press(first, "!\x1560\r", "sheets not saved")
+    press(first, "w", "sheets saved")
+    expect saved_sheets().contains("!! Jonas Weber")
+    first.type_text("q")
+    expect first.wait_for_exit(1s) == 0
+    press(start(), "", "!! Jonas Weber")
   })
 }
 

@@ -38,6 +38,12 @@ pub fn Screen.line(self, text: Str) -> Text {
   lines.first_where(line => line.contains(text)) else panic("no {text} in\n{@frame.text()}")
 }
 
+// The same, for a name of one word that may begin a longer name, or end its line.
+pub fn Screen.person_line(self, name: Str) -> Text {
+  line = @frame.text().lines().first_where(line => line.words().has(name)) else panic("no {name}")
+  line.words().list().join(" ")
+}
+
 pub fn Screen.shows(self, text: Str) -> Bool { @frame.text().contains(text) }
 
 pub fn Screen.highlighted(self) -> Text { ui.highlighted_text(@frame) }

@@ -77,3 +77,31 @@ test "a sheet names a booth that can give each relay, and everyone at both ends"
     }
   }
 }
+
+test "a booth's people have the model's marks, listeners and pairs" (seed: u64, pick: u8) {
+  var made = each(model.random_plan(seed), model.busy_plan(seed))
+  made.many_listeners = model.close_threshold(made, pick)
+  text = render(Board(made))
+  expect text.contains("!! means that {made.many_listeners} or more")
+  for meeting in made.meetings {
+    absences = model.absences(made.people, meeting)
+    for booth in meeting.booths {
+      var expected = List<Text>()
+      for absence in absences.filter(one => one.booth == booth.language) {
+        expected.push(copy "{model.sign([absence], made.many_listeners)} {absence.name}".trim())
+        if absence.pairs.is_empty() { continue }
+
+        // The sheets list pairs booth by booth.
+        pairs = absence.pairs
+          .sorted_by(((_, to)) => meeting.booths.find_where(other => other.language == to) else 0)
+          .map(((from, to)) => "{from}→{to}")
+        count = absence.listeners.with_noun("listener", "listeners")
+        expected.push("Needed by {count}, for {pairs.join(", ")}.")
+      }
+
+      if expected.is_empty() { expected.push("Nobody is in this booth.") }
+      team = booth_lines(text, meeting, booth).filter(line => not line.starts_with("From "))
+      expect team.map(line => copy line.cut_text(" speaks ").0) == expected
+    }
+  }
+}
