@@ -1,5 +1,5 @@
 // A plan, together with the survey of each of its meetings.
-import ./coverage { is_key }
+import ./coverage { Member, is_covered, is_key }
 import ./plan { Plan }
 import ./survey { Mark, Survey, listeners_relying }
 
@@ -35,6 +35,34 @@ pub fn Board.member_mark(self, meeting: Size, at: Size) -> Mark {
   claim (result is :key_for_many) == (@relying_on(meeting, at) >= @plan.many_listeners)
 
   @mark(@surveys[meeting].dependents[at])
+}
+
+// Someone is unmarked exactly when their meeting would lose no pair if they were taken off duty.
+// `rest` is the team that would be left.
+pub proof fn only_the_unmarked_can_go_home(now: Board, meeting: Size, at: Size, rest: [Member]) {
+  require meeting < now.surveys.size, at < now.surveys[meeting].team.size
+
+  spec shown = now.plan.meetings[meeting]
+  spec team = now.surveys[meeting].team
+
+  require rest
+    == coverage.team_of(plan.reseated(now.plan.people, :move(team[at].id, none)), shown.name)
+
+  claim (now.member_mark(meeting, at) is :spare) == every booth in shown.booths {
+    every from in shown.spoken {
+      if from != booth.language and is_covered(team, from, booth.language, none) {
+        is_covered(rest, from, booth.language, none)
+      }
+    }
+  }
+
+  prove every booth in shown.booths {
+    every from in shown.spoken {
+      is_covered(rest, from, booth.language, none) == is_covered(team, from, booth.language, at)
+    }
+  } by {
+    coverage.absence_is_going_off_duty(now.plan.people, shown.name, at, from, booth.language)
+  }
 }
 
 // A pair has the strongest mark of the people that it can't do without.

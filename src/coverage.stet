@@ -133,3 +133,36 @@ pub proof fn others_can_leave(team: [Member], at: Size, from: Str, to: Str) {
 
   claim is_covered(team[..at] + team[at + 1..], from, to, none)
 }
+
+// Whether `rest` has everyone in the team but the member at this position.
+spec fn is_team_without(rest: [Member], team: [Member], at: Size) -> Bool {
+  every one in rest {
+    any i in 0..team.size { i != at and team[i] == one }
+  } and every i, one in team { i == at or rest.has(one) }
+}
+
+proof fn absence_is_leaving(rest: [Member], team: [Member], at: Size, from: Str, to: Str) {
+  require is_team_without(rest, team, at)
+
+  claim is_covered(rest, from, to, none) == is_covered(team, from, to, at)
+}
+
+// Leaving out a position in the team, as the search for key people does, is just what happens when
+// that person is taken off duty in the plan.
+pub proof fn absence_is_going_off_duty(
+  people: [Interpreter],
+  meeting: Str,
+  at: Size,
+  from: Str,
+  to: Str,
+) {
+  spec team = team_of(people, meeting)
+
+  require at < team.size
+
+  spec rest = team_of(plan.reseated(people, :move(team[at].id, none)), meeting)
+
+  claim is_covered(rest, from, to, none) == is_covered(team, from, to, at)
+
+  absence_is_leaving(rest, team, at, from, to)
+}
