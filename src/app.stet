@@ -42,6 +42,10 @@ pub type App {
   past: List<Step> = [],
   future: List<Step> = [],
 }
+  // Saving goes by the revision, so an edit that didn't raise it would never be saved.
+  claim every method {
+    @revision > old @revision or @revision == old @revision and @board.plan == old @board.plan
+  }
 
 pub fn App.new(opened: Plan) -> App { App { board: Frozen.of(Board(opened)) } }
 

@@ -46,6 +46,9 @@ pub fn open(folder: Path, wants_sample: Bool) -> (Plan, KnownFile) {
 
 // Replaces the whole file or none of it, and never replaces someone else's edit.
 pub fn save_plan(folder: Path, edit known: KnownFile, current: Plan) {
+  claim if succeeds { io.update returned _ }
+  claim never uses files except [io.update]
+
   bytes = Frozen.of(plan_file.encode(current).into_bytes())
   _ = known.versions.push_unique(bytes)
   io.update(plan_path(folder), wait: 1s, contents => {
@@ -62,6 +65,9 @@ pub fn save_plan(folder: Path, edit known: KnownFile, current: Plan) {
 }
 
 pub fn save_sheets(folder: Path, text: Str) {
+  claim if succeeds { last io.save(_, saved) returned _ and saved == text.bytes }
+  claim never uses files except [io.save]
+
   io.save(sheets_path(folder), text) catch e { fail Problem { message: "{e}" } }
 }
 

@@ -14,6 +14,9 @@ import ./saving { Saver }
 import ./sheets
 import ./view
 
+// Files are written only by calls that replace all of one or none of it.
+claim never uses files except [files.read, io.make_folders, io.lock, io.save, io.update]
+
 // Plans teams of interpreters for meetings that run at the same time.
 data Options {
   folder: cli.File,  // where the plan and the team sheets are kept

@@ -53,3 +53,10 @@ test "--sample never replaces a plan, and a file that isn't a plan is left alone
   expect main() == 1 and Log.lines.any(line => line.contains(reason))
   expect Fs.files["summit/plan.json"] == "shopping list"
 }
+
+test "a plan that can't be read isn't taken for a missing one" {
+  run_as_written()
+  Fs.files["summit/plan.json/notes"] = []
+  Stdin.after(1s, "q")
+  expect main() == 1 and Log.lines.any(line => line.contains("can't read the plan"))
+}

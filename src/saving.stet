@@ -23,12 +23,25 @@ pub fn Saver.attend(edit self, path: Path, edit state: App) {
 }
 
 pub fn Saver.save_changes(edit self, path: Path, state: App) {
+  // A revision counts as saved only once its plan has been.
+  claim @saved_revision == if succeeds { some(state.revision) } else { old @saved_revision }
+  claim if succeeds and old @saved_revision != state.revision {
+    last folder.save_plan(_, _, saved) returned _ and saved == state.board.plan
+  }
+
   if @saved_revision == state.revision { return }
   folder.save_plan(path, edit @known, state.board.plan)
   @saved_revision = state.revision
 }
 
 fn save_sheets(path: Path, edit state: App) {
+  // The sheets count as saved only once those of the plan on the screen have been.
+  claim if state.sheets_revision is some(revision) {
+    revision == state.revision
+      and last folder.save_sheets(_, text) returned _
+      and text == sheets.render(state.board)
+  }
+
   state.sheets_revision = none
   folder.save_sheets(path, sheets.render(state.board)) catch problem {
     state.notice = Notice { text: "The sheets weren't saved: {problem.message}", is_warning: true }

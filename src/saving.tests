@@ -5,6 +5,7 @@ import ./board
 import ./main as program
 import ./plan { Plan }
 import ./plan_file
+import ./screen as offline { down }
 
 fn with_sample(scene: fn()) {
   files = [("summit/plan.json", plan_file.encode(plan_file.sample()).bytes)]
@@ -51,6 +52,31 @@ test "a change is saved within a moment, and so is its undoing" with scenarios {
     expect becomes_true(1s, () => saved_plan() == improved())
     press(process, "u", "Undone")
     expect becomes_true(1s, () => saved_plan() == plan_file.sample())
+  })
+}
+
+test "every kind of edit reaches both files, and outlasts a power cut" with scenarios {
+  keys: Text = each(
+    "{down}\r\r",
+    "aOla\r\rpl\r",
+    "{down}e\r\r de\r",
+    "{down}x",
+    "nPress\rpl\ren 8\r",
+    "e 2\r\r\r",
+    "X",
+    "!0\r",
+    "Xur",
+  )
+  var shown = offline.Screen()
+  shown.press(keys)
+  edited = shown.state.board.plan
+  expect edited != plan_file.sample()
+  with_sample(() => {
+    process = start()
+    press(process, "{keys}w", "sheets saved")
+    scenarios.wait(1s)
+    scenarios.power_loss()
+    expect saved_plan() == edited and saved_sheets() == sheets.render(board.Board(edited))
   })
 }
 
@@ -159,5 +185,20 @@ test "sheets that can't be saved leave the earlier ones" with scenarios {
     press(process, "w", "The sheets weren't saved")
     expect screen(process).contains("sheets not saved")
     expect read_file("summit/team-sheets.txt") == "yesterday's"
+  })
+}
+
+test "a power cut at any moment leaves the old sheets or the new ones" (delay: u8) with scenarios {
+  with_sample(() => {
+    process = start()
+    press(process, "w", "sheets saved")
+    press(process, "s\r", "Done")
+    scenarios.wait(1s)
+    scenarios.set_disk_fault(:slow(20ms), optional: true)
+    process.type_text("w")
+    scenarios.wait(250us * Int(delay))
+    scenarios.power_loss()
+    whole = [plan_file.sample(), improved()].map(made => sheets.render(board.Board(made)))
+    expect whole.has(saved_sheets())
   })
 }
