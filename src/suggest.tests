@@ -42,6 +42,34 @@ test "the suggestions are the best of the changes that the model finds helpful" 
   }
 }
 
+// Returns the model's gain, unless this is a swap and moving just one of the two does as well.
+fn worthwhile_gain(now: Plan, change: Change, meeting: Meeting) -> (Int, Int, Int)? {
+  gain = try model.gain(now, change, meeting)
+  :swap(a, b) = change else return gain
+  moves: List<Change> = [:move(a, now.people[b].seat), :move(b, now.people[a].seat)]
+  is_needless = moves.any(move => model.gain(now, move, meeting) is some(alone) and alone >= gain)
+  if is_needless { none } else { gain }
+}
+
+// Checks the whole list of suggestions, and returns how many changes there were to choose from.
+fn check_best_ten(now: Plan, meeting: Meeting) -> Int {
+  gains = model.all_changes(now).filter_map(change => worthwhile_gain(now, change, meeting))
+  listed = exchanges(Board(now), meeting)
+    .map(found => worthwhile_gain(now, found.change, meeting) else panic("it isn't worth making"))
+  expect listed == gains.sorted().reversed().first_items(10)
+  gains.size
+}
+
+test "the best ten are listed, with no swap that one move would match" (seed: u64) {
+  made = model.random_plan(seed)
+  for meeting in made.meetings { _ = check_best_ten(made, meeting) }
+}
+
+test "the list stops at ten when more changes would help" {
+  made = model.busy_plan(each(u64(1), 2))
+  expect check_best_ten(made, made.meetings[0]) > 10
+}
+
 test "taking the best suggestion again and again comes to an end, with nothing lost" (seed: u64) {
   start = model.random_plan(seed)
   var now = copy start, steps = 0

@@ -166,3 +166,23 @@ test "e edits the meeting that's shown, and only the people of a closed booth lo
 
   expect seats == ["Finance EN", "Finance EN", "off", "off", "Finance DE", "Finance DE"]
 }
+
+test "Enter makes the suggestion that's highlighted, and no pair is lost" (seed: u64, steps: u8) {
+  start = model.busy_plan(seed)
+  var shown = Screen(start, (100, 40))
+  shown.press("\ts" + down.repeat(steps % 10))
+  if shown.shows("No single move or swap") { return }
+  offer = shown.highlighted()
+  shown.press("\r")
+  now = shown.state.board.plan
+  for id, person in now.people {
+    was = start.people[id]
+    expect (person != was) == offer.contains(" {person.name} (")
+    if person != was and person.seat is some(seat) { expect offer.contains(choices.place(seat)) }
+  }
+
+  for meeting in start.meetings {
+    left = model.covered_pairs(now.people, meeting)
+    expect model.covered_pairs(start.people, meeting).all(pair => left.has(pair))
+  }
+}
