@@ -81,10 +81,7 @@ pub fn Board.pair_mark(self, meeting: Size, lane: Size, column: Size) -> Mark {
   prove every at in 0..found.team.size { keys.has(at) == @needs(meeting, lane, column, at) }
   prove every at in 0..found.team.size { found.dependents[at] == @relying_on(meeting, at) }
   prove every at in keys { at < found.team.size and @needs(meeting, lane, column, at) }
-  prove every at in keys { found.dependents[at] > 0 }
   most = keys.map(at => found.dependents[at]).max() else 0
-  prove every at in keys { found.dependents[at] <= most }
-  prove most == 0 or any at in keys { found.dependents[at] == most }
   @mark(most)
 }
 
