@@ -120,6 +120,40 @@ test "an edit by another program isn't overwritten, and the plan is printed inst
   })
 }
 
+test "work that another program overwrites after it was saved isn't lost in silence"
+    with scenarios {
+  with_sample(() => {
+    process = start()
+    press(process, "s\r", "Done")
+    scenarios.wait(1s)
+    write_file("summit/plan.json", plan_file.encode(plan_file.sample()))
+    process.type_text("q")
+    expect process.wait_for_exit(1s) == 1 and saved_plan() == plan_file.sample()
+    expect process.terminal_output().contains(`"name": "Agnès Nowak"`)
+  })
+}
+
+test "a plan that's removed after it was saved is put back" with scenarios {
+  with_sample(() => {
+    process = start()
+    press(process, "s\r", "Done")
+    scenarios.wait(1s)
+    scenarios.remove_file("summit/plan.json")
+    process.type_text("q")
+    expect process.wait_for_exit(1s) == 0 and saved_plan() == improved()
+  })
+}
+
+test "sheets that another program replaces stop counting as saved" with scenarios {
+  with_sample(() => {
+    process = start()
+    press(process, "w", "sheets saved")
+    write_file("summit/team-sheets.txt", "yesterday's")
+    press(process, "", "sheets not saved")
+    expect saved_sheets() == "yesterday's"
+  })
+}
+
 test "a failed save leaves a whole plan, and is tried again" with scenarios {
   // A save syncs the new file and then the folder. If only the second fails, the file is replaced.
   fault = each(scenarios.DiskFault.full, :error, :error_after(0), :error_after(1))
