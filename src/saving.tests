@@ -236,3 +236,72 @@ test "a power cut at any moment leaves the old sheets or the new ones" (delay: u
     expect whole.has(saved_sheets())
   })
 }
+
+// Something that the coordinator or another program does while the plan is open.
+type Happening =
+  | remove_person
+  | undo
+  | save_sheets
+  | replace_plan_file
+  | remove_plan_file
+  | replace_sheets_file
+  | remove_sheets_file
+  | look
+
+type Happenings = List<Happening> where it.size <= 12
+
+test "whatever happens to the files, the screen and the exit code say what's in them" (
+  happenings: Happenings,
+) with scenarios {
+  var other = plan_file.sample()
+  other.many_listeners = 7
+  with_sample(() => {
+    process = start()
+    var mirror = offline.Screen(), has_other_plan = false, has_current_sheets = false
+    for happening in happenings {
+      match happening {
+        :remove_person | :undo => {
+          keys = if happening is :undo { "u" } else { "{down}x" }
+          revision = mirror.state.revision
+          mirror.press(keys)
+          process.type_text(keys)
+          if mirror.state.revision != revision { has_current_sheets = false }
+        }
+        :save_sheets => {
+          process.type_text("w")
+          has_current_sheets = true
+        }
+        :replace_plan_file => {
+          write_file("summit/plan.json", plan_file.encode(other))
+          has_other_plan = true
+        }
+        :remove_plan_file => {
+          scenarios.remove_file("summit/plan.json")
+          has_other_plan = false
+        }
+        :replace_sheets_file => {
+          write_file("summit/team-sheets.txt", "yesterday's")
+          has_current_sheets = false
+        }
+        :remove_sheets_file => {
+          scenarios.remove_file("summit/team-sheets.txt")
+          has_current_sheets = false
+        }
+        :look => {
+          scenarios.wait(2s)
+          expect screen(process).contains("Not saved") == has_other_plan
+          expect saved_plan() == if has_other_plan { other } else { mirror.state.board.plan }
+          expect screen(process).contains("sheets saved") == has_current_sheets
+          if has_current_sheets { expect saved_sheets() == sheets.render(mirror.state.board) }
+        }
+      }
+
+      scenarios.wait(70ms)
+    }
+
+    process.type_text("q")
+    expect process.wait_for_exit(1s) == if has_other_plan { 1 } else { 0 }
+    expect saved_plan() == if has_other_plan { other } else { mirror.state.board.plan }
+    expect process.terminal_output().contains(`"interpreters"`) == has_other_plan
+  })
+}
