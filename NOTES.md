@@ -48,5 +48,7 @@
 - The people of a booth or a meeting that's removed go off duty. Undo lasts until the program ends.
 - A folder can be open in one window at a time.
 - If another program changes plan.json while it's open, the file is left alone and the screen says
-  "Not saved". A plan that still can't be saved at the end is printed, and the exit code is 1.
-- The team sheets are saved only by `w`. The screen says when they're behind the plan.
+  "Not saved" within about a second, even if nothing has been edited. If the file is removed, it's
+  put back. A plan that still can't be saved at the end is printed, and the exit code is 1.
+- The team sheets are saved only by `w`. The screen says when they're behind the plan, or when
+  another program has changed or removed them.

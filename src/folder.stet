@@ -64,6 +64,15 @@ pub fn save_plan(folder: Path, edit known: KnownFile, current: Plan) {
   known.versions = [bytes]
 }
 
+// Whether plan.json is just as it was last read or saved. One that can't be read isn't known to be.
+pub fn is_plan_untouched(folder: Path, known: KnownFile) -> Bool {
+  found = io.read(plan_path(folder)) catch e {
+    return e.reason is :missing and known.versions.is_empty()
+  }
+
+  known.versions is [only] and only.value == found
+}
+
 pub fn save_sheets(folder: Path, text: Str) {
   claim if succeeds { last io.save(_, saved) returned _ and saved == text.bytes }
   claim never uses files except [io.save]

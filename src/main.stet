@@ -46,7 +46,7 @@ fn run_on_screen(path: Path, edit state: State) -> ui.Ending {
 }
 
 fn save_before_exit(path: Path, edit state: State) {
-  state.saver.save_changes(path, state.app) catch problem {
+  state.saver.ensure_saved(path, state.app) catch problem {
     Console.print(plan_file.encode(state.app.board.plan).trim_end())
     fail Problem { message: "can't save the plan, so it's printed above: {problem.message}" }
   }

@@ -6,6 +6,9 @@ import ./sheets
 
 const save_interval = 250ms
 
+// How often the saved files are read again, since another program may replace or remove them.
+const check_interval = 1s
+
 // `saved_revision` is the revision of the plan that needs no saving, if there is one.
 pub type Saver { known: KnownFile, saved_revision: Size? }
 
@@ -16,22 +19,33 @@ pub fn Saver.new(take known: KnownFile, is_sample: Bool) -> Saver {
 // This is part of the view. After a failure the work goes on, and the save is tried again.
 pub fn Saver.attend(edit self, path: Path, edit state: App) {
   if ui.is_pressed(:char('w'), help: "sheets") { save_sheets(path, edit state) }
-  if @saved_revision != state.revision and ui.every("save", save_interval) {
+  is_save_due = @saved_revision != state.revision and ui.every("save", save_interval)
+  is_check_due = ui.every("check", check_interval)
+  if is_save_due or is_check_due {
     state.save_problem = none
-    @save_changes(path, state) catch problem { state.save_problem = problem.message }
+    @ensure_saved(path, state) catch problem { state.save_problem = problem.message }
   }
+
+  if is_check_due { check_sheets(path, edit state) }
 }
 
-pub fn Saver.save_changes(edit self, path: Path, state: App) {
-  // A revision counts as saved only once its plan has been.
-  claim @saved_revision == if succeeds { some(state.revision) } else { old @saved_revision }
-  claim if succeeds and old @saved_revision != state.revision {
-    last folder.save_plan(_, _, saved) returned _ and saved == state.board.plan
+pub fn Saver.ensure_saved(edit self, path: Path, state: App) {
+  // A revision counts as saved only once its plan has been, and while the file is found untouched.
+  claim @saved_revision == if succeeds { some(state.revision) } else { none }
+  claim if succeeds {
+    old @saved_revision == state.revision and last folder.is_plan_untouched(_, _) returned true
+      or last folder.save_plan(_, _, saved) returned _ and saved == state.board.plan
   }
 
-  if @saved_revision == state.revision { return }
+  if @saved_revision == state.revision and folder.is_plan_untouched(path, @known) { return }
+  @saved_revision = none
   folder.save_plan(path, edit @known, state.board.plan)
   @saved_revision = state.revision
+}
+
+fn check_sheets(path: Path, edit state: App) {
+  if state.sheets_revision != state.revision { return }
+  if not folder.has_sheets(path, sheets.render(state.board)) { state.sheets_revision = none }
 }
 
 fn save_sheets(path: Path, edit state: App) {
