@@ -38,6 +38,18 @@ test "a file can't list a person or a meeting again under a name that reads the 
   expect refusal_after("Budget", "Plenary\u{200b}").ends_with("The name Plenary is already taken.")
 }
 
+test "a file can't list a person again as another keyboard would type them" {
+  (first, second): (Str, Str) = each(
+    ("\u{218}tefan Pop", "\u{15e}tefan Pop"),
+    ("\u{110}uro Kos", "\u{d0}uro Kos"),
+    ("عل\u{64a}", "عل\u{6cc}"),
+    ("Sean O'Neil", "Sean O\u{b4}Neil"),
+    ("Ahmed Saleh", "\u{650}Ahmed Saleh"),
+  )
+  twice = sample_json.replace("Alice Hart", first).replace("Nora Quinn", second)
+  expect decode(twice) fails Invalid { .. }
+}
+
 test "a file can't seat someone in a booth whose language they don't speak" {
   expect refusal_after(`"booth": "PT"`, `"booth": "ES"`)
     == "Rui Costa: Rui Costa can't be in the ES booth without speaking it."
