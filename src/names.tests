@@ -1,3 +1,5 @@
+import extra/tui
+
 test "spaces and invisible characters don't make a new name" {
   typed: Str = each(
     "Ann  Lee",
@@ -25,6 +27,40 @@ test "nor does case, or a character that looks like another" {
     ("Le\u{323}\u{302}", "Le\u{302}\u{200b}\u{323}"),
   )
   expect key(a) == key(b)
+}
+
+// Each entry has the ways in which different keyboards and programs write one thing.
+const keyboard_variants: List<List<Text>> = [
+  ["'", "`", "\u{b4}", "\u{2018}", "\u{2019}", "\u{2bb}", "\u{2bc}", "\u{2032}"],
+  ["-", "\u{2010}", "\u{2011}", "\u{2013}", "\u{2014}", "\u{2212}"],
+  ["\u{218}", "\u{15e}", "\u{219}", "\u{15f}"],  // Romanian s
+  ["\u{21a}", "\u{162}", "\u{21b}", "\u{163}"],  // Romanian t
+  ["\u{110}", "\u{d0}", "\u{189}", "\u{111}"],   // barred D
+  ["\u{64a}", "\u{6cc}", "\u{649}"],             // yeh
+  ["\u{643}", "\u{6a9}"],                        // kaf
+  ["\u{62d}", "\u{62d}\u{640}"],                 // an Arabic letter, and the same one stretched
+]
+
+test "any name keeps its key whichever keyboard it's typed on" (before: Text, after: Text) {
+  for variants in keyboard_variants {
+    for variant in variants {
+      expect key("{before}{variant}{after}") == key("{before}{variants[0]}{after}")
+    }
+  }
+}
+
+test "no character that the screen leaves out makes a new name" {
+  for code in 0..=0x10ffff {
+    char = Char.of(u32(code)) else continue
+
+    // The capital of a Greek iota subscript is a full letter, so the key has to keep that one.
+    if unicode.char_width(char) > 0 or char == '\u{345}' { continue }
+    for name in ["{char}Ann Lee", "Ann {char}Lee", "Ann Lee{char}"] {
+      var frame = tui.Frame.new((20, 1))
+      frame.put(0, 0, name, tui.Style {})
+      if frame.text().trim() == "Ann Lee" { expect key(name) == key("Ann Lee") }
+    }
+  }
 }
 
 test "names that read differently are kept apart" {
