@@ -10,9 +10,10 @@
 - **How many people fit in a booth, and how many does it need?** The spec gives neither, so any
   number may sit there. Someone who is alone in a booth is marked like any other key person.
 - **When are two names one person?** The spec doesn't say. Here, it's when they read the same: case,
-  extra or unusual spaces, invisible characters and common look-alikes (’ for ', or a Cyrillic С for
-  a C) make no difference. Accents, word breaks and word order do, so "Rene Li", "René Li" and
-  "Li René" are three people. Real namesakes need something added, such as an initial.
+  extra or unusual spaces, invisible characters and common look-alikes (’ or ´ for ', a Cyrillic С
+  for a C, Ş for Ș, or the Persian and Arabic forms of a letter) make no difference. Accents, word
+  breaks and word order do, so "Rene Li", "René Li" and "Li René" are three people. So are "Ian"
+  and "lan". Real namesakes need something added, such as an initial, and so do "Sıla" and "Sila".
 
 ## Rules that must always hold
 1. A pair of languages is shown as covered exactly when the speech reaches that audience directly

@@ -5,7 +5,7 @@ import unicode
 // Each entry has a character, and then the others that are taken for it, in lower case. Most are
 // Cyrillic and Greek letters whose capitals have the shape of a Latin one.
 const look_alikes: List<Text> = [
-  "'\u{2018}\u{2019}\u{2bc}",
+  "'\u{2018}\u{2019}\u{2bb}\u{2bc}\u{2032}",
   "-\u{2010}\u{2012}\u{2013}\u{2014}\u{2212}",
   "a\u{430}\u{3b1}",
   "b\u{432}\u{3b2}",
@@ -24,6 +24,10 @@ const look_alikes: List<Text> = [
   "x\u{445}\u{3c7}",
   "y\u{443}\u{3c5}",
   "z\u{3b6}",
+  "\u{111}\u{f0}\u{256}",   // the letters whose capital is a barred D
+  "\u{327}\u{326}",         // a cedilla, and the comma that Romanian has in its place
+  "\u{643}\u{6a9}",         // the Arabic and Persian kaf
+  "\u{64a}\u{6cc}\u{649}",  // the Arabic and Persian yeh, with and without its dots
 ]
 
 // Returns what's left of a name without its case, its extra spaces, its invisible characters and
@@ -34,7 +38,9 @@ pub fn key(name: Str) -> Text {
   for char in name.chars {
     if is_blank(char) {
       visible.push(' ')
-    } else if not unicode.is_default_ignorable(char) {
+    } else if is_typed_as_apostrophe(char) {
+      visible.push('\'')
+    } else if not is_filler(char) {
       visible.push_char(char)
     }
   }
@@ -44,8 +50,11 @@ pub fn key(name: Str) -> Text {
     plain.push_char(usual_form(char))
   }
 
+  // An accent with no letter to sit on isn't drawn.
+  drawn = unicode.graphemes(plain.trim()).filter(part => unicode.display_width(part) > 0).join("")
+
   // The capital of a Turkish i has a dot, which it keeps as an accent when it's folded.
-  plain.replace("i\u{307}", "i").words().list().join(" ")
+  drawn.replace("i\u{307}", "i").words().list().join(" ")
 }
 
 // Whether a name shows, on one line, in the order in which it's stored. After an override of the
@@ -60,8 +69,16 @@ fn is_blank(char: Char) -> Bool {
   char.is_space() or char is '\u{115f}' | '\u{3164}' | '\u{ffa0}' | '\u{2800}'
 }
 
+// A grave or an acute accent by itself. Normalizing would turn the acute into a space.
+fn is_typed_as_apostrophe(char: Char) -> Bool { char is '`' | '\u{1fef}' | '\u{b4}' | '\u{1ffd}' }
+
+// Whether a character adds nothing to what's read. An Arabic tatweel only stretches a word.
+fn is_filler(char: Char) -> Bool {
+  unicode.is_default_ignorable(char) or unicode.category(char) is :format or char == '\u{640}'
+}
+
 fn usual_form(char: Char) -> Char {
   if Int(char) < 128 { return char }
   alike = look_alikes.first_where(entry => entry.chars.any(other => other == char)) else return char
-  Char(alike[0])
+  alike.char_list()[0]
 }

@@ -64,7 +64,7 @@ test "no character that the screen leaves out makes a new name" {
 }
 
 test "names that read differently are kept apart" {
-  different = "Ann Lee,Ann Le,Lee Ann,Ann-Lee,Ann Lee 2,Li Na,Lina,Rene,René,Renè,Anna,Анна,Άννα,李明,李朋".split(
+  different = "Ann Lee,Ann Le,Lee Ann,Ann-Lee,Ann Lee 2,Li Na,Lina,Rene,René,Renè,Anna,Анна,Άννα,Stefan,Ștefan,Duro,Đuro,علي,علا,김민,김미,李明,李朋".split(
     ','
   ).list()
   expect Set.of(different.map(name => key(name))).size == different.size
