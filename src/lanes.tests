@@ -1,5 +1,6 @@
 import ./model
 import ./plan { Booth, Meeting, Plan }
+import ./plan_file
 import ./screen { Screen, down, left, right }
 
 test "each lane shows how every language reaches its listeners" {
@@ -144,4 +145,25 @@ test "the marks follow the number of listeners as it's changed, and as that's un
   expect shown.line("Jonas").starts_with("!! Jonas") and shown.cell("DE", "PL") == "↳EN!!"
   shown.press("u")
   expect shown.line("Jonas").starts_with("! Jonas") and shown.cell("DE", "PL") == "↳EN!"
+}
+
+test "a meeting's long name doesn't hide that it has a gap" {
+  var made = plan_file.sample()
+  made.replace_meeting(0, Meeting {
+    ..made.meetings[0],
+    name: "Working Group on the Prevention of Pollution from Ships, second session of 2027",
+  })
+
+  expect Screen(made).line("Working Group").contains("✗1 !!")
+}
+
+test "a long language code doesn't push its lane out from under the headings" {
+  var made = Plan.new()
+  made.add_meeting(Meeting {
+    name: "Plenary",
+    spoken: ["EN"],
+    booths: [Booth { language: "INTERNATIONAL-SIGN", listeners: 5 }],
+  })
+
+  expect Screen(made).cell("INTERNATIONAL-SIGN", "EN") == "✗"
 }
