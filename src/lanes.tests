@@ -167,3 +167,48 @@ test "a long language code doesn't push its lane out from under the headings" {
 
   expect Screen(made).cell("INTERNATIONAL-SIGN", "EN") == "✗"
 }
+
+// Returns the plan with this added to each meeting's name, and that to each language.
+fn lengthened(short: Plan, name_end: Str, code_end: Str) -> Plan {
+  var text = plan_file.encode(short)
+  for meeting in short.meetings {
+    text = text.replace("\"{meeting.name}\"", "\"{meeting.name}{name_end}\"")
+  }
+
+  for code in ["EN", "FR", "DE", "PL", "ES"] {
+    text = text.replace("\"{code}\"", "\"{code}{code_end}\"")
+  }
+
+  plan_file.decode(text)
+}
+
+test "however long the names are, the shown tab has its marks and each route is in its column" (
+  seed: u64,
+  name_length: u8,
+  code_length: u8,
+) {
+  letter = each("x", "会")
+  made = lengthened(
+    model.random_plan(seed),
+    letter.repeat(name_length % 100),
+    "X".repeat(code_length % 24),
+  )
+  var shown = Screen(made, (80, 40))
+  for index, meeting in made.meetings {
+    gaps = model.gap_count(made.people, meeting)
+    sign = model.sign(model.absences(made.people, meeting), made.many_listeners)
+    marks = "{if gaps > 0 { "✗{gaps}" } else { "" }} {sign}".words().list()
+    (_, some(tab)) = shown.line(" M{index}").cut_text(" M{index}") else panic("there's no tab")
+    expect "M{tab}".words().list()[1..].first_items(marks.size) == marks
+    for from in meeting.spoken {
+      for booth in meeting.booths {
+        symbol = shown.cell(booth.language, from).replace("!", "")
+        expect right_symbols(made, meeting, from, booth.language).has(symbol)
+      }
+
+      shown.press(right)
+    }
+
+    shown.press("\t")
+  }
+}
