@@ -19,27 +19,37 @@ table mark_style(mark: Mark) -> Style {
 }
 
 const mark_width = 3
-const name_width = 18
+const min_label_width = 21
 
 // There's room at the end of a lane for "▶ 1,000 listeners" and a scrollbar.
 const end_width = 18
 
 // `languages` are the columns that fit on the screen, of which the first is column `first`.
-data Columns { first: Size, languages: List<Language>, width: Size, has_more: Bool }
+// They start after `label_width`, which is the room for a booth's title or a person's name.
+data Columns {
+  label_width: Size = min_label_width,
+  first: Size = 0,
+  languages: List<Language> = [],
+  width: Size = 0,
+  has_more: Bool = false,
+}
 
 fn visible_columns(state: App, screen_width: Size) -> Columns {
-  meeting = state.board.plan.meetings.get(state.meeting)
-    else return Columns { first: 0, languages: [], width: 0, has_more: false }
+  meeting = state.board.plan.meetings.get(state.meeting) else return Columns {}
+  longest_title = meeting.booths.map(booth => booth_title(booth.language).size).max() else 0
+  label_width = max(longest_title + 1, min_label_width)
   codes = meeting.spoken + meeting.booths.map(booth => booth.language)
   width = (codes.map(code => code.size).max() else 0) + "↳!! ".char_count() + 1
-  room = max((screen_width - mark_width - name_width - end_width) / width, 1)
+  room = max((screen_width - label_width - end_width) / width, 1)
   count = min(room, meeting.spoken.size)
 
   // They scroll a screenful at a time.
   first = min(state.column / room * room, meeting.spoken.size - count)
   languages = copy meeting.spoken[first..first + count]
-  Columns { first, languages, width, has_more: first + count < meeting.spoken.size }
+  Columns { label_width, first, languages, width, has_more: first + count < meeting.spoken.size }
 }
+
+fn booth_title(language: Str) -> Text { "{language} booth" }
 
 pub fn show(edit state: App) {
   ui.with_size((screen_width, _) => {
@@ -56,18 +66,24 @@ pub fn show(edit state: App) {
 
 // The meetings' names, each with its gaps and its strongest mark.
 pub fn tabs(state: App, screen_width: Size) -> List<Run> {
+  // If the tabs go on past the edge, the line ends in " …".
+  usable_width = screen_width - 2
   var runs = List<Run>()
   for index, meeting in state.board.plan.meetings {
     found = state.board.surveys[index]
     is_shown = index == state.meeting
     style = Style { reverse: is_shown, bold: is_shown }
-    var tab: List<Run> = [run(" {index + 1} {meeting.name} ", style)]
-    if found.gap_count() > 0 { tab.push(run(" ✗{found.gap_count()}", gap_style)) }
+    var marks = List<Run>()
+    if found.gap_count() > 0 { marks.push(run(" ✗{found.gap_count()}", gap_style)) }
     mark = state.board.meeting_mark(index)
-    if mark is not :spare { tab.push(run(" {mark.sign}", mark_style(mark))) }
+    if mark is not :spare { marks.push(run(" {mark.sign}", mark_style(mark))) }
+
+    // A long name is cut to leave room for an ellipsis before it, and a space and its marks after.
+    room = max(usable_width - tui.row_width(marks) - 2, 0)
+    tab = [run(tui.truncate(" {index + 1} {meeting.name}", room) + " ", style)] + marks
 
     // The earlier meetings give way if they'd push this one off the screen.
-    if is_shown and index > 0 and tui.row_width(runs) + tui.row_width(tab) >= screen_width {
+    if is_shown and index > 0 and tui.row_width(runs) + tui.row_width(tab) > usable_width {
       runs = [run("…", faint)]
     }
 
@@ -103,7 +119,7 @@ fn filled(take runs: List<Run>, width: Size, filler: Str) -> List<Run> {
 
 fn heading(columns: Columns) -> List<Run> {
   if columns.languages.is_empty() { return [] }
-  var runs = filled([run("Speeches in", faint)], mark_width + name_width - 2, " ")
+  var runs = filled([run("Speeches in", faint)], columns.label_width - 2, " ")
   runs.push(run(if columns.first > 0 { "‹ " } else { "  " }))
   for language in columns.languages {
     runs.push(run(language.pad_end(columns.width), Style { bold: true }))
@@ -145,8 +161,8 @@ fn booth_line(state: App, index: Size, is_selected: Bool, columns: Columns) -> L
   booth = state.board.plan.meetings[state.meeting].booths[index]
   links = state.board.surveys[state.meeting].lanes[index]
   cursor = state.selected_row()
-  title = run("{booth.language} booth", Style { bold: true, reverse: is_selected })
-  var runs = filled([title, run(" ")], mark_width + name_width, "─")
+  title = run(booth_title(booth.language), Style { bold: true, reverse: is_selected })
+  var runs = filled([title, run(" ")], columns.label_width, "─")
   for column in columns.first..columns.first + columns.languages.size {
     var cell = link_cell(state, index, column)
 
@@ -180,11 +196,8 @@ fn link_cell(state: App, lane: Size, column: Size) -> List<Run> {
 // A person's mark and name, and then the languages of the speeches that they understand.
 fn person_line(person: Interpreter, mark: Mark, style: Style, columns: Columns) -> List<Run> {
   sign = run("{mark.sign.pad_start(mark_width - 1)} ", mark_style(mark))
-  var runs = filled(
-    [sign, run(tui.truncate(person.name, name_width - 1), style)],
-    mark_width + name_width,
-    " ",
-  )
+  name = tui.truncate(person.name, columns.label_width - mark_width - 1)
+  var runs = filled([sign, run(name, style)], columns.label_width, " ")
   for language in columns.languages {
     is_known = person.speaks.has(language) or person.understands.has(language)
     runs.push(
