@@ -186,3 +186,17 @@ test "Enter makes the suggestion that's highlighted, and no pair is lost" (seed:
     expect model.covered_pairs(start.people, meeting).all(pair => left.has(pair))
   }
 }
+
+test "a move that would cover 900 listeners and lose 1 isn't said to do greater harm" {
+  var made = plan.Plan.new()
+  for (name, listeners) in [("Large", 900), ("Small", 1)] {
+    booths: List<plan.Booth> = [plan.Booth { language: "EN", listeners }]
+    made.add_meeting(plan.Meeting { name, spoken: ["FR"], booths })
+  }
+
+  seat = plan.Seat { meeting: "Small", booth: "EN" }
+  made.add_person(plan.Interpreter { name: "Ann", speaks: ["EN"], understands: ["FR"], seat })
+  var shown = Screen(made)
+  shown.press("s")
+  expect shown.shows("No single move or swap") and not shown.shows("greater harm")
+}
