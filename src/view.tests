@@ -200,3 +200,14 @@ test "a move that would cover 900 listeners and lose 1 isn't said to do greater 
   shown.press("s")
   expect shown.shows("No single move or swap") and not shown.shows("greater harm")
 }
+
+test "the screen gives the model's reason exactly when there's nothing to suggest" (seed: u64) {
+  made = model.random_plan(seed)
+  var shown = Screen(made)
+  shown.press("s")
+  can_help =
+    model.all_changes(made).any(change => model.gain(made, change, made.meetings[0]) is not none)
+  says_none_can = shown.shows("No single move or swap helps both this meeting and the whole plan")
+    and shown.shows("losing a pair.")
+  expect says_none_can == not can_help
+}
