@@ -140,7 +140,7 @@ pub fn App.offer_suggestions(edit self) {
   @open_menu(Menu {
     title: "Suggestions for {shown.name}",
     effects: suggest.exchanges(@board, shown),
-    if_empty: "No single move or swap would help this meeting without greater harm elsewhere.",
+    if_empty: "No single move or swap helps both this meeting and the whole plan without losing a pair.",
   })
 }
 
