@@ -57,7 +57,9 @@ pub type Plan {
   claim every meeting in @meetings { lists_each_language_once(meeting) }
   // Everyone on duty is in a booth that exists, and speaks its language.
   claim every person in @people {
-    if person.seat is some(seat) { person.speaks.has(seat.booth) and has_seat(@meetings, seat) }
+    if person.seat is some(seat) {
+      person.speaks.has(seat.booth) and booth_exists(@meetings, seat)
+    }
   }
 
 // The numbers are positions among the plan's people. A move to no seat takes someone off duty.
@@ -109,6 +111,14 @@ pub fn Interpreter.is_in(self, meeting: Str) -> Bool {
 
 pub fn Meeting.has_booth(self, language: Str) -> Bool {
   @booths.any(booth => booth.language == language)
+}
+
+spec fn booth_exists(meetings: [Meeting], seat: Seat) -> Bool {
+  any meeting in meetings {
+    any booth in meeting.booths {
+      seat == Seat { meeting: meeting.name, booth: booth.language }
+    }
+  }
 }
 
 fn has_seat(meetings: [Meeting], seat: Seat) -> Bool {
@@ -259,7 +269,7 @@ spec fn Plan.allows(self, change: Change) -> Bool {
 
 spec fn Plan.can_seat(self, person: Interpreter, wanted: Seat?) -> Bool {
   seat = wanted else return true
-  person.speaks.has(seat.booth) and has_seat(@meetings, seat)
+  person.speaks.has(seat.booth) and booth_exists(@meetings, seat)
 }
 
 pub fn Change.is_within(self, people_count: Size) -> Bool {
