@@ -14,6 +14,14 @@
   for a C, Ş for Ș, or the Persian and Arabic forms of a letter) make no difference. Accents, word
   breaks and word order do, so "Rene Li", "René Li" and "Li René" are three people. So are "Ian"
   and "lan". Real namesakes need something added, such as an initial, and so do "Sıla" and "Sila".
+- **Should a plan that can't be saved go to a second file?** It's only printed at the end. So if the
+  window is closed while the screen says "Not saved", that work is lost.
+- **Should an edit warn when it loses pairs, as a move does?** It doesn't. Mistyping a booth's code
+  sends its people off duty with no message, though the lanes show it and `u` undoes it.
+- **Should suggestions look two steps ahead?** They don't. If a gap can be closed by someone who
+  first needs a stand-in, nothing is suggested until the stand-in has been moved.
+- **Should the lanes show long names in full?** They're cut at about 17 columns, so two people can
+  both be "María del Carmen…". The lines below the lanes, the menus and the sheets have whole names.
 
 ## Rules that must always hold
 1. A pair of languages is shown as covered exactly when the speech reaches that audience directly
@@ -32,7 +40,7 @@
 - A language is a code of letters, digits and hyphens that begins with a letter. It's kept in
   capitals, and has to be written that way in plan.json.
 - Meetings' names are compared as people's are. A plan.json with two names that read the same isn't
-  opened, and the message gives both.
+  opened, and the message gives both. A seat there has to spell its meeting's name exactly.
 - A name that's invisible, breaks its line or overrides the text's direction is refused, whether it's
   typed or in plan.json.
 - A booth has from 1 to a billion listeners, so one that's there only to give relay still needs 1.
