@@ -305,3 +305,75 @@ test "whatever happens to the files, the screen and the exit code say what's in 
     expect process.terminal_output().contains(`"interpreters"`) == has_other_plan
   })
 }
+
+fn second_path(number: Int) -> Text { "summit/plan-unsaved-{number}.json" }
+
+fn second_plan(number: Int) -> Plan {
+  plan_file.decode(read_file(second_path(number)) else panic("there's no second file {number}"))
+}
+
+fn second_numbers() -> List<Int> {
+  List
+    .filled_by(20, index => index + 1)
+    .filter(number => read_file(second_path(number)) is not none)
+}
+
+// Another program adds a blank line to plan.json. Returns what it left there.
+fn add_blank_line() -> Text {
+  changed = (read_file("summit/plan.json") else panic("there's no plan")) + "\n"
+  write_file("summit/plan.json", changed)
+  changed
+}
+
+// All that the program has printed or drawn.
+fn output(process: HostProcess) -> Text { process.terminal_output() + process.stderr() }
+
+fn has_printed_plan(process: HostProcess) -> Bool { output(process).contains(`"interpreters"`) }
+
+test "work that plan.json can't take outlasts the window, in a second file" with scenarios {
+  with_sample(() => {
+    process = start()
+    theirs = add_blank_line()
+    press(process, "s\r", "plan-unsaved-1.json")
+    expect screen(process)
+      .lines()
+      .any(line => line.starts_with("Not saved") and line.contains("plan-unsaved-1.json"))
+    process.signal(:hup)
+    expect process.wait_for_exit(5s) is not none
+    expect second_plan(1) == improved() and read_file("summit/plan.json") == theirs
+
+    write_file("copy/plan.json", read_file(second_path(1)) else panic("it was just read"))
+    press(start_command("copy", has_terminal: true), "", "1 Plenary  !  ")
+  })
+}
+
+test "the next run warns of a second file, leaves it alone and keeps to one of its own"
+    with scenarios {
+  with_sample(() => {
+    earlier = plan_file.encode(improved())
+    write_file(second_path(1), earlier)
+    process = start()
+    expect screen(process).contains("plan-unsaved-1.json") and screen(process).contains("✗1")
+    _ = add_blank_line()
+    press(process, "{down}x", "Removed Alice Hart")
+    scenarios.wait(2s)
+    process.type_text("xq")
+    expect process.wait_for_exit(1s) == 1 and not has_printed_plan(process)
+    (_, some(message)) = output(process).cut_text("booths: ") else panic("there's no message")
+    expect message.contains("plan-unsaved-2.json")
+    expect second_plan(2).people == plan_file.sample().people[2..]
+    expect read_file(second_path(1)) == earlier and second_numbers() == [1, 2]
+  })
+}
+
+test "if neither file can be written, the screen says so and the plan is printed" with scenarios {
+  with_sample(() => {
+    process = start()
+    scenarios.set_disk_fault(each(scenarios.DiskFault.full, :error))
+    press(process, "s\r", "in neither file")
+    expect not screen(process).contains("plan-unsaved")
+    process.type_text("q")
+    expect process.wait_for_exit(1s) == 1
+    expect output(process).replace("\r", "").contains(plan_file.encode(improved()))
+  })
+}
