@@ -328,6 +328,9 @@ fn add_blank_line() -> Text {
 // All that the program has printed or drawn.
 fn output(process: HostProcess) -> Text { process.terminal_output() + process.stderr() }
 
+// What the program said as it ended, if anything.
+fn last_message(process: HostProcess) -> Text { output(process).cut_text("booths: ").1 else "" }
+
 fn has_printed_plan(process: HostProcess) -> Bool { output(process).contains(`"interpreters"`) }
 
 test "work that plan.json can't take outlasts the window, in a second file" with scenarios {
@@ -359,8 +362,7 @@ test "the next run warns of a second file, leaves it alone and keeps to one of i
     scenarios.wait(2s)
     process.type_text("xq")
     expect process.wait_for_exit(1s) == 1 and not has_printed_plan(process)
-    (_, some(message)) = output(process).cut_text("booths: ") else panic("there's no message")
-    expect message.contains("plan-unsaved-2.json")
+    expect last_message(process).contains("plan-unsaved-2.json")
     expect second_plan(2).people == plan_file.sample().people[2..]
     expect read_file(second_path(1)) == earlier and second_numbers() == [1, 2]
   })
@@ -376,4 +378,100 @@ test "if neither file can be written, the screen says so and the plan is printed
     expect process.wait_for_exit(1s) == 1
     expect output(process).replace("\r", "").contains(plan_file.encode(improved()))
   })
+}
+
+type SecondNumber = Int where 1 <= it <= 3
+
+type Mishap =
+  | remove_person
+  | undo
+  | spoil_plan_file
+  | remove_plan_file
+  | replace_second_file(SecondNumber)
+  | remove_second_file(SecondNumber)
+  | look
+
+type Mishaps = List<Mishap> where it.size <= 12
+
+type Ending = quit | interrupt | hang_up | terminate
+
+test "whatever happens to the files and the window, the work is kept and nobody else's is touched" (
+  earlier_runs: [Bool; 3],
+  mishaps: Mishaps,
+  ending: Ending,
+) with scenarios {
+  with_sample(() => {
+    // The second files that this run didn't write. Those of earlier runs have the very plan that it
+    // starts with, so it can't tell them from its own by what's in them.
+    var theirs = Map<Int, Text>()
+    for index, has_left_one in earlier_runs {
+      if has_left_one { theirs[index + 1] = plan_file.encode(plan_file.sample()) }
+    }
+
+    for number, text in theirs { write_file(second_path(number), text) }
+    process = start()
+    var mirror = offline.Screen(), is_spoiled = false
+    for mishap in mishaps {
+      var kept = second_numbers()
+      match mishap {
+        :remove_person | :undo => {
+          keys = if mishap is :undo { "u" } else { "{down}x" }
+          mirror.press(keys)
+          process.type_text(keys)
+        }
+        :spoil_plan_file => {
+          write_file("summit/plan.json", "edited by hand")
+          is_spoiled = true
+        }
+        :remove_plan_file => {
+          scenarios.remove_file("summit/plan.json")
+          is_spoiled = false
+        }
+        :replace_second_file(number) => {
+          write_file(second_path(number), "a colleague's")
+          theirs[number] = "a colleague's"
+        }
+        :remove_second_file(number) => {
+          scenarios.remove_file(second_path(number))
+          _ = theirs.swap_remove(number)
+          kept.retain(other => other != number)
+        }
+        :look => {
+          scenarios.wait(2s)
+          lines = screen(process).lines().filter(line => line.starts_with("Not saved")).join("")
+          expect lines.is_empty() == not is_spoiled
+          if is_spoiled { expect_rescued(lines, mirror.state.board.plan, theirs) }
+        }
+      }
+
+      scenarios.wait(70ms)
+      expect kept.all(number => second_numbers().has(number))
+    }
+
+    match ending {
+      :quit => process.type_text("q")
+      :interrupt => process.type_text("\x03")
+      :hang_up => process.signal(:hup)
+      :terminate => process.signal(:term)
+    }
+
+    code = process.wait_for_exit(5s) else panic("it's still running")
+    expect not has_printed_plan(process)
+    expect theirs.all((number, text) => read_file(second_path(number)) == text)
+    expect second_numbers().count(number => not theirs.has(number)) <= 1
+    if is_spoiled {
+      expect read_file("summit/plan.json") == "edited by hand"
+      expect_rescued(last_message(process), mirror.state.board.plan, theirs)
+      if ending is :quit | :interrupt { expect code == 1 }
+    } else {
+      expect saved_plan() == mirror.state.board.plan
+    }
+  })
+}
+
+// The run has one second file of its own, which has the plan, and the message names it.
+fn expect_rescued(message: Str, wanted: Plan, theirs: Map<Int, Text>) {
+  own = second_numbers().filter(number => not theirs.has(number))
+  expect own.size == 1
+  expect second_plan(own[0]) == wanted and message.contains("plan-unsaved-{own[0]}.json")
 }
