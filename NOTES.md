@@ -14,8 +14,6 @@
   for a C, Ş for Ș, or the Persian and Arabic forms of a letter) make no difference. Accents, word
   breaks and word order do, so "Rene Li", "René Li" and "Li René" are three people. So are "Ian"
   and "lan". Real namesakes need something added, such as an initial, and so do "Sıla" and "Sila".
-- **Should a plan that can't be saved go to a second file?** It's only printed at the end. So if the
-  window is closed while the screen says "Not saved", that work is lost.
 - **Should an edit warn when it loses pairs, as a move does?** It doesn't. Mistyping a booth's code
   sends its people off duty with no message, though the lanes show it and `u` undoes it.
 - **Should suggestions look two steps ahead?** They don't. If a gap can be closed by someone who
@@ -32,6 +30,8 @@
 5. A suggested exchange never takes a covered pair away from any audience, in any meeting.
 6. The saved plan and team sheets say what the screen said, and a failed save never spoils the
    last good one.
+7. While the folder can be written to, closing the window loses no work. The program never
+   overwrites a plan that someone else, or an earlier run's rescue, left there.
 
 ## Other rules
 - A meeting's pairs go from each language of its speeches to each of its booths. People who share
@@ -58,6 +58,11 @@
 - A folder can be open in one window at a time.
 - If another program changes plan.json while it's open, the file is left alone and the screen says
   "Not saved" within about a second, even if nothing has been edited. If the file is removed, it's
-  put back. A plan that still can't be saved at the end is printed, and the exit code is 1.
+  put back. Saving also goes on if plan.json is given the very plan that's on the screen.
+- A run's second file is put back too if it's removed while it's needed. If another program changes
+  it, or makes it unwritable, the run leaves it alone and starts one with the lowest free number.
+- The "Not saved" line leaves out the second file's name in the moment between an edit and its save.
+- The warning about an earlier run's second file lasts six seconds, as other messages do. If
+  plan.json can't be opened, it's added to the message that says why.
 - The team sheets are saved only by `w`. The screen says when they're behind the plan, or when
   another program has changed or removed them.

@@ -19,6 +19,9 @@ pub type Dialog = menu(Frozen<Menu>) | form(Form) | help
 // A message about what the last key did.
 pub data Notice { text: Text, is_warning: Bool = false }
 
+// Why plan.json couldn't be saved, and the second file that took that revision instead, if any did.
+pub data SaveProblem { reason: Text, revision: Size, second_file: Text? }
+
 // The plan on the other side of an edit, for undo or redo, and the meeting that was being shown.
 type Step { plan: Frozen<Plan>, meeting: Size, description: Text }
 
@@ -33,8 +36,8 @@ pub type App {
   // The cursor in a menu.
   pub choice: Size = 0,
   pub notice: Notice? = none,
-  // Why the plan on the screen couldn't be saved, for as long as that's so.
-  pub save_problem: Text? = none,
+  // This is set for as long as the plan on the screen can't be saved as plan.json.
+  pub save_problem: SaveProblem? = none,
   // Goes up each time that the plan changes.
   pub readonly revision: Size = 0,
   // The revision that the saved team sheets show, if they show any.

@@ -6,9 +6,17 @@ import ./plan_file
 // Something to tell the coordinator.
 pub data Problem { message: Text }
 
-// What plan.json may hold if nobody else has touched it. A save that failed may have gone through
+// What a file may hold if nobody else has touched it. A save that failed may have gone through
 // all the same, so there can be several versions.
 pub type KnownFile { versions: List<Frozen<List<u8>>> }
+
+// Where this run keeps the plan while plan.json can't be saved.
+pub type SecondFile { pub readonly name: Text, known: KnownFile }
+
+// Another program has put something else in the file.
+type Changed {}
+
+const second_prefix = "plan-unsaved-"
 
 fn plan_path(folder: Path) -> Path { "{folder}/plan.json" }
 
@@ -44,32 +52,96 @@ pub fn open(folder: Path, wants_sample: Bool) -> (Plan, KnownFile) {
   (opened, KnownFile { versions: [Frozen.of(bytes)] })
 }
 
-// Replaces the whole file or none of it, and never replaces someone else's edit.
 pub fn save_plan(folder: Path, edit known: KnownFile, current: Plan) {
   claim if succeeds { io.update returned _ }
   claim never uses files except [io.update]
 
-  bytes = Frozen.of(plan_file.encode(current).into_bytes())
-  _ = known.versions.push_unique(bytes)
-  io.update(plan_path(folder), wait: 1s, contents => {
-    if contents is some(found) and not known.versions.any(version => version.value == found) {
-      fail Problem { message: "another program has changed plan.json" }
+  replace_known(plan_path(folder), edit known, current) catch e {
+    match e {
+      Changed(_) => fail Problem { message: "another program has changed plan.json" }
+      io.Error(reason) => fail Problem { message: "{reason}" }
     }
-
-    copy bytes.value
-  }) catch io.Error(e) {
-    fail Problem { message: "{e}" }
   }
+}
+
+// Replaces the whole file or none of it, and never replaces someone else's edit.
+fn replace_known(path: Path, edit known: KnownFile, current: Plan) {
+  bytes = Frozen.of(plan_file.encode(current).into_bytes())
+  io.update(path, wait: 1s, contents => {
+    if contents is some(found) and found != bytes.value and not known.has(found) { fail Changed {} }
+    _ = known.versions.push_unique(bytes)
+    copy bytes.value
+  })
 
   known.versions = [bytes]
 }
 
-// Whether plan.json is just as it was last read or saved. One that can't be read isn't known to be.
-pub fn is_plan_untouched(folder: Path, known: KnownFile) -> Bool {
-  found = io.read(plan_path(folder)) catch e {
-    return e.reason is :missing and known.versions.is_empty()
+fn KnownFile.has(self, found: [u8]) -> Bool { @versions.any(version => version.value == found) }
+
+// Saves the plan in this run's second file, and returns the file's name. If the run has none yet,
+// or another program has taken it over, it starts a new one.
+pub fn save_second(folder: Path, edit own: SecondFile?, current: Plan) -> Text {
+  claim if succeeds { io.update returned _ or io.save_new returned _ }
+
+  if edit own is some(file) {
+    replace_known("{folder}/{file.name}", edit file.known, current) catch e {
+      // A new file would meet the same trouble, and could be left behind at each try.
+      if e is io.Error(error) and error.reason is :full | :other | :busy | :canceled { fail error }
+      return start_second(folder, edit own, current)
+    }
+
+    return file.name
   }
 
+  start_second(folder, edit own, current)
+}
+
+// Uses the lowest number that's free.
+fn start_second(folder: Path, edit own: SecondFile?, current: Plan) -> Text {
+  claim never uses files except [files.read, io.save_new]
+
+  bytes = Frozen.of(plan_file.encode(current).into_bytes())
+  var number = 0
+  loop {
+    number += 1
+    name = "{second_prefix}{number}.json"
+    path: Path = "{folder}/{name}"
+    if io.exists(path) { continue }
+    started = SecondFile { name, known: KnownFile { versions: [bytes] } }
+    io.save_new(path, bytes.value, wait: 1s) catch e {
+      if e.reason is :exists { continue }
+
+      // If the save may have gone through, the next try has to take the file for its own.
+      if io.exists(path) catch _ { true } { own = started }
+      fail e
+    }
+
+    own = started
+    return name
+  }
+}
+
+// Returns the name of the second file that has the highest number, whichever run left it.
+pub fn last_second_file(folder: Path) -> Text? {
+  copy io.list_names(folder).filter(is_second_name).max_by(name => (name.size, name[..]))
+}
+
+fn is_second_name(name: Str) -> Bool {
+  number = name.strip_prefix(second_prefix)?.strip_suffix(".json") else return false
+  number.get(0) is some('1'..='9') and number.bytes.all(byte => byte.is_digit())
+}
+
+pub fn is_plan_untouched(folder: Path, known: KnownFile) -> Bool {
+  is_untouched(plan_path(folder), known)
+}
+
+pub fn is_second_untouched(folder: Path, file: SecondFile) -> Bool {
+  is_untouched("{folder}/{file.name}", file.known)
+}
+
+// Whether a file is just as it was last read or saved. One that can't be read isn't known to be.
+fn is_untouched(path: Path, known: KnownFile) -> Bool {
+  found = io.read(path) catch e { return e.reason is :missing and known.versions.is_empty() }
   known.versions is [only] and only.value == found
 }
 

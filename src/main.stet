@@ -7,15 +7,22 @@ import screen_io { ScreenIo }
 import system
 import terminal
 import extra/term_ui as ui
-import ./app { App }
+import ./app { App, Notice }
 import ./folder { Problem }
 import ./plan_file
 import ./saving { Saver }
 import ./sheets
 import ./view
 
-// Files are written only by calls that replace all of one or none of it.
-claim never uses files except [files.read, io.make_folders, io.lock, io.save, io.update]
+// Files are written only by calls that replace all of one or none of it, and none is removed.
+claim never uses files except [
+  files.read,
+  io.make_folders,
+  io.lock,
+  io.save,
+  io.save_new,
+  io.update,
+]
 
 // Plans teams of interpreters for meetings that run at the same time.
 data Options {
@@ -46,16 +53,30 @@ fn run_on_screen(path: Path, edit state: State) -> ui.Ending {
 }
 
 fn save_before_exit(path: Path, edit state: State) {
-  state.saver.ensure_saved(path, state.app) catch problem {
-    Console.print(plan_file.encode(state.app.board.plan).trim_end())
-    fail Problem { message: "can't save the plan, so it's printed above: {problem.message}" }
+  problem = state.saver.keep(path, state.app) else return
+  if problem.second_file is some(name) {
+    fail Problem { message: "can't save the plan, so it's kept in {name}: {problem.reason}" }
   }
+
+  Console.print(plan_file.encode(state.app.board.plan).trim_end())
+  fail Problem { message: "can't save the plan, so it's printed above: {problem.reason}" }
+}
+
+fn earlier_work_warning(path: Path) -> Text? {
+  name = try (folder.last_second_file(path) catch e { return "Can't look for unsaved plans: {e}" })
+  "An earlier run couldn't save its plan, and kept it in {name}."
 }
 
 fn run(path: Path, wants_sample: Bool) -> ui.Ending {
   _lock = folder.occupy(path)
-  (opened, known) = folder.open(path, wants_sample)
+  warning = earlier_work_warning(path)
+  (opened, known) = folder.open(path, wants_sample) catch problem {
+    text = warning else fail problem
+    fail Problem { message: "{problem.message}. {text}" }
+  }
+
   var state = State { app: App(opened), saver: Saver(known, wants_sample) }
+  state.app.notice = warning.map(text => Notice { text, is_warning: true })
   if folder.has_sheets(path, sheets.render(state.app.board)) {
     state.app.sheets_revision = state.app.revision
   }

@@ -108,7 +108,7 @@ test "a second coordinator is kept out until the first has left" with scenarios 
   })
 }
 
-test "an edit by another program isn't overwritten, and the plan is printed instead"
+test "an edit by another program isn't overwritten, and the plan goes to a second file"
     with scenarios {
   with_sample(() => {
     process = start()
@@ -116,7 +116,7 @@ test "an edit by another program isn't overwritten, and the plan is printed inst
     press(process, "s\r", "Not saved: another program has changed plan.json")
     process.type_text("q")
     expect process.wait_for_exit(1s) == 1 and read_file("summit/plan.json") == "edited by hand"
-    expect process.terminal_output().contains(`"name": "Agnès Nowak"`)
+    expect second_plan(1) == improved() and not has_printed_plan(process)
   })
 }
 
@@ -129,7 +129,7 @@ test "work that another program overwrites after it was saved isn't lost in sile
     write_file("summit/plan.json", plan_file.encode(plan_file.sample()))
     process.type_text("q")
     expect process.wait_for_exit(1s) == 1 and saved_plan() == plan_file.sample()
-    expect process.terminal_output().contains(`"name": "Agnès Nowak"`)
+    expect second_plan(1) == improved() and not has_printed_plan(process)
   })
 }
 
@@ -302,7 +302,9 @@ test "whatever happens to the files, the screen and the exit code say what's in 
     process.type_text("q")
     expect process.wait_for_exit(1s) == if has_other_plan { 1 } else { 0 }
     expect saved_plan() == if has_other_plan { other } else { mirror.state.board.plan }
-    expect process.terminal_output().contains(`"interpreters"`) == has_other_plan
+    expect not has_printed_plan(process)
+    expect last_message(process).contains("plan-unsaved-1.json") == has_other_plan
+    if has_other_plan { expect second_plan(1) == mirror.state.board.plan }
   })
 }
 
@@ -474,4 +476,95 @@ fn expect_rescued(message: Str, wanted: Plan, theirs: Map<Int, Text>) {
   own = second_numbers().filter(number => not theirs.has(number))
   expect own.size == 1
   expect second_plan(own[0]) == wanted and message.contains("plan-unsaved-{own[0]}.json")
+}
+
+test "a new second file gets the lowest free number, and the warning names the highest"
+    with scenarios {
+  with_sample(() => {
+    for number in ["1", "3", "9", "10", "011", "", "old"] {
+      write_file("summit/plan-unsaved-{number}.json", "a colleague's")
+    }
+
+    process = start()
+    expect screen(process).contains("kept it in plan-unsaved-10.json")
+    _ = add_blank_line()
+    press(process, "", "Kept in plan-unsaved-2.json")
+  })
+}
+
+test "a second file is named even if plan.json no longer opens" with scenarios {
+  with_sample(() => {
+    write_file("summit/plan.json", "edited by hand")
+    write_file(second_path(1), plan_file.encode(improved()))
+    process = start_command("summit", has_terminal: true)
+    expect process.wait_for_exit(1s) == 1 and last_message(process).contains("isn't a valid plan")
+    expect last_message(process).contains("plan-unsaved-1.json")
+  })
+}
+
+test "an edit is in the second file within a moment, and the file isn't named until then" (
+  delay: u8,
+) with scenarios {
+  with_sample(() => {
+    process = start()
+    _ = add_blank_line()
+    press(process, "", "Kept in plan-unsaved-1.json")
+    scenarios.wait(1ms * Int(delay))
+    press(process, "s\r", "Done")
+    expect second_plan(1) == improved() or not screen(process).contains("plan-unsaved")
+    scenarios.wait(save_interval + 50ms)
+    expect screen(process).contains("Kept in plan-unsaved-1.json")
+    scenarios.power_loss()
+    expect second_plan(1) == improved()
+  })
+}
+
+test "a disk that fails for a while doesn't make a run start another second file" with scenarios {
+  fault = each(scenarios.DiskFault.full, :error, :error_after(0), :error_after(1))
+  has_file_first = each(false, true)
+  with_sample(() => {
+    process = start()
+    _ = add_blank_line()
+    if has_file_first { press(process, "", "Kept in plan-unsaved-1.json") }
+    scenarios.set_disk_fault(fault)
+    press(process, "s\r", "in neither file")
+    scenarios.wait(2s)
+    expect screen(process).contains("in neither file")
+    scenarios.set_disk_fault(:ok)
+    press(process, "", "Kept in plan-unsaved-1.json")
+    expect second_plan(1) == improved() and second_numbers() == [1]
+  })
+}
+
+test "a second file that this run may no longer write gives way to a new one" with scenarios {
+  with_sample(() => {
+    process = start()
+    _ = add_blank_line()
+    press(process, "", "Kept in plan-unsaved-1.json")
+    scenarios.remove_file(second_path(1))
+    write_file("{second_path(1)}/notes", "It's a folder now.")
+    press(process, "s\r", "Kept in plan-unsaved-2.json")
+    expect becomes_true(1s, () => second_plan(2) == improved())
+  })
+}
+
+test "a second file that's copied over plan.json is taken up only if it's the plan on the screen"
+    with scenarios {
+  with_sample(() => {
+    process = start()
+    _ = add_blank_line()
+    press(process, "s\r", "Kept in plan-unsaved-1.json")
+    press(process, "X", "Removed")
+    write_file("summit/plan.json", plan_file.encode(improved()))
+    scenarios.wait(2s)
+    expect screen(process).contains("Not saved") and saved_plan() == improved()
+    process.type_text("uuq")
+    expect process.wait_for_exit(1s) == 1 and saved_plan() == improved()
+
+    next = start()
+    _ = add_blank_line()
+    press(next, "X", "Kept in plan-unsaved-2.json")
+    write_file("summit/plan.json", plan_file.encode(second_plan(2)))
+    expect becomes_true(1s, () => not screen(next).contains("Not saved"))
+  })
 }

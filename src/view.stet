@@ -1,7 +1,7 @@
 // What the screen shows, and what each key does.
 import extra/term_ui as ui
 import extra/tui { Style }
-import ./app { App }
+import ./app { App, SaveProblem }
 import ./dialogs
 import ./explain
 import ./lanes
@@ -22,7 +22,7 @@ pub fn show(edit state: App) {
 
   lanes.show(edit state)
   if state.save_problem is some(problem) {
-    ui.text("Not saved: {problem}", style: Style { color: :red, bold: true })
+    ui.text(not_saved(problem, state.revision), style: Style { color: :red, bold: true })
   }
 
   notice_or_legend(edit state)
@@ -37,6 +37,14 @@ pub fn show(edit state: App) {
   if ui.is_pressed(:char('?'), help: "help") { state.open_help() }
   if ui.is_pressed(:char('q'), help: "quit") { ui.quit() }
   dialogs.show(edit state)
+}
+
+// The second file isn't named in the moment between an edit and its save.
+fn not_saved(problem: SaveProblem, revision: Size) -> Text {
+  "Not saved: {problem.reason}" + match problem.second_file {
+    some(name) => if problem.revision == revision { ". Kept in {name}" } else { "" }
+    none => ".\nA second file couldn't be written either, so the plan is in neither file."
+  }
 }
 
 // The line above the details also says whether the team sheets are behind the plan.

@@ -1,5 +1,7 @@
 #!/usr/bin/env python3
 """Works through the sample conference in the built program."""
+import json
+
 from terminal import Terminal
 
 terminal = Terminal("--sample", "summit")
@@ -16,3 +18,14 @@ assert "Agnès Nowak" in plenary and "NOT COVERED" not in plenary, plenary
 terminal = Terminal("summit")
 terminal.press("", "! Agnès Nowak")
 terminal.quit()
+
+# The window is closed straight after an edit that plan.json can't take.
+terminal = Terminal("summit")
+terminal.press("", "Plenary")
+with open("summit/plan.json", "a") as file:
+    file.write("\n")
+terminal.press("X", "Removed Plenary")
+terminal.close_window()
+
+with open("summit/plan-unsaved-1.json", encoding="utf-8") as file:
+    assert [meeting["name"] for meeting in json.load(file)["meetings"]] == ["Budget", "Fisheries"]

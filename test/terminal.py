@@ -56,3 +56,7 @@ class Terminal:
         except OSError:
             pass  # On Linux, this is how a read says that the program has closed the terminal.
         assert self.program.wait() == 0
+
+    def close_window(self):
+        os.close(self.keyboard)
+        self.program.wait(timeout=30)
