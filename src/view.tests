@@ -211,3 +211,39 @@ test "the screen gives the model's reason exactly when there's nothing to sugges
     and shown.shows("losing a pair.")
   expect says_none_can == not can_help
 }
+
+// Returns the red message that the screen has, or "" if it has no message.
+fn warning(shown: Screen) -> Text {
+  notice = shown.state.notice else return ""
+  expect notice.is_warning and shown.frame.text().replace("\n", " ").contains(notice.text)
+  notice.text
+}
+
+test "an edit of a meeting says what it lost, whatever the meeting's name and order" {
+  var shown = Screen()
+  shown.press("e\x15Opening\r\r\x15ES 45, DE 60, FR 90, EM 220\r")
+  expect warning(shown) == "Edited: 2 pairs lost, 2 people sent off duty. Press u to undo that."
+  shown.press("u")
+  expect shown.state.board.plan == plan_file.sample()
+}
+
+test "an edit or a removal leaves out a count of zero" {
+  var shown = Screen()
+  shown.press("{down}e\r\r\x15FR\r")
+  expect warning(shown) == "Edited: 3 pairs lost. Press u to undo that."
+  shown.press("ux")
+  expect warning(shown) == "Removed Alice Hart from the plan: 3 pairs lost. Press u to undo that."
+  shown.press("u2X")
+  expect warning(shown)
+    == "Removed Budget from the plan: 6 people sent off duty. Press u to undo that."
+  shown.press("u1{down.repeat(13)}x")
+  expect warning(shown) == "Removed Beatriz Lopes from the plan. Press u to undo that."
+}
+
+test "a new language's gaps aren't lost pairs, and nor are a closed booth's" {
+  var shown = Screen()
+  shown.press("e\r IT\r\r")
+  expect shown.shows("✗5") and warning(shown) == ""
+  shown.press("ue\r\r\x15EN 220, FR 90, DE 60\r")
+  expect warning(shown) == "Edited: 2 people sent off duty. Press u to undo that."
+}
