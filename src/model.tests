@@ -128,6 +128,30 @@ pub fn pairs_lost_without(
   covered_pairs(people, meeting).filter(pair => not left.has(pair))
 }
 
+// The tests' edits give the name Renamed to whoever or whatever they rename.
+fn is_same(old_name: Str, new_name: Str, new_names: [Text]) -> Bool {
+  new_name == old_name or new_name == "Renamed" and not new_names.has(old_name)
+}
+
+// Counts the pairs that were covered, that their meeting still has, and that are now gaps.
+pub fn lost_pair_count(before: Plan, after: Plan) -> Int {
+  names: List<Text> = after.meetings.map(meeting => meeting.name)
+  before.meetings.sum(was => {
+    now = after.meetings.first_where(other => is_same(was.name, other.name, names)) else return 0
+    left = covered_pairs(after.people, now)
+    covered_pairs(before.people, was).count(((from, to)) => now.spoken.has(from)
+      and now.booths.any(booth => booth.language == to)
+      and not left.has((from, to)))
+  })
+}
+
+// Counts the people who had a seat, are still in the plan, and now have none.
+pub fn sent_off_duty_count(before: Plan, after: Plan) -> Int {
+  names: List<Text> = after.people.map(person => person.name)
+  before.people.count(was => was.seat is not none
+    and after.people.any(now => is_same(was.name, now.name, names) and now.seat is none))
+}
+
 // What a meeting would lose without one of its people.
 pub data Absence { name: Text, booth: Text, pairs: List<(Text, Text)>, listeners: Int }
 

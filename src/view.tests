@@ -1,3 +1,4 @@
+import random
 import ./board { Board }
 import ./choices
 import ./model
@@ -246,4 +247,82 @@ test "a new language's gaps aren't lost pairs, and nor are a closed booth's" {
   expect shown.shows("✗5") and warning(shown) == ""
   shown.press("ue\r\r\x15EN 220, FR 90, DE 60\r")
   expect warning(shown) == "Edited: 2 people sent off duty. Press u to undo that."
+}
+
+type Edit = edit_meeting | edit_person | remove_meeting | remove_person
+
+// Returns the keys that fill in a form's fields, in place of what they had.
+fn filling(values: [Text]) -> Text { values.map(value => "\x15{value}\r").join("") }
+
+// Returns the keys for an edit that renames its subject, and draws its languages afresh.
+fn edit_keys(kind: Edit, person: plan.Interpreter, edit rng: random.Rng) -> Text {
+  var codes = model.languages("EN FR DE PL ES PT-BR")
+  rng.shuffle(edit codes)
+  match kind {
+    :edit_meeting => {
+      spoken = codes[rng.below(3)..].join(" ")
+      rng.shuffle(edit codes)
+      booths = codes[rng.below(4)..].map(code => "{code} 7").join(", ")
+      "e" + filling(["Renamed", spoken, booths])
+    }
+    :edit_person => {
+      understands = codes[..rng.below(3)].filter(code => not person.speaks.has(code))
+      "e" + filling(["Renamed", person.speaks.join(" "), understands.join(" ")])
+    }
+    :remove_meeting => "X"
+    :remove_person => "x"
+  }
+}
+
+test "any edit or removal gives the model's counts, and so does redoing it" (seed: u64) {
+  (kind, start) = (each(Edit.all), each(model.random_plan(seed), model.busy_plan(seed)))
+  if start.people.is_empty() { return }
+  var rng = random.new(seed), shown = Screen(start)
+  person = start.people[rng.below(start.people.size)]
+  index = start.meetings.find_where(meeting => person.is_in(meeting.name)) else 0
+  shown.press("{index + 1}")
+  if kind is :edit_person | :remove_person {
+    while not shown.highlighted().words().has(person.name) { shown.press(down) }
+  }
+
+  shown.press(edit_keys(kind, person, edit rng))
+  now = copy shown.state.board.plan
+  expect now != start
+
+  (pairs, people) = (model.lost_pair_count(start, now), model.sent_off_duty_count(start, now))
+  var counts = List<Text>()
+  if pairs > 0 { counts.push("{pairs.with_noun("pair", "pairs")} lost") }
+  if people > 0 {
+    counts.push("{people.with_noun("person", "people")} sent off duty")
+  }
+
+  heading = match kind {
+    :edit_meeting | :edit_person => "Edited"
+    :remove_meeting => "Removed {start.meetings[index].name} from the plan"
+    :remove_person => "Removed {person.name} from the plan"
+  }
+
+  if counts.is_empty() {
+    is_removal = kind is :remove_meeting | :remove_person
+    expect warning(shown) == if is_removal { "{heading}. Press u to undo that." } else { "" }
+    return
+  }
+
+  ending = ": {counts.join(", ")}. Press u to undo that."
+  expect warning(shown) == heading + ending
+  shown.press("u")
+  expect shown.state.board.plan == start
+  shown.press("r")
+  expect warning(shown).ends_with(ending)
+}
+
+test "a warning gets its full time, even straight after one with the same words" {
+  var shown = Screen()
+  shown.press("e\r\r\x15EN 220, FR 90, DE 60\r")
+  first = warning(shown)
+  shown.session.advance(notice_time - 1s)
+  shown.press("e\r\r\x15EN 220, FR 90\r")
+  shown.session.advance(notice_time - 1s)
+  shown.press("")
+  expect warning(shown) == first and first != ""
 }
