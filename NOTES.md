@@ -14,8 +14,6 @@
   for a C, Ş for Ș, or the Persian and Arabic forms of a letter) make no difference. Accents, word
   breaks and word order do, so "Rene Li", "René Li" and "Li René" are three people. So are "Ian"
   and "lan". Real namesakes need something added, such as an initial, and so do "Sıla" and "Sila".
-- **Should an edit warn when it loses pairs, as a move does?** It doesn't. Mistyping a booth's code
-  sends its people off duty with no message, though the lanes show it and `u` undoes it.
 - **Should suggestions look two steps ahead?** They don't. If a gap can be closed by someone who
   first needs a stand-in, nothing is suggested until the stand-in has been moved.
 - **Should the lanes show long names in full?** They're cut at about 17 columns, so two people can
@@ -32,6 +30,8 @@
    last good one.
 7. While the folder can be written to, closing the window loses no work. The program never
    overwrites a plan that someone else, or an earlier run's rescue, left there.
+8. No edit or removal loses a covered pair, or sends someone off duty, without saying so, and the
+   counts are exact.
 
 ## Other rules
 - A meeting's pairs go from each language of its speeches to each of its booths. People who share
@@ -53,6 +53,9 @@
 - Changes are ranked by gaps, then by key people, and then by relays, with each pair counting once
   for each listener. A swap isn't suggested if moving just one of the two does as well.
 - The coordinator may make a move that loses pairs. The menu says so in red first.
+- An edit loses a pair if it was covered, its meeting still has that language of speeches and that
+  booth, and it's now a gap. A renamed meeting is the same meeting. Someone who is removed from the
+  plan isn't counted as sent off duty. Redoing an edit gives its counts again, and undoing gives none.
 - Someone who's added while the cursor is in a lane joins that booth, if they speak its language.
 - The people of a booth or a meeting that's removed go off duty. Undo lasts until the program ends.
 - A folder can be open in one window at a time.

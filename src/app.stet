@@ -4,6 +4,7 @@ import ./board { Board }
 import ./choices
 import ./effect { Effect }
 import ./forms { Form, Subject }
+import ./losses { Losses }
 import ./plan { Plan, Seat }
 import ./suggest
 
@@ -23,7 +24,8 @@ pub data Notice { text: Text, is_warning: Bool = false }
 pub data SaveProblem { reason: Text, revision: Size, second_file: Text? }
 
 // The plan on the other side of an edit, for undo or redo, and the meeting that was being shown.
-type Step { plan: Frozen<Plan>, meeting: Size, description: Text }
+// `cost` is what the coordinator was told that the edit lost.
+type Step { plan: Frozen<Plan>, meeting: Size, description: Text, cost: Text? = none }
 
 pub type App {
   // The state is copied for each key, so its large parts are shared.
@@ -184,7 +186,7 @@ pub fn App.submit(edit self, form: Form) {
   }
 
   if next == @board.plan { return @close_dialog() }
-  @adopt(next, form.title)
+  if @adopt_edit(next, form.title) is some(cost) { @offer_undo("Edited: {cost}") }
   match form.subject {
     :new_person(_) => @follow(@board.plan.people.size - 1)
     :new_meeting => @show_meeting(@board.plan.meetings.size - 1)
@@ -207,8 +209,21 @@ pub fn App.remove_meeting(edit self) {
 }
 
 fn App.adopt_removal(edit self, take next: Plan, name: Str) {
-  @adopt(next, "Remove {name}")
-  @notice = Notice { text: "Removed {name} from the plan. Press u to undo that.", is_warning: true }
+  cost = @adopt_edit(next, "Remove {name}").map(words => ": {words}") else ""
+  @offer_undo("Removed {name} from the plan{cost}")
+}
+
+// Returns what the edit or the removal lost, if anything.
+fn App.adopt_edit(edit self, take next: Plan, description: Str) -> Text? {
+  before = copy @board
+  @adopt(next, description)
+  cost = Losses(before, @board).summary()
+  @past[@past.size - 1].cost = cost
+  cost
+}
+
+fn App.offer_undo(edit self, warning: Str) {
+  @notice = Notice { text: "{warning}. Press u to undo that.", is_warning: true }
 }
 
 // Puts the cursor on this person, if they're on the screen.
@@ -243,7 +258,10 @@ pub fn App.redo(edit self) {
 
   @past.push(Step { ..step, plan: Frozen.of(@board.plan) })
   @show_plan(step.plan.value, step.meeting)
-  @notice = Notice { text: "Redone: {step.description}." }
+  match step.cost {
+    some(cost) => @offer_undo("Redone: {step.description}: {cost}")
+    none => @notice = Notice { text: "Redone: {step.description}." }
+  }
 }
 
 fn App.show_plan(edit self, take next: Plan, meeting: Size) {

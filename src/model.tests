@@ -139,17 +139,21 @@ pub fn lost_pair_count(before: Plan, after: Plan) -> Int {
   before.meetings.sum(was => {
     now = after.meetings.first_where(other => is_same(was.name, other.name, names)) else return 0
     left = covered_pairs(after.people, now)
-    covered_pairs(before.people, was).count(((from, to)) => now.spoken.has(from)
-      and now.booths.any(booth => booth.language == to)
-      and not left.has((from, to)))
+    covered_pairs(before.people, was).count(
+      ((from, to)) => now.spoken.has(from)
+        and now.booths.any(booth => booth.language == to)
+        and not left.has((from, to))
+    )
   })
 }
 
 // Counts the people who had a seat, are still in the plan, and now have none.
 pub fn sent_off_duty_count(before: Plan, after: Plan) -> Int {
   names: List<Text> = after.people.map(person => person.name)
-  before.people.count(was => was.seat is not none
-    and after.people.any(now => is_same(was.name, now.name, names) and now.seat is none))
+  before.people.count(
+    was => was.seat is not none
+      and after.people.any(now => is_same(was.name, now.name, names) and now.seat is none)
+  )
 }
 
 // What a meeting would lose without one of its people.

@@ -61,8 +61,8 @@ fn notice_or_legend(edit state: App) {
     else return ui.styled_text(lanes.legend(state.board.plan.many_listeners), wraps: false)
   ui.text(notice.text, style: Style { color: if notice.is_warning { :red } else { :green } })
 
-  // The timer is named after the notice, so that a new one gets its full time.
-  if ui.after("notice {notice.text}", notice_time) { state.notice = none }
+  // The timer is named after the notice and the revision, so that a new one gets its full time.
+  if ui.after("notice {state.revision} {notice.text}", notice_time) { state.notice = none }
 }
 
 // Says more about whatever the cursor is on.

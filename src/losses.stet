@@ -1,0 +1,97 @@
+// What was lost by editing or removing a person or a meeting.
+import ./board { Board }
+import ./coverage { is_covered, team_of }
+import ./plan { Meeting, Name, Plan }
+
+// The pairs that have become gaps, and the people who have been sent off duty.
+pub data Losses { pairs: Int = 0, people: Int = 0 }
+
+// The two plans differ by one edit or one removal.
+pub fn Losses.new(before: Board, after: Board) -> Losses {
+  var found = Losses {}
+  meeting_names = before.plan.meetings.map(meeting => meeting.name)
+  for index, meeting in after.plan.meetings {
+    was = earlier_position(meeting_names, meeting.name, index) else continue
+    found.pairs += lost_pairs(before, was, after, index)
+  }
+
+  people_names = before.plan.people.map(person => person.name)
+  for id, person in after.plan.people {
+    if person.seat is not none { continue }
+    was = earlier_position(people_names, person.name, id) else continue
+    if before.plan.people[was].seat is not none { found.people += 1 }
+  }
+
+  found
+}
+
+// A removal changes positions but no name, and an edit may change a name but no position. Something
+// that has just been added had no position.
+fn earlier_position(earlier_names: [Name], name: Str, position: Size) -> Size? {
+  earlier_names.find_where(earlier => earlier == name)
+    else if position < earlier_names.size { position } else { none }
+}
+
+// Whether this is one of the meeting's pairs, and is covered.
+spec fn covers(whole: Plan, meeting: Meeting, from: Str, to: Str) -> Bool {
+  from != to
+    and meeting.spoken.any(language => language == from)
+    and meeting.booths.any(booth => booth.language == to)
+    and is_covered(team_of(whole.people, meeting.name), from, to, none)
+}
+
+spec fn is_lost(before: Plan, was: Meeting, after: Plan, now: Meeting, from: Str, to: Str) -> Bool {
+  covers(before, was, from, to) and not is_covered(team_of(after.people, now.name), from, to, none)
+}
+
+// `was` and `now` are the positions of one meeting in the two plans.
+fn lost_pairs(before: Board, was: Size, after: Board, now: Size) -> Int {
+  require was < before.plan.meetings.size, now < after.plan.meetings.size
+
+  spec earlier = before.plan.meetings[was]
+  spec later = after.plan.meetings[now]
+
+  claim result == later.booths.sum(
+    booth => later.spoken.count(
+      from => is_lost(before.plan, earlier, after.plan, later, from, booth.language)
+    )
+  )
+
+  meeting = after.plan.meetings[now]
+  var total = 0
+  for lane, booth in meeting.booths {
+    var count = 0
+    for column, from in meeting.spoken {
+      has_gone = after.surveys[now].lanes[lane][column] is :gap
+        and has_covered(before, was, from, booth.language)
+      prove has_gone == is_lost(before.plan, earlier, after.plan, later, from, booth.language)
+      if has_gone { count += 1 }
+    }
+
+    total += count
+  }
+
+  total
+}
+
+fn has_covered(shown: Board, index: Size, from: Str, to: Str) -> Bool {
+  require index < shown.plan.meetings.size
+
+  claim result == covers(shown.plan, shown.plan.meetings[index], from, to)
+
+  meeting = shown.plan.meetings[index]
+  lane = meeting.booths.find_where(booth => booth.language == to) else return false
+  column = meeting.spoken.find_where(language => language == from) else return false
+  shown.surveys[index].lanes[lane][column] is :covered(_, _)
+}
+
+// Returns words such as "2 pairs lost, 1 person sent off duty", or none if nothing was lost.
+pub fn Losses.summary(self) -> Text? {
+  var counts = List<Text>()
+  if @pairs > 0 { counts.push("{@pairs.with_noun("pair", "pairs")} lost") }
+  if @people > 0 {
+    counts.push("{@people.with_noun("person", "people")} sent off duty")
+  }
+
+  if counts.is_empty() { none } else { counts.join(", ") }
+}
