@@ -1,5 +1,5 @@
 import ./model
-import ./plan { Booth, Meeting, Plan }
+import ./plan { Booth, Interpreter, Meeting, Plan }
 import ./plan_file
 import ./screen { Screen, down, left, right }
 
@@ -210,5 +210,46 @@ test "however long the names are, the shown tab has its marks and each route is 
     }
 
     shown.press("\t")
+  }
+}
+
+// One meeting with an ES booth. Ruiz and Soler are in it, and the others are off duty.
+fn namesakes(spoken: Str, off_duty: [plan.Name] = []) -> Plan {
+  var made = Plan.new()
+  made.add_meeting(Meeting {
+    name: "Plenary",
+    spoken: model.languages(spoken),
+    booths: [Booth { language: "ES", listeners: 120 }],
+  })
+
+  seat = plan.Seat { meeting: "Plenary", booth: "ES" }
+  ruiz = Interpreter {
+    name: "María del Carmen Ruiz",
+    speaks: ["ES"],
+    understands: ["EN", "PL"],
+    seat,
+  }
+
+  made.add_person(ruiz)
+  made.add_person(Interpreter { ..ruiz, name: "María del Carmen Soler", understands: ["EN"] })
+  for name in off_duty { made.add_person(Interpreter { name, speaks: ["ES"] }) }
+  made
+}
+
+const many_languages = "EN PL BG CS DA DE EL ES ET FI FR GA HR HU IT LT LV MT NL PT RO SK SL SV"
+
+test "long names are shown whole if the window has room" {
+  shown = Screen(namesakes("EN PL"), (each(80, 200), 24))
+  expect shown.line("Ruiz") == "!! María del Carmen Ruiz en pl 120 depend"
+  expect shown.line("Soler") == "María del Carmen Soler en"
+}
+
+test "names that have to be cut keep the part where they differ, and take no language's column" {
+  off_duty: List<plan.Name> = ["María del Carmen Ortega Ruiz", "María del Carmen Ortiz Ruiz"]
+  shown = Screen(namesakes(many_languages, off_duty))
+  expect shown.line("Speeches") == "Speeches in EN PL BG CS DA ›"
+  expect shown.line("Carmen Ruiz").starts_with("!! María…")
+  for ending in ["Soler", "Ortega Ruiz", "Ortiz Ruiz"] {
+    expect shown.line(ending).starts_with("María…")
   }
 }
