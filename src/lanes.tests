@@ -1,4 +1,6 @@
+import random
 import ./model
+import ./names
 import ./plan { Booth, Interpreter, Meeting, Plan }
 import ./plan_file
 import ./screen { Screen, down, left, right }
@@ -252,4 +254,74 @@ test "names that have to be cut keep the part where they differ, and take no lan
   for ending in ["Soler", "Ortega Ruiz", "Ortiz Ruiz"] {
     expect shown.line(ending).starts_with("María…")
   }
+}
+
+// Returns a name that's likely to begin and end as others do, or to look like a name that was cut.
+fn confusable_name(edit rng: random.Rng) -> plan.Name {
+  parts: List<List<Text>> = [
+    [
+      "María del Carmen",
+      "MARÍA DEL CARMEN",
+      "\u{41c}aría del Carmen",
+      "María",
+      "会议口译员会议口译员",
+    ],
+    ["", " Ortega", " Ortiz", "…", "...", "?", "\u{10fe80}"],
+    ["", " Ruiz", " de la Santísima Trinidad", "ma Trinidad", " #1", " #2"],
+  ]
+  plan.Name.of(parts.map(options => options[rng.below(options.size)]).join(""))
+    else panic("not a name")
+}
+
+test "in a window of any width, names get the spare room and no two read the same" (seed: u64) {
+  var rng = random.new(seed), made = Plan.new()
+  width = 9 + rng.below(each(30, 200))
+  spoken = copy model.languages(many_languages)[..1 + rng.below(each(4, 24))]
+  made.add_meeting(Meeting { name: "M", spoken, booths: [Booth { language: "ZU", listeners: 5 }] })
+  for _ in 0..rng.below(30) {
+    seat: plan.Seat? = if rng.below(2) == 0 {
+      plan.Seat { meeting: "M", booth: "ZU" }
+    } else {
+      none
+    }
+
+    person = Interpreter { name: confusable_name(edit rng), speaks: ["ZU"], seat }
+    made.add_person(person) catch _ {}  // The plan refuses a name that it already has.
+  }
+
+  // A column takes 7 places and a lane's end 18. A name has 17 at least, and 4 more around it.
+  longest = made.people.map(person => tui.display_width(person.name)).max() else 0
+  room = max(min(longest, width - 7 * spoken.size - 18 - 4), 17)
+  shown = Screen(made, (width, 80))
+  lines = shown.frame.text().lines()
+  if width > 30 {
+    count = ((width - 21 - 18) / 7).clamp(1, spoken.size)
+    expect lines[1].trim_suffix("›").trim()
+      == "Speeches in".pad_end(room + 4) + spoken[..count].join("     ")
+  }
+
+  rows = lines[3..=3 + made.people.size].filter(line => line.starts_with(" "))
+  readings = rows.map(row => names.key(tui.truncate(row, room + 4).replace("…", " ")))
+  expect Set.of(readings).size == made.people.size
+  if longest <= room and width > 30 {
+    // Names that differ only in an ellipsis, or in what can't be drawn, still need telling apart.
+    for person in made.people.filter(
+      one => not "…?\u{10fe80}".chars.any(char => one.name.contains("{char}"))
+    ) {
+      expect rows.any(row => row.contains(person.name))
+    }
+  }
+}
+
+test "the names are widened for those who are off duty, and not for another meeting's people" {
+  name: plan.Name = "María del Carmen de la Santísima Trinidad"
+  var made = plan_file.sample()
+  made.replace_person(8, Interpreter { ..made.people[8], name })
+  expect Screen(made).line("EN booth") == Screen().line("EN booth")
+  made.apply(:move(8, none))
+  expect Screen(made, (120, 40)).line("María").starts_with("{name} en")
+
+  var no_meetings = Plan.new()
+  no_meetings.add_person(made.people[8])
+  expect Screen(no_meetings).line("María") == "{name} speaks EN"
 }
