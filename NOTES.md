@@ -16,8 +16,6 @@
   and "lan". Real namesakes need something added, such as an initial, and so do "Sıla" and "Sila".
 - **Should suggestions look two steps ahead?** They don't. If a gap can be closed by someone who
   first needs a stand-in, nothing is suggested until the stand-in has been moved.
-- **Should the lanes show long names in full?** They're cut at about 17 columns, so two people can
-  both be "María del Carmen…". The lines below the lanes, the menus and the sheets have whole names.
 
 ## Rules that must always hold
 1. A pair of languages is shown as covered exactly when the speech reaches that audience directly
@@ -32,6 +30,7 @@
    overwrites a plan that someone else, or an earlier run's rescue, left there.
 8. No edit or removal loses a covered pair, or sends someone off duty, without saying so, and the
    counts are exact.
+9. Two people never look the same in the lanes.
 
 ## Other rules
 - A meeting's pairs go from each language of its speeches to each of its booths. People who share
@@ -46,6 +45,11 @@
 - A booth has from 1 to a billion listeners, so one that's there only to give relay still needs 1.
 - A pair that would fall from direct to relay without someone is still covered, and marks nobody.
 - A booth's listeners count once toward a person's total, however many languages they would lose.
+- Names in the lanes and the off-duty list get 17 columns, or more if they need it and the window has
+  room beside all of the meeting's languages and 18 columns for the lanes' ends.
+- A name that doesn't fit loses its end. If it would then read like another in those rows, it loses
+  its middle instead, and failing that it's numbered, as in "María del Car… #2". The numbers follow
+  the plan's order, and can change with the rows. The lines below the lanes have the whole name.
 - If several booths could give a relay, the lane and the sheets name one, and the lines below the
   lanes list as many as fit.
 - A suggestion is one move or one swap, so a gap that takes two at once to close isn't found. It has

@@ -3,6 +3,7 @@
 import extra/term_ui as ui
 import extra/tui { Run, Style }
 import ./app { App, Row }
+import ./labels
 import ./plan { Interpreter, Language }
 import ./survey { Mark }
 
@@ -34,12 +35,18 @@ data Columns {
   has_more: Bool = false,
 }
 
-fn visible_columns(state: App, screen_width: Size) -> Columns {
-  meeting = state.board.plan.meetings.get(state.meeting) else return Columns {}
+// `longest_name` is the width of the longest name in the rows.
+fn visible_columns(state: App, screen_width: Size, longest_name: Size) -> Columns {
+  wanted_width = min(mark_width + longest_name + 1, screen_width - end_width)
+  meeting = state.board.plan.meetings.get(state.meeting)
+    else return Columns { label_width: max(wanted_width, min_label_width) }
   longest_title = meeting.booths.map(booth => booth_title(booth.language).size).max() else 0
-  label_width = max(longest_title + 1, min_label_width)
   codes = meeting.spoken + meeting.booths.map(booth => booth.language)
   width = (codes.map(code => code.size).max() else 0) + "↳!! ".char_count() + 1
+
+  // Long names get only the room that all of the languages leave.
+  spare_width = screen_width - end_width - width * meeting.spoken.size
+  label_width = max(min(wanted_width, spare_width), max(longest_title + 1, min_label_width))
   room = max((screen_width - label_width - end_width) / width, 1)
   count = min(room, meeting.spoken.size)
 
@@ -53,11 +60,20 @@ fn booth_title(language: Str) -> Text { "{language} booth" }
 
 pub fn show(edit state: App) {
   ui.with_size((screen_width, _) => {
-    columns = visible_columns(state, screen_width)
     rows = state.rows()
+    ids = rows.filter_map(row => state.person_in(row)).sorted()
+    whole = ids.map(id => state.board.plan.people[id].name)
+    longest_name = whole.map(name => tui.display_width(name)).max() else 0
+    columns = visible_columns(state, screen_width, longest_name)
+
+    // A window that's too narrow for the labels ends each line with an ellipsis and a scrollbar.
+    name_width = max(min(columns.label_width - 1, screen_width - 2) - mark_width, 0)
+    var shown_names = Map<Size, Text>()
+    for at, label in labels.fit(whole, name_width) { shown_names[ids[at]] = label }
     ui.styled_text(heading(columns), wraps: false)
     selected = ui.list("lanes", rows.size, state.row, index => {
-      ui.styled_text(line(state, rows[index], index == state.row, columns), wraps: false)
+      runs = line(state, rows[index], index == state.row, columns, shown_names)
+      ui.styled_text(runs, wraps: false)
     })
 
     if selected != state.row { state.select_row(selected) }
@@ -129,19 +145,23 @@ fn heading(columns: Columns) -> List<Run> {
   runs
 }
 
-fn line(state: App, row: Row, is_selected: Bool, columns: Columns) -> List<Run> {
+// `shown_names` has the label of each person in the rows, by their position in the plan.
+fn line(
+  state: App,
+  row: Row,
+  is_selected: Bool,
+  columns: Columns,
+  shown_names: Map<Size, Text>,
+) -> List<Run> {
   match row {
     :booth(index) => booth_line(state, index, is_selected, columns)
     :member(_, at) => {
       found = state.board.surveys[state.meeting]
       dependents = found.dependents[at]
       mark = state.board.member_mark(state.meeting, at)
-      var runs = person_line(
-        state.board.plan.people[found.team[at].id],
-        mark,
-        Style { reverse: is_selected },
-        columns,
-      )
+      id = found.team[at].id
+      name = run(shown_names[id], Style { reverse: is_selected })
+      var runs = person_line(state.board.plan.people[id], mark, name, columns)
       if dependents > 0 {
         runs.push(run("  {dependents.with_commas()} depend", mark_style(mark)))
       }
@@ -151,7 +171,7 @@ fn line(state: App, row: Row, is_selected: Bool, columns: Columns) -> List<Run> 
     :off_duty_heading => [run("Off duty", Style { bold: true, reverse: is_selected })]
     :off_duty(id) => {
       person = state.board.plan.people[id]
-      person_line(person, :spare, Style { reverse: is_selected }, columns)
+      person_line(person, :spare, run(shown_names[id], Style { reverse: is_selected }), columns)
         + [run("  speaks {person.speaks.join(" ")}", faint)]
     }
   }
@@ -194,10 +214,9 @@ fn link_cell(state: App, lane: Size, column: Size) -> List<Run> {
 }
 
 // A person's mark and name, and then the languages of the speeches that they understand.
-fn person_line(person: Interpreter, mark: Mark, style: Style, columns: Columns) -> List<Run> {
+fn person_line(person: Interpreter, mark: Mark, name: Run, columns: Columns) -> List<Run> {
   sign = run("{mark.sign.pad_start(mark_width - 1)} ", mark_style(mark))
-  name = tui.truncate(person.name, columns.label_width - mark_width - 1)
-  var runs = filled([sign, run(name, style)], columns.label_width, " ")
+  var runs = filled([sign, name], columns.label_width, " ")
   for language in columns.languages {
     is_known = person.speaks.has(language) or person.understands.has(language)
     runs.push(
