@@ -1,21 +1,7 @@
 # Notes
 
 ## Open questions about the spec
-- **Do meetings have times?** The spec speaks only of simultaneous meetings. So a plan is one
-  sitting, and all of its meetings run at once. The morning and the afternoon are two plans.
-- **How many listeners are "many"?** 100 or more, unless the coordinator sets another number for
-  the plan.
-- **May a booth work back into a second language (retour)?** No: the spec says that each booth
-  speaks one language.
-- **How many people fit in a booth, and how many does it need?** The spec gives neither, so any
-  number may sit there. Someone who is alone in a booth is marked like any other key person.
-- **When are two names one person?** The spec doesn't say. Here, it's when they read the same: case,
-  extra or unusual spaces, invisible characters and common look-alikes (’ or ´ for ', a Cyrillic С
-  for a C, Ş for Ș, or the Persian and Arabic forms of a letter) make no difference. Accents, word
-  breaks and word order do, so "Rene Li", "René Li" and "Li René" are three people. So are "Ian"
-  and "lan". Real namesakes need something added, such as an initial, and so do "Sıla" and "Sila".
-- **Should suggestions look two steps ahead?** They don't. If a gap can be closed by someone who
-  first needs a stand-in, nothing is suggested until the stand-in has been moved.
+None.
 
 ## Rules that must always hold
 1. A pair of languages is shown as covered exactly when the speech reaches that audience directly
@@ -33,6 +19,17 @@
 9. Two people never look the same in the lanes.
 
 ## Other rules
+- A plan is one sitting, and all of its meetings run at once. The morning and the afternoon are two
+  plans.
+- "Many" listeners are 100 or more, unless the coordinator sets another number for the plan.
+- A booth speaks one language, and never works back into a second (retour).
+- Any number of people may sit in a booth. Someone who is alone in one is marked like any other key
+  person.
+- Two names are one person when they read the same: case, extra or unusual spaces, invisible
+  characters and common look-alikes (’ or ´ for ', a Cyrillic С for a C, Ş for Ș, or the Persian and
+  Arabic forms of a letter) make no difference. Accents, word breaks and word order do, so "Rene Li",
+  "René Li" and "Li René" are three people. So are "Ian" and "lan". Real namesakes need something
+  added, such as an initial, and so do "Sıla" and "Sila".
 - A meeting's pairs go from each language of its speeches to each of its booths. People who share
   the speaker's language listen to the floor, so that pair needs nobody.
 - An interpreter also understands every language that they speak.
