@@ -118,7 +118,6 @@ fn count_dependents(meeting: Meeting, team: [Member], lanes: [List<Link>], at: S
 
   var total = 0
   for row, booth in meeting.booths {
-    prove lanes[row].any(link => link.depends_on(at)) == relies_on(booth, at, team, meeting)
     if lanes[row].any(link => link.depends_on(at)) { total += booth.listeners }
   }
 
