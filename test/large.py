@@ -50,6 +50,8 @@ for name, keys, expected in [
     ("move", "\r", "Done"),
     ("menu of places", "\r", "╭ Move Person"),
     ("sheets", "\rw", "sheets saved"),
+    ("edit", "2e\r\r\x15EN 50\r", "people sent off duty"),
+    ("removal", "X", "Removed Room 2"),
 ]:
     start = time.monotonic()
     terminal.press(keys, expected, seconds=20)
@@ -58,3 +60,14 @@ terminal.quit()
 
 with open("large/team-sheets.txt", encoding="utf-8") as file:
     assert file.read().count(" speaks ") == 800
+
+terminal = Terminal("large", columns=200, rows=50)
+terminal.press("", "Room 1")
+with open("large/plan.json", "a") as file:
+    file.write("\n")
+terminal.press("X", "Kept in plan-unsaved-1.json", seconds=20)
+terminal.close_window()
+
+with open("large/plan-unsaved-1.json", encoding="utf-8") as file:
+    kept = json.load(file)
+assert len(kept["meetings"]) == 8 and len(kept["interpreters"]) == 800
