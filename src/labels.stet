@@ -16,8 +16,8 @@ pub fn fit(whole: [Name], width: Size) -> List<Text> {
 
   var taken = Set.of(readings), left_whole = Set<Text>(), number = 0
   for at in repeated(readings) {
-    // A name that fits needs no number, unless another that fits reads the same.
-    if labels[at] == whole[at] and left_whole.add(readings[at]) { continue }
+    // A name that's plainly whole needs no number, unless another such name reads the same.
+    if not labels[at].contains("…") and left_whole.add(readings[at]) { continue }
     loop {
       number += 1
       tag = " #{number}"

@@ -325,3 +325,8 @@ test "the names are widened for those who are off duty, and not for another meet
   no_meetings.add_person(made.people[8])
   expect Screen(no_meetings).line("María") == "{name} speaks EN"
 }
+
+test "a plain name stays whole beside one that was typed with an ellipsis" {
+  shown = Screen(namesakes("EN PL", ["María del Carmen… Ortega", "María del Carmen Ortega"]))
+  expect shown.line("Carmen Ortega") == "María del Carmen Ortega speaks ES"
+}
