@@ -6,7 +6,8 @@ None.
 ## Rules that must always hold
 1. A pair of languages is shown as covered exactly when the speech reaches that audience directly
    or through one relay. Two relays are a gap.
-2. Nobody is in two meetings at once, even under two names that read the same.
+2. Nobody has two seats at the same moment, however the plan was reached, and even under two names
+   that read the same.
 3. Nobody has to produce two languages at once, or a language that they don't speak.
 4. Everyone whose absence would break coverage is marked, and nobody else is.
 5. A suggested exchange never takes a covered pair away from any audience, in any meeting.
@@ -14,13 +15,28 @@ None.
    last good one.
 7. While the folder can be written to, closing the window loses no work. The program never
    overwrites a plan that someone else, or an earlier run's rescue, left there.
-8. No edit or removal loses a covered pair, or sends someone off duty, without saying so, and the
-   counts are exact.
+8. No move, swap, edit or removal takes away a seat or a covered pair, in any meeting, without saying
+   so, and the counts are exact.
 9. Two people never look the same in the lanes.
+10. Everyone over the daily limit is flagged, and nobody else. No suggestion puts anyone over it, or
+    further over.
 
 ## Other rules
-- A plan is one sitting, and all of its meetings run at once. The morning and the afternoon are two
-  plans.
+- A plan is one day. Two meetings clash if their times overlap, and one may start as another ends. A
+  meeting with no time clashes with every other, and adds nothing to anyone's hours.
+- A time or a limit has one or two digits for the hour, and two for the minutes. A form ignores
+  spaces around it, and refuses any inside it.
+- A move takes away just the person's seats in that meeting and in those that clash. Taking someone
+  off duty takes just their seat in the shown meeting.
+- A swap trades one seat for one, or hands one to someone who's off duty for it, and never leaves a
+  clash. Enter on someone in a booth offers the swaps of that seat. On someone who's off duty, it
+  offers every swap that gives them a seat, in any meeting.
+- If a new or cleared time makes someone's seats clash, they lose the one in the edited meeting.
+- A person's edit has to suit every seat of theirs.
+- The daily limit is 7:00 unless it's set, from 0:01 to 24:00. Exactly the limit isn't over.
+- A menu warns of a change that raises someone's hours to more than the limit, and such a change is
+  never suggested. Someone who is over may be given as many hours as they have, or fewer.
+- Until some meeting has a time, neither the screen nor the sheets list anyone's seats and hours.
 - "Many" listeners are 100 or more, unless the coordinator sets another number for the plan.
 - A booth speaks one language, and never works back into a second (retour).
 - Any number of people may sit in a booth. Someone who is alone in one is marked like any other key
@@ -52,13 +68,16 @@ None.
 - A suggestion is one move or one swap, so a gap that takes two at once to close isn't found. It has
   to help both the meeting that's shown and the plan as a whole. The best ten are listed.
 - Changes are ranked by gaps, then by key people, and then by relays, with each pair counting once
-  for each listener. A swap isn't suggested if moving just one of the two does as well.
+  for each listener. A swap isn't suggested if moving just one of the two does as well, and keeps
+  to the daily limit.
 - The coordinator may make a move that loses pairs. The menu says so in red first.
 - An edit loses a pair if it was covered, its meeting still has that language of speeches and that
-  booth, and it's now a gap. A renamed meeting is the same meeting. Someone who is removed from the
-  plan isn't counted as sent off duty. Redoing an edit gives its counts again, and undoing gives none.
+  booth, and it's now a gap. A renamed meeting is the same meeting. Whoever loses a seat counts once
+  as sent off duty, even if they keep another, but someone who is removed from the plan doesn't.
+- An edit also counts those who are newly over the limit, including someone who's added to a meeting
+  that's longer than it. Redoing an edit gives its counts again, and undoing gives none.
 - Someone who's added while the cursor is in a lane joins that booth, if they speak its language.
-- The people of a booth or a meeting that's removed go off duty. Undo lasts until the program ends.
+- The people of a booth or a meeting that's removed lose that seat. Undo lasts until the program ends.
 - A folder can be open in one window at a time.
 - If another program changes plan.json while it's open, the file is left alone and the screen says
   "Not saved" within about a second, even if nothing has been edited. If the file is removed, it's
