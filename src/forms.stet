@@ -1,6 +1,7 @@
 // What the coordinator types to describe a person or a meeting, and how it goes into the plan.
 import unicode
 import ./plan { Booth, Interpreter, Language, Listeners, Meeting, Name, Plan, Seat }
+import ./times { Span }
 
 // A new person takes the seat if they speak its language. The numbers are positions in the plan.
 pub type Subject = new_person(Seat?) | person(Size) | new_meeting | meeting(Size) | many_listeners
@@ -22,11 +23,12 @@ pub fn Form.new(now: Plan, subject: Subject) -> Form {
         person_fields(person.name, person.speaks.join(" "), person.understands.join(" ")),
       )
     }
-    :new_meeting => ("Add a meeting", meeting_fields("", "", ""))
+    :new_meeting => ("Add a meeting", meeting_fields("", "", "", ""))
     :meeting(index) => {
       meeting = now.meetings[index]
       booths = meeting.booths.map(booth => "{booth.language} {booth.listeners}").join(", ")
-      ("Edit {meeting.name}", meeting_fields(meeting.name, meeting.spoken.join(" "), booths))
+      time = meeting.time?.text() else ""
+      ("Edit {meeting.name}", meeting_fields(meeting.name, meeting.spoken.join(" "), booths, time))
     }
     :many_listeners => (
       "Set how many listeners earn a !!",
@@ -45,11 +47,12 @@ fn person_fields(name: Str, speaks: Str, understands: Str) -> List<Field> {
   ]
 }
 
-fn meeting_fields(name: Str, spoken: Str, booths: Str) -> List<Field> {
+fn meeting_fields(name: Str, spoken: Str, booths: Str, time: Str) -> List<Field> {
   [
     Field { label: "Name", example: "Plenary", value: name },
     Field { label: "Speeches in", example: "EN FR PL", value: spoken },
     Field { label: "Booths, listeners", example: "EN 220, FR 90", value: booths },
+    Field { label: "Time", example: "09:30-12:30", value: time },
   ]
 }
 
@@ -88,7 +91,17 @@ fn read_meeting(fields: [Field]) -> Meeting {
     name: read_name(fields[0].value),
     spoken: read_languages(fields[1].value),
     booths: read_booths(fields[2].value),
+    time: read_time(unicode.trim(fields[3].value)),
   }
+}
+
+fn read_time(typed: Str) -> Span? {
+  if typed.is_empty() { return none }
+  span = Span.read(typed) else fail Mistake {
+    message: "Write the time as in 09:30-12:30, or leave it blank. It has to end after it starts, and by 24:00.",
+  }
+
+  span
 }
 
 fn read_name(typed: Str) -> Name {

@@ -80,7 +80,7 @@ pub fn show(edit state: App) {
   })
 }
 
-// The meetings' names, each with its gaps and its strongest mark.
+// The meetings' names, each with its gaps and its strongest mark. The shown one has its time too.
 pub fn tabs(state: App, screen_width: Size) -> List<Run> {
   // If the tabs go on past the edge, the line ends in " …".
   usable_width = screen_width - 2
@@ -94,9 +94,10 @@ pub fn tabs(state: App, screen_width: Size) -> List<Run> {
     mark = state.board.meeting_mark(index)
     if mark is not :spare { marks.push(run(" {mark.sign}", mark_style(mark))) }
 
-    // A long name is cut to leave room for an ellipsis before it, and a space and its marks after.
-    room = max(usable_width - tui.row_width(marks) - 2, 0)
-    tab = [run(tui.truncate(" {index + 1} {meeting.name}", room) + " ", style)] + marks
+    // A long name is cut to leave room for an ellipsis before it, and its time and marks after.
+    ending = if is_shown and meeting.time is some(time) { " {time} " } else { " " }
+    room = max(usable_width - tui.row_width(marks) - ending.size - 1, 0)
+    tab = [run(tui.truncate(" {index + 1} {meeting.name}", room) + ending, style)] + marks
 
     // The earlier meetings give way if they'd push this one off the screen.
     if is_shown and index > 0 and tui.row_width(runs) + tui.row_width(tab) > usable_width {

@@ -2,6 +2,7 @@
 // at the same time.
 import unicode
 import ./names
+import ./times { Span }
 
 // A code such as EN, YUE or PT-BR.
 pub type Language = Text where is_language_code(it), "must be a code in capitals, such as EN"
@@ -17,7 +18,7 @@ pub const usual_many_listeners = 100
 pub data Booth { language: Language, listeners: Listeners }
 
 // `spoken` has the languages in which speeches may be given.
-pub data Meeting { name: Name, spoken: List<Language>, booths: List<Booth> }
+pub data Meeting { name: Name, spoken: List<Language>, booths: List<Booth>, time: Span? = none }
 
 // A booth, named by its meeting and its language.
 pub data Seat { meeting: Name, booth: Language }
@@ -126,6 +127,8 @@ fn has_seat(meetings: [Meeting], seat: Seat) -> Bool {
 }
 
 pub fn Plan.new() -> Plan { Plan {} }
+
+pub fn Plan.has_times(self) -> Bool { @meetings.any(meeting => meeting.time is not none) }
 
 pub fn Plan.add_meeting(edit self, take meeting: Meeting) {
   claim succeeds == (old self).accepts_meeting(old meeting, none)

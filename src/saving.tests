@@ -61,8 +61,9 @@ test "every kind of edit reaches both files, and outlasts a power cut" with scen
     "aOla\r\rpl\r",
     "{down}e\r\r de\r",
     "{down}x",
-    "nPress\rpl\ren 8\r",
-    "e 2\r\r\r",
+    "nPress\rpl\ren 8\r\r",
+    "e 2\r\r\r\r",
+    "e\r\r\r9:00-12:00\r",
     "X",
     "!0\r",
     "Xur",

@@ -24,6 +24,10 @@ fn heading(title: Str) -> List<Text> { [title, "=".repeat(title.char_count())] }
 fn meeting_sheet(shown: Board, index: Size) -> List<Text> {
   meeting = shown.plan.meetings[index]
   var lines = heading(meeting.name)
+  if shown.plan.has_times() {
+    lines.push(if meeting.time is some(time) { "Time: {time}." } else { "No time is set." })
+  }
+
   lines.push(
     if meeting.spoken.is_empty() {
       "No speeches are planned."

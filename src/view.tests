@@ -63,7 +63,7 @@ test "s suggests exchanges for the meeting that's shown" {
 
 test "a plan can be typed in from nothing" {
   var shown = Screen(plan.Plan.new())
-  shown.press("nPress\rpl\ren 120, fr 8\r")
+  shown.press("nPress\rpl\ren 120, fr 8\r\r")
   expect shown.line("Press") == "1 Press ✗2"
   shown.press("aAnn\r\rpl\r{down}aLuc\r\ren\r")
   expect shown.line("Ann") == "!! Ann pl 128 depend" and shown.line("Luc") == "! Luc 8 depend"
@@ -155,7 +155,7 @@ test "X removes the meeting that's shown, and frees just its people" (seed: u64,
 test "e edits the meeting that's shown, and only the people of a closed booth lose their seats" {
   start = plan_file.sample()
   var shown = Screen(start)
-  shown.press("2e\x15Finance\r\r\x15de 12, en 30\r")
+  shown.press("2e\x15Finance\r\r\x15de 12, en 30\r\r")
   now = shown.state.board.plan
   expect now.meetings.map(meeting => meeting.name) == ["Plenary", "Finance", "Fisheries"]
   expect now.people[..8] == start.people[..8] and now.people[14..] == start.people[14..]
@@ -222,7 +222,7 @@ fn warning(shown: Screen) -> Text {
 
 test "an edit of a meeting says what it lost, whatever the meeting's name and order" {
   var shown = Screen()
-  shown.press("e\x15Opening\r\r\x15ES 45, DE 60, FR 90, EM 220\r")
+  shown.press("e\x15Opening\r\r\x15ES 45, DE 60, FR 90, EM 220\r\r")
   expect warning(shown) == "Edited: 2 pairs lost, 2 people sent off duty. Press u to undo that."
   shown.press("u")
   expect shown.state.board.plan == plan_file.sample()
@@ -243,9 +243,9 @@ test "an edit or a removal leaves out a count of zero" {
 
 test "a new language's gaps aren't lost pairs, and nor are a closed booth's" {
   var shown = Screen()
-  shown.press("e\r IT\r\r")
+  shown.press("e\r IT\r\r\r")
   expect shown.shows("✗5") and warning(shown) == ""
-  shown.press("ue\r\r\x15EN 220, FR 90, DE 60\r")
+  shown.press("ue\r\r\x15EN 220, FR 90, DE 60\r\r")
   expect warning(shown) == "Edited: 2 people sent off duty. Press u to undo that."
 }
 
@@ -263,7 +263,7 @@ fn edit_keys(kind: Edit, person: plan.Interpreter, edit rng: random.Rng) -> Text
       spoken = codes[rng.below(3)..].join(" ")
       rng.shuffle(edit codes)
       booths = codes[rng.below(4)..].map(code => "{code} 7").join(", ")
-      "e" + filling(["Renamed", spoken, booths])
+      "e" + filling(["Renamed", spoken, booths, ""])
     }
     :edit_person => {
       understands = codes[..rng.below(3)].filter(code => not person.speaks.has(code))
@@ -318,10 +318,10 @@ test "any edit or removal gives the model's counts, and so does redoing it" (see
 
 test "a warning gets its full time, even straight after one with the same words" {
   var shown = Screen()
-  shown.press("e\r\r\x15EN 220, FR 90, DE 60\r")
+  shown.press("e\r\r\x15EN 220, FR 90, DE 60\r\r")
   first = warning(shown)
   shown.session.advance(notice_time - 1s)
-  shown.press("e\r\r\x15EN 220, FR 90\r")
+  shown.press("e\r\r\x15EN 220, FR 90\r\r")
   shown.session.advance(notice_time - 1s)
   shown.press("")
   expect warning(shown) == first and first != ""

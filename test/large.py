@@ -50,7 +50,7 @@ for name, keys, expected in [
     ("move", "\r", "Done"),
     ("menu of places", "\r", "╭ Move Person"),
     ("sheets", "\rw", "sheets saved"),
-    ("edit", "2e\r\r\x15EN 50\r", "people sent off duty"),
+    ("edit", "2e\r\r\x15EN 50\r\r", "people sent off duty"),
     ("removal", "X", "Removed Room 2"),
 ]:
     start = time.monotonic()

@@ -1,0 +1,29 @@
+// When a meeting runs, and how that's typed and shown.
+
+// Counted from midnight.
+pub type Minute = Int where 0 <= it <= 24 * 60
+
+// A meeting is over at `end`, so another may start then.
+pub data Span { start: Minute, end: Minute } where start < end
+
+pub Span is Shown, FromText {
+  misfit = "must be a time such as 09:30-12:30"
+
+  fn text(self) -> Text { "{clock_text(@start)}-{clock_text(@end)}" }
+
+  fn read(text: Str) -> Span? {
+    (first, some(second)) = text.cut('-') else return none
+    (start, end) = (try read_minutes(first), try read_minutes(second))
+    if start < end { Span { start, end } } else { none }
+  }
+}
+
+fn clock_text(minute: Minute) -> Text { "{(minute / 60).zero_pad(2)}:{(minute % 60).zero_pad(2)}" }
+
+// Reads H:MM or HH:MM.
+fn read_minutes(text: Str) -> Minute? {
+  (hour_digits, some(minute_digits)) = text.cut(':') else return none
+  if hour_digits.size > 2 or minute_digits.size != 2 { return none }
+  (hours, minutes) = (try hour_digits.parse_digits(10), try minute_digits.parse_digits(10))
+  if minutes < 60 { Minute.of(hours * 60 + minutes) } else { none }
+}
