@@ -56,7 +56,8 @@ pub fn App.new(opened: Plan) -> App { App { board: Frozen.of(Board(opened)) } }
 
 pub fn App.rows(self) -> List<Row> {
   var rows = List<Row>()
-  if @board.plan.meetings.get(@meeting) is some(shown) {
+  meeting = @board.plan.meetings.get(@meeting)
+  if meeting is some(shown) {
     for index, booth in shown.booths {
       rows.push(:booth(index))
       for at, member in @board.surveys[@meeting].team {
@@ -67,7 +68,8 @@ pub fn App.rows(self) -> List<Row> {
 
   rows.push(:off_duty_heading)
   for id, person in @board.plan.people {
-    if person.seat is none { rows.push(:off_duty(id)) }
+    if meeting is some(shown) and not @board.plan.is_off_duty(person, shown) { continue }
+    rows.push(:off_duty(id))
   }
 
   rows
@@ -133,7 +135,7 @@ pub fn App.offer_moves(edit self) {
     })
   } else if @seat_of(row) is some(seat) {
     @open_menu(Menu {
-      title: "Bring someone to {choices.place(seat)}",
+      title: "Bring someone to {seat.place()}",
       effects: choices.for_booth(@board, seat),
       if_empty: "Nobody else speaks {seat.booth}.",
     })

@@ -38,17 +38,16 @@ pub fn for_booth(now: Board, seat: Seat) -> List<Effect> {
 // `now` is the plan before the change.
 pub fn describe(now: Plan, change: Change) -> Text {
   match change {
-    :move(id, some(seat)) => "Move {with_place(now.people[id])} to {place(seat)}"
+    :move(id, some(seat)) => "Move {with_place(now.people[id])} to {seat.place()}"
     :move(id, none) => "Take {with_place(now.people[id])} off duty"
     :swap(a, b) => "Swap {with_place(now.people[a])} and {with_place(now.people[b])}"
   }
 }
 
 fn with_place(person: Interpreter) -> Text {
-  "{person.name} ({if person.seat is some(seat) { place(seat) } else { "off duty" }})"
+  places = person.seats.map(seat => seat.place())
+  "{person.name} ({if places.is_empty() { "off duty" } else { places.join(" and ") }})"
 }
-
-pub fn place(seat: Seat) -> Text { "{seat.meeting} {seat.booth}" }
 
 // Returns a phrase for each thing that happens, as in "2 pairs covered" and then "3 safer".
 pub fn counts(outcome: Effect) -> List<(Shift, Text)> {

@@ -45,8 +45,7 @@ pub spec fn is_key(team: [Member], at: Size, from: Str, to: Str) -> Bool {
 }
 
 spec fn is_at_work(person: Interpreter, meeting: Str, member: Member) -> Bool {
-  person.seat is some(seat)
-    and seat.meeting == meeting
+  person.seat_in(meeting) is some(seat)
     and seat.booth == member.booth
     and member.understands == person.speaks + person.understands
 }
@@ -58,7 +57,7 @@ pub fn team_of(people: [Interpreter], meeting: Str) -> List<Member> {
   }
 
   claim every id, person in people {
-    if person.seat is some(seat) and seat.meeting == meeting {
+    if any seat in person.seats { seat.meeting == meeting } {
       result.any(member => member.id == id)
     }
   }
@@ -70,7 +69,7 @@ pub fn team_of(people: [Interpreter], meeting: Str) -> List<Member> {
 
   var team = List<Member>()
   for id, person in people {
-    if person.seat is some(seat) and seat.meeting == meeting {
+    if person.seat_in(meeting) is some(seat) {
       team.push(Member { id, booth: seat.booth, understands: person.speaks + person.understands })
     }
   }

@@ -48,8 +48,8 @@ test "a team has just the people of its meeting, who also understand what they s
   seat = plan.Seat { meeting: "A", booth: "EN" }
   people = [
     Interpreter { name: "Off", speaks: ["EN"] },
-    Interpreter { name: "Away", speaks: ["EN"], seat: plan.Seat { ..seat, meeting: "B" } },
-    Interpreter { name: "Here", speaks: ["EN", "DE"], understands: ["FR"], seat },
+    Interpreter { name: "Away", speaks: ["EN"], seats: [plan.Seat { ..seat, meeting: "B" }] },
+    Interpreter { name: "Here", speaks: ["EN", "DE"], understands: ["FR"], seats: [seat] },
   ]
   expect team_of(people, "A") == [Member { id: 2, booth: "EN", understands: ["EN", "DE", "FR"] }]
 }

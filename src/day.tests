@@ -45,3 +45,18 @@ test "a wrong time is refused, and the form stays open" {
   shown.press("\x159:00-24:00\r")
   expect shown.state.dialog is none and shown.shows("Plenary 09:00-24:00")
 }
+
+fn off_duty(shown: Screen) -> List<Text> {
+  shown.state.rows().filter_map(row => match row {
+    :off_duty(id) => some(copy shown.state.board.plan.people[id].name)
+    else => none
+  })
+}
+
+test "a meeting's off-duty list has everyone with no seat in it or in one that clashes" {
+  var shown = day()
+  budget: List<Text> = plan_file.sample().people[8..14].map(person => person.name)
+  expect off_duty(shown) == budget + ["Beatriz Lopes", "Hanna Roth"]
+  shown.press("3")
+  expect off_duty(shown) == ["Beatriz Lopes", "Hanna Roth"]
+}

@@ -38,7 +38,7 @@ test "a gap says what's missing" {
   made.add_person(Interpreter {
     name: "Ann",
     speaks: ["EN"],
-    seat: plan.Seat { meeting: "A", booth: "EN" },
+    seats: [plan.Seat { meeting: "A", booth: "EN" }],
   })
 
   expect link(Board(made), 0, 0, 0)[1] == "No booth interprets from FR."

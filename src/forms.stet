@@ -67,11 +67,11 @@ fn Form.enter_into(self, edit next: Plan) {
   match @subject {
     :new_person(offered) => {
       var person = read_person(@fields)
-      if person.could_move_to(offered) { person.seat = offered }
+      if offered is some(seat) and person.could_move_to(seat) { person.seats.push(seat) }
       next.add_person(person)
     }
     :person(id) =>
-      next.replace_person(id, Interpreter { ..read_person(@fields), seat: next.people[id].seat })
+      next.replace_person(id, Interpreter { ..read_person(@fields), seats: next.people[id].seats })
     :new_meeting => next.add_meeting(read_meeting(@fields))
     :meeting(index) => next.replace_meeting(index, read_meeting(@fields))
     :many_listeners => next.many_listeners = read_listeners(@fields[0].value.trim())

@@ -21,8 +21,8 @@ test "languages can be typed in either case, with spaces or commas" {
 
 test "a new person takes the offered seat only if they speak its language" {
   seat = Seat { meeting: "Budget", booth: "FR" }
-  expect submitted(:new_person(seat), ["Ola"]).people.last()?.seat == seat
-  expect submitted(:new_person(seat), ["Ola", "PL", "FR"]).people.last()?.seat is none
+  expect submitted(:new_person(seat), ["Ola"]).people.last()?.seats == [seat]
+  expect submitted(:new_person(seat), ["Ola", "PL", "FR"]).people.last()?.seats == []
 }
 
 test "each mistake is explained" {

@@ -26,7 +26,7 @@ test "the screen marks just the people whose absence would break coverage" (seed
   made = model.random_plan(seed)
   var shown = Screen(made, (100, 40))
   for meeting in made.meetings {
-    for person in made.people.filter(each_one => each_one.seat?.meeting == meeting.name) {
+    for person in made.people.filter(each_one => each_one.is_in(meeting.name)) {
       is_key = not model.pairs_lost_without(made.people, meeting, person.name).is_empty()
       expect shown.shows("! {person.name} ") == is_key
     }
@@ -229,7 +229,7 @@ fn namesakes(spoken: Str, off_duty: [plan.Name] = []) -> Plan {
     name: "María del Carmen Ruiz",
     speaks: ["ES"],
     understands: ["EN", "PL"],
-    seat,
+    seats: [seat],
   }
 
   made.add_person(ruiz)
@@ -279,13 +279,13 @@ test "in a window of any width, names get the spare room and no two read the sam
   spoken = copy model.languages(many_languages)[..1 + rng.below(each(4, 24))]
   made.add_meeting(Meeting { name: "M", spoken, booths: [Booth { language: "ZU", listeners: 5 }] })
   for _ in 0..rng.below(30) {
-    seat: plan.Seat? = if rng.below(2) == 0 {
-      plan.Seat { meeting: "M", booth: "ZU" }
+    seats: List<plan.Seat> = if rng.below(2) == 0 {
+      [plan.Seat { meeting: "M", booth: "ZU" }]
     } else {
-      none
+      []
     }
 
-    person = Interpreter { name: confusable_name(edit rng), speaks: ["ZU"], seat }
+    person = Interpreter { name: confusable_name(edit rng), speaks: ["ZU"], seats }
     made.add_person(person) catch _ {}  // The plan refuses a name that it already has.
   }
 

@@ -3,7 +3,7 @@ import ./board { Board }
 import ./coverage { is_covered, team_of }
 import ./plan { Meeting, Name, Plan }
 
-// The pairs that have become gaps, and the people who have been sent off duty.
+// The pairs that have become gaps, and the people who have lost a seat.
 pub data Losses { pairs: Int = 0, people: Int = 0 }
 
 // The two plans differ by one edit or one removal.
@@ -17,9 +17,8 @@ pub fn Losses.new(before: Board, after: Board) -> Losses {
 
   people_names = before.plan.people.map(person => person.name)
   for id, person in after.plan.people {
-    if person.seat is not none { continue }
     was = earlier_position(people_names, person.name, id) else continue
-    if before.plan.people[was].seat is not none { found.people += 1 }
+    if person.seats.size < before.plan.people[was].seats.size { found.people += 1 }
   }
 
   found

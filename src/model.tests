@@ -46,13 +46,9 @@ fn add_people(edit made: Plan, edit rng: random.Rng, edit codes: List<Language>,
     speaks = copy codes[..active]
     understands = copy codes[active..active + rng.below(3)]
     seats = all_seats(made).filter(seat => speaks.has(seat.booth))
-    seat: Seat? = if seats.is_empty() or rng.below(5) == 0 {
-      none
-    } else {
-      seats[rng.below(seats.size)]
-    }
-
-    made.add_person(Interpreter { name: "P{number}", speaks, understands, seat })
+    var held = List<Seat>()
+    if not seats.is_empty() and rng.below(5) != 0 { held.push(seats[rng.below(seats.size)]) }
+    made.add_person(Interpreter { name: "P{number}", speaks, understands, seats: held })
   }
 }
 
@@ -67,9 +63,10 @@ pub fn all_seats(made: Plan) -> List<Seat> {
 pub fn booths_following(people: [Interpreter], meeting: Meeting, heard: [Text]) -> List<Text> {
   var booths = List<Text>()
   for person in people {
-    seat = person.seat else continue
-    can_follow = (person.speaks + person.understands).any(known => heard.has(known))
-    if seat.meeting == meeting.name and can_follow { booths.push(seat.booth) }
+    for seat in person.seats {
+      can_follow = (person.speaks + person.understands).any(known => heard.has(known))
+      if seat.meeting == meeting.name and can_follow { booths.push(seat.booth) }
+    }
   }
 
   booths
@@ -147,12 +144,13 @@ pub fn lost_pair_count(before: Plan, after: Plan) -> Int {
   })
 }
 
-// Counts the people who had a seat, are still in the plan, and now have none.
+// Counts the people who are still in the plan, and have lost a seat.
 pub fn sent_off_duty_count(before: Plan, after: Plan) -> Int {
   names: List<Text> = after.people.map(person => person.name)
   before.people.count(
-    was => was.seat is not none
-      and after.people.any(now => is_same(was.name, now.name, names) and now.seat is none)
+    was => after.people.any(
+      now => is_same(was.name, now.name, names) and now.seats.size < was.seats.size
+    )
   )
 }
 
@@ -162,8 +160,7 @@ pub data Absence { name: Text, booth: Text, pairs: List<(Text, Text)>, listeners
 pub fn absences(people: [Interpreter], meeting: Meeting) -> List<Absence> {
   var found = List<Absence>()
   for person in people {
-    seat = person.seat else continue
-    if seat.meeting != meeting.name { continue }
+    seat = person.seats.first_where(held => held.meeting == meeting.name) else continue
     pairs = pairs_lost_without(people, meeting, person.name)
     losers = meeting.booths.filter(booth => pairs.any(((_, to)) => to == booth.language))
     listeners = losers.sum(booth => Int(booth.listeners))
@@ -192,13 +189,13 @@ pub fn close_threshold(made: Plan, pick: u8) -> Listeners {
 pub fn all_changes(made: Plan) -> List<Change> {
   var changes = List<Change>()
   for id, person in made.people {
-    if person.seat is not none { changes.push(:move(id, none)) }
+    if not person.seats.is_empty() { changes.push(:move(id, none)) }
     for seat in all_seats(made) {
-      if person.seat != seat and fits(person, seat) { changes.push(:move(id, seat)) }
+      if not person.seats.has(seat) and fits(person, [seat]) { changes.push(:move(id, seat)) }
     }
 
     for other_id, other in made.people[..id] {
-      if person.seat != other.seat and fits(person, other.seat) and fits(other, person.seat) {
+      if person.seats != other.seats and fits(person, other.seats) and fits(other, person.seats) {
         changes.push(:swap(id, other_id))
       }
     }
@@ -207,9 +204,8 @@ pub fn all_changes(made: Plan) -> List<Change> {
   changes
 }
 
-fn fits(person: Interpreter, wanted: Seat?) -> Bool {
-  seat = wanted else return true
-  person.speaks.has(seat.booth)
+fn fits(person: Interpreter, seats: [Seat]) -> Bool {
+  seats.all(seat => person.speaks.has(seat.booth))
 }
 
 // Returns how many listeners' gaps, key people and relays a change would do away with, or none if
@@ -217,8 +213,10 @@ fn fits(person: Interpreter, wanted: Seat?) -> Bool {
 pub fn gain(before: Plan, change: Change, helped: Meeting) -> (Int, Int, Int)? {
   var after = copy before.people
   match change {
-    :move(id, seat) => after[id].seat = seat
-    :swap(a, b) => (after[a].seat, after[b].seat) = (before.people[b].seat, before.people[a].seat)
+    :move(id, some(seat)) => after[id].seats = [seat]
+    :move(id, none) => after[id].seats = []
+    :swap(a, b) =>
+      (after[a].seats, after[b].seats) = (before.people[b].seats, before.people[a].seats)
   }
 
   for meeting in before.meetings {

@@ -1,5 +1,4 @@
-// The meetings of one sitting, the interpreters, and who sits where. All of a plan's meetings run
-// at the same time.
+// The meetings of one day, the interpreters, and who sits where.
 import unicode
 import ./names
 import ./times { Span }
@@ -24,13 +23,12 @@ pub data Meeting { name: Name, spoken: List<Language>, booths: List<Booth>, time
 pub data Seat { meeting: Name, booth: Language }
 
 // An interpreter works into the languages in `speaks`, from those and the ones in `understands`.
-// There's room for just one seat, so nobody can be in two meetings or two booths. Someone who has
-// no seat is off duty.
+// Their seats are in no particular order.
 pub data Interpreter {
   name: Name,
   speaks: List<Language>,
   understands: List<Language> = [],
-  seat: Seat? = none,
+  seats: List<Seat> = [],
 }
 
 pub type Plan {
@@ -43,7 +41,7 @@ pub type Plan {
 }
   claim @name_keys.size == @people.size
   claim every id, person in @people { @name_keys[id] == names.key(person.name) }
-  // Nobody is listed twice, even under another spelling, which would give them a second seat.
+  // Nobody is listed twice, even under another spelling, which would let their seats clash.
   claim every i in 0..@people.size {
     every j in 0..@people.size {
       i == j or names.key(@people[i].name) != names.key(@people[j].name)
@@ -56,12 +54,12 @@ pub type Plan {
   }
   // No audience or language is listed twice, which would count its listeners or its gaps twice.
   claim every meeting in @meetings { lists_each_language_once(meeting) }
-  // Everyone on duty is in a booth that exists, and speaks its language.
+  // Every seat is in a booth that exists, and its holder speaks that booth's language.
   claim every person in @people {
-    if person.seat is some(seat) {
-      person.speaks.has(seat.booth) and booth_exists(@meetings, seat)
-    }
+    every seat in person.seats { can_sit(@meetings, person, seat) }
   }
+  // Nobody has two seats at the same moment.
+  claim every person in @people { has_no_clash(@meetings, person.seats) }
 
 // The numbers are positions among the plan's people. A move to no seat takes someone off duty.
 pub type Change = move(Size, Seat?) | swap(Size, Size)
@@ -74,6 +72,7 @@ pub type Refusal =
   | speaks_nothing(Name)
   | does_not_speak(Name, Language)
   | no_such_booth(Seat)
+  | clash(Name, Seat, Seat)
 
 pub fn Refusal.message(self) -> Text {
   match self {
@@ -85,6 +84,8 @@ pub fn Refusal.message(self) -> Text {
     :does_not_speak(name, language) =>
       "{name} can't be in the {language} booth without speaking it."
     :no_such_booth(seat) => "There's no {seat.booth} booth in {seat.meeting}."
+    :clash(name, first, second) =>
+      "{name} can't be in {first.place()} and {second.place()} at the same time."
   }
 }
 
@@ -97,17 +98,24 @@ fn is_name(text: Str) -> Bool {
     and not text.char_list().any(char => char < ' ' or char is '\u{7f}'..='\u{9f}')
 }
 
+pub fn Seat.place(self) -> Text { "{@meeting} {@booth}" }
+
 // Whether a move to this seat would be a change, and one that suits the person's languages.
 pub fn Interpreter.could_move_to(self, wanted: Seat?) -> Bool {
-  @seat != wanted and not (wanted is some(seat) and not @speaks.has(seat.booth))
+  seat = wanted else return not @seats.is_empty()
+  @speaks.has(seat.booth) and not @seats.has(seat)
 }
 
 pub fn Interpreter.could_swap_with(self, other: Interpreter) -> Bool {
-  @could_move_to(other.seat) and other.could_move_to(@seat)
+  @seats != other.seats
+    and @seats.all(seat => other.speaks.has(seat.booth))
+    and other.seats.all(seat => @speaks.has(seat.booth))
 }
 
-pub fn Interpreter.is_in(self, meeting: Str) -> Bool {
-  @seat is some(seat) and seat.meeting == meeting
+pub fn Interpreter.is_in(self, meeting: Str) -> Bool { @seats.any(seat => seat.meeting == meeting) }
+
+pub fn Interpreter.seat_in(self, meeting: Str) -> read Seat? {
+  @seats.first_where(seat => seat.meeting == meeting)
 }
 
 pub fn Meeting.has_booth(self, language: Str) -> Bool {
@@ -122,6 +130,28 @@ spec fn booth_exists(meetings: [Meeting], seat: Seat) -> Bool {
   }
 }
 
+spec fn can_sit(meetings: [Meeting], person: Interpreter, seat: Seat) -> Bool {
+  person.speaks.has(seat.booth) and booth_exists(meetings, seat)
+}
+
+// Whether the seat's meeting runs for any of this time.
+fn is_during(meetings: [Meeting], seat: Seat, time: Span?) -> Bool {
+  meetings.any(meeting => meeting.name == seat.meeting and times.clash(meeting.time, time))
+}
+
+// Two seats in one meeting clash too.
+fn clash(meetings: [Meeting], first: Seat, second: Seat) -> Bool {
+  meetings.any(
+    meeting => meeting.name == first.meeting and is_during(meetings, second, meeting.time)
+  )
+}
+
+spec fn has_no_clash(meetings: [Meeting], seats: [Seat]) -> Bool {
+  every i in 0..seats.size {
+    every j in 0..i { not clash(meetings, seats[j], seats[i]) }
+  }
+}
+
 fn has_seat(meetings: [Meeting], seat: Seat) -> Bool {
   meetings.any(meeting => meeting.name == seat.meeting and meeting.has_booth(seat.booth))
 }
@@ -129,6 +159,10 @@ fn has_seat(meetings: [Meeting], seat: Seat) -> Bool {
 pub fn Plan.new() -> Plan { Plan {} }
 
 pub fn Plan.has_times(self) -> Bool { @meetings.any(meeting => meeting.time is not none) }
+
+pub fn Plan.is_off_duty(self, person: Interpreter, meeting: Meeting) -> Bool {
+  not person.seats.any(seat => is_during(@meetings, seat, meeting.time))
+}
 
 pub fn Plan.add_meeting(edit self, take meeting: Meeting) {
   claim succeeds == (old self).accepts_meeting(old meeting, none)
@@ -174,7 +208,8 @@ pub fn Plan.remove_person(edit self, id: Size) {
   _ = @people.remove(id)
 }
 
-// The meeting's people keep their seats, even under a new name, unless their booth has gone.
+// The meeting's people keep their seats, even under a new name, unless their booth has gone or the
+// new time clashes with another seat of theirs.
 pub fn Plan.replace_meeting(edit self, index: Size, take meeting: Meeting) {
   require index < @meetings.size
 
@@ -187,12 +222,12 @@ pub fn Plan.replace_meeting(edit self, index: Size, take meeting: Meeting) {
   claim @people.size == old @people.size and @many_listeners == old @many_listeners
   claim if succeeds {
     every id, was in old @people {
-      is_carried_over(was, @people[id], (old @meetings)[index].name, old meeting)
+      is_carried_over(was, @people[id], old @meetings, (old @meetings)[index].name, old meeting)
     }
   }
 
   @check_meeting(meeting, replacing: index)
-  @people = @people.map(person => carried_over(person, @meetings[index].name, meeting))
+  @people = @people.map(person => carried_over(person, @meetings, @meetings[index].name, meeting))
   @meetings[index] = meeting
 }
 
@@ -200,46 +235,65 @@ pub fn Plan.replace_meeting(edit self, index: Size, take meeting: Meeting) {
 spec fn is_carried_over(
   was: Interpreter,
   now: Interpreter,
+  meetings: [Meeting],
   old_name: Str,
   edited: Meeting,
 ) -> Bool {
-  if was.seat is some(before) and before.meeting == old_name {
-    now == Interpreter { ..was, seat: now.seat } and match now.seat {
-      some(seat) => seat.meeting == edited.name and seat.booth == before.booth
-      none => every booth in edited.booths { booth.language != before.booth }
+  before = was.seat_in(old_name) else return now == was
+  others = was.seats.filter(seat => seat.meeting != old_name)
+  is_lost = every booth in edited.booths { booth.language != before.booth }
+    or any seat in others { is_during(meetings, seat, edited.time) }
+  now == Interpreter { ..was, seats: now.seats }
+    and if is_lost {
+      now.seats == others
+    } else {
+      now.seats.size == was.seats.size and every at, seat in was.seats {
+        now.seats[at].booth == seat.booth
+          and now.seats[at].meeting
+            == if seat.meeting == old_name { edited.name } else { seat.meeting }
+      }
     }
-  } else {
-    now == was
+}
+
+fn carried_over(
+  person: Interpreter,
+  meetings: [Meeting],
+  old_name: Str,
+  edited: Meeting,
+) -> Interpreter {
+  held = person.seat_in(old_name) else return person
+  others = person.seats.filter(seat => seat.meeting != old_name)
+  if not edited.has_booth(held.booth)
+      or others.any(seat => is_during(meetings, seat, edited.time)) {
+    return Interpreter { ..person, seats: others }
   }
+
+  seats = person.seats.map(seat => if seat.meeting == old_name {
+    Seat { ..seat, meeting: edited.name }
+  } else {
+    seat
+  })
+
+  Interpreter { ..person, seats }
 }
 
-fn carried_over(person: Interpreter, old_name: Str, meeting: Meeting) -> Interpreter {
-  seat = person.seat else return person
-  if seat.meeting != old_name { return person }
-  if not meeting.has_booth(seat.booth) { return Interpreter { ..person, seat: none } }
-  Interpreter { ..person, seat: Seat { ..seat, meeting: meeting.name } }
-}
-
-// The meeting's people go off duty.
+// The meeting's people keep their other seats.
 pub fn Plan.remove_meeting(edit self, index: Size) {
   require index < @meetings.size
 
   claim @meetings == (old @meetings).without(index)
   claim @people.size == old @people.size and @many_listeners == old @many_listeners
   claim every id, was in old @people {
-    @people[id]
-      == if was.seat is some(seat) and seat.meeting == (old @meetings)[index].name {
-        Interpreter { ..was, seat: none }
-      } else {
-        was
-      }
+    @people[id] == Interpreter {
+      ..was,
+      seats: was.seats.filter(seat => seat.meeting != (old @meetings)[index].name),
+    }
   }
 
   name = copy @meetings[index].name
-  @people = @people.map(person => if person.is_in(name) {
-    Interpreter { ..person, seat: none }
-  } else {
-    person
+  @people = @people.map(person => Interpreter {
+    ..person,
+    seats: person.seats.filter(seat => seat.meeting != name),
   })
 
   _ = @meetings.remove(index)
@@ -252,27 +306,22 @@ pub fn Plan.apply(edit self, change: Change) {
   claim @people == if succeeds { reseated(old @people, change) } else { old @people }
   claim @meetings == old @meetings and @many_listeners == old @many_listeners
 
-  match change {
-    :move(id, seat) => @check_seat(@people[id], seat)
-    :swap(a, b) => {
-      @check_seat(@people[a], @people[b].seat)
-      @check_seat(@people[b], @people[a].seat)
-    }
-  }
-
+  for id in change.people() { @check_seats(@people[id], seats_after(@people, change, id)) }
   @people = reseated(@people, change)
 }
 
 spec fn Plan.allows(self, change: Change) -> Bool {
-  match change {
-    :move(id, seat) => @can_seat(@people[id], seat)
-    :swap(a, b) => @can_seat(@people[a], @people[b].seat) and @can_seat(@people[b], @people[a].seat)
+  every id, person in @people {
+    has_no_clash(@meetings, seats_after(@people, change, id))
+      and every seat in seats_after(@people, change, id) { can_sit(@meetings, person, seat) }
   }
 }
 
-spec fn Plan.can_seat(self, person: Interpreter, wanted: Seat?) -> Bool {
-  seat = wanted else return true
-  person.speaks.has(seat.booth) and booth_exists(@meetings, seat)
+pub fn Change.people(self) -> List<Size> {
+  match self {
+    :move(id, _) => [id]
+    :swap(a, b) => [a, b]
+  }
 }
 
 pub fn Change.is_within(self, people_count: Size) -> Bool {
@@ -289,24 +338,21 @@ pub fn reseated(people: [Interpreter], change: Change) -> List<Interpreter> {
   // Only the seats change, and only for the people who are named.
   claim result.size == people.size
   claim every id, person in people {
-    result[id] == Interpreter { ..person, seat: seat_after(people, change, id) }
+    result[id] == Interpreter { ..person, seats: seats_after(people, change, id) }
   }
 
   var after = copy people
-  match change {
-    :move(id, seat) => after[id].seat = seat
-    :swap(a, b) => (after[a].seat, after[b].seat) = (people[b].seat, people[a].seat)
-  }
-
+  for id in change.people() { after[id].seats = seats_after(people, change, id) }
   after
 }
 
-spec fn seat_after(people: [Interpreter], change: Change, id: Size) -> Seat? {
+pub fn seats_after(people: [Interpreter], change: Change, id: Size) -> List<Seat> {
   match change {
-    :move(moved, seat) if moved == id => seat
-    :swap(a, b) if a == id => people[b].seat
-    :swap(a, b) if b == id => people[a].seat
-    else => people[id].seat
+    :move(moved, some(seat)) if moved == id => [seat]
+    :move(moved, none) if moved == id => []
+    :swap(a, b) if a == id => people[b].seats
+    :swap(a, b) if b == id => people[a].seats
+    else => people[id].seats
   }
 }
 
@@ -334,7 +380,8 @@ spec fn Plan.accepts_person(self, person: Interpreter, replacing: Size?) -> Bool
   names.is_readable(person.name)
     and person.speaks.size > 0
     and has_no_repeats(person.speaks + person.understands)
-    and @can_seat(person, person.seat)
+    and every seat in person.seats { can_sit(@meetings, person, seat) }
+    and has_no_clash(@meetings, person.seats)
     and every id, other in @people {
       replacing == id or names.key(other.name) != names.key(person.name)
     }
@@ -364,13 +411,20 @@ fn Plan.check_person(self, person: Interpreter, replacing: Size?) {
 
   if person.speaks.is_empty() { fail Refusal.speaks_nothing(person.name) }
   check_no_repeats(person.speaks + person.understands)
-  @check_seat(person, person.seat)
+  @check_seats(person, person.seats)
 }
 
-fn Plan.check_seat(self, person: Interpreter, wanted: Seat?) {
-  seat = wanted else return
-  if not has_seat(@meetings, seat) { fail Refusal.no_such_booth(seat) }
-  if not person.speaks.has(seat.booth) { fail Refusal.does_not_speak(person.name, seat.booth) }
+fn Plan.check_seats(self, person: Interpreter, seats: [Seat]) {
+  claim succeeds
+    == (has_no_clash(@meetings, seats) and every seat in seats { can_sit(@meetings, person, seat) })
+
+  for index, seat in seats {
+    if not has_seat(@meetings, seat) { fail Refusal.no_such_booth(seat) }
+    if not person.speaks.has(seat.booth) { fail Refusal.does_not_speak(person.name, seat.booth) }
+    if seats[..index].first_where(earlier => clash(@meetings, earlier, seat)) is some(other) {
+      fail Refusal.clash(person.name, other, seat)
+    }
+  }
 }
 
 fn check_no_repeats(languages: [Language]) {

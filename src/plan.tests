@@ -15,12 +15,12 @@ fn plan_with(people: [Interpreter]) -> Plan {
 }
 
 test "nobody is listed twice, however their name is spelled" {
-  var plan = plan_with([Interpreter { name: "Zoë", speaks: ["EN", "FR"], seat: english }])
+  var plan = plan_with([Interpreter { name: "Zoë", speaks: ["EN", "FR"], seats: [english] }])
   name: Name = each("Zoë", "ZOË", " zoë ", "Zoe\u{308}")
   expect plan.add_person(Interpreter {
     name,
     speaks: ["FR"],
-    seat: french,
+    seats: [french],
   }) fails Refusal.name_taken("Zoë")
 
   expect plan.people.size == 1
@@ -30,7 +30,7 @@ test "someone who's seated can't join another meeting under a name that reads th
   var plan = plan_with([Interpreter { ..ann, name: "Ann Lee" }, luc])
   plan.add_meeting(Meeting { ..plenary, name: "Budget" })
   name: Name = each("Ann  Lee", "Ann\u{a0}Lee", "Ann Lee\u{200b}")
-  double = Interpreter { ..ann, name, seat: Seat { meeting: "Budget", booth: "EN" } }
+  double = Interpreter { ..ann, name, seats: [Seat { meeting: "Budget", booth: "EN" }] }
   expect plan.add_person(double) fails Refusal.name_taken("Ann Lee")
   expect plan.replace_person(1, double) fails Refusal.name_taken("Ann Lee")
 }
@@ -56,13 +56,13 @@ test "a seat has to exist, and be in a language that the person speaks" {
   person = Interpreter { name: "Ann", speaks: ["EN", "DE"], understands: ["FR"] }
   german = Seat { meeting: "Plenary", booth: "DE" }
   elsewhere = Seat { meeting: "Budget", booth: "EN" }
-  expect plan_with([Interpreter { ..person, seat: english }]).people[0].seat == english
-  expect plan_with([Interpreter { ..person, seat: french }]) fails Refusal.does_not_speak(
+  expect plan_with([Interpreter { ..person, seats: [english] }]).people[0].seats == [english]
+  expect plan_with([Interpreter { ..person, seats: [french] }]) fails Refusal.does_not_speak(
     "Ann",
     "FR",
   )
-  expect plan_with([Interpreter { ..person, seat: german }]) fails Refusal.no_such_booth(_)
-  expect plan_with([Interpreter { ..person, seat: elsewhere }]) fails Refusal.no_such_booth(_)
+  expect plan_with([Interpreter { ..person, seats: [german] }]) fails Refusal.no_such_booth(_)
+  expect plan_with([Interpreter { ..person, seats: [elsewhere] }]) fails Refusal.no_such_booth(_)
 }
 
 test "an interpreter speaks something, and lists each language once" {
@@ -89,27 +89,27 @@ test "a meeting has its own name, and one booth at most for a language" {
 }
 
 test "a move gives up the old seat" {
-  var plan = plan_with([Interpreter { name: "Ann", speaks: ["EN", "FR"], seat: english }])
+  var plan = plan_with([Interpreter { name: "Ann", speaks: ["EN", "FR"], seats: [english] }])
   plan.apply(:move(0, french))
-  expect plan.people[0].seat == french
+  expect plan.people[0].seats == [french]
   plan.apply(:move(0, none))
-  expect plan.people[0].seat is none
+  expect plan.people[0].seats.is_empty()
 }
 
 test "a swap is made for both people or for neither" {
   var plan = plan_with([
-    Interpreter { name: "Ann", speaks: ["EN", "FR"], seat: english },
-    Interpreter { name: "Luc", speaks: ["FR"], seat: french },
+    Interpreter { name: "Ann", speaks: ["EN", "FR"], seats: [english] },
+    Interpreter { name: "Luc", speaks: ["FR"], seats: [french] },
     Interpreter { name: "Tom", speaks: ["EN"] },
   ])
   expect plan.apply(each(:swap(0, 1), :swap(1, 0))) fails Refusal.does_not_speak("Luc", "EN")
-  expect plan.people.map(person => person.seat) == [english, french, none]
+  expect plan.people.map(person => person.seats) == [[english], [french], []]
   plan.apply(:swap(0, 2))
-  expect plan.people.map(person => person.seat) == [none, french, english]
+  expect plan.people.map(person => person.seats) == [[], [french], [english]]
 }
 
-const ann = Interpreter { name: "Ann", speaks: ["EN"], seat: english }
-const luc = Interpreter { name: "Luc", speaks: ["FR"], seat: french }
+const ann = Interpreter { name: "Ann", speaks: ["EN"], seats: [english] }
+const luc = Interpreter { name: "Luc", speaks: ["FR"], seats: [french] }
 
 test "a person can be edited, but not into a colleague or out of their booth's language" {
   var plan = plan_with([ann, luc])
@@ -127,7 +127,7 @@ test "a person can be edited, but not into a colleague or out of their booth's l
 test "people follow a meeting that's renamed, and go off duty if their booth closes" {
   var plan = plan_with([ann, luc])
   plan.replace_meeting(0, Meeting { ..plenary, name: "Opening", booths: [plenary.booths[0]] })
-  expect plan.people.map(person => person.seat) == [Seat { meeting: "Opening", booth: "EN" }, none]
+  expect plan.people.map(person => person.seats) == [[Seat { meeting: "Opening", booth: "EN" }], []]
 }
 
 test "removing a meeting frees its people, and nobody else" {
@@ -137,7 +137,45 @@ test "removing a meeting frees its people, and nobody else" {
   plan.apply(:move(1, budget))
   expect plan.replace_meeting(0, Meeting { ..plenary, name: "Budget" }) fails Refusal.name_taken(_)
   plan.remove_meeting(0)
-  expect plan.people.map(person => person.seat) == [none, budget]
+  expect plan.people.map(person => person.seats) == [[], [budget]]
+}
+
+const afternoon = Seat { meeting: "Budget", booth: "FR" }
+
+// Ann is in the Plenary's EN booth until noon, and then in Budget's FR booth.
+fn two_sittings() -> Plan {
+  var plan = Plan.new()
+  plan.add_meeting(Meeting { ..plenary, time: Span.read("9:00-12:00") })
+  plan.add_meeting(Meeting { ..plenary, name: "Budget", time: Span.read("12:00-15:00") })
+  plan.add_person(Interpreter { name: "Ann", speaks: ["EN", "FR"], seats: [english, afternoon] })
+  plan
+}
+
+test "a person's seats can't clash, and their languages have to suit all of them" {
+  var plan = two_sittings()
+  both = copy plan.people[0]
+  again: Seat = each(english, french)
+  expect plan.replace_person(0, Interpreter {
+    ..both,
+    seats: both.seats + [again],
+  }) fails Refusal.clash(_, _, _)
+
+  speaks: List<Language> = [each("EN", "FR")]
+  expect plan.replace_person(0, Interpreter { ..both, speaks }) fails Refusal.does_not_speak(_, _)
+}
+
+test "a time that makes seats clash takes away the one in the edited meeting" {
+  var plan = two_sittings()
+  plan.replace_meeting(0, Meeting { ..plenary, name: "Opening", time: Span.read("15:00-16:00") })
+  expect plan.people[0].seats == [Seat { ..english, meeting: "Opening" }, afternoon]
+  plan.replace_meeting(0, Meeting { ..plenary, time: Span.read(each("14:59-16:00", "")) })
+  expect plan.people[0].seats == [afternoon]
+}
+
+test "the people of a meeting that's removed keep their other seats" {
+  var plan = two_sittings()
+  plan.remove_meeting(1)
+  expect plan.people[0].seats == [english]
 }
 
 expect ["EN", "PT-BR", "ES-419"].all(code => is_language_code(code))

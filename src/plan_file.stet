@@ -1,14 +1,39 @@
 // A plan as JSON. The file may have been written by hand, so what's in it is entered through the
 // same checks as anything that's typed.
 import json { Json }
-import ./plan { Interpreter, Listeners, Meeting, Plan }
+import ./plan { Interpreter, Language, Listeners, Meeting, Name, Plan, Seat }
 
 const sample_json: [u8] = embed "sample.json"
 
 data PlanFile {
   many_listeners: Listeners = plan.usual_many_listeners,
   meetings: List<Meeting>,
-  interpreters: List<Interpreter>,
+  interpreters: List<Entry>,
+}
+
+// An interpreter. `seat` is read as one more of `seats`, since plans from before there were times
+// have it. It's never written.
+data Entry {
+  name: Name,
+  speaks: List<Language>,
+  understands: List<Language> = [],
+  seat: Seat? = none,
+  seats: List<Seat> = [],
+}
+
+fn Entry.new(person: Interpreter) -> Entry {
+  Entry {
+    name: person.name,
+    speaks: person.speaks,
+    understands: person.understands,
+    seats: person.seats,
+  }
+}
+
+fn Entry.person(self) -> Interpreter {
+  var seats = copy @seats
+  if @seat is some(seat) { seats.push(seat) }
+  Interpreter { name: @name, speaks: @speaks, understands: @understands, seats }
 }
 
 PlanFile is Json { is_saved = true }
@@ -19,7 +44,7 @@ pub fn encode(saved: Plan) -> Text {
   file = PlanFile {
     many_listeners: saved.many_listeners,
     meetings: saved.meetings,
-    interpreters: saved.people,
+    interpreters: saved.people.map(person => Entry(person)),
   }
 
   json.pretty(json.encode(file)) + "\n"
@@ -34,7 +59,8 @@ pub fn decode(bytes: [u8]) -> Plan {
     loaded.add_meeting(meeting) catch e { fail Invalid { reason: "{meeting.name}: {e.message()}" } }
   }
 
-  for person in file.interpreters {
+  for entry in file.interpreters {
+    person = entry.person()
     loaded.add_person(person) catch e { fail Invalid { reason: "{person.name}: {e.message()}" } }
   }
 

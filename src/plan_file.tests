@@ -69,3 +69,22 @@ test "a damaged file is read or refused, and never causes a panic" (position: u1
   loaded = decode(bytes) catch _ { return }
   expect decode(encode(loaded)) == loaded
 }
+
+test "a file can give someone several seats, unless they clash" {
+  file = """
+    \{"meetings": [
+      \{"name": "A", "spoken": [], "booths": [\{"language": "EN", "listeners": 5}], "time": "9:00-12:00"},
+      \{"name": "B", "spoken": [], "booths": [\{"language": "EN", "listeners": 5}], "time": "12:00-13:00"}
+    ], "interpreters": [\{"name": "Ann", "speaks": ["EN"],
+      "seats": [\{"meeting": "A", "booth": "EN"}], "seat": \{"meeting": "B", "booth": "EN"}
+    }]}
+    """
+  opened = decode(file)
+  expect opened.people[0].seats.size == 2 and decode(encode(opened)) == opened
+  expect decode(file.replace(`"12:00-13:00"`, each(`"11:59-13:00"`, "null"))) fails Invalid {
+    reason: "Ann: Ann can't be in A EN and B EN at the same time.",
+  }
+
+  expect refusal_after(`"Budget", "spoken"`, `"Budget", "time": "noon", "spoken"`)
+    .contains("meetings[1].time")
+}

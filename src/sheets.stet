@@ -7,7 +7,7 @@ pub fn render(shown: Board) -> Text {
   for meeting in 0..shown.plan.meetings.size { lines.append(meeting_sheet(shown, meeting)) }
 
   lines.append(heading("Off duty"))
-  off_duty = shown.plan.people.filter(person => person.seat is none)
+  off_duty = shown.plan.people.filter(person => person.seats.is_empty())
   if off_duty.is_empty() { lines.push("Nobody.") }
   for person in off_duty { lines.push(explain.skills(person)) }
 

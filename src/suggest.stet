@@ -47,7 +47,7 @@ fn cost_if_helpful(edit tally: Tally, now: Plan, change: Change, meeting: Meetin
 
 fn halves(now: Plan, change: Change) -> List<Change> {
   :swap(a, b) = change else return []
-  [:move(a, now.people[b].seat), :move(b, now.people[a].seat)]
+  [:move(a, now.people[b].seats.first()), :move(b, now.people[a].seats.first())]
 }
 
 // Returns every change that brings someone to one of the meeting's booths, with the moves first.

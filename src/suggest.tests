@@ -27,7 +27,13 @@ test "a gap isn't closed by opening another, however few listeners that has" {
   }
 
   seat = Seat { meeting: "Small", booth: "EN" }
-  made.add_person(plan.Interpreter { name: "Ann", speaks: ["EN"], understands: ["FR"], seat })
+  made.add_person(plan.Interpreter {
+    name: "Ann",
+    speaks: ["EN"],
+    understands: ["FR"],
+    seats: [seat],
+  })
+
   expect exchanges(Board(made), made.meetings[0]).is_empty()
 }
 
@@ -46,7 +52,10 @@ test "the suggestions are the best of the changes that the model finds helpful" 
 fn worthwhile_gain(now: Plan, change: Change, meeting: Meeting) -> (Int, Int, Int)? {
   gain = try model.gain(now, change, meeting)
   :swap(a, b) = change else return gain
-  moves: List<Change> = [:move(a, now.people[b].seat), :move(b, now.people[a].seat)]
+  moves: List<Change> = [
+    :move(a, now.people[b].seats.first()),
+    :move(b, now.people[a].seats.first()),
+  ]
   is_needless = moves.any(move => model.gain(now, move, meeting) is some(alone) and alone >= gain)
   if is_needless { none } else { gain }
 }

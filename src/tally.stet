@@ -31,7 +31,7 @@ pub fn Tally.new(now: Plan) -> Tally {
     meetings: Map.of(now.meetings, meeting => (meeting.name, MeetingTally(meeting))),
   }
 
-  for id, person in now.people { tally.count(id, person, person.seat, 1) }
+  for id, person in now.people { tally.shift(id, person, [], person.seats) }
   for _, edit meeting in tally.meetings {
     meeting.costs_before = List.filled_by(
       meeting.groups.size,
@@ -45,20 +45,17 @@ pub fn Tally.new(now: Plan) -> Tally {
 // Returns none if the change would lose a pair. `people` are those of the plan that was tallied.
 // The change is tried out in place, and then taken back.
 pub fn Tally.price(edit self, people: [Interpreter], change: Change, meeting: Str) -> Price? {
-  moves: List<(Size, Seat?)> = match change {
-    :move(id, seat) => [(id, seat)]
-    :swap(a, b) => [(a, people[b].seat), (b, people[a].seat)]
-  }
-
+  moves = change.people().map(id => (id, plan.seats_after(people, change, id)))
   var touched = List<Text>()
-  for (id, seat) in moves {
-    @shift(id, people[id], people[id].seat, seat)
-    if people[id].seat is some(left) { _ = touched.push_unique(left.meeting) }
-    if seat is some(joined) { _ = touched.push_unique(joined.meeting) }
+  for (id, seats) in moves {
+    @shift(id, people[id], people[id].seats, seats)
+    for seat in people[id].seats + seats {
+      if people[id].seats.has(seat) != seats.has(seat) { _ = touched.push_unique(seat.meeting) }
+    }
   }
 
   price = @price_of(touched, meeting)
-  for (id, seat) in moves { @shift(id, people[id], seat, people[id].seat) }
+  for (id, seats) in moves { @shift(id, people[id], seats, people[id].seats) }
   price
 }
 
@@ -73,13 +70,17 @@ fn Tally.price_of(self, touched: [Text], meeting: Str) -> Price? {
   price
 }
 
-fn Tally.shift(edit self, id: Size, person: Interpreter, from: Seat?, to: Seat?) {
-  @count(id, person, from, -1)
-  @count(id, person, to, 1)
+fn Tally.shift(edit self, id: Size, person: Interpreter, from: [Seat], to: [Seat]) {
+  for seat in from {
+    if not to.has(seat) { @count(id, person, seat, -1) }
+  }
+
+  for seat in to {
+    if not from.has(seat) { @count(id, person, seat, 1) }
+  }
 }
 
-fn Tally.count(edit self, id: Size, person: Interpreter, place: Seat?, step: Int) {
-  seat = place else return
+fn Tally.count(edit self, id: Size, person: Interpreter, seat: Seat, step: Int) {
   edit meeting = @meetings[seat.meeting]
   booth = meeting.numbers[seat.booth]
   for language in person.speaks + person.understands {

@@ -27,3 +27,18 @@ fn read_minutes(text: Str) -> Minute? {
   (hours, minutes) = (try hour_digits.parse_digits(10), try minute_digits.parse_digits(10))
   if minutes < 60 { Minute.of(hours * 60 + minutes) } else { none }
 }
+
+// A meeting with no time may be running at any moment.
+pub spec fn is_running(time: Span?, minute: Int) -> Bool {
+  span = time else return true
+  span.start <= minute < span.end
+}
+
+pub fn clash(first: Span?, second: Span?) -> Bool {
+  claim result == any minute: Int { is_running(first, minute) and is_running(second, minute) }
+
+  spec later_start = max(first?.start else 0, second?.start else 0)
+  prove is_running(first, later_start) or is_running(second, later_start)
+  (some(a), some(b)) = (first, second) else return true
+  a.start < b.end and b.start < a.end
+}

@@ -24,3 +24,10 @@ test "anything else is refused" {
   )
   expect Span.read(text) is none
 }
+
+fn between(start: Str, end: Str) -> Span? { Span.read("{start}-{end}") }
+
+expect not clash(between("9:00", "12:00"), between("12:00", "13:00"))
+expect clash(between("9:00", "12:01"), between("12:00", "13:00"))
+expect clash(between("10:00", "11:00"), between("9:00", "13:00"))
+expect clash(none, between("9:00", "13:00")) and clash(none, none)

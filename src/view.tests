@@ -1,6 +1,5 @@
 import random
 import ./board { Board }
-import ./choices
 import ./model
 import ./plan
 import ./plan_file
@@ -20,7 +19,8 @@ test "a move that would lose pairs says so before and after it's made" {
 test "a booth is offered its best newcomer first, and the cursor follows them" {
   var shown = Screen()
   shown.press("3{down.repeat(6)}\r\r")
-  expect shown.state.board.plan.people[19].seat == plan.Seat { meeting: "Fisheries", booth: "PT" }
+  expect shown.state.board.plan.people[19].seats
+    == [plan.Seat { meeting: "Fisheries", booth: "PT" }]
   expect shown.highlighted().contains("Beatriz Lopes")
 }
 
@@ -148,7 +148,7 @@ test "X removes the meeting that's shown, and frees just its people" (seed: u64,
   expect now.meetings == start.meetings.filter(meeting => meeting.name != removed)
   expect now.people == start.people.map(person => plan.Interpreter {
     ..person,
-    seat: if person.seat?.meeting == removed { none } else { person.seat },
+    seats: person.seats.filter(seat => seat.meeting != removed),
   })
 }
 
@@ -159,13 +159,8 @@ test "e edits the meeting that's shown, and only the people of a closed booth lo
   now = shown.state.board.plan
   expect now.meetings.map(meeting => meeting.name) == ["Plenary", "Finance", "Fisheries"]
   expect now.people[..8] == start.people[..8] and now.people[14..] == start.people[14..]
-  seats = now.people[8..14].map(person => if person.seat is some(seat) {
-    choices.place(seat)
-  } else {
-    "off"
-  })
-
-  expect seats == ["Finance EN", "Finance EN", "off", "off", "Finance DE", "Finance DE"]
+  seats = now.people[8..14].map(person => person.seats.map(seat => seat.place()).join(", "))
+  expect seats == ["Finance EN", "Finance EN", "", "", "Finance DE", "Finance DE"]
 }
 
 test "Enter makes the suggestion that's highlighted, and no pair is lost" (seed: u64, steps: u8) {
@@ -179,7 +174,9 @@ test "Enter makes the suggestion that's highlighted, and no pair is lost" (seed:
   for id, person in now.people {
     was = start.people[id]
     expect (person != was) == offer.contains(" {person.name} (")
-    if person != was and person.seat is some(seat) { expect offer.contains(choices.place(seat)) }
+    for seat in person.seats + was.seats {
+      if person.seats.has(seat) != was.seats.has(seat) { expect offer.contains(seat.place()) }
+    }
   }
 
   for meeting in start.meetings {
@@ -196,7 +193,13 @@ test "a move that would cover 900 listeners and lose 1 isn't said to do greater 
   }
 
   seat = plan.Seat { meeting: "Small", booth: "EN" }
-  made.add_person(plan.Interpreter { name: "Ann", speaks: ["EN"], understands: ["FR"], seat })
+  made.add_person(plan.Interpreter {
+    name: "Ann",
+    speaks: ["EN"],
+    understands: ["FR"],
+    seats: [seat],
+  })
+
   var shown = Screen(made)
   shown.press("s")
   expect shown.shows("No single move or swap") and not shown.shows("greater harm")
