@@ -130,8 +130,12 @@ pub fn App.offer_moves(edit self) {
   if @person_in(row) is some(id) {
     @open_menu(Menu {
       title: "Move {@board.plan.people[id].name}",
-      effects: choices.for_person(@board, id),
-      if_empty: "No meeting has a booth for a language that they speak.",
+      effects: choices.for_person(@board, id, @seat_of(row)),
+      if_empty: if @board.plan.people[id].seats.is_empty() {
+        "No meeting has a booth for a language that they speak."
+      } else {
+        "They're already in every booth for a language that they speak."
+      },
     })
   } else if @seat_of(row) is some(seat) {
     @open_menu(Menu {
@@ -161,9 +165,7 @@ pub fn App.apply(edit self, chosen: Effect) {
     is_warning: chosen.loses_a_pair(),
   }
 
-  match chosen.change {
-    :move(id, _) | :swap(id, _) => @follow(id)
-  }
+  @follow(chosen.change.people()[0])
 }
 
 pub fn App.open_form(edit self, subject: Subject) { @dialog = :form(Form(@board.plan, subject)) }

@@ -45,8 +45,7 @@ pub proof fn only_the_unmarked_can_go_home(now: Board, meeting: Size, at: Size, 
   spec shown = now.plan.meetings[meeting]
   spec team = now.surveys[meeting].team
 
-  require rest
-    == coverage.team_of(plan.reseated(now.plan.people, :move(team[at].id, none)), shown.name)
+  require rest == coverage.team_of(now.plan.reseated(:leave(team[at].id, shown.name)), shown.name)
 
   claim (now.member_mark(meeting, at) is :spare) == every booth in shown.booths {
     every from in shown.spoken {
@@ -61,7 +60,7 @@ pub proof fn only_the_unmarked_can_go_home(now: Board, meeting: Size, at: Size, 
       is_covered(rest, from, booth.language, none) == is_covered(team, from, booth.language, at)
     }
   } by {
-    coverage.absence_is_going_off_duty(now.plan.people, shown.name, at, from, booth.language)
+    coverage.absence_is_going_off_duty(now.plan, shown.name, at, from, booth.language)
   }
 }
 

@@ -1,11 +1,12 @@
 // The changes that the coordinator can pick from for one person or one booth, and their wording.
 import ./board { Board }
 import ./effect { Effect, Shift }
-import ./plan { Change, Interpreter, Plan, Seat }
+import ./plan { Change, Plan, Seat }
 
 // Returns the booths that this person could go to, in the plan's order, and then the colleagues
-// that they could swap with, the best first.
-pub fn for_person(now: Board, id: Size) -> List<Effect> {
+// that they could swap with, the best first. `here` is their seat in the meeting that's shown. If
+// they have one, it's the seat to swap, and if not, they're offered any swap that gives them one.
+pub fn for_person(now: Board, id: Size, here: Seat?) -> List<Effect> {
   person = now.plan.people[id]
   var moves = List<Effect>(), swaps = List<Effect>()
   for meeting in now.plan.meetings {
@@ -15,9 +16,13 @@ pub fn for_person(now: Board, id: Size) -> List<Effect> {
     }
   }
 
-  if person.could_move_to(none) { moves.push(Effect(now, :move(id, none))) }
-  for other_id, other in now.plan.people {
-    if person.could_swap_with(other) { swaps.push(Effect(now, :swap(id, other_id))) }
+  if here is some(seat) { moves.push(Effect(now, :leave(id, seat.meeting))) }
+  offers = now.plan.offers()
+  for own in offers.filter(offer => offer.id == id and (here is none or offer.seat == here)) {
+    for other in offers {
+      if here is none and other.seat is none { continue }
+      if now.plan.could_swap(own, other) { swaps.push(Effect(now, :swap(own, other))) }
+    }
   }
 
   swaps.sort_by(swap => swap.cost)
@@ -35,18 +40,26 @@ pub fn for_booth(now: Board, seat: Seat) -> List<Effect> {
   moves
 }
 
-// `now` is the plan before the change.
+// Names each seat that's given up. `now` is the plan before the change.
 pub fn describe(now: Plan, change: Change) -> Text {
   match change {
-    :move(id, some(seat)) => "Move {with_place(now.people[id])} to {seat.place()}"
-    :move(id, none) => "Take {with_place(now.people[id])} off duty"
-    :swap(a, b) => "Swap {with_place(now.people[a])} and {with_place(now.people[b])}"
+    :move(id, seat)
+      if given_up(now, change, id).is_empty() and not now.people[id].seats.is_empty() =>
+        "Bring {now.people[id].name} to {seat.place()}, giving up no seat"
+    :move(id, seat) => "Move {with_places(now, change, id)} to {seat.place()}"
+    :leave(id, _) => "Take {with_places(now, change, id)} off duty"
+    :swap(a, b) => "Swap {with_places(now, change, a.id)} and {with_places(now, change, b.id)}"
   }
 }
 
-fn with_place(person: Interpreter) -> Text {
-  places = person.seats.map(seat => seat.place())
-  "{person.name} ({if places.is_empty() { "off duty" } else { places.join(" and ") }})"
+fn with_places(now: Plan, change: Change, id: Size) -> Text {
+  places = given_up(now, change, id).map(seat => seat.place())
+  "{now.people[id].name} ({if places.is_empty() { "off duty" } else { places.join(" and ") }})"
+}
+
+fn given_up(now: Plan, change: Change, id: Size) -> List<Seat> {
+  kept = now.seats_after(change, id)
+  now.people[id].seats.filter(seat => not kept.has(seat))
 }
 
 // Returns a phrase for each thing that happens, as in "2 pairs covered" and then "3 safer".

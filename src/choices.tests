@@ -1,23 +1,42 @@
 import ./model
 
-test "a person is offered every move and swap that suits the languages, and no other" (seed: u64) {
-  now = Board(model.random_plan(seed))
-  allowed = model.all_changes(now.plan)
-  for id in 0..now.plan.people.size {
-    expected = allowed.filter_map(change => match change {
-      :move(moved, _) if moved == id => change
-      :swap(a, _) if a == id => change
-      :swap(a, b) if b == id => Change.swap(b, a)
-      else => none
-    })
+test "a person is offered every move, and every swap of the shown seat or for a new one" (
+  seed: u64,
+) {
+  now = Board(each(model.random_plan(seed), model.day_plan(seed)))
+  allowed = model.all_changes(now.plan).flat_map(change => match change {
+    :swap(a, b) => [change, Change.swap(b, a)]
+    else => [change]
+  })
 
-    offered = for_person(now, id).map(outcome => outcome.change)
-    expect offered.size == expected.size and expected.all(change => offered.has(change))
+  for id, person in now.plan.people {
+    for here in person.seats.map(seat => some(seat)) + [none] {
+      expected = allowed.filter(change => match change {
+        :move(moved, _) => moved == id
+        :leave(moved, meeting) => moved == id and here?.meeting == meeting
+        :swap(a, b) => a.id == id and if here is none { b.seat is not none } else { a.seat == here }
+      })
+
+      offered = for_person(now, id, here).map(outcome => outcome.change)
+      expect offered.size == expected.size and expected.all(change => offered.has(change))
+    }
+  }
+}
+
+test "a change names each seat that it takes away or gives, and no other" (seed: u64) {
+  made = model.day_plan(seed)
+  for change in model.all_changes(made) {
+    (words, after) = (describe(made, change), model.people_after(made, change))
+    for seat in model.all_seats(made) {
+      is_changed =
+        change.people().any(id => made.people[id].seats.has(seat) != after[id].seats.has(seat))
+      expect words.contains("{seat.meeting} {seat.booth}") == is_changed
+    }
   }
 }
 
 test "a booth is offered everyone else who speaks its language" (seed: u64) {
-  now = Board(model.random_plan(seed))
+  now = Board(each(model.random_plan(seed), model.day_plan(seed)))
   for seat in model.all_seats(now.plan) {
     expected = model.all_changes(now.plan).filter(change => change is :move(_, to) and to == seat)
     offered = for_booth(now, seat).map(outcome => outcome.change)

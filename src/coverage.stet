@@ -1,5 +1,5 @@
 // How a speech reaches an audience in one meeting, and who can't be spared on the way.
-import ./plan { Interpreter, Language }
+import ./plan { Interpreter, Language, Name, Plan }
 
 // An interpreter at work. `id` is their position among the plan's people, and `understands` has
 // every language that they can work from.
@@ -148,18 +148,12 @@ proof fn absence_is_leaving(rest: [Member], team: [Member], at: Size, from: Str,
 
 // Leaving out a position in the team, as the search for key people does, is just what happens when
 // that person is taken off duty in the plan.
-pub proof fn absence_is_going_off_duty(
-  people: [Interpreter],
-  meeting: Str,
-  at: Size,
-  from: Str,
-  to: Str,
-) {
-  spec team = team_of(people, meeting)
+pub proof fn absence_is_going_off_duty(now: Plan, meeting: Name, at: Size, from: Str, to: Str) {
+  spec team = team_of(now.people, meeting)
 
   require at < team.size
 
-  spec rest = team_of(plan.reseated(people, :move(team[at].id, none)), meeting)
+  spec rest = team_of(now.reseated(:leave(team[at].id, meeting)), meeting)
 
   claim is_covered(rest, from, to, none) == is_covered(team, from, to, at)
 

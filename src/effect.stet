@@ -43,18 +43,16 @@ spec fn keeps_meeting(before: [Interpreter], after: [Interpreter], meeting: Meet
 
 // Whether every pair that's covered now, in any meeting, would still be covered after the change.
 pub spec fn keeps_coverage(now: Plan, change: Change) -> Bool {
-  every meeting in now.meetings {
-    keeps_meeting(now.people, plan.reseated(now.people, change), meeting)
-  }
+  every meeting in now.meetings { keeps_meeting(now.people, now.reseated(change), meeting) }
 }
 
 pub fn Effect.new(now: Board, change: Change) -> Effect {
-  require change.is_within(now.plan.people.size)
+  require change.is_within(now.plan.people)
 
   claim result.change == change
   claim if not result.loses_a_pair() { keeps_coverage(now.plan, change) }
 
-  people = plan.reseated(now.plan.people, change)
+  people = now.plan.reseated(change)
   var effect = Effect { change, shifts: [], cost: Cost {} }
   for index, meeting in now.plan.meetings {
     invariant if not effect.loses_a_pair() {

@@ -5,7 +5,8 @@ import ./plan_file
 fn effect_on_sample(name: Str, seat: Seat?) -> Effect {
   now = Board(plan_file.sample())
   id = now.plan.people.find_where(person => person.name == name) else panic("not in the sample")
-  Effect(now, :move(id, seat))
+  to = seat else return Effect(now, :leave(id, now.plan.people[id].seats[0].meeting))
+  Effect(now, :move(id, to))
 }
 
 test "sending a key person home loses their pairs" {
@@ -22,11 +23,12 @@ test "a move shows what it does to both meetings" {
 }
 
 test "the pairs that are said to be lost or covered are the model's" (seed: u64) {
-  now = Board(model.random_plan(seed))
+  now = Board(each(model.random_plan(seed), model.day_plan(seed)))
   for change in model.all_changes(now.plan) {
     effect = Effect(now, change)
     var after = copy now.plan
     after.apply(change)
+    expect after.people == model.people_after(now.plan, change)
     for index, meeting in now.plan.meetings {
       was = Set.of(model.covered_pairs(now.plan.people, meeting))
       becomes = Set.of(model.covered_pairs(after.people, meeting))

@@ -318,7 +318,7 @@ test "the names are widened for those who are off duty, and not for another meet
   var made = plan_file.sample()
   made.replace_person(8, Interpreter { ..made.people[8], name })
   expect Screen(made).line("EN booth") == Screen().line("EN booth")
-  made.apply(:move(8, none))
+  made.apply(:leave(8, "Budget"))
   expect Screen(made, (120, 40)).line("María").starts_with("{name} en")
 
   var no_meetings = Plan.new()

@@ -1,6 +1,7 @@
 // Plans for tests, and a slow model of the spec's words that calls none of the program's rules.
 import random
-import ./plan { Booth, Change, Interpreter, Language, Listeners, Meeting, Name, Plan, Seat }
+import ./plan { Booth, Change, Interpreter, Language, Listeners, Meeting, Name, Offer, Plan, Seat }
+import ./times { Span }
 
 pub fn languages(words: Str) -> List<Language> {
   words.words().map(word => Language.of(word) else panic("not a language"))
@@ -36,6 +37,38 @@ pub fn busy_plan(seed: u64) -> Plan {
   }
 
   add_people(edit made, edit rng, edit codes, 24)
+  made
+}
+
+// Returns a time on the hour, or a minute off it, so that meetings often only just meet or miss.
+pub fn random_time(edit rng: random.Rng) -> Span? {
+  if rng.below(6) == 0 { return none }
+  start = 60 * (8 + 2 * rng.below(5))
+  Span { start, end: start + 120 * (1 + rng.below(2)) + [0, 0, 0, 1, -1][rng.below(5)] }
+}
+
+// Returns a day of four meetings, in which many people have several seats.
+pub fn day_plan(seed: u64) -> Plan {
+  var rng = random.new(seed), made = Plan.new(), codes = languages("EN FR DE PL")
+  for number in 0..4 {
+    rng.shuffle(edit codes)
+    spoken = copy codes[..2 + rng.below(2)]
+    rng.shuffle(edit codes)
+    booths =
+      codes[..1 + rng.below(3)].map(language => Booth { language, listeners: 1 + rng.below(150) })
+    made.add_meeting(Meeting { name: "M{number}", spoken, booths, time: random_time(edit rng) })
+  }
+
+  add_people(edit made, edit rng, edit codes, 7)
+  for id, person in copy made.people {
+    var seats = copy person.seats
+    for seat in all_seats(made) {
+      if rng.below(2) == 0 and fits(made, person, seats + [seat]) { seats.push(seat) }
+    }
+
+    made.replace_person(id, Interpreter { ..person, seats })
+  }
+
   made
 }
 
@@ -185,40 +218,72 @@ pub fn close_threshold(made: Plan, pick: u8) -> Listeners {
   if counts.is_empty() { 1 } else { counts[pick % counts.size] }
 }
 
-// Returns every move and swap that puts people only in booths whose language they speak.
+// The minutes for which a meeting keeps its people. With no time, that's the whole day.
+pub fn busy_minutes(made: Plan, name: Str) -> (Int, Int) {
+  meeting = made.meetings.first_where(one => one.name == name) else panic("no {name}")
+  if meeting.time is some(time) { (time.start, time.end) } else { (0, 24 * 60) }
+}
+
+pub fn overlap(made: Plan, first: Str, second: Str) -> Bool {
+  (a, b) = (busy_minutes(made, first), busy_minutes(made, second))
+  max(a.0, b.0) < min(a.1, b.1)
+}
+
+// Whether this person could work all of these seats.
+pub fn fits(made: Plan, person: Interpreter, seats: [Seat]) -> Bool {
+  seats.all(
+    seat => person.speaks.has(seat.booth)
+      and seats.count(other => overlap(made, seat.meeting, other.meeting)) == 1
+  )
+}
+
+pub fn people_after(made: Plan, change: Change) -> List<Interpreter> {
+  var after = copy made.people
+  match change {
+    :move(id, seat) => {
+      after[id].seats.retain(held => not overlap(made, held.meeting, seat.meeting))
+      after[id].seats.push(seat)
+    }
+    :leave(id, meeting) => after[id].seats.retain(held => held.meeting != meeting)
+    :swap(a, b) => for (giver, taker) in [(a, b), (b, a)] {
+      seat = giver.seat else continue
+      _ = after[giver.id].seats.remove(after[giver.id].seats.find(seat) else panic("not theirs"))
+      after[taker.id].seats.push(seat)
+    }
+  }
+
+  after
+}
+
+// Returns every move and swap that suits people's languages, and leaves nobody with a clash.
 pub fn all_changes(made: Plan) -> List<Change> {
-  var changes = List<Change>()
+  var changes = List<Change>(), earlier = List<Offer>()
   for id, person in made.people {
-    if not person.seats.is_empty() { changes.push(:move(id, none)) }
+    for seat in person.seats { changes.push(:leave(id, seat.meeting)) }
     for seat in all_seats(made) {
-      if not person.seats.has(seat) and fits(person, [seat]) { changes.push(:move(id, seat)) }
+      if not person.seats.has(seat) and fits(made, person, [seat]) { changes.push(:move(id, seat)) }
     }
 
-    for other_id, other in made.people[..id] {
-      if person.seats != other.seats and fits(person, other.seats) and fits(other, person.seats) {
-        changes.push(:swap(id, other_id))
+    offers = person.seats.map(seat => Offer { id, seat }) + [Offer { id }]
+    for own in offers {
+      for other in earlier.filter(offer => offer.seat != own.seat) {
+        after = people_after(made, :swap(own, other))
+        if [id, other.id].all(one => fits(made, after[one], after[one].seats)) {
+          changes.push(:swap(own, other))
+        }
       }
     }
+
+    earlier.append(offers)
   }
 
   changes
 }
 
-fn fits(person: Interpreter, seats: [Seat]) -> Bool {
-  seats.all(seat => person.speaks.has(seat.booth))
-}
-
 // Returns how many listeners' gaps, key people and relays a change would do away with, or none if
 // it would lose a pair, or wouldn't help both this meeting and the whole plan.
 pub fn gain(before: Plan, change: Change, helped: Meeting) -> (Int, Int, Int)? {
-  var after = copy before.people
-  match change {
-    :move(id, some(seat)) => after[id].seats = [seat]
-    :move(id, none) => after[id].seats = []
-    :swap(a, b) =>
-      (after[a].seats, after[b].seats) = (before.people[b].seats, before.people[a].seats)
-  }
-
+  after = people_after(before, change)
   for meeting in before.meetings {
     left = covered_pairs(after, meeting)
     if covered_pairs(before.people, meeting).any(pair => not left.has(pair)) { return none }

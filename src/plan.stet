@@ -61,8 +61,11 @@ pub type Plan {
   // Nobody has two seats at the same moment.
   claim every person in @people { has_no_clash(@meetings, person.seats) }
 
-// The numbers are positions among the plan's people. A move to no seat takes someone off duty.
-pub type Change = move(Size, Seat?) | swap(Size, Size)
+// One side of a swap: a position among the plan's people, and the seat that they give, if any.
+pub data Offer { id: Size, seat: Seat? = none }
+
+// The numbers are positions among the plan's people. To leave a meeting is to go off duty for it.
+pub type Change = move(Size, Seat) | leave(Size, meeting: Name) | swap(Offer, Offer)
 
 // Why a plan can't be changed in some way.
 pub type Refusal =
@@ -101,15 +104,8 @@ fn is_name(text: Str) -> Bool {
 pub fn Seat.place(self) -> Text { "{@meeting} {@booth}" }
 
 // Whether a move to this seat would be a change, and one that suits the person's languages.
-pub fn Interpreter.could_move_to(self, wanted: Seat?) -> Bool {
-  seat = wanted else return not @seats.is_empty()
+pub fn Interpreter.could_move_to(self, seat: Seat) -> Bool {
   @speaks.has(seat.booth) and not @seats.has(seat)
-}
-
-pub fn Interpreter.could_swap_with(self, other: Interpreter) -> Bool {
-  @seats != other.seats
-    and @seats.all(seat => other.speaks.has(seat.booth))
-    and other.seats.all(seat => @speaks.has(seat.booth))
 }
 
 pub fn Interpreter.is_in(self, meeting: Str) -> Bool { @seats.any(seat => seat.meeting == meeting) }
@@ -162,6 +158,29 @@ pub fn Plan.has_times(self) -> Bool { @meetings.any(meeting => meeting.time is n
 
 pub fn Plan.is_off_duty(self, person: Interpreter, meeting: Meeting) -> Bool {
   not person.seats.any(seat => is_during(@meetings, seat, meeting.time))
+}
+
+// Returns each thing that each person could give in a swap: nothing, or one of their seats.
+pub fn Plan.offers(self) -> List<Offer> {
+  var offers = List<Offer>()
+  for id, person in @people {
+    offers.push(Offer { id })
+    for seat in person.seats { offers.push(Offer { id, seat }) }
+  }
+
+  offers
+}
+
+// Whether a swap would be a change, suit both people's languages and leave neither with a clash.
+pub fn Plan.could_swap(self, a: Offer, b: Offer) -> Bool {
+  a.id != b.id and a.seat != b.seat and @could_take(a, b.seat) and @could_take(b, a.seat)
+}
+
+fn Plan.could_take(self, offer: Offer, wanted: Seat?) -> Bool {
+  seat = wanted else return true
+  person = @people[offer.id]
+  person.speaks.has(seat.booth)
+    and person.seats.all(held => offer.seat == held or not clash(@meetings, held, seat))
 }
 
 pub fn Plan.add_meeting(edit self, take meeting: Meeting) {
@@ -300,60 +319,97 @@ pub fn Plan.remove_meeting(edit self, index: Size) {
 }
 
 pub fn Plan.apply(edit self, change: Change) {
-  require change.is_within(@people.size)
+  require change.is_within(@people)
 
   claim succeeds == (old self).allows(change)
-  claim @people == if succeeds { reseated(old @people, change) } else { old @people }
+  claim @people == if succeeds { (old self).reseated(change) } else { old @people }
   claim @meetings == old @meetings and @many_listeners == old @many_listeners
 
-  for id in change.people() { @check_seats(@people[id], seats_after(@people, change, id)) }
-  @people = reseated(@people, change)
+  for id in change.people() { @check_seats(@people[id], @seats_after(change, id)) }
+  @people = @reseated(change)
 }
 
+// A move is never refused for a clash, since it gives up the seats that are in its way.
 spec fn Plan.allows(self, change: Change) -> Bool {
-  every id, person in @people {
-    has_no_clash(@meetings, seats_after(@people, change, id))
-      and every seat in seats_after(@people, change, id) { can_sit(@meetings, person, seat) }
+  match change {
+    :move(id, seat) => can_sit(@meetings, @people[id], seat)
+    :leave(_, _) => true
+    :swap(a, b) => @can_take(a, b.seat) and @can_take(b, a.seat)
+  }
+}
+
+spec fn Plan.can_take(self, offer: Offer, wanted: Seat?) -> Bool {
+  seat = wanted else return true
+  can_sit(@meetings, @people[offer.id], seat) and every held in @people[offer.id].seats {
+    offer.seat == held or not clash(@meetings, held, seat)
   }
 }
 
 pub fn Change.people(self) -> List<Size> {
   match self {
-    :move(id, _) => [id]
-    :swap(a, b) => [a, b]
+    :move(id, _) | :leave(id, _) => [id]
+    :swap(a, b) => [a.id, b.id]
   }
 }
 
-pub fn Change.is_within(self, people_count: Size) -> Bool {
+// Whether the change is about these people. A swap takes two, who give only seats that they have.
+pub fn Change.is_within(self, people: [Interpreter]) -> Bool {
   match self {
-    :move(id, _) => id < people_count
-    :swap(a, b) => a < people_count and b < people_count
+    :move(id, _) | :leave(id, _) => id < people.size
+    :swap(a, b) => a.id != b.id and a.is_within(people) and b.is_within(people)
   }
+}
+
+fn Offer.is_within(self, people: [Interpreter]) -> Bool {
+  @id < people.size and not (@seat is some(given) and not people[@id].seats.has(given))
 }
 
 // Returns the people as they would be after the change.
-pub fn reseated(people: [Interpreter], change: Change) -> List<Interpreter> {
-  require change.is_within(people.size)
+pub fn Plan.reseated(self, change: Change) -> List<Interpreter> {
+  require change.is_within(@people)
 
-  // Only the seats change, and only for the people who are named.
-  claim result.size == people.size
-  claim every id, person in people {
-    result[id] == Interpreter { ..person, seats: seats_after(people, change, id) }
+  // Only the seats change.
+  claim result.size == @people.size
+  claim every id, person in @people {
+    result[id] == Interpreter { ..person, seats: @seats_after(change, id) }
   }
 
-  var after = copy people
-  for id in change.people() { after[id].seats = seats_after(people, change, id) }
+  var after = copy @people
+  for id in change.people() { after[id].seats = @seats_after(change, id) }
   after
 }
 
-pub fn seats_after(people: [Interpreter], change: Change, id: Size) -> List<Seat> {
+pub fn Plan.seats_after(self, change: Change, id: Size) -> List<Seat> {
+  require id < @people.size
+
+  claim every seat: Seat { result.has(seat) == @has_after(change, id, seat) }
+
+  seats = @people[id].seats
   match change {
-    :move(moved, some(seat)) if moved == id => [seat]
-    :move(moved, none) if moved == id => []
-    :swap(a, b) if a == id => people[b].seats
-    :swap(a, b) if b == id => people[a].seats
-    else => people[id].seats
+    :move(moved, seat) if moved == id =>
+      seats.filter(held => not clash(@meetings, held, seat)) + [seat]
+    :leave(moved, meeting) if moved == id => seats.filter(held => held.meeting != meeting)
+    :swap(a, b) if a.id == id => traded(seats, a.seat, b.seat)
+    :swap(a, b) if b.id == id => traded(seats, b.seat, a.seat)
+    else => seats
   }
+}
+
+spec fn Plan.has_after(self, change: Change, id: Size, seat: Seat) -> Bool {
+  had = @people[id].seats.has(seat)
+  match change {
+    :move(moved, to) if moved == id => seat == to or had and not clash(@meetings, seat, to)
+    :leave(moved, meeting) if moved == id => had and seat.meeting != meeting
+    :swap(a, b) if a.id == id => b.seat == seat or had and a.seat != seat
+    :swap(a, b) if b.id == id => a.seat == seat or had and b.seat != seat
+    else => had
+  }
+}
+
+fn traded(seats: [Seat], given: Seat?, taken: Seat?) -> List<Seat> {
+  var after = seats.filter(held => given != held)
+  if taken is some(seat) { after.push(seat) }
+  after
 }
 
 spec fn has_no_repeats(languages: [Language]) -> Bool {

@@ -92,7 +92,7 @@ test "a move gives up the old seat" {
   var plan = plan_with([Interpreter { name: "Ann", speaks: ["EN", "FR"], seats: [english] }])
   plan.apply(:move(0, french))
   expect plan.people[0].seats == [french]
-  plan.apply(:move(0, none))
+  plan.apply(:leave(0, "Plenary"))
   expect plan.people[0].seats.is_empty()
 }
 
@@ -102,9 +102,13 @@ test "a swap is made for both people or for neither" {
     Interpreter { name: "Luc", speaks: ["FR"], seats: [french] },
     Interpreter { name: "Tom", speaks: ["EN"] },
   ])
-  expect plan.apply(each(:swap(0, 1), :swap(1, 0))) fails Refusal.does_not_speak("Luc", "EN")
+  (first, second) = (Offer { id: 0, seat: english }, Offer { id: 1, seat: french })
+  expect plan.apply(each(:swap(first, second), :swap(second, first))) fails Refusal.does_not_speak(
+    "Luc",
+    "EN",
+  )
   expect plan.people.map(person => person.seats) == [[english], [french], []]
-  plan.apply(:swap(0, 2))
+  plan.apply(:swap(first, Offer { id: 2 }))
   expect plan.people.map(person => person.seats) == [[], [french], [english]]
 }
 
@@ -170,6 +174,13 @@ test "a time that makes seats clash takes away the one in the edited meeting" {
   expect plan.people[0].seats == [Seat { ..english, meeting: "Opening" }, afternoon]
   plan.replace_meeting(0, Meeting { ..plenary, time: Span.read(each("14:59-16:00", "")) })
   expect plan.people[0].seats == [afternoon]
+}
+
+test "a swap that would leave a clash is refused" {
+  var plan = two_sittings()
+  plan.add_person(Interpreter { name: "Luc", speaks: ["EN", "FR"], seats: [french] })
+  swap = Change.swap(Offer { id: 0, seat: afternoon }, Offer { id: 1, seat: french })
+  expect plan.apply(swap) fails Refusal.clash("Ann", english, french)
 }
 
 test "the people of a meeting that's removed keep their other seats" {

@@ -41,7 +41,8 @@ fn saved_sheets() -> Text {
 // The sample after its first suggestion.
 fn improved() -> Plan {
   var made = plan_file.sample()
-  made.apply(:swap(2, 10))
+  offers = [2, 10].map(id => plan.Offer { id, seat: made.people[id].seats[0] })
+  made.apply(:swap(offers[0], offers[1]))
   made
 }
 

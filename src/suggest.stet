@@ -1,7 +1,7 @@
 // Finds the moves and swaps that would most help one meeting.
 import ./board { Board }
 import ./effect { Cost, Effect, keeps_coverage }
-import ./plan { Change, Meeting, Plan, Seat }
+import ./plan { Change, Meeting, Offer, Plan, Seat }
 import ./tally { Tally }
 
 const max_suggestions = 10
@@ -10,8 +10,7 @@ const max_suggestions = 10
 pub fn exchanges(now: Board, meeting: Meeting) -> List<Effect> {
   // Whatever the quick prices said, the survey has the last word.
   claim every suggestion in result {
-    suggestion.change.is_within(now.plan.people.size)
-      and keeps_coverage(now.plan, suggestion.change)
+    suggestion.change.is_within(now.plan.people) and keeps_coverage(now.plan, suggestion.change)
   }
 
   var suggestions = List<Effect>()
@@ -30,7 +29,7 @@ fn ranked(now: Plan, meeting: Meeting) -> List<Change> {
     cost = cost_if_helpful(edit tally, now, change, meeting) else continue
 
     // There's no point in disturbing two people if moving one does as well.
-    is_needless = halves(now, change)
+    is_needless = halves(change)
       .any(half => cost_if_helpful(edit tally, now, half, meeting) is some(alone) and alone <= cost)
     if not is_needless { helpful.push((cost, change)) }
   }
@@ -41,13 +40,17 @@ fn ranked(now: Plan, meeting: Meeting) -> List<Change> {
 
 // A change has to help the plan as a whole too, or two meetings would keep asking for one person.
 fn cost_if_helpful(edit tally: Tally, now: Plan, change: Change, meeting: Meeting) -> Cost? {
-  price = try tally.price(now.people, change, meeting.name)
+  price = try tally.price(now, change, meeting.name)
   if price.here < Cost {} and price.overall < Cost {} { price.overall } else { none }
 }
 
-fn halves(now: Plan, change: Change) -> List<Change> {
+// Taking someone off duty never helps, so that half of a swap is left out.
+fn halves(change: Change) -> List<Change> {
   :swap(a, b) = change else return []
-  [:move(a, now.people[b].seats.first()), :move(b, now.people[a].seats.first())]
+  var moves = List<Change>()
+  if b.seat is some(seat) { moves.push(:move(a.id, seat)) }
+  if a.seat is some(seat) { moves.push(:move(b.id, seat)) }
+  moves
 }
 
 // Returns every change that brings someone to one of the meeting's booths, with the moves first.
@@ -60,11 +63,12 @@ fn candidates(now: Plan, meeting: Meeting) -> List<Change> {
     }
   }
 
+  offers = now.offers()
   for id, member in now.people {
-    if not member.is_in(meeting.name) { continue }
-    for other_id, other in now.people {
-      is_listed = other_id < id and other.is_in(meeting.name)
-      if not is_listed and member.could_swap_with(other) { changes.push(:swap(other_id, id)) }
+    own = Offer { id, seat: member.seat_in(meeting.name) else continue }
+    for other in offers {
+      is_listed = other.id < id and other.seat?.meeting == meeting.name
+      if not is_listed and now.could_swap(own, other) { changes.push(:swap(other, own)) }
     }
   }
 

@@ -52,10 +52,12 @@ test "the suggestions are the best of the changes that the model finds helpful" 
 fn worthwhile_gain(now: Plan, change: Change, meeting: Meeting) -> (Int, Int, Int)? {
   gain = try model.gain(now, change, meeting)
   :swap(a, b) = change else return gain
-  moves: List<Change> = [
-    :move(a, now.people[b].seats.first()),
-    :move(b, now.people[a].seats.first()),
-  ]
+  moves: List<Change> = [(a, b), (b, a)].map(((own, other)) => match (own.seat, other.seat) {
+    (_, some(seat)) => Change.move(own.id, seat)
+    (some(seat), none) => Change.leave(own.id, seat.meeting)
+    (none, none) => panic("a swap has a seat")
+  })
+
   is_needless = moves.any(move => model.gain(now, move, meeting) is some(alone) and alone >= gain)
   if is_needless { none } else { gain }
 }
@@ -70,7 +72,7 @@ fn check_best_ten(now: Plan, meeting: Meeting) -> Int {
 }
 
 test "the best ten are listed, with no swap that one move would match" (seed: u64) {
-  made = model.random_plan(seed)
+  made = each(model.random_plan(seed), model.day_plan(seed))
   for meeting in made.meetings { _ = check_best_ten(made, meeting) }
 }
 
@@ -80,7 +82,7 @@ test "the list stops at ten when more changes would help" {
 }
 
 test "taking the best suggestion again and again comes to an end, with nothing lost" (seed: u64) {
-  start = model.random_plan(seed)
+  start = each(model.random_plan(seed), model.day_plan(seed))
   var now = copy start, steps = 0
   while now.meetings.flat_map(meeting => exchanges(Board(now), meeting)).first() is some(best) {
     now = after(now, best.change)

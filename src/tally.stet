@@ -42,10 +42,11 @@ pub fn Tally.new(now: Plan) -> Tally {
   tally
 }
 
-// Returns none if the change would lose a pair. `people` are those of the plan that was tallied.
+// Returns none if the change would lose a pair. `now` is the plan that was tallied.
 // The change is tried out in place, and then taken back.
-pub fn Tally.price(edit self, people: [Interpreter], change: Change, meeting: Str) -> Price? {
-  moves = change.people().map(id => (id, plan.seats_after(people, change, id)))
+pub fn Tally.price(edit self, now: Plan, change: Change, meeting: Str) -> Price? {
+  people = now.people
+  moves = change.people().map(id => (id, now.seats_after(change, id)))
   var touched = List<Text>()
   for (id, seats) in moves {
     @shift(id, people[id], people[id].seats, seats)
