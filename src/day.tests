@@ -1,7 +1,11 @@
 // Plans a day from the keyboard, in a window of 80 by 24.
+import ./choices
+import ./model
+import ./plan { Booth, Interpreter, Meeting, Plan, Seat }
 import ./plan_file
-import ./screen { Screen }
+import ./screen { Screen, escape }
 import ./sheets
+import ./times
 
 // Returns the keys that give a time to the meeting with this number.
 fn timing(meeting: Int, time: Str) -> Text { "{meeting}e\r\r\r\x15{time}\r" }
@@ -59,4 +63,120 @@ test "a meeting's off-duty list has everyone with no seat in it or in one that c
   expect off_duty(shown) == budget + ["Beatriz Lopes", "Hanna Roth"]
   shown.press("3")
   expect off_duty(shown) == ["Beatriz Lopes", "Hanna Roth"]
+}
+
+test "on any day, the off-duty lists are the model's" (seed: u64) {
+  made = model.day_plan(seed)
+  var shown = Screen(made)
+  for meeting in made.meetings {
+    free = made.people.filter(
+      person => not person.seats.any(seat => model.overlap(made, seat.meeting, meeting.name))
+    )
+    expect off_duty(shown).join(" ") == free.map(person => person.name).join(" ")
+    shown.press("\t")
+  }
+}
+
+fn places(shown: Screen, name: Str) -> List<Text> {
+  person =
+    shown.state.board.plan.people.first_where(one => one.name == name) else panic("no {name}")
+  person.seats.map(seat => seat.place()).sorted()
+}
+
+fn offered(shown: Screen) -> List<Text> {
+  some(:menu(menu)) = shown.state.dialog else panic("no menu is open")
+  menu.effects.map(outcome => choices.describe(shown.state.board.plan, outcome.change))
+}
+
+const agnes = "Agnès Nowak"
+const second_seat = "Bring Agnès Nowak to Plenary FR, giving up no seat"
+const both_seats = "Plenary FR at 09:00-12:00, then Budget FR at 14:00-17:00. 6:00 hours."
+
+// The day, after the Plenary's first suggestion.
+fn staffed_day() -> Screen {
+  var shown = day()
+  shown.press("s")
+  expect shown.highlighted().contains(second_seat)
+  shown.press("\r")
+  shown
+}
+
+test "the first suggestion gives Agnès a second seat, and she's marked in each meeting by itself" {
+  var shown = staffed_day()
+  expect shown.state.board.surveys[0].gap_count() == 0 and shown.shows(both_seats)
+  expect shown.line(agnes) == "! Agnès Nowak en fr de pl 45 depend ┃"
+  shown.press("2")
+  expect shown.line(agnes) == "Agnès Nowak en fr de ┃"
+  shown.choose(agnes)
+  expect shown.shows(both_seats)
+}
+
+test "Sam is never offered a clash, and a move names both seats that he'd give up" {
+  var shown = day()
+  shown.choose("FR booth")
+  shown.press("\r")
+  shown.choose("Sam Okafor")
+  shown.press("\r")
+  expect places(shown, "Sam Okafor") == ["Budget EN", "Plenary FR"]
+  shown.press("2")
+  shown.choose("Sam Okafor")
+  shown.press("e\r\x15EN\r\r")
+  expect shown.shows("Sam Okafor can't be in the FR booth")
+  shown.press(escape)
+  shown.press("3")
+  shown.choose("Grace Lim")
+  shown.press("\r")
+  expect offered(shown).has("Swap Grace Lim (Fisheries EN) and Nora Quinn (Budget EN)")
+  expect not offered(shown).any(offer => offer.contains("Sam"))
+  shown.press(escape)
+  shown.press("3\r")
+  shown.choose("Move Sam Okafor (Budget EN and Plenary FR) to Fisheries EN")
+  shown.press("\r")
+  expect places(shown, "Sam Okafor") == ["Fisheries EN"]
+  expect shown.shows("Fisheries EN at 11:00-15:00. 4:00 hours.")
+}
+
+test "going off duty or removing a meeting takes one seat, and removing a person takes all" {
+  var shown = staffed_day()
+  shown.press("2")
+  shown.choose(agnes)
+  shown.press("\r")
+  shown.choose("Take Agnès Nowak (Budget FR) off duty")
+  shown.press("\r")
+  expect places(shown, agnes) == ["Plenary FR"] and shown.shows("off duty for this meeting")
+  expect shown.shows("Plenary FR at 09:00-12:00. 3:00 hours.")
+  shown.press("uX")
+  expect shown.shows("Removed Budget from the plan: 6 people sent off duty.")
+  expect places(shown, agnes) == ["Plenary FR"]
+  shown.press("u")
+  shown.choose(agnes)
+  shown.press("x")
+  expect shown.state.meeting == 1 and shown.shows("Removed Agnès Nowak from the plan: 1 pair lost.")
+  expect not sheets.render(shown.state.board).contains(agnes)
+}
+
+test "a long day's seats are all listed, below the lanes and in a move that gives them up" {
+  var made = Plan.new(), seats = List<Seat>()
+  booths: List<Booth> = [Booth { language: "EN", listeners: 5 }]
+  for hour in reverse 8..20 {
+    meeting = Meeting {
+      name: "Panel{hour}",
+      spoken: ["FR"],
+      booths,
+      time: times.Span.read("{hour}:00-{hour}:30"),
+    }
+
+    made.add_meeting(meeting)
+    seats.push(Seat { meeting: meeting.name, booth: "EN" })
+  }
+
+  made.add_meeting(Meeting { name: "Summit", spoken: ["FR"], booths })
+  made.add_person(Interpreter { name: "Ann", speaks: ["EN"], understands: ["FR"], seats })
+  var shown = Screen(made)
+  shown.choose("Ann")
+  expect shown.line("Panel8 EN").starts_with("Panel8 EN at 08:00-08:30, then Panel9")
+  expect shown.shows("19:00-19:30.") and shown.shows("6:00 hours.")
+  shown.press("\r")
+  expect seats.all(seat => shown.highlighted().contains(seat.meeting))
+    and shown.shows("12 pairs lost")
 }

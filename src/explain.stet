@@ -1,7 +1,8 @@
-// Puts a route, or what depends on a person, into words.
+// Puts a route, a person's day or what depends on them into words.
 import ./board { Board }
 import ./coverage { Member, interprets }
-import ./plan { Interpreter, Language }
+import ./plan { Interpreter, Language, Plan }
+import ./times
 
 // Returns a heading, and then a line for each thing to know about this booth and spoken language.
 pub fn link(shown: Board, meeting: Size, lane: Size, column: Size) -> List<Text> {
@@ -52,6 +53,20 @@ pub fn skills(person: Interpreter) -> Text {
   speaks = "{person.name} speaks {person.speaks.join(", ")}"
   if person.understands.is_empty() { return "{speaks}." }
   "{speaks}, and understands {person.understands.join(", ")}."
+}
+
+// Gives a person's seats in time order, and their hours.
+pub fn day(whole: Plan, person: Interpreter) -> Text {
+  var places = List<Text>()
+  for meeting in whole.meetings
+      .filter(one => person.is_in(one.name))
+      .sorted_by(one => one.time?.start else 0) {
+    seat = person.seat_in(meeting.name) else panic("they're in it")
+    places.push(seat.place() + if meeting.time is some(time) { " at {time}" } else { " (no time)" })
+  }
+
+  hours = times.length_text(whole.minutes_in(person.seats))
+  "{if places.is_empty() { "No seat" } else { places.join(", then ") }}. {hours} hours."
 }
 
 pub fn pairs_depending_on(shown: Board, meeting: Size, at: Size) -> List<Text> {

@@ -229,6 +229,13 @@ pub fn overlap(made: Plan, first: Str, second: Str) -> Bool {
   max(a.0, b.0) < min(a.1, b.1)
 }
 
+pub fn minutes_worked(made: Plan, person: Interpreter) -> Int {
+  person.seats.sum(seat => {
+    meeting = made.meetings.first_where(one => one.name == seat.meeting) else panic("no meeting")
+    if meeting.time is some(time) { time.end - time.start } else { 0 }
+  })
+}
+
 // Whether this person could work all of these seats.
 pub fn fits(made: Plan, person: Interpreter, seats: [Seat]) -> Bool {
   seats.all(

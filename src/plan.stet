@@ -156,6 +156,26 @@ pub fn Plan.new() -> Plan { Plan {} }
 
 pub fn Plan.has_times(self) -> Bool { @meetings.any(meeting => meeting.time is not none) }
 
+// The total length of the meetings that have one of these seats.
+pub spec fn total_length(meetings: [Meeting], seats: [Seat]) -> Int {
+  meetings.sum(meeting => match meeting.time {
+    some(time) if any seat in seats { seat.meeting == meeting.name } => time.end - time.start
+    else => 0
+  })
+}
+
+pub fn Plan.minutes_in(self, seats: [Seat]) -> Int {
+  claim result == total_length(@meetings, seats)
+
+  var total = 0
+  for meeting in @meetings {
+    time = meeting.time else continue
+    if seats.any(seat => seat.meeting == meeting.name) { total += time.end - time.start }
+  }
+
+  total
+}
+
 pub fn Plan.is_off_duty(self, person: Interpreter, meeting: Meeting) -> Bool {
   not person.seats.any(seat => is_during(@meetings, seat, meeting.time))
 }

@@ -48,6 +48,18 @@ pub fn Screen.shows(self, text: Str) -> Bool { @frame.text().contains(text) }
 
 pub fn Screen.highlighted(self) -> Text { ui.highlighted_text(@frame) }
 
+// Moves the cursor down from the top of the lanes or of a menu, to the first row that has this
+// text.
+pub fn Screen.choose(edit self, text: Str) {
+  @press("\x1b[H")
+  for _ in 0..100 {
+    if @highlighted().contains(text) { return }
+    @press(down)
+  }
+
+  panic("no {text} to choose in\n{@frame.text()}")
+}
+
 // Returns what's drawn in this booth's lane, right under the heading of this language.
 pub fn Screen.cell(self, booth: Str, language: Str) -> Text {
   lines = @frame.text().lines().map(line => "{line} ")

@@ -1,11 +1,13 @@
 // The team sheets: a page of plain text for each meeting, to hand out to its booths.
 import ./board { Board }
 import ./explain
+import ./plan { Plan }
 
 pub fn render(shown: Board) -> Text {
   var lines = List<Text>()
   for meeting in 0..shown.plan.meetings.size { lines.append(meeting_sheet(shown, meeting)) }
 
+  if shown.plan.has_times() { lines.append(day_sheet(shown.plan)) }
   lines.append(heading("Off duty"))
   off_duty = shown.plan.people.filter(person => person.seats.is_empty())
   if off_duty.is_empty() { lines.push("Nobody.") }
@@ -20,6 +22,15 @@ pub fn render(shown: Board) -> Text {
 }
 
 fn heading(title: Str) -> List<Text> { [title, "=".repeat(title.char_count())] }
+
+fn day_sheet(whole: Plan) -> List<Text> {
+  var lines = heading("Seats and hours")
+  seated = whole.people.filter(person => not person.seats.is_empty())
+  if seated.is_empty() { lines.push("Nobody has a seat.") }
+  for person in seated { lines.push("{person.name}: {explain.day(whole, person)}") }
+  lines.push("")
+  lines
+}
 
 fn meeting_sheet(shown: Board, index: Size) -> List<Text> {
   meeting = shown.plan.meetings[index]

@@ -105,3 +105,29 @@ test "a booth's people have the model's marks, listeners and pairs" (seed: u64, 
     }
   }
 }
+
+test "a day's sheets list everyone's seats in time order and their hours, or else off duty" (
+  seed: u64,
+) {
+  made = model.day_plan(seed)
+  text = render(Board(made))
+  (_, listing) = text.cut_text("Seats and hours\n===============\n")
+  expect (listing is not none) == made.meetings.any(meeting => meeting.time is not none)
+  (seated, some(off_duty)) = (listing else return).cut_text("\nOff duty\n") else panic("no list")
+  var expected = List<Text>()
+  for person in made.people {
+    expect off_duty.contains("{person.name} speaks") == person.seats.is_empty()
+    if person.seats.is_empty() { continue }
+    places = person.seats.sorted_by(seat => model.busy_minutes(made, seat.meeting)).map(seat => {
+      time = made.meetings.first_where(meeting => meeting.name == seat.meeting)?.time
+      "{seat.meeting} {seat.booth} {time.map(span => "at {span}") else "(no time)"}"
+    })
+
+    minutes = model.minutes_worked(made, person)
+    hours = "{minutes / 60}:{(minutes % 60).zero_pad(2)} hours"
+    expected.push("{person.name}: {places.join(", then ")}. {hours}.")
+  }
+
+  if expected.is_empty() { expected.push("Nobody has a seat.") }
+  expect seated.trim_end() == expected.join("\n")
+}

@@ -20,6 +20,9 @@ pub Span is Shown, FromText {
 
 fn clock_text(minute: Minute) -> Text { "{(minute / 60).zero_pad(2)}:{(minute % 60).zero_pad(2)}" }
 
+// Returns a length of time such as 6:00.
+pub fn length_text(minutes: Int) -> Text { "{minutes / 60}:{(minutes % 60).zero_pad(2)}" }
+
 // Reads H:MM or HH:MM.
 fn read_minutes(text: Str) -> Minute? {
   (hour_digits, some(minute_digits)) = text.cut(':') else return none

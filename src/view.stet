@@ -27,10 +27,7 @@ pub fn show(edit state: App) {
 
   notice_or_legend(edit state)
   sheets_rule(state)
-  ui.column(height: :fixed(4), () => {
-    for index, line in details(state) { ui.text(line, style: Style { bold: index == 0 }) }
-  })
-
+  show_details(state)
   if state.dialog is none { ui.key_help() } else { ui.label("") }
   cursor_keys(edit state)
   editing_keys(edit state)
@@ -65,6 +62,17 @@ fn notice_or_legend(edit state: App) {
   if ui.after("notice {state.revision} {notice.text}", notice_time) { state.notice = none }
 }
 
+// A person's day takes the last of the four lines, and more if it needs them to list every seat.
+fn show_details(state: App) {
+  whole = state.board.plan
+  chosen: Size? = if whole.has_times() { state.person_in(state.selected_row()) } else { none }
+  ui.column(height: :fixed(if chosen is none { 4 } else { 3 }), () => {
+    for index, line in details(state) { ui.text(line, style: Style { bold: index == 0 }) }
+  })
+
+  if chosen is some(id) { ui.text(explain.day(whole, whole.people[id])) }
+}
+
 // Says more about whatever the cursor is on.
 fn details(state: App) -> List<Text> {
   match state.selected_row() {
@@ -73,6 +81,13 @@ fn details(state: App) -> List<Text> {
     ]
     :booth(lane) => explain.link(state.board, state.meeting, lane, state.column)
     :member(_, at) => explain.member(state.board, state.meeting, at)
+    :off_duty_heading if state.board.plan.has_times() => [
+      "These interpreters have no seat in this meeting, or in one that clashes.",
+    ]
+    :off_duty(id) if state.board.plan.has_times() => [
+      explain.skills(state.board.plan.people[id]),
+      "They're off duty for this meeting.",
+    ]
     :off_duty_heading => ["These interpreters aren't in any meeting."]
     :off_duty(id) => [explain.skills(state.board.plan.people[id]), "They aren't in any meeting."]
   }
