@@ -194,7 +194,7 @@ pub fn App.submit(edit self, form: Form) {
   match form.subject {
     :new_person(_) => @follow(@board.plan.people.size - 1)
     :new_meeting => @show_meeting(@board.plan.meetings.size - 1)
-    :person(_) | :meeting(_) | :many_listeners => {}
+    :person(_) | :meeting(_) | :many_listeners | :daily_limit => {}
   }
 }
 

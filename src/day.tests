@@ -180,3 +180,73 @@ test "a long day's seats are all listed, below the lanes and in a move that give
   expect seats.all(seat => shown.highlighted().contains(seat.meeting))
     and shown.shows("12 pairs lost")
 }
+
+fn limiting(hours: Str) -> Text { "h\x15{hours}\r" }
+
+fn warning(shown: Screen) -> Text {
+  notice = shown.state.notice else return ""
+  expect notice.is_warning and shown.shows(notice.text)
+  notice.text.trim_suffix(" Press u to undo that.")
+}
+
+test "a longer meeting puts Agnès over the limit, and one that clashes takes her seat" {
+  var shown = staffed_day()
+  shown.press(timing(1, "09:00-14:00"))
+  expect warning(shown) == "Edited: 1 person newly over the limit."
+  expect shown.line(agnes) == "▲! Agnès Nowak en fr de pl ▲ over 45 depend ┃"
+  shown.press("2")
+  shown.choose(agnes)
+  expect shown.line(agnes) == "▲ Agnès Nowak en fr de ▲ over ┃"
+  expect shown.shows("8:00 hours, OVER") and places(shown, agnes) == ["Budget FR", "Plenary FR"]
+
+  shown.press("u" + timing(1, each("09:00-14:01", "")))
+  expect warning(shown) == "Edited: 1 pair lost, 1 person sent off duty."
+  expect places(shown, agnes) == ["Budget FR"] and shown.cell("ES", "PL") == "✗"
+  shown.press("2")
+  expect not shown.shows("▲")
+  shown.press("u")
+  expect places(shown, agnes) == ["Budget FR", "Plenary FR"]
+}
+
+test "h sets the limit, counts those newly over it, and can be undone" {
+  var shown = staffed_day()
+  shown.press("h")
+  expect shown.line("Hours").contains("7:00")
+  shown.press(escape)
+  shown.press(limiting("6:00"))
+  expect warning(shown) == "" and not shown.shows("▲")
+  shown.press(limiting("5:59"))
+  expect warning(shown) == "Edited: 1 person newly over the limit."
+  shown.press(limiting("3:00"))
+  expect warning(shown) == "Edited: 5 people newly over the limit."
+  shown.press("uu")
+  expect shown.state.board.plan.daily_limit.text() == "6:00" and not shown.shows("▲")
+}
+
+test "a wrong limit is refused, and the form stays open" {
+  var shown = Screen()
+  shown.press(limiting(each("0:00", "24:01", "7", "")))
+  expect shown.shows("Write the limit as") and shown.state.board.plan == plan_file.sample()
+  right: Str = each("0:01", "24:00")
+  shown.press("\x15{right}\r")
+  expect shown.state.dialog is none and shown.state.board.plan.daily_limit.text() == right
+}
+
+test "someone who's added to a meeting that's longer than the limit is counted" {
+  var shown = day()
+  shown.press(limiting("2:00") + "aOla\r\r\r")
+  expect warning(shown) == "Edited: 1 person newly over the limit."
+}
+
+test "in any window, the rows flag everyone who's over the limit, and nobody else" (seed: u64) {
+  made = model.day_plan(seed)
+  var shown = Screen(made, (each(12, 80), 60))
+  for meeting in made.meetings {
+    for person in made.people {
+      if not person.is_in(meeting.name) and not off_duty(shown).has(person.name) { continue }
+      expect shown.line(person.name).starts_with("▲") == model.is_over(made, person)
+    }
+
+    shown.press("\t")
+  }
+}

@@ -114,6 +114,7 @@ const keys: List<(Text, Text)> = [
   ("e", "edit this person, or on a booth, the meeting and its booths"),
   ("x, X", "remove this person, or the meeting"),
   ("!", "set how many listeners earn a !!"),
+  ("h", "set the daily limit of hours. ▲ flags anyone who's over it"),
   ("u, r", "undo, or redo"),
   ("w", "save the team sheets"),
   ("q", "quit. The plan is saved as it changes"),

@@ -55,7 +55,7 @@ pub fn skills(person: Interpreter) -> Text {
   "{speaks}, and understands {person.understands.join(", ")}."
 }
 
-// Gives a person's seats in time order, and their hours.
+// Gives a person's seats in time order, their hours, and whether those are too many.
 pub fn day(whole: Plan, person: Interpreter) -> Text {
   var places = List<Text>()
   for meeting in whole.meetings
@@ -66,7 +66,13 @@ pub fn day(whole: Plan, person: Interpreter) -> Text {
   }
 
   hours = times.length_text(whole.minutes_in(person.seats))
-  "{if places.is_empty() { "No seat" } else { places.join(", then ") }}. {hours} hours."
+  flag = if whole.is_over_limit(person) {
+    ", OVER the daily limit of {whole.daily_limit}"
+  } else {
+    ""
+  }
+
+  "{if places.is_empty() { "No seat" } else { places.join(", then ") }}. {hours} hours{flag}."
 }
 
 pub fn pairs_depending_on(shown: Board, meeting: Size, at: Size) -> List<Text> {

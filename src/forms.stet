@@ -1,10 +1,16 @@
 // What the coordinator types to describe a person or a meeting, and how it goes into the plan.
 import unicode
 import ./plan { Booth, Interpreter, Language, Listeners, Meeting, Name, Plan, Seat }
-import ./times { Span }
+import ./times { Limit, Span }
 
 // A new person takes the seat if they speak its language. The numbers are positions in the plan.
-pub type Subject = new_person(Seat?) | person(Size) | new_meeting | meeting(Size) | many_listeners
+pub type Subject =
+  | new_person(Seat?)
+  | person(Size)
+  | new_meeting
+  | meeting(Size)
+  | many_listeners
+  | daily_limit
 
 pub data Field { label: Text, example: Text, value: Text }
 
@@ -33,6 +39,10 @@ pub fn Form.new(now: Plan, subject: Subject) -> Form {
     :many_listeners => (
       "Set how many listeners earn a !!",
       [Field { label: "Listeners", example: "100", value: "{now.many_listeners}" }],
+    )
+    :daily_limit => (
+      "Set the daily limit",
+      [Field { label: "Hours", example: "7:00", value: "{now.daily_limit}" }],
     )
   }
 
@@ -75,6 +85,7 @@ fn Form.enter_into(self, edit next: Plan) {
     :new_meeting => next.add_meeting(read_meeting(@fields))
     :meeting(index) => next.replace_meeting(index, read_meeting(@fields))
     :many_listeners => next.many_listeners = read_listeners(@fields[0].value.trim())
+    :daily_limit => next.daily_limit = read_limit(unicode.trim(@fields[0].value))
   }
 }
 
@@ -102,6 +113,10 @@ fn read_time(typed: Str) -> Span? {
   }
 
   span
+}
+
+fn read_limit(typed: Str) -> Limit {
+  Limit.read(typed) else fail Mistake { message: "Write the limit as in 7:00, from 0:01 to 24:00." }
 }
 
 fn read_name(typed: Str) -> Name {

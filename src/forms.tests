@@ -44,10 +44,11 @@ test "a name that reads like a colleague's can't be typed in" {
 }
 
 test "a form that's submitted as it opened changes nothing" (seed: u64) {
-  made = model.random_plan(seed)
+  made = each(model.random_plan(seed), model.day_plan(seed))
   for id in 0..made.people.size { expect Form(made, :person(id)).submit(made) == made }
   for index in 0..made.meetings.size { expect Form(made, :meeting(index)).submit(made) == made }
   expect Form(made, :many_listeners).submit(made) == made
+  expect Form(made, :daily_limit).submit(made) == made
 }
 
 test "whatever is typed is refused, or makes a plan that can be saved" (a: Text, b: Text, c: Text) {

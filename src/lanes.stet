@@ -4,7 +4,7 @@ import extra/term_ui as ui
 import extra/tui { Run, Style }
 import ./app { App, Row }
 import ./labels
-import ./plan { Interpreter, Language }
+import ./plan { Language, Plan }
 import ./survey { Mark }
 
 const plain = Style {}
@@ -12,6 +12,7 @@ const faint = Style { dim: true }
 const direct_style = Style { color: :green }
 const relay_style = Style { color: :cyan }
 const gap_style = Style { color: :red, bold: true }
+const over_style = Style { color: :red }
 
 table mark_style(mark: Mark) -> Style {
   :spare        => plain
@@ -162,7 +163,7 @@ fn line(
       mark = state.board.member_mark(state.meeting, at)
       id = found.team[at].id
       name = run(shown_names[id], Style { reverse: is_selected })
-      var runs = person_line(state.board.plan.people[id], mark, name, columns)
+      var runs = person_line(state.board.plan, id, mark, name, columns)
       if dependents > 0 {
         runs.push(run("  {dependents.with_commas()} depend", mark_style(mark)))
       }
@@ -172,8 +173,13 @@ fn line(
     :off_duty_heading => [run("Off duty", Style { bold: true, reverse: is_selected })]
     :off_duty(id) => {
       person = state.board.plan.people[id]
-      person_line(person, :spare, run(shown_names[id], Style { reverse: is_selected }), columns)
-        + [run("  speaks {person.speaks.join(" ")}", faint)]
+      person_line(
+        state.board.plan,
+        id,
+        :spare,
+        run(shown_names[id], Style { reverse: is_selected }),
+        columns,
+      ) + [run("  speaks {person.speaks.join(" ")}", faint)]
     }
   }
 }
@@ -214,10 +220,18 @@ fn link_cell(state: App, lane: Size, column: Size) -> List<Run> {
   [symbol, run(mark.sign, mark_style(mark))]
 }
 
-// A person's mark and name, and then the languages of the speeches that they understand.
-fn person_line(person: Interpreter, mark: Mark, name: Run, columns: Columns) -> List<Run> {
-  sign = run("{mark.sign.pad_start(mark_width - 1)} ", mark_style(mark))
-  var runs = filled([sign, name], columns.label_width, " ")
+// A person's mark and name, and then the languages of the speeches that they understand. Someone
+// who is over the daily limit is flagged at both ends, since a narrow window cuts off the words.
+fn person_line(whole: Plan, id: Size, mark: Mark, name: Run, columns: Columns) -> List<Run> {
+  person = whole.people[id]
+  is_over = whole.is_over_limit(person)
+  signs: List<Run> = if is_over {
+    [run("▲", over_style), run(mark.sign.pad_end(mark_width - 1), mark_style(mark))]
+  } else {
+    [run("{mark.sign.pad_start(mark_width - 1)} ", mark_style(mark))]
+  }
+
+  var runs = filled(signs + [name], columns.label_width, " ")
   for language in columns.languages {
     is_known = person.speaks.has(language) or person.understands.has(language)
     runs.push(
@@ -225,5 +239,6 @@ fn person_line(person: Interpreter, mark: Mark, name: Run, columns: Columns) -> 
     )
   }
 
+  if is_over { runs.push(run("▲ over", over_style)) }
   runs
 }

@@ -1,10 +1,11 @@
-// What was lost by editing or removing a person or a meeting.
+// What was lost by an edit, or by removing a person or a meeting.
 import ./board { Board }
 import ./coverage { is_covered, team_of }
 import ./plan { Meeting, Name, Plan }
 
-// The pairs that have become gaps, and the people who have lost a seat.
-pub data Losses { pairs: Int = 0, people: Int = 0 }
+// The pairs that have become gaps, the people who have lost a seat, and those who have gone over
+// the daily limit.
+pub data Losses { pairs: Int = 0, people: Int = 0, newly_over: Int = 0 }
 
 // The two plans differ by one edit or one removal.
 pub fn Losses.new(before: Board, after: Board) -> Losses {
@@ -17,8 +18,10 @@ pub fn Losses.new(before: Board, after: Board) -> Losses {
 
   people_names = before.plan.people.map(person => person.name)
   for id, person in after.plan.people {
-    was = earlier_position(people_names, person.name, id) else continue
-    if person.seats.size < before.plan.people[was].seats.size { found.people += 1 }
+    was = earlier_position(people_names, person.name, id).map(at => before.plan.people[at])
+    if was is some(earlier) and person.seats.size < earlier.seats.size { found.people += 1 }
+    was_over = was is some(earlier) and before.plan.is_over_limit(earlier)
+    if after.plan.is_over_limit(person) and not was_over { found.newly_over += 1 }
   }
 
   found
@@ -90,6 +93,10 @@ pub fn Losses.summary(self) -> Text? {
   if @pairs > 0 { counts.push("{@pairs.with_noun("pair", "pairs")} lost") }
   if @people > 0 {
     counts.push("{@people.with_noun("person", "people")} sent off duty")
+  }
+
+  if @newly_over > 0 {
+    counts.push("{@newly_over.with_noun("person", "people")} newly over the limit")
   }
 
   if counts.is_empty() { none } else { counts.join(", ") }

@@ -1,7 +1,7 @@
 // Plans for tests, and a slow model of the spec's words that calls none of the program's rules.
 import random
 import ./plan { Booth, Change, Interpreter, Language, Listeners, Meeting, Name, Offer, Plan, Seat }
-import ./times { Span }
+import ./times { Limit, Span }
 
 pub fn languages(words: Str) -> List<Language> {
   words.words().map(word => Language.of(word) else panic("not a language"))
@@ -69,6 +69,8 @@ pub fn day_plan(seed: u64) -> Plan {
     made.replace_person(id, Interpreter { ..person, seats })
   }
 
+  // Someone is often exactly at the limit, or a minute over it.
+  made.daily_limit = Limit { minutes: 120 * (1 + rng.below(4)) - rng.below(2) }
   made
 }
 
@@ -187,6 +189,14 @@ pub fn sent_off_duty_count(before: Plan, after: Plan) -> Int {
   )
 }
 
+pub fn newly_over_count(before: Plan, after: Plan) -> Int {
+  names: List<Text> = after.people.map(person => person.name)
+  after.people.count(
+    now => is_over(after, now)
+      and not before.people.any(was => is_same(was.name, now.name, names) and is_over(before, was))
+  )
+}
+
 // What a meeting would lose without one of its people.
 pub data Absence { name: Text, booth: Text, pairs: List<(Text, Text)>, listeners: Int }
 
@@ -234,6 +244,10 @@ pub fn minutes_worked(made: Plan, person: Interpreter) -> Int {
     meeting = made.meetings.first_where(one => one.name == seat.meeting) else panic("no meeting")
     if meeting.time is some(time) { time.end - time.start } else { 0 }
   })
+}
+
+pub fn is_over(made: Plan, person: Interpreter) -> Bool {
+  minutes_worked(made, person) > made.daily_limit.minutes
 }
 
 // Whether this person could work all of these seats.

@@ -1,7 +1,7 @@
 // The meetings of one day, the interpreters, and who sits where.
 import unicode
 import ./names
-import ./times { Span }
+import ./times { Limit, Span }
 
 // A code such as EN, YUE or PT-BR.
 pub type Language = Text where is_language_code(it), "must be a code in capitals, such as EN"
@@ -12,6 +12,7 @@ pub type Name = Text where is_name(it), "can't be blank or hold control characte
 pub type Listeners = Int where 1 <= it <= 1_000_000_000
 
 pub const usual_many_listeners = 100
+pub const usual_daily_limit = Limit { minutes: 7 * 60 }
 
 // A booth speaks one language, to the people who listen to its channel.
 pub data Booth { language: Language, listeners: Listeners }
@@ -36,6 +37,7 @@ pub type Plan {
   pub readonly people: List<Interpreter> = [],
   // Someone on whom this many listeners depend gets the stronger mark.
   pub many_listeners: Listeners = usual_many_listeners,
+  pub daily_limit: Limit = usual_daily_limit,
   // The key of each person's name. Without these, loading would work one out for every two people.
   name_keys: List<Text> = [],
 }
@@ -154,6 +156,8 @@ fn has_seat(meetings: [Meeting], seat: Seat) -> Bool {
 
 pub fn Plan.new() -> Plan { Plan {} }
 
+spec fn Plan.settings(self) -> (Listeners, Limit) { (@many_listeners, @daily_limit) }
+
 pub fn Plan.has_times(self) -> Bool { @meetings.any(meeting => meeting.time is not none) }
 
 // The total length of the meetings that have one of these seats.
@@ -174,6 +178,12 @@ pub fn Plan.minutes_in(self, seats: [Seat]) -> Int {
   }
 
   total
+}
+
+pub fn Plan.is_over_limit(self, person: Interpreter) -> Bool {
+  claim result == (total_length(@meetings, person.seats) > @daily_limit.minutes)
+
+  @minutes_in(person.seats) > @daily_limit.minutes
 }
 
 pub fn Plan.is_off_duty(self, person: Interpreter, meeting: Meeting) -> Bool {
@@ -206,7 +216,7 @@ fn Plan.could_take(self, offer: Offer, wanted: Seat?) -> Bool {
 pub fn Plan.add_meeting(edit self, take meeting: Meeting) {
   claim succeeds == (old self).accepts_meeting(old meeting, none)
   claim @meetings == if succeeds { old @meetings + [old meeting] } else { old @meetings }
-  claim @people == old @people and @many_listeners == old @many_listeners
+  claim @people == old @people and @settings() == (old self).settings()
 
   @check_meeting(meeting, replacing: none)
   @meetings.push(meeting)
@@ -215,7 +225,7 @@ pub fn Plan.add_meeting(edit self, take meeting: Meeting) {
 pub fn Plan.add_person(edit self, take person: Interpreter) {
   claim succeeds == (old self).accepts_person(old person, none)
   claim @people == if succeeds { old @people + [old person] } else { old @people }
-  claim @meetings == old @meetings and @many_listeners == old @many_listeners
+  claim @meetings == old @meetings and @settings() == (old self).settings()
 
   @check_person(person, replacing: none)
   @name_keys.push(names.key(person.name))
@@ -226,7 +236,7 @@ pub fn Plan.replace_person(edit self, id: Size, take person: Interpreter) {
   require id < @people.size
 
   claim succeeds == (old self).accepts_person(old person, id)
-  claim @meetings == old @meetings and @many_listeners == old @many_listeners
+  claim @meetings == old @meetings and @settings() == (old self).settings()
   claim @people.size == old @people.size
   claim every other, was in old @people {
     @people[other] == if succeeds and other == id { old person } else { was }
@@ -241,7 +251,7 @@ pub fn Plan.remove_person(edit self, id: Size) {
   require id < @people.size
 
   claim @people == (old @people).without(id)
-  claim @meetings == old @meetings and @many_listeners == old @many_listeners
+  claim @meetings == old @meetings and @settings() == (old self).settings()
 
   _ = @name_keys.remove(id)
   _ = @people.remove(id)
@@ -258,7 +268,7 @@ pub fn Plan.replace_meeting(edit self, index: Size, take meeting: Meeting) {
     @meetings == (old @meetings).with_item_at(index, old meeting)
   }
 
-  claim @people.size == old @people.size and @many_listeners == old @many_listeners
+  claim @people.size == old @people.size and @settings() == (old self).settings()
   claim if succeeds {
     every id, was in old @people {
       is_carried_over(was, @people[id], old @meetings, (old @meetings)[index].name, old meeting)
@@ -321,7 +331,7 @@ pub fn Plan.remove_meeting(edit self, index: Size) {
   require index < @meetings.size
 
   claim @meetings == (old @meetings).without(index)
-  claim @people.size == old @people.size and @many_listeners == old @many_listeners
+  claim @people.size == old @people.size and @settings() == (old self).settings()
   claim every id, was in old @people {
     @people[id] == Interpreter {
       ..was,
@@ -343,7 +353,7 @@ pub fn Plan.apply(edit self, change: Change) {
 
   claim succeeds == (old self).allows(change)
   claim @people == if succeeds { (old self).reseated(change) } else { old @people }
-  claim @meetings == old @meetings and @many_listeners == old @many_listeners
+  claim @meetings == old @meetings and @settings() == (old self).settings()
 
   for id in change.people() { @check_seats(@people[id], @seats_after(change, id)) }
   @people = @reseated(change)

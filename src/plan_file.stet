@@ -2,11 +2,13 @@
 // same checks as anything that's typed.
 import json { Json }
 import ./plan { Interpreter, Language, Listeners, Meeting, Name, Plan, Seat }
+import ./times { Limit }
 
 const sample_json: [u8] = embed "sample.json"
 
 data PlanFile {
   many_listeners: Listeners = plan.usual_many_listeners,
+  daily_limit: Limit = plan.usual_daily_limit,
   meetings: List<Meeting>,
   interpreters: List<Entry>,
 }
@@ -43,6 +45,7 @@ pub data Invalid { reason: Text }
 pub fn encode(saved: Plan) -> Text {
   file = PlanFile {
     many_listeners: saved.many_listeners,
+    daily_limit: saved.daily_limit,
     meetings: saved.meetings,
     interpreters: saved.people.map(person => Entry(person)),
   }
@@ -55,6 +58,7 @@ pub fn decode(bytes: [u8]) -> Plan {
   file = json.decode_saved<PlanFile>(bytes) catch e { fail Invalid { reason: "{e}" } }
   var loaded = Plan.new()
   loaded.many_listeners = file.many_listeners
+  loaded.daily_limit = file.daily_limit
   for meeting in file.meetings {
     loaded.add_meeting(meeting) catch e { fail Invalid { reason: "{meeting.name}: {e.message()}" } }
   }

@@ -8,7 +8,7 @@ fn refusal_after(before: Str, after: Str) -> Text {
 }
 
 test "a plan reads back as it was saved" (seed: u64, many_listeners: Listeners) {
-  var made = model.random_plan(seed)
+  var made = each(model.random_plan(seed), model.day_plan(seed))
   made.many_listeners = many_listeners
   expect decode(encode(made)) == made
 }

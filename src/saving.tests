@@ -67,6 +67,7 @@ test "every kind of edit reaches both files, and outlasts a power cut" with scen
     "e\r\r\r9:00-12:00\r",
     "X",
     "!0\r",
+    "h\x156:30\r",
     "Xur",
   )
   var shown = offline.Screen()

@@ -71,7 +71,9 @@ fn team_lines(shown: Board, meeting: Size, booth: Str) -> List<Text> {
     if member.booth != booth { continue }
     dependents = found.dependents[at]
     mark = shown.member_mark(meeting, at)
-    lines.push("  {mark.sign.pad_start(2)} {explain.skills(shown.plan.people[member.id])}")
+    person = shown.plan.people[member.id]
+    flag = if shown.plan.is_over_limit(person) { " OVER the daily limit." } else { "" }
+    lines.push("  {mark.sign.pad_start(2)} {explain.skills(person)}{flag}")
     if dependents > 0 {
       pairs = explain.pairs_depending_on(shown, meeting, at).join(", ")
       lines.push("       Needed by {explain.listeners(dependents)}, for {pairs}.")

@@ -125,7 +125,11 @@ test "a day's sheets list everyone's seats in time order and their hours, or els
 
     minutes = model.minutes_worked(made, person)
     hours = "{minutes / 60}:{(minutes % 60).zero_pad(2)} hours"
-    expected.push("{person.name}: {places.join(", then ")}. {hours}.")
+    is_over = model.is_over(made, person)
+    flag = if is_over { ", OVER the daily limit of {made.daily_limit}" } else { "" }
+    expected.push("{person.name}: {places.join(", then ")}. {hours}{flag}.")
+    rows = text.lines().filter(line => line.contains("{person.name} speaks"))
+    expect rows.map(row => row.contains("OVER")) == List.filled(person.seats.size, is_over)
   }
 
   if expected.is_empty() { expected.push("Nobody has a seat.") }

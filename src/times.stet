@@ -1,4 +1,4 @@
-// When a meeting runs, and how that's typed and shown.
+// When a meeting runs and how long a person may work, and how those are typed and shown.
 
 // Counted from midnight.
 pub type Minute = Int where 0 <= it <= 24 * 60
@@ -15,6 +15,20 @@ pub Span is Shown, FromText {
     (first, some(second)) = text.cut('-') else return none
     (start, end) = (try read_minutes(first), try read_minutes(second))
     if start < end { Span { start, end } } else { none }
+  }
+}
+
+// The most that someone should work in a day.
+pub data Limit { minutes: Minute } where minutes > 0
+
+pub Limit is Shown, FromText {
+  misfit = "must be from 0:01 to 24:00"
+
+  fn text(self) -> Text { length_text(@minutes) }
+
+  fn read(text: Str) -> Limit? {
+    minutes = try read_minutes(text)
+    if minutes > 0 { Limit { minutes } } else { none }
   }
 }
 

@@ -31,3 +31,5 @@ expect not clash(between("9:00", "12:00"), between("12:00", "13:00"))
 expect clash(between("9:00", "12:01"), between("12:00", "13:00"))
 expect clash(between("10:00", "11:00"), between("9:00", "13:00"))
 expect clash(none, between("9:00", "13:00")) and clash(none, none)
+
+test "a limit reads back as it's shown" (limit: Limit) { expect Limit.read(limit.text()) == limit }

@@ -113,6 +113,7 @@ fn editing_keys(edit state: App) {
   if ui.is_pressed(:char('x')) { state.remove_person() }
   if ui.is_pressed(:char('X')) { state.remove_meeting() }
   if ui.is_pressed(:char('!')) { state.open_form(:many_listeners) }
+  if ui.is_pressed(:char('h')) { state.open_form(:daily_limit) }
   if ui.is_pressed(:char('u'), help: "undo") { state.undo() }
   if ui.is_pressed(:char('r')) { state.redo() }
 }

@@ -93,14 +93,14 @@ test "removing a person or a meeting can be undone" {
 test "? lists the keys" {
   var shown = Screen()
   shown.press("?")
-  expect shown.shows("add an interpreter")
+  expect shown.shows("add an interpreter") and shown.line("daily limit").starts_with("│ h set")
 }
 
 test "no keys spoil the plan or lose the cursor, and undo takes it all back" (
   seed: u64,
   steps: List<u8>,
 ) {
-  start = model.random_plan(seed)
+  start = each(model.random_plan(seed), model.day_plan(seed))
   var shown = Screen(start)
   for step in steps.first_items(40) {
     events = shown.session.active_events().filter(event => event is not :key(:char('q'), _))
@@ -108,6 +108,7 @@ test "no keys spoil the plan or lose the cursor, and undo takes it all back" (
     shown.press("")
     now = shown.state.board.plan
     expect plan_file.decode(plan_file.encode(now)) == now and shown.state.board.value == Board(now)
+    expect now.people.all(person => model.fits(now, person, person.seats))
     expect shown.state.row < shown.state.rows().size
   }
 
@@ -266,7 +267,7 @@ fn edit_keys(kind: Edit, person: plan.Interpreter, edit rng: random.Rng) -> Text
       spoken = codes[rng.below(3)..].join(" ")
       rng.shuffle(edit codes)
       booths = codes[rng.below(4)..].map(code => "{code} 7").join(", ")
-      "e" + filling(["Renamed", spoken, booths, ""])
+      "e" + filling(["Renamed", spoken, booths, model.random_time(edit rng)?.text() else ""])
     }
     :edit_person => {
       understands = codes[..rng.below(3)].filter(code => not person.speaks.has(code))
@@ -278,7 +279,8 @@ fn edit_keys(kind: Edit, person: plan.Interpreter, edit rng: random.Rng) -> Text
 }
 
 test "any edit or removal gives the model's counts, and so does redoing it" (seed: u64) {
-  (kind, start) = (each(Edit.all), each(model.random_plan(seed), model.busy_plan(seed)))
+  (kind, start) =
+    (each(Edit.all), each(model.random_plan(seed), model.busy_plan(seed), model.day_plan(seed)))
   if start.people.is_empty() { return }
   var rng = random.new(seed), shown = Screen(start)
   person = start.people[rng.below(start.people.size)]
@@ -297,6 +299,11 @@ test "any edit or removal gives the model's counts, and so does redoing it" (see
   if pairs > 0 { counts.push("{pairs.with_noun("pair", "pairs")} lost") }
   if people > 0 {
     counts.push("{people.with_noun("person", "people")} sent off duty")
+  }
+
+  over = model.newly_over_count(start, now)
+  if over > 0 {
+    counts.push("{over.with_noun("person", "people")} newly over the limit")
   }
 
   heading = match kind {
