@@ -148,10 +148,16 @@ pub fn App.offer_moves(edit self) {
 
 pub fn App.offer_suggestions(edit self) {
   shown = copy @board.plan.meetings.get(@meeting) else return
+  harm = if @board.plan.has_times() {
+    "losing a pair or going over the daily limit"
+  } else {
+    "losing a pair"
+  }
+
   @open_menu(Menu {
     title: "Suggestions for {shown.name}",
     effects: suggest.exchanges(@board, shown),
-    if_empty: "No single move or swap helps both this meeting and the whole plan without losing a pair.",
+    if_empty: "No single move or swap helps both this meeting and the whole plan without {harm}.",
   })
 }
 

@@ -2,6 +2,7 @@
 import ./board { Board }
 import ./effect { Effect, Shift }
 import ./plan { Change, Plan, Seat }
+import ./times
 
 // Returns the booths that this person could go to, in the plan's order, and then the colleagues
 // that they could swap with, the best first. `here` is their seat in the meeting that's shown. If
@@ -60,6 +61,14 @@ fn with_places(now: Plan, change: Change, id: Size) -> Text {
 fn given_up(now: Plan, change: Change, id: Size) -> List<Seat> {
   kept = now.seats_after(change, id)
   now.people[id].seats.filter(seat => not kept.has(seat))
+}
+
+// Returns a line for each person whom the change would put over the daily limit, or further over.
+pub fn warnings(now: Plan, change: Change) -> List<Text> {
+  effect.overworked(now, change).map(id => {
+    hours = times.length_text(now.minutes_in(now.seats_after(change, id)))
+    "{now.people[id].name} would be over the daily limit, with {hours} hours"
+  })
 }
 
 // Returns a phrase for each thing that happens, as in "2 pairs covered" and then "3 safer".

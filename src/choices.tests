@@ -43,3 +43,11 @@ test "a booth is offered everyone else who speaks its language" (seed: u64) {
     expect offered.size == expected.size and expected.all(change => offered.has(change))
   }
 }
+
+test "a change warns of just those whom it puts over the limit, or further over" (seed: u64) {
+  made = model.day_plan(seed)
+  for change in model.all_changes(made) {
+    named = warnings(made, change).map(line => copy line.cut(' ').0)
+    expect named.sorted() == model.overworked(made, change).sorted()
+  }
+}

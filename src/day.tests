@@ -250,3 +250,26 @@ test "in any window, the rows flag everyone who's over the limit, and nobody els
     shown.press("\t")
   }
 }
+
+test "suggestions keep to the limit, and a move by hand warns of it in red" {
+  var shown = day()
+  shown.press(limiting("6:00") + "s")
+  expect offered(shown)[0] == second_seat and not shown.shows("over the daily limit")
+  shown.press(escape)
+  shown.press(limiting("5:59") + "s")
+  expect offered(shown)[0] == "Swap Agnès Nowak (Budget FR) and Claire Dubois (Plenary FR)"
+  some(:menu(menu)) = copy shown.state.dialog else panic("no menu is open")
+  for outcome in menu.effects {
+    expect model.people_after(shown.state.board.plan, outcome.change)
+      .all(person => person.seats.size <= 1)
+  }
+
+  shown.press(escape)
+  shown.choose("FR booth")
+  shown.press("\r")
+  shown.choose(second_seat)
+  expect shown.red_text().contains("Agnès Nowak would be over the daily limit, with 6:00 hours")
+  shown.press("\r")
+  expect shown.line(agnes).starts_with("▲! Agnès")
+  expect sheets.render(shown.state.board).contains("6:00 hours, OVER the daily limit of 5:59.")
+}

@@ -46,6 +46,10 @@ fn menu(edit state: App, offered: Menu) {
 fn menu_item(state: App, outcome: Effect, is_selected: Bool) {
   description = choices.describe(state.board.plan, outcome.change)
   ui.text(description, style: Style { reverse: is_selected })
+  for warning in choices.warnings(state.board.plan, outcome.change) {
+    ui.text("  {warning}", style: Style { color: :red, bold: true })
+  }
+
   var runs = choices.counts(outcome)
     .map(((shift, phrase)) => Run { text: "  {phrase}", style: shift_style(shift) })
   if runs.is_empty() {

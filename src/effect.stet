@@ -1,7 +1,8 @@
-// What a move or a swap would do to every pair of languages, in every meeting.
+// What a move or a swap would do to every pair of languages, in every meeting, and to people's
+// hours.
 import ./board { Board }
 import ./coverage { is_covered }
-import ./plan { Change, Interpreter, Meeting, Plan }
+import ./plan { Change, Interpreter, Meeting, Plan, total_length }
 import ./survey { Link, Survey }
 
 // What can happen to one pair. If several things do, the first of these names it.
@@ -29,6 +30,24 @@ pub fn Cost.add(edit self, other: Cost, times: Int) {
 }
 
 pub data Effect { change: Change, shifts: List<PairShift>, cost: Cost }
+
+// Whether the change would put this person over the daily limit, or further over.
+pub spec fn overworks(now: Plan, change: Change, id: Size) -> Bool {
+  after = total_length(now.meetings, now.seats_after(change, id))
+  after > now.daily_limit.minutes and after > total_length(now.meetings, now.people[id].seats)
+}
+
+// Returns the positions of the people whose hours the change would raise to more than the limit.
+pub fn overworked(now: Plan, change: Change) -> List<Size> {
+  require change.is_within(now.people)
+
+  claim every id in 0..now.people.size { result.has(id) == overworks(now, change, id) }
+
+  change.people().filter(
+    id => now.minutes_in(now.seats_after(change, id))
+      > max(now.minutes_in(now.people[id].seats), now.daily_limit.minutes)
+  )
+}
 
 spec fn keeps_meeting(before: [Interpreter], after: [Interpreter], meeting: Meeting) -> Bool {
   every booth in meeting.booths {

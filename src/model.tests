@@ -301,9 +301,21 @@ pub fn all_changes(made: Plan) -> List<Change> {
   changes
 }
 
+// Returns the names of those whose hours a change would raise to more than the limit.
+pub fn overworked(before: Plan, change: Change) -> List<Text> {
+  var names = List<Text>()
+  for id, person in people_after(before, change) {
+    has_more = minutes_worked(before, person) > minutes_worked(before, before.people[id])
+    if has_more and is_over(before, person) { names.push(person.name) }
+  }
+
+  names
+}
+
 // Returns how many listeners' gaps, key people and relays a change would do away with, or none if
-// it would lose a pair, or wouldn't help both this meeting and the whole plan.
+// it would lose a pair, overwork someone, or wouldn't help both this meeting and the whole plan.
 pub fn gain(before: Plan, change: Change, helped: Meeting) -> (Int, Int, Int)? {
+  if not overworked(before, change).is_empty() { return none }
   after = people_after(before, change)
   for meeting in before.meetings {
     left = covered_pairs(after, meeting)

@@ -48,6 +48,12 @@ pub fn Screen.shows(self, text: Str) -> Bool { @frame.text().contains(text) }
 
 pub fn Screen.highlighted(self) -> Text { ui.highlighted_text(@frame) }
 
+pub fn Screen.red_text(self) -> Text {
+  @frame.runs()
+    .flat_map(row => row.filter(run => run.style.color is :red).map(run => run.text))
+    .join("")
+}
+
 // Moves the cursor down from the top of the lanes or of a menu, to the first row that has this
 // text.
 pub fn Screen.choose(edit self, text: Str) {

@@ -1,6 +1,6 @@
 // Finds the moves and swaps that would most help one meeting.
 import ./board { Board }
-import ./effect { Cost, Effect, keeps_coverage }
+import ./effect { Cost, Effect, keeps_coverage, overworked, overworks }
 import ./plan { Change, Meeting, Offer, Plan, Seat }
 import ./tally { Tally }
 
@@ -11,6 +11,10 @@ pub fn exchanges(now: Board, meeting: Meeting) -> List<Effect> {
   // Whatever the quick prices said, the survey has the last word.
   claim every suggestion in result {
     suggestion.change.is_within(now.plan.people) and keeps_coverage(now.plan, suggestion.change)
+  }
+
+  claim every suggestion in result {
+    every id in 0..now.plan.people.size { not overworks(now.plan, suggestion.change, id) }
   }
 
   var suggestions = List<Effect>()
@@ -39,9 +43,11 @@ fn ranked(now: Plan, meeting: Meeting) -> List<Change> {
 }
 
 // A change has to help the plan as a whole too, or two meetings would keep asking for one person.
+// One that overworks someone doesn't count, so it doesn't make a swap needless either.
 fn cost_if_helpful(edit tally: Tally, now: Plan, change: Change, meeting: Meeting) -> Cost? {
   price = try tally.price(now, change, meeting.name)
-  if price.here < Cost {} and price.overall < Cost {} { price.overall } else { none }
+  helps = price.here < Cost {} and price.overall < Cost {}
+  if helps and overworked(now, change).is_empty() { price.overall } else { none }
 }
 
 // Taking someone off duty never helps, so that half of a swap is left out.

@@ -95,3 +95,12 @@ test "taking the best suggestion again and again comes to an end, with nothing l
     expect model.covered_pairs(start.people, meeting).all(pair => left.has(pair))
   }
 }
+
+test "the random days have second seats, suggestions, and changes that go over the limit" {
+  days = List.filled_by(50, seed => model.day_plan(u64(seed)))
+  expect days.count(made => made.people.any(person => person.seats.size > 1)) > 25
+  expect days.count(made => not exchanges(Board(made), made.meetings[0]).is_empty()) > 10
+  expect days.count(
+    made => model.all_changes(made).any(change => model.overworked(made, change) != [])
+  ) > 10
+}
