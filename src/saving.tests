@@ -197,6 +197,57 @@ test "w saves the sheets, and the screen says when they're behind the plan" with
   })
 }
 
+// Gives the sample three times, takes the Plenary's first suggestion, saves the sheets and quits.
+fn save_a_day() {
+  process = start()
+  for index, time in ["09:00-12:00", "14:00-17:00", "11:00-15:00"] {
+    press(process, "{index + 1}e\r\r\r{time}\r", time)
+  }
+
+  press(process, "1s\r", "Done")
+  press(process, "w", "sheets saved")
+  process.type_text("q")
+  expect process.wait_for_exit(1s) == 0
+}
+
+test "a day reaches the sheets, and the next run" with scenarios {
+  with_sample(() => {
+    save_a_day()
+    seats = "Plenary FR at 09:00-12:00, then Budget FR at 14:00-17:00. 6:00 hours."
+    expect saved_sheets().lines().filter(line => line.starts_with("Time: "))
+      == ["Time: 09:00-12:00.", "Time: 14:00-17:00.", "Time: 11:00-15:00."]
+    expect saved_sheets().contains("\nAgnès Nowak: {seats}\n")
+    expect saved_sheets().contains("""
+      Off duty
+      ========
+      Beatriz Lopes speaks PT, ES, and understands FR.
+      Hanna Roth speaks DE, and understands EN, IT.
+
+      !
+      """)
+    next = start()
+    press(next, down.repeat(6), seats)
+    press(next, "", "sheets saved")
+  })
+}
+
+test "a plan whose seats were made to clash by hand isn't opened, and is left alone"
+    with scenarios {
+  with_sample(() => {
+    save_a_day()
+    saved = read_file("summit/plan.json") else panic("there's no plan")
+    write_file("summit/plan.json", saved.replace("14:00", "11:59"))
+    refused = start_command("summit", has_terminal: true)
+    expect refused.wait_for_exit(1s) == 1
+    expect last_message(refused).contains("Agnès Nowak can't be in Budget FR and Plenary FR")
+    expect read_file("summit/plan.json") == saved.replace("14:00", "11:59")
+    write_file("summit/plan.json", saved.replace("14:00", "12:00"))
+    opened = start()
+    press(opened, down.repeat(6), "8:00 hours")
+    press(opened, "", "▲! Agnès Nowak")
+  })
+}
+
 test "a new number of listeners for !! reaches the saved sheets, and the next run" with scenarios {
   with_sample(() => {
     first = start()

@@ -71,3 +71,33 @@ terminal.close_window()
 with open("large/plan-unsaved-1.json", encoding="utf-8") as file:
     kept = json.load(file)
 assert len(kept["meetings"]) == 8 and len(kept["interpreters"]) == 800
+
+# The same conference as a day of five sittings. Most people have three seats, for six hours.
+for index, meeting in enumerate(meetings):
+    meeting["time"] = f"{8 + index // 2 * 2}:00-{10 + index // 2 * 2}:00"
+for person in people[:720]:
+    seat = person.pop("seat")
+    first = names.index(seat["meeting"])
+    person["seats"] = [seat | {"meeting": names[(first + step) % 10]} for step in (0, 2, 4)]
+os.mkdir("day")
+with open("day/plan.json", "w") as file:
+    json.dump({"meetings": meetings, "interpreters": people}, file)
+
+terminal = Terminal("day", columns=200, rows=50)
+for name, keys, expected in [
+    ("start", "", "Room 1 08:00-10:00"),
+    ("suggest", "s", "Suggestions for Room 1"),
+    ("exchange", "\r", "Done"),
+    ("undo", "u", "Undone"),
+    ("menu of people", "1" + DOWN * 50 + "\r", "Bring someone to Room 1 EN"),
+    ("move", "\r", "Done"),
+    ("menu of places", "\r", "╭ Move Person"),
+    ("sheets", "\rw", "sheets saved"),
+    ("off duty", "1\x1b[F" + "\x1b[A" * 100 + "\r", "╭ Move Person"),
+    ("limit", "\rh\x155:59\r", "people newly over the limit"),
+    ("time", "1e\r\r\r\x15\r", "people sent off duty"),
+]:
+    start = time.monotonic()
+    terminal.press(keys, expected, seconds=20)
+    print(f"day, {name}: {time.monotonic() - start:.2f} s")
+terminal.quit()

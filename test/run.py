@@ -1,6 +1,8 @@
 #!/usr/bin/env python3
 """Works through the sample conference in the built program."""
 import json
+import pathlib
+import shutil
 
 from terminal import Terminal
 
@@ -29,3 +31,13 @@ terminal.close_window()
 
 with open("summit/plan-unsaved-1.json", encoding="utf-8") as file:
     assert [meeting["name"] for meeting in json.load(file)["meetings"]] == ["Budget", "Fisheries"]
+
+# The program saved this folder before meetings had times. Its sheets come out as they did then.
+before = pathlib.Path(__file__).with_name("before-times")
+pathlib.Path("old").mkdir()
+shutil.copyfile(before / "plan.json", "old/plan.json")
+terminal = Terminal("old")
+terminal.press("w", "sheets saved")
+terminal.quit()
+for name in ["plan.json", "team-sheets.txt"]:
+    assert pathlib.Path("old", name).read_bytes() == (before / name).read_bytes(), name
