@@ -73,7 +73,7 @@ pub fn show(edit state: App) {
     for at, label in labels.fit(whole, name_width) { shown_names[ids[at]] = label }
     ui.styled_text(heading(columns), wraps: false)
     selected = ui.list("lanes", rows.size, state.row, index => {
-      runs = line(state, rows[index], index == state.row, columns, shown_names)
+      runs = line(state, rows[index], rows[state.row], columns, shown_names)
       ui.styled_text(runs, wraps: false)
     })
 
@@ -151,12 +151,13 @@ fn heading(columns: Columns) -> List<Run> {
 fn line(
   state: App,
   row: Row,
-  is_selected: Bool,
+  cursor: Row,
   columns: Columns,
   shown_names: Map<Size, Text>,
 ) -> List<Run> {
+  is_selected = row == cursor
   match row {
-    :booth(index) => booth_line(state, index, is_selected, columns)
+    :booth(index) => booth_line(state, index, cursor, columns)
     :member(_, at) => {
       found = state.board.surveys[state.meeting]
       dependents = found.dependents[at]
@@ -184,10 +185,10 @@ fn line(
   }
 }
 
-fn booth_line(state: App, index: Size, is_selected: Bool, columns: Columns) -> List<Run> {
+fn booth_line(state: App, index: Size, cursor: Row, columns: Columns) -> List<Run> {
   booth = state.board.plan.meetings[state.meeting].booths[index]
   links = state.board.surveys[state.meeting].lanes[index]
-  cursor = state.selected_row()
+  is_selected = cursor == :booth(index)
   title = run(booth_title(booth.language), Style { bold: true, reverse: is_selected })
   var runs = filled([title, run(" ")], columns.label_width, "─")
   for column in columns.first..columns.first + columns.languages.size {
