@@ -33,7 +33,7 @@ pub data Effect { change: Change, shifts: List<PairShift>, cost: Cost }
 
 // Whether the change would put this person over the daily limit, or further over.
 pub spec fn overworks(now: Plan, change: Change, id: Size) -> Bool {
-  after = total_length(now.meetings, now.seats_after(change, id))
+  after = total_length(now.meetings, now.due_seats(change, id))
   after > now.daily_limit.minutes and after > total_length(now.meetings, now.people[id].seats)
 }
 

@@ -276,6 +276,15 @@ pub fn Plan.replace_meeting(edit self, index: Size, take meeting: Meeting) {
   }
 
   @check_meeting(meeting, replacing: index)
+  prove every person in @people {
+    has_no_clash(
+      @meetings.with_item_at(index, meeting),
+      carried_over(person, @meetings, @meetings[index].name, meeting).seats,
+    )
+  } by {
+    edit_makes_no_clash(@meetings, index, meeting, person)
+  }
+
   @people = @people.map(person => carried_over(person, @meetings, @meetings[index].name, meeting))
   @meetings[index] = meeting
 }
@@ -326,6 +335,45 @@ fn carried_over(
   Interpreter { ..person, seats }
 }
 
+proof fn edit_makes_no_clash(
+  meetings: [Meeting],
+  index: Size,
+  edited: Meeting,
+  person: Interpreter,
+) {
+  require index < meetings.size, is_well_seated(meetings, person, person.seats)
+  require every at, other in meetings {
+    at == index or other.name != edited.name and other.name != meetings[index].name
+  }
+
+  spec after = meetings.with_item_at(index, edited)
+  spec old_name = meetings[index].name
+  spec others = person.seats.filter(seat => seat.meeting != old_name)
+
+  claim has_no_clash(after, carried_over(person, meetings, old_name, edited).seats)
+
+  prove every seat in others { seat.meeting != edited.name }
+  prove every a in others {
+    every b in others {
+      if clash(after, a, b) { clash(meetings, a, b) }
+    }
+  }
+
+  prove has_no_clash(meetings, others)
+  prove has_no_clash(after, others)
+  prove every i in 0..person.seats.size {
+    every j in 0..i { person.seats[i].meeting != person.seats[j].meeting }
+  }
+
+  prove every a in others {
+    every b: Seat {
+      if b.meeting == edited.name and (clash(after, a, b) or clash(after, b, a)) {
+        is_during(meetings, a, edited.time)
+      }
+    }
+  }
+}
+
 // The meeting's people keep their other seats.
 pub fn Plan.remove_meeting(edit self, index: Size) {
   require index < @meetings.size
@@ -355,8 +403,48 @@ pub fn Plan.apply(edit self, change: Change) {
   claim @people == if succeeds { (old self).reseated(change) } else { old @people }
   claim @meetings == old @meetings and @settings() == (old self).settings()
 
-  for id in change.people() { @check_seats(@people[id], @seats_after(change, id)) }
+  match change {
+    :move(id, seat) => @check_seat(@people[id], seat, beside: [])
+    :leave(_, _) => {}
+    :swap(a, b) => {
+      @check_trade(a, b.seat)
+      @check_trade(b, a.seat)
+    }
+  }
+
+  prove every id, person in @people {
+    is_well_seated(@meetings, person, @due_seats(change, id))
+  } by {
+    stays_well_seated(self, change, id)
+  }
+
   @people = @reseated(change)
+}
+
+spec fn is_well_seated(meetings: [Meeting], person: Interpreter, seats: [Seat]) -> Bool {
+  has_no_clash(meetings, seats) and every seat in seats { can_sit(meetings, person, seat) }
+}
+
+proof fn stays_well_seated(now: Plan, change: Change, id: Size) {
+  require id < now.people.size, change.is_within(now.people), now.allows(change)
+
+  claim is_well_seated(now.meetings, now.people[id], now.due_seats(change, id))
+
+  spec kept = now.people[id].seats.filter(held => not now.takes_away(change, id, held))
+  prove has_no_clash(now.meetings, kept)
+  prove if change.gives(id) is some(seat) {
+    every held in kept { not clash(now.meetings, held, seat) }
+  }
+}
+
+fn Plan.check_trade(self, offer: Offer, wanted: Seat?) {
+  require offer.id < @people.size
+
+  claim succeeds == @can_take(offer, wanted)
+
+  seat = wanted else return
+  person = @people[offer.id]
+  @check_seat(person, seat, beside: person.seats.filter(held => offer.seat != held))
 }
 
 // A move is never refused for a clash, since it gives up the seats that are in its way.
@@ -401,18 +489,26 @@ pub fn Plan.reseated(self, change: Change) -> List<Interpreter> {
   // Only the seats change.
   claim result.size == @people.size
   claim every id, person in @people {
-    result[id] == Interpreter { ..person, seats: @seats_after(change, id) }
+    result[id] == Interpreter { ..person, seats: result[id].seats }
+      and result[id].seats == @due_seats(change, id)
   }
 
   var after = copy @people
-  for id in change.people() { after[id].seats = @seats_after(change, id) }
+  match change {
+    :move(id, _) | :leave(id, _) => after[id].seats = @seats_after(change, id)
+    :swap(a, b) => {
+      after[a.id].seats = @seats_after(change, a.id)
+      after[b.id].seats = @seats_after(change, b.id)
+    }
+  }
+
   after
 }
 
 pub fn Plan.seats_after(self, change: Change, id: Size) -> List<Seat> {
-  require id < @people.size
+  require id < @people.size, change.is_within(@people)
 
-  claim every seat: Seat { result.has(seat) == @has_after(change, id, seat) }
+  claim result == @due_seats(change, id)
 
   seats = @people[id].seats
   match change {
@@ -425,14 +521,26 @@ pub fn Plan.seats_after(self, change: Change, id: Size) -> List<Seat> {
   }
 }
 
-spec fn Plan.has_after(self, change: Change, id: Size, seat: Seat) -> Bool {
-  had = @people[id].seats.has(seat)
+// A person keeps every seat but those that the change is meant to take, and gains at most one.
+pub spec fn Plan.due_seats(self, change: Change, id: Size) -> [Seat] {
+  kept = @people[id].seats.filter(held => not @takes_away(change, id, held))
+  if change.gives(id) is some(seat) { kept + [seat] } else { kept }
+}
+
+spec fn Plan.takes_away(self, change: Change, id: Size, held: Seat) -> Bool {
   match change {
-    :move(moved, to) if moved == id => seat == to or had and not clash(@meetings, seat, to)
-    :leave(moved, meeting) if moved == id => had and seat.meeting != meeting
-    :swap(a, b) if a.id == id => b.seat == seat or had and a.seat != seat
-    :swap(a, b) if b.id == id => a.seat == seat or had and b.seat != seat
-    else => had
+    :move(moved, seat) => moved == id and clash(@meetings, held, seat)
+    :leave(moved, meeting) => moved == id and held.meeting == meeting
+    :swap(a, b) => a.id == id and a.seat == held or b.id == id and b.seat == held
+  }
+}
+
+spec fn Change.gives(self, id: Size) -> Seat? {
+  match self {
+    :move(moved, seat) if moved == id => seat
+    :swap(a, b) if a.id == id => b.seat
+    :swap(a, b) if b.id == id => a.seat
+    else => none
   }
 }
 
@@ -497,19 +605,19 @@ fn Plan.check_person(self, person: Interpreter, replacing: Size?) {
 
   if person.speaks.is_empty() { fail Refusal.speaks_nothing(person.name) }
   check_no_repeats(person.speaks + person.understands)
-  @check_seats(person, person.seats)
+  for index, seat in person.seats { @check_seat(person, seat, beside: person.seats[..index]) }
 }
 
-fn Plan.check_seats(self, person: Interpreter, seats: [Seat]) {
+// `beside` has the other seats that they'd have.
+fn Plan.check_seat(self, person: Interpreter, seat: Seat, beside: [Seat]) {
   claim succeeds
-    == (has_no_clash(@meetings, seats) and every seat in seats { can_sit(@meetings, person, seat) })
+    == (can_sit(@meetings, person, seat)
+      and every other in beside { not clash(@meetings, other, seat) })
 
-  for index, seat in seats {
-    if not has_seat(@meetings, seat) { fail Refusal.no_such_booth(seat) }
-    if not person.speaks.has(seat.booth) { fail Refusal.does_not_speak(person.name, seat.booth) }
-    if seats[..index].first_where(earlier => clash(@meetings, earlier, seat)) is some(other) {
-      fail Refusal.clash(person.name, other, seat)
-    }
+  if not has_seat(@meetings, seat) { fail Refusal.no_such_booth(seat) }
+  if not person.speaks.has(seat.booth) { fail Refusal.does_not_speak(person.name, seat.booth) }
+  if beside.first_where(other => clash(@meetings, other, seat)) is some(other) {
+    fail Refusal.clash(person.name, other, seat)
   }
 }
 

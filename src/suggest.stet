@@ -13,9 +13,7 @@ pub fn exchanges(now: Board, meeting: Meeting) -> List<Effect> {
     suggestion.change.is_within(now.plan.people) and keeps_coverage(now.plan, suggestion.change)
   }
 
-  claim every suggestion in result {
-    every id in 0..now.plan.people.size { not overworks(now.plan, suggestion.change, id) }
-  }
+  claim every suggestion in result { keeps_to_limit(now.plan, suggestion.change) }
 
   var suggestions = List<Effect>()
   for change in ranked(now.plan, meeting).first_items(max_suggestions) {
@@ -27,9 +25,17 @@ pub fn exchanges(now: Board, meeting: Meeting) -> List<Effect> {
   suggestions
 }
 
+spec fn keeps_to_limit(now: Plan, change: Change) -> Bool {
+  every id in 0..now.people.size { not overworks(now, change, id) }
+}
+
 fn ranked(now: Plan, meeting: Meeting) -> List<Change> {
+  claim every change in result { keeps_to_limit(now, change) }
+
   var tally = Tally(now), helpful = List<(Cost, Change)>()
   for change in candidates(now, meeting) {
+    invariant every found in helpful { keeps_to_limit(now, found.1) }
+
     cost = cost_if_helpful(edit tally, now, change, meeting) else continue
 
     // There's no point in disturbing two people if moving one does as well.
@@ -45,6 +51,8 @@ fn ranked(now: Plan, meeting: Meeting) -> List<Change> {
 // A change has to help the plan as a whole too, or two meetings would keep asking for one person.
 // One that overworks someone doesn't count, so it doesn't make a swap needless either.
 fn cost_if_helpful(edit tally: Tally, now: Plan, change: Change, meeting: Meeting) -> Cost? {
+  claim if result is not none { keeps_to_limit(now, change) }
+
   price = try tally.price(now, change, meeting.name)
   helps = price.here < Cost {} and price.overall < Cost {}
   if helps and overworked(now, change).is_empty() { price.overall } else { none }
