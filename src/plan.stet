@@ -132,13 +132,37 @@ spec fn can_sit(meetings: [Meeting], person: Interpreter, seat: Seat) -> Bool {
   person.speaks.has(seat.booth) and booth_exists(meetings, seat)
 }
 
+// Whether whoever has this seat is at work in this minute.
+spec fn is_busy(meetings: [Meeting], seat: Seat, minute: Int) -> Bool {
+  any meeting in meetings {
+    meeting.name == seat.meeting and times.is_running(meeting.time, minute)
+  }
+}
+
+pub proof fn nobody_is_in_two_places(now: Plan, id: Size, first: Size, second: Size, minute: Int) {
+  require id < now.people.size, first < second < now.people[id].seats.size
+
+  spec seats = now.people[id].seats
+
+  claim not (is_busy(now.meetings, seats[first], minute)
+    and is_busy(now.meetings, seats[second], minute))
+}
+
 // Whether the seat's meeting runs for any of this time.
 fn is_during(meetings: [Meeting], seat: Seat, time: Span?) -> Bool {
+  claim result == any minute: Int {
+    is_busy(meetings, seat, minute) and times.is_running(time, minute)
+  }
+
   meetings.any(meeting => meeting.name == seat.meeting and times.clash(meeting.time, time))
 }
 
 // Two seats in one meeting clash too.
 fn clash(meetings: [Meeting], first: Seat, second: Seat) -> Bool {
+  claim result == any minute: Int {
+    is_busy(meetings, first, minute) and is_busy(meetings, second, minute)
+  }
+
   meetings.any(
     meeting => meeting.name == first.meeting and is_during(meetings, second, meeting.time)
   )
