@@ -1,4 +1,4 @@
-// The folder that holds one sitting's files.
+// The folder that holds one day's files.
 import io
 import ./plan { Plan }
 import ./plan_file

@@ -24,7 +24,7 @@ claim never uses files except [
   io.update,
 ]
 
-// Plans teams of interpreters for meetings that run at the same time.
+// Plans teams of interpreters for a day of meetings.
 data Options {
   folder: cli.File,  // where the plan and the team sheets are kept
   sample: Bool,      // start a new folder with a sample conference

@@ -32,6 +32,15 @@ terminal.close_window()
 with open("summit/plan-unsaved-1.json", encoding="utf-8") as file:
     assert [meeting["name"] for meeting in json.load(file)["meetings"]] == ["Budget", "Fisheries"]
 
+# The README's hand-written day opens.
+readme = (pathlib.Path(__file__).parent.parent / "README.md").read_text(encoding="utf-8")
+pathlib.Path("by-hand").mkdir()
+example = readme[readme.index("\n    {\n") : readme.index("\n    }\n")] + "}"
+pathlib.Path("by-hand/plan.json").write_text(example, encoding="utf-8")
+terminal = Terminal("by-hand")
+terminal.press("\x1b[B", "Plenary FR at 09:00-12:00, then Budget EN at 14:00-17:00. 6:00 hours.")
+terminal.quit()
+
 # The program saved this folder before meetings had times. Its sheets come out as they did then.
 before = pathlib.Path(__file__).with_name("before-times")
 pathlib.Path("old").mkdir()
