@@ -159,11 +159,6 @@ pub proof fn absence_is_going_off_duty(now: Plan, meeting: Name, at: Size, from:
 
   spec after = now.reseated(:leave(team[at].id, meeting))
   prove every id, person in now.people { id == team[at].id or after[id] == person }
-  prove not after[team[at].id].is_in(meeting)
-  prove every one in rest { one.id != team[at].id }
-  prove every i, one in team { i == at or one.id != team[at].id }
-  prove every one in rest { team.any(other => other.id == one.id) }
-  prove every one in rest { team.has(one) }
   prove every i, one in team { i == at or rest.any(other => other.id == one.id) }
   absence_is_leaving(rest, team, at, from, to)
 }
