@@ -113,6 +113,9 @@ pub fn Interpreter.could_move_to(self, seat: Seat) -> Bool {
 pub fn Interpreter.is_in(self, meeting: Str) -> Bool { @seats.any(seat => seat.meeting == meeting) }
 
 pub fn Interpreter.seat_in(self, meeting: Str) -> read Seat? {
+  claim (result is none) == every seat in @seats { seat.meeting != meeting }
+  claim if result is some(seat) { @seats.has(seat) and seat.meeting == meeting }
+
   @seats.first_where(seat => seat.meeting == meeting)
 }
 

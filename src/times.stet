@@ -54,6 +54,7 @@ pub spec fn is_running(time: Span?, minute: Int) -> Bool {
 pub fn clash(first: Span?, second: Span?) -> Bool {
   claim result == any minute: Int { is_running(first, minute) and is_running(second, minute) }
 
+  // If they share any minute, they share this one.
   spec later_start = max(first?.start else 0, second?.start else 0)
   prove is_running(first, later_start) or is_running(second, later_start)
   (some(a), some(b)) = (first, second) else return true
