@@ -163,6 +163,8 @@ pub fn App.offer_suggestions(edit self) {
 
 pub fn App.apply(edit self, chosen: Effect) {
   var next = copy @board.plan
+
+  // allow(slow-guard): it looks through two people's seats, once for a key.
   next.apply(chosen.change) catch _ { panic("a menu offers only changes that the plan allows") }
   @adopt(next, choices.describe(@board.plan, chosen.change))
   summary = choices.counts(chosen).map(((_, phrase)) => phrase).join(", ")
