@@ -304,12 +304,13 @@ pub fn Plan.replace_meeting(edit self, index: Size, take meeting: Meeting) {
 
   @check_meeting(meeting, replacing: index)
   prove every person in @people {
-    has_no_clash(
+    is_well_seated(
       @meetings.with_item_at(index, meeting),
+      person,
       carried_over(person, @meetings, @meetings[index].name, meeting).seats,
     )
   } by {
-    edit_makes_no_clash(@meetings, index, meeting, person)
+    edit_leaves_well_seated(@meetings, index, meeting, person)
   }
 
   @people = @people.map(person => carried_over(person, @meetings, @meetings[index].name, meeting))
@@ -362,7 +363,7 @@ fn carried_over(
   Interpreter { ..person, seats }
 }
 
-proof fn edit_makes_no_clash(
+proof fn edit_leaves_well_seated(
   meetings: [Meeting],
   index: Size,
   edited: Meeting,
@@ -378,7 +379,11 @@ proof fn edit_makes_no_clash(
   spec others = person.seats.filter(seat => seat.meeting != old_name)
 
   claim has_no_clash(after, carried_over(person, meetings, old_name, edited).seats)
+  claim every seat in carried_over(person, meetings, old_name, edited).seats {
+    can_sit(after, person, seat)
+  }
 
+  prove every seat in others { booth_exists(after, seat) }
   prove every seat in others { seat.meeting != edited.name }
   prove every a in others {
     every b in others {
