@@ -1,7 +1,9 @@
 # Notes
 
 ## Open questions about the spec
-None.
+- A copy's team "comes along", but some of them may already have a seat that clashes with the copy's
+  time, and rule 2 comes first. For now the copy goes through without just those people, and a red
+  message counts them. Should such a copy be refused instead?
 
 ## Rules that must always hold
 1. A pair of languages is shown as covered exactly when the speech reaches that audience directly
@@ -20,6 +22,8 @@ None.
 9. Two people never look the same in the lanes.
 10. Everyone over the daily limit is flagged, and nobody else. No suggestion puts anyone over it, or
     further over.
+11. Copying a meeting leaves every other meeting, and its team, as it was. The counts in its message
+    are exact, and one `u` takes the whole copy back.
 
 ## Other rules
 - A plan is one day. Two meetings clash if their times overlap, and one may start as another ends. A
@@ -32,6 +36,15 @@ None.
   clash. Enter on someone in a booth offers the swaps of that seat. On someone who's off duty, it
   offers every swap that gives them a seat, in any meeting.
 - If a new or cleared time makes someone's seats clash, they lose the one in the edited meeting.
+- A copy has the original's languages of speeches, booths and listeners, in the same order. It
+  becomes the last meeting and is shown, and has no tie to the original.
+- Each of the original's people gets the same booth in the copy, unless a seat of theirs clashes with
+  it. Their seat in the original counts too, so nobody comes along if the two meetings overlap, or if
+  either has no time. Going over the daily limit keeps nobody out.
+- The name that's offered for a copy is the meeting's, a space, and the lowest number from 2 that
+  makes it read like no other meeting's. So a copy of "Plenary 2" is offered "Plenary 2 2".
+- A copy's message counts the people seated in it. It's red, and counts them too, if any were left
+  out or are newly over the limit. Redoing a copy gives all of those counts again.
 - A person's edit has to suit every seat of theirs.
 - The daily limit is 7:00 unless it's set, from 0:01 to 24:00. Exactly the limit isn't over.
 - A menu warns of a change that raises someone's hours to more than the limit, and such a change is
