@@ -249,6 +249,28 @@ pub fn Plan.add_meeting(edit self, take meeting: Meeting) {
   @meetings.push(meeting)
 }
 
+// Adds a meeting like the one at `index`, with its team. Nobody gives up a seat for it, so someone
+// who has one that clashes with the new time is left out.
+pub fn Plan.copy_meeting(edit self, index: Size, name: Name, time: Span?) {
+  require index < @meetings.size
+
+  original = copy @meetings[index]
+  added = Meeting { ..original, name, time }
+  @add_meeting(added)
+  @people = @people.map(person => brought_along(person, @meetings, original.name, added))
+}
+
+fn brought_along(
+  person: Interpreter,
+  meetings: [Meeting],
+  original: Str,
+  added: Meeting,
+) -> Interpreter {
+  held = person.seat_in(original) else return person
+  if person.seats.any(seat => is_during(meetings, seat, added.time)) { return person }
+  Interpreter { ..person, seats: person.seats + [Seat { ..held, meeting: added.name }] }
+}
+
 pub fn Plan.add_person(edit self, take person: Interpreter) {
   claim succeeds == (old self).accepts_person(old person, none)
   claim @people == if succeeds { old @people + [old person] } else { old @people }
