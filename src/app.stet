@@ -189,6 +189,10 @@ pub fn App.edit_selected(edit self) {
   }
 }
 
+pub fn App.copy_meeting(edit self) {
+  if not @board.plan.meetings.is_empty() { @open_form(:copy_of(@meeting)) }
+}
+
 pub fn App.update_form(edit self, take form: Form) { @dialog = :form(form) }
 
 // A form that has a mistake stays open.
@@ -198,12 +202,24 @@ pub fn App.submit(edit self, form: Form) {
   }
 
   if next == @board.plan { return @close_dialog() }
+  if form.subject is :copy_of(index) { return @adopt_copy(next, index) }
   if @adopt_edit(next, form.title) is some(cost) { @offer_undo("Edited: {cost}") }
   match form.subject {
     :new_person(_) => @follow(@board.plan.people.size - 1)
     :new_meeting => @show_meeting(@board.plan.meetings.size - 1)
-    :person(_) | :meeting(_) | :many_listeners | :daily_limit => {}
+    :person(_) | :meeting(_) | :copy_of(_) | :many_listeners | :daily_limit => {}
   }
+}
+
+// The last meeting of `next` is a copy of the one at `index`.
+fn App.adopt_copy(edit self, next: Plan, index: Size) {
+  last = next.meetings.size - 1
+  (original, added) = (next.meetings[index].name, next.meetings[last].name)
+  seated = next.team_size(added)
+  left_out = next.team_size(original) - seated
+  done = "Copied {original} as {added}, with {seated.with_noun("person", "people")}"
+  @report(done, @adopt_edit(next, "Copy {original} as {added}", left_out))
+  @show_meeting(last)
 }
 
 pub fn App.remove_person(edit self) {
@@ -226,12 +242,20 @@ fn App.adopt_removal(edit self, take next: Plan, name: Str) {
 }
 
 // Returns what the edit or the removal lost, if anything.
-fn App.adopt_edit(edit self, take next: Plan, description: Str) -> Text? {
+fn App.adopt_edit(edit self, take next: Plan, description: Str, left_out: Int = 0) -> Text? {
   before = copy @board
   @adopt(next, description)
-  cost = Losses(before, @board).summary()
+  cost = Losses { ..Losses(before, @board), left_out }.summary()
   @past[@past.size - 1].cost = cost
   cost
+}
+
+// The message is a warning if what was done had a cost.
+fn App.report(edit self, done: Str, cost: Text?) {
+  match cost {
+    some(words) => @offer_undo("{done}: {words}")
+    none => @notice = Notice { text: "{done}." }
+  }
 }
 
 fn App.offer_undo(edit self, warning: Str) {
@@ -270,10 +294,7 @@ pub fn App.redo(edit self) {
 
   @past.push(Step { ..step, plan: Frozen.of(@board.plan) })
   @show_plan(step.plan.value, step.meeting)
-  match step.cost {
-    some(cost) => @offer_undo("Redone: {step.description}: {cost}")
-    none => @notice = Notice { text: "Redone: {step.description}." }
-  }
+  @report("Redone: {step.description}", step.cost)
 }
 
 fn App.show_plan(edit self, take next: Plan, meeting: Size) {

@@ -11,7 +11,7 @@ import ./times
 fn timing(meeting: Int, time: Str) -> Text { "{meeting}e\r\r\r\x15{time}\r" }
 
 // The sample with a time for each meeting, and the Plenary shown.
-fn day() -> Screen {
+pub fn day() -> Screen {
   var shown = Screen()
   for index, time in ["09:00-12:00", "14:00-17:00", "11:00-15:00"] {
     shown.press(timing(index + 1, time))
@@ -50,7 +50,7 @@ test "a wrong time is refused, and the form stays open" {
   expect shown.state.dialog is none and shown.shows("Plenary 09:00-24:00")
 }
 
-fn off_duty(shown: Screen) -> List<Text> {
+pub fn off_duty(shown: Screen) -> List<Text> {
   shown.state.rows().filter_map(row => match row {
     :off_duty(id) => some(copy shown.state.board.plan.people[id].name)
     else => none
@@ -77,7 +77,7 @@ test "on any day, the off-duty lists are the model's" (seed: u64) {
   }
 }
 
-fn places(shown: Screen, name: Str) -> List<Text> {
+pub fn places(shown: Screen, name: Str) -> List<Text> {
   person =
     shown.state.board.plan.people.first_where(one => one.name == name) else panic("no {name}")
   person.seats.map(seat => seat.place()).sorted()
@@ -93,7 +93,7 @@ const second_seat = "Bring Agnès Nowak to Plenary FR, giving up no seat"
 const both_seats = "Plenary FR at 09:00-12:00, then Budget FR at 14:00-17:00. 6:00 hours."
 
 // The day, after the Plenary's first suggestion.
-fn staffed_day() -> Screen {
+pub fn staffed_day() -> Screen {
   var shown = day()
   shown.press("s")
   expect shown.highlighted().contains(second_seat)

@@ -115,6 +115,7 @@ const keys: List<(Text, Text)> = [
   ("Enter", "move or swap this person, or bring someone to this booth"),
   ("s", "suggest exchanges that would help this meeting"),
   ("a, n", "add an interpreter, or a new meeting"),
+  ("c", "copy this meeting, with its team"),
   ("e", "edit this person, or on a booth, the meeting and its booths"),
   ("x, X", "remove this person, or the meeting"),
   ("!", "set how many listeners earn a !!"),

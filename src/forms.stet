@@ -9,6 +9,7 @@ pub type Subject =
   | person(Size)
   | new_meeting
   | meeting(Size)
+  | copy_of(Size)
   | many_listeners
   | daily_limit
 
@@ -36,6 +37,13 @@ pub fn Form.new(now: Plan, subject: Subject) -> Form {
       time = meeting.time?.text() else ""
       ("Edit {meeting.name}", meeting_fields(meeting.name, meeting.spoken.join(" "), booths, time))
     }
+    :copy_of(index) => (
+      "Copy {now.meetings[index].name}",
+      [
+        Field { label: "Name", example: "Plenary 2", value: now.name_for_copy(index) },
+        Field { label: "Time", example: "14:00-17:00", value: "" },
+      ],
+    )
     :many_listeners => (
       "Set how many listeners earn a !!",
       [Field { label: "Listeners", example: "100", value: "{now.many_listeners}" }],
@@ -84,6 +92,11 @@ fn Form.enter_into(self, edit next: Plan) {
       next.replace_person(id, Interpreter { ..read_person(@fields), seats: next.people[id].seats })
     :new_meeting => next.add_meeting(read_meeting(@fields))
     :meeting(index) => next.replace_meeting(index, read_meeting(@fields))
+    :copy_of(index) => next.copy_meeting(
+      index,
+      read_name(@fields[0].value),
+      read_time(unicode.trim(@fields[1].value)),
+    )
     :many_listeners => next.many_listeners = read_listeners(@fields[0].value.trim())
     :daily_limit => next.daily_limit = read_limit(unicode.trim(@fields[0].value))
   }

@@ -3,9 +3,9 @@ import ./board { Board }
 import ./coverage { is_covered, team_of }
 import ./plan { Meeting, Name, Plan }
 
-// The pairs that have become gaps, the people who have lost a seat, and those who have gone over
-// the daily limit.
-pub data Losses { pairs: Int = 0, people: Int = 0, newly_over: Int = 0 }
+// The pairs that have become gaps, the people who have lost a seat, those whom a clash has kept out
+// of a copy, and those who have gone over the daily limit.
+pub data Losses { pairs: Int = 0, people: Int = 0, left_out: Int = 0, newly_over: Int = 0 }
 
 // The two plans differ by one edit or one removal.
 pub fn Losses.new(before: Board, after: Board) -> Losses {
@@ -93,6 +93,10 @@ pub fn Losses.summary(self) -> Text? {
   if @pairs > 0 { counts.push("{@pairs.with_noun("pair", "pairs")} lost") }
   if @people > 0 {
     counts.push("{@people.with_noun("person", "people")} sent off duty")
+  }
+
+  if @left_out > 0 {
+    counts.push("{@left_out.with_noun("person", "people")} left out for a clash")
   }
 
   if @newly_over > 0 {

@@ -187,6 +187,8 @@ spec fn Plan.settings(self) -> (Listeners, Limit) { (@many_listeners, @daily_lim
 
 pub fn Plan.has_times(self) -> Bool { @meetings.any(meeting => meeting.time is not none) }
 
+pub fn Plan.team_size(self, meeting: Str) -> Int { @people.count(person => person.is_in(meeting)) }
+
 // The total length of the meetings that have one of these seats.
 pub spec fn total_length(meetings: [Meeting], seats: [Seat]) -> Int {
   meetings.sum(meeting => match meeting.time {
@@ -247,6 +249,17 @@ pub fn Plan.add_meeting(edit self, take meeting: Meeting) {
 
   @check_meeting(meeting, replacing: none)
   @meetings.push(meeting)
+}
+
+// Returns the meeting's name with the lowest number from 2 that makes it free.
+pub fn Plan.name_for_copy(self, index: Size) -> Text {
+  taken = @meetings.map(meeting => names.key(meeting.name))
+  var number = 2
+  loop {
+    name = "{@meetings[index].name} {number}"
+    if not taken.has(names.key(name)) { return name }
+    number += 1
+  }
 }
 
 // Adds a meeting like the one at `index`, with its team. Nobody gives up a seat for it, so someone

@@ -110,6 +110,7 @@ fn editing_keys(edit state: App) {
   if ui.is_pressed(:char('e'), help: "edit") { state.edit_selected() }
   if ui.is_pressed(:char('a')) { state.add_person() }
   if ui.is_pressed(:char('n')) { state.open_form(:new_meeting) }
+  if ui.is_pressed(:char('c')) { state.copy_meeting() }
   if ui.is_pressed(:char('x')) { state.remove_person() }
   if ui.is_pressed(:char('X')) { state.remove_meeting() }
   if ui.is_pressed(:char('!')) { state.open_form(:many_listeners) }

@@ -94,6 +94,7 @@ test "? lists the keys" {
   var shown = Screen()
   shown.press("?")
   expect shown.shows("add an interpreter") and shown.line("daily limit").starts_with("│ h set")
+  expect shown.line("copy this meeting").starts_with("│ c copy") and shown.shows("quit. The plan")
 }
 
 test "no keys spoil the plan or lose the cursor, and undo takes it all back" (

@@ -1,0 +1,137 @@
+// Copies a meeting from the keyboard, in a window of 80 by 24.
+import ./day { day, off_duty, places, staffed_day }
+import ./plan { Plan }
+import ./screen { Screen, down, end, escape }
+
+// Returns the keys that copy the shown meeting to this time, under the name that's offered.
+fn copying(time: Str) -> Text { "c\r{time}\r" }
+
+// The day, with the Plenary sitting again after lunch.
+fn doubled_day() -> Screen {
+  var shown = day()
+  shown.press(copying("14:00-17:00"))
+  shown
+}
+
+fn meeting_names(shown: Screen) -> Text {
+  shown.state.board.plan.meetings.map(meeting => meeting.name).join(", ")
+}
+
+// Returns the whole message that the screen has, after "red: " if it's red.
+fn message(shown: Screen) -> Text {
+  notice = shown.state.notice else return ""
+  expect shown.frame.text().words().list().join(" ").contains(notice.text)
+  is_red = shown.red_text().replace(" ", "").contains(notice.text.replace(" ", ""))
+  if is_red { "red: {notice.text}" } else { notice.text }
+}
+
+// The heading, and the lanes of a meeting with four booths of two, without the scrollbar.
+fn lane_lines(shown: Screen) -> List<Text> {
+  shown.frame.text()
+    .lines()[1..14]
+    .map(line => copy line.trim_suffix("┃").trim_suffix("│").trim_end())
+}
+
+test "a copy is shown as the last meeting, with the original's lanes and team" {
+  var shown = day()
+  plenary = lane_lines(shown)
+  shown.choose("Tom Reed")
+  shown.press("c")
+  expect shown.shows("Copy Plenary") and shown.line("Name") == "│ Name Plenary 2 │"
+  shown.press("\r14:00-17:00\r")
+  expect message(shown) == "Copied Plenary as Plenary 2, with 8 people."
+  expect shown.state.meeting == 3 and shown.shows("4 Plenary 2 14:00-17:00")
+  expect lane_lines(shown) == plenary
+  expect shown.state.board.surveys[3].gap_count() == 1 and shown.cell("ES", "PL") == "✗"
+  expect shown.line("Alice").starts_with("!! Alice") and shown.line("Alice").contains(" 370 depend")
+  expect shown.line("Jonas").starts_with("! Jonas") and shown.line("Jonas").contains(" 60 depend")
+  shown.choose("Alice Hart")
+  expect shown.shows("Plenary EN at 09:00-12:00, then Plenary 2 EN at 14:00-17:00. 6:00 hours.")
+  expect off_duty(shown) == ["Beatriz Lopes", "Hanna Roth"]
+  shown.press("2")
+  expect off_duty(shown) == ["Beatriz Lopes", "Hanna Roth"]
+}
+
+test "c copies the shown meeting, wherever the cursor is" {
+  var shown = day()
+  shown.press(each("", down, down.repeat(12), end) + copying(" 14:00-17:00 "))
+  expect shown.state.board.plan == doubled_day().state.board.plan and shown.state.meeting == 3
+}
+
+test "a copy may come before its original, and someone with two languages keeps their booth" {
+  var shown = day()
+  shown.press("2c\x15Budget preview\r9:00-10:30\r")
+  expect message(shown) == "Copied Budget as Budget preview, with 6 people."
+  expect meeting_names(shown) == "Plenary, Budget, Fisheries, Budget preview"
+  expect places(shown, "Sam Okafor") == ["Budget EN", "Budget preview EN"]
+  shown.choose("Sam Okafor")
+  expect shown.shows("Budget preview EN at 09:00-10:30, then Budget EN at 14:00-17:00. 4:30 hours.")
+}
+
+test "a copy has no tie to its original" {
+  var shown = doubled_day()
+  plenary = copy shown.state.board.surveys[0]
+  shown.choose("Alice Hart")
+  shown.press("\r")
+  shown.choose("Take Alice Hart (Plenary 2 EN) off duty")
+  shown.press("\r")
+  expect shown.shows("Done: 3 pairs lost") and shown.state.board.surveys[0] == plenary
+  expect places(shown, "Alice Hart") == ["Plenary EN"]
+  shown.press("u1X")
+  expect shown.shows("Removed Plenary from the plan: 8 people sent off duty.")
+  expect meeting_names(shown) == "Budget, Fisheries, Plenary 2"
+  expect shown.state.board.surveys[2] == plenary and plenary.team.size == 8
+}
+
+test "a copy that's refused says why, and Escape closes its form" {
+  var shown = doubled_day()
+  before = copy shown.state.board.plan
+  shown.press("1c")
+  expect shown.line("Name") == "│ Name Plenary 3 │"
+  shown.press("\x15BUDGET\r18:00-19:00\r")
+  expect shown.shows("The name Budget is already taken.")
+  shown.press("\t\x15\r\r")
+  expect shown.shows("Type a name") and shown.line("Time").contains("18:00-19:00")
+  shown.press("\tEvening\r\x1519:00-18:00\r")
+  expect shown.shows("Write the time as") and shown.line("Name") == "│ Name Evening │"
+  shown.press(escape)
+  expect shown.state.dialog is none and shown.state.board.plan == before
+}
+
+test "the name that's offered has the lowest number that doesn't read like a meeting's" {
+  var shown = day()
+  shown.press("nPLENARY  2\r\r\r\rnPlenary 4\r\r\r\r1" + copying(""))
+  shown.press(copying(""))
+  shown.press("1" + copying(""))
+  expect meeting_names(shown).ends_with("Plenary 4, Plenary 3, Plenary 3 2, Plenary 5")
+}
+
+test "c does nothing in an empty plan, and a meeting with no team can be copied" {
+  var shown = Screen(Plan.new())
+  empty = shown.frame.text()
+  shown.press("c")
+  expect shown.frame.text() == empty and shown.state.dialog is none
+  shown.press("nPress\rPL\rEN 8\r9:00-10:00\r" + copying("16:00-17:00"))
+  expect message(shown) == "Copied Press as Press 2, with 0 people."
+  expect shown.state.meeting == 1 and shown.state.board.surveys[1].gap_count() == 1
+  expect shown.cell("EN", "PL") == "✗"
+}
+
+test "Agnès is left out of a copy that clashes with Budget, and the message says so" {
+  var shown = staffed_day()
+  shown.press(copying("14:00-17:00"))
+  expect message(shown)
+    == "red: Copied Plenary as Plenary 2, with 8 people: "
+      + "1 person left out for a clash. Press u to undo that."
+  expect places(shown, "Agnès Nowak") == ["Budget FR", "Plenary FR"]
+  expect shown.cell("ES", "PL") == "✗"
+}
+
+test "nobody comes along if a copy overlaps its original, or either has no time" {
+  var shown = day()
+  shown.press(each(copying("11:59-13:00"), copying(""), "e\r\r\r\x15\r" + copying("18:00-19:00")))
+  expect message(shown)
+    == "red: Copied Plenary as Plenary 2, with 0 people: "
+      + "8 people left out for a clash. Press u to undo that."
+  expect shown.state.board.plan.people == day().state.board.plan.people
+}
