@@ -24,8 +24,15 @@ pub data Notice { text: Text, is_warning: Bool = false }
 pub data SaveProblem { reason: Text, revision: Size, second_file: Text? }
 
 // The plan on the other side of an edit, for undo or redo, and the meeting that was being shown.
-// `cost` is what the coordinator was told that the edit lost.
-type Step { plan: Frozen<Plan>, meeting: Size, description: Text, cost: Text? = none }
+// `team` is what the coordinator was told of a copy's people, and `cost` is what they were told
+// that the edit lost.
+type Step {
+  plan: Frozen<Plan>,
+  meeting: Size,
+  description: Text,
+  team: Text = "",
+  cost: Text? = none,
+}
 
 pub type App {
   // The state is copied for each key, so its large parts are shared.
@@ -217,8 +224,10 @@ fn App.adopt_copy(edit self, next: Plan, index: Size) {
   (original, added) = (next.meetings[index].name, next.meetings[last].name)
   seated = next.team_size(added)
   left_out = next.team_size(original) - seated
-  done = "Copied {original} as {added}, with {seated.with_noun("person", "people")}"
-  @report(done, @adopt_edit(next, "Copy {original} as {added}", left_out))
+  team = ", with {seated.with_noun("person", "people")}"
+  cost = @adopt_edit(next, "Copy {original} as {added}", left_out)
+  @past[@past.size - 1].team = team
+  @report("Copied {original} as {added}{team}", cost)
   @show_meeting(last)
 }
 
@@ -294,7 +303,7 @@ pub fn App.redo(edit self) {
 
   @past.push(Step { ..step, plan: Frozen.of(@board.plan) })
   @show_plan(step.plan.value, step.meeting)
-  @report("Redone: {step.description}", step.cost)
+  @report("Redone: {step.description}{step.team}", step.cost)
 }
 
 fn App.show_plan(edit self, take next: Plan, meeting: Size) {

@@ -1,6 +1,8 @@
 // Copies a meeting from the keyboard, in a window of 80 by 24.
+import random
 import ./day { day, off_duty, places, staffed_day }
-import ./plan { Plan }
+import ./model
+import ./plan { Meeting, Plan }
 import ./screen { Screen, down, end, escape }
 
 // Returns the keys that copy the shown meeting to this time, under the name that's offered.
@@ -134,4 +136,67 @@ test "nobody comes along if a copy overlaps its original, or either has no time"
     == "red: Copied Plenary as Plenary 2, with 0 people: "
       + "8 people left out for a clash. Press u to undo that."
   expect shown.state.board.plan.people == day().state.board.plan.people
+}
+
+// Counts the rows that have a flag, in the meeting with this number.
+fn flag_count(edit shown: Screen, meeting: Int) -> Int {
+  shown.press("{meeting}")
+  shown.frame.text().lines().count(line => line.starts_with("▲"))
+}
+
+test "a copy may go over the limit, and undo and redo take its flags and counts with it" {
+  var shown = day()
+  shown.press(copying("13:00-17:00"))
+  expect message(shown) == "Copied Plenary as Plenary 2, with 8 people."
+  at_limit = copy shown.state.board.plan
+  expect at_limit.people[..8].all(person => model.minutes_worked(at_limit, person) == 7 * 60)
+  expect flag_count(edit shown, 1) == 0 and flag_count(edit shown, 4) == 0
+
+  shown.press("u" + copying("13:00-17:01"))
+  counts = "with 8 people: 8 people newly over the limit. Press u to undo that."
+  expect message(shown) == "red: Copied Plenary as Plenary 2, {counts}"
+  expect flag_count(edit shown, 1) == 8 and flag_count(edit shown, 4) == 8
+  shown.press("u")
+  expect message(shown) == "Undone: Copy Plenary as Plenary 2."
+  expect shown.state.board.plan == day().state.board.plan and not shown.shows("▲")
+  shown.press("r")
+  expect message(shown) == "red: Redone: Copy Plenary as Plenary 2, {counts}"
+  expect flag_count(edit shown, 1) == 8 and flag_count(edit shown, 4) == 8
+}
+
+fn people(count: Int) -> Text {
+  if count == 1 { "1 person" } else { "{count} people" }
+}
+
+test "any copy gives the model's plan and counts, and one u takes it back" (seed: u64) {
+  start = each(model.random_plan(seed), model.day_plan(seed))
+  var rng = random.new(seed +% 1), shown = Screen(start)
+  index = rng.below(start.meetings.size)
+  (original, time) = (start.meetings[index], model.random_time(edit rng))
+  shown.press("{index + 1}c\x15Again\r{time?.text() else ""}\r")
+
+  var unstaffed = copy start
+  unstaffed.add_meeting(Meeting { ..original, name: "Again", time })
+  now = copy shown.state.board.plan
+  expect now.meetings == unstaffed.meetings and shown.state.meeting == start.meetings.size
+  expect now.people == model.people_after_copy(unstaffed, original.name, "Again")
+
+  seated = now.people.count(person => person.is_in("Again"))
+  left_out = now.people.count(person => person.is_in(original.name) and not person.is_in("Again"))
+  over = model.newly_over_count(start, now)
+  var costs = List<Text>()
+  if left_out > 0 { costs.push("{people(left_out)} left out for a clash") }
+  if over > 0 { costs.push("{people(over)} newly over the limit") }
+  (color, ending): (Text, Text) = if costs.is_empty() {
+    ("", ".")
+  } else {
+    ("red: ", ": {costs.join(", ")}. Press u to undo that.")
+  }
+
+  words = "{original.name} as Again, with {people(seated)}{ending}"
+  expect message(shown) == "{color}Copied {words}"
+  shown.press("u")
+  expect shown.state.board.plan == start and shown.state.meeting == index
+  shown.press("r")
+  expect shown.state.board.plan == now and message(shown) == "{color}Redone: Copy {words}"
 }

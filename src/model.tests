@@ -276,6 +276,18 @@ pub fn people_after(made: Plan, change: Change) -> List<Interpreter> {
   after
 }
 
+// Returns the people after a meeting is copied. `made` has the copy, with nobody in it yet.
+pub fn people_after_copy(made: Plan, original: Str, added: Name) -> List<Interpreter> {
+  var after = copy made.people
+  for edit person in after {
+    held = copy person.seats.first_where(seat => seat.meeting == original) else continue
+    seats = person.seats + [Seat { meeting: added, booth: held.booth }]
+    if fits(made, person, seats) { person.seats = seats }
+  }
+
+  after
+}
+
 // Returns every move and swap that suits people's languages, and leaves nobody with a clash.
 pub fn all_changes(made: Plan) -> List<Change> {
   var changes = List<Change>(), earlier = List<Offer>()
