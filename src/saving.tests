@@ -65,6 +65,7 @@ test "every kind of edit reaches both files, and outlasts a power cut" with scen
     "nPress\rpl\ren 8\r\r",
     "e 2\r\r\r\r",
     "e\r\r\r9:00-12:00\r",
+    "e\r\r\r9:00-12:00\rc\r14:00-17:00\r",
     "X",
     "!0\r",
     "h\x156:30\r",
@@ -197,13 +198,19 @@ test "w saves the sheets, and the screen says when they're behind the plan" with
   })
 }
 
-// Gives the sample three times, takes the Plenary's first suggestion, saves the sheets and quits.
-fn save_a_day() {
+// Opens the sample, and gives it three times.
+fn start_a_day() -> HostProcess {
   process = start()
   for index, time in ["09:00-12:00", "14:00-17:00", "11:00-15:00"] {
     press(process, "{index + 1}e\r\r\r{time}\r", time)
   }
 
+  process
+}
+
+// Takes the Plenary's first suggestion in that day, saves the sheets and quits.
+fn save_a_day() {
+  process = start_a_day()
   press(process, "1s\r", "Done")
   press(process, "w", "sheets saved")
   process.type_text("q")
@@ -227,6 +234,32 @@ test "a day reaches the sheets, and the next run" with scenarios {
       """)
     next = start()
     press(next, down.repeat(6), seats)
+    press(next, "", "sheets saved")
+  })
+}
+
+// Returns what the saved sheets have between these two texts.
+fn sheets_between(first: Str, last: Str) -> Text {
+  text = saved_sheets()
+  (_, some(rest)) = text.cut_text(first) else panic("no {first} in {text}")
+  (between, some(_)) = rest.cut_text(last) else panic("no {last} in {rest}")
+  between
+}
+
+test "a copy gets its original's sheet, and reaches the next run with its team" with scenarios {
+  with_sample(() => {
+    first = start_a_day()
+    press(first, "w", "sheets saved")
+    press(first, "1c\r14:00-17:00\r", "Copied Plenary as Plenary 2")
+    press(first, "", "sheets not saved")
+    press(first, "w", "sheets saved")
+    expect sheets_between("Plenary 2\n=========\nTime: 14:00-17:00.\n", "Seats and hours\n")
+      == sheets_between("Plenary\n=======\nTime: 09:00-12:00.\n", "Budget\n")
+    first.type_text("q")
+    expect first.wait_for_exit(1s) == 0 and saved_plan().team_size("Plenary 2") == 8
+    next = start()
+    press(next, "4", "4 Plenary 2 14:00-17:00")
+    press(next, down, "Plenary EN at 09:00-12:00, then Plenary 2 EN at 14:00-17:00. 6:00 hours.")
     press(next, "", "sheets saved")
   })
 }

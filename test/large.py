@@ -52,6 +52,8 @@ for name, keys, expected in [
     ("sheets", "\rw", "sheets saved"),
     ("edit", "2e\r\r\x15EN 50\r\r", "people sent off duty"),
     ("removal", "X", "Removed Room 2"),
+    ("copy", "c\r\r", "Copied Room 3 as Room 3 2, with 0 people"),
+    ("undo", "u", "Undone: Copy Room 3"),
 ]:
     start = time.monotonic()
     terminal.press(keys, expected, seconds=20)
@@ -86,6 +88,8 @@ with open("day/plan.json", "w") as file:
 terminal = Terminal("day", columns=200, rows=50)
 for name, keys, expected in [
     ("start", "", "Room 1 08:00-10:00"),
+    ("copy", "c\r18:00-20:00\r", "Room 1 2, with 216 people: 216 people newly over the limit."),
+    ("undo", "u", "Undone: Copy Room 1"),
     ("suggest", "s", "Suggestions for Room 1"),
     ("exchange", "\r", "Done"),
     ("undo", "u", "Undone"),
