@@ -187,7 +187,11 @@ spec fn Plan.settings(self) -> (Listeners, Limit) { (@many_listeners, @daily_lim
 
 pub fn Plan.has_times(self) -> Bool { @meetings.any(meeting => meeting.time is not none) }
 
-pub fn Plan.team_size(self, meeting: Str) -> Int { @people.count(person => person.is_in(meeting)) }
+pub fn Plan.team_size(self, meeting: Str) -> Int {
+  claim result == @people.count(person => any seat in person.seats { seat.meeting == meeting })
+
+  @people.count(person => person.is_in(meeting))
+}
 
 // The total length of the meetings that have one of these seats.
 pub spec fn total_length(meetings: [Meeting], seats: [Seat]) -> Int {
@@ -267,10 +271,48 @@ pub fn Plan.name_for_copy(self, index: Size) -> Text {
 pub fn Plan.copy_meeting(edit self, index: Size, name: Name, time: Span?) {
   require index < @meetings.size
 
+  spec source = (old @meetings)[index]
+
+  claim succeeds
+    == (names.is_readable(name)
+      and every other in old @meetings { names.key(other.name) != names.key(name) })
+  claim if fails { self == old self }
+  claim if succeeds {
+    @meetings
+      == old @meetings + [Meeting { name, spoken: source.spoken, booths: source.booths, time }]
+  }
+
+  claim @people.size == old @people.size and @settings() == (old self).settings()
+  claim if succeeds {
+    every id, was in old @people {
+      is_brought_along(was, @people[id], old @meetings, source.name, name, time)
+    }
+  }
+
+  // Whatever the time is, nobody gains or loses a seat in any other meeting.
+  claim every id, was in old @people {
+    every other in old @meetings { @people[id].seat_in(other.name) == was.seat_in(other.name) }
+  }
+
   original = copy @meetings[index]
   added = Meeting { ..original, name, time }
   @add_meeting(added)
   @people = @people.map(person => brought_along(person, @meetings, original.name, added))
+}
+
+// Someone in the original gains its booth in the copy, exactly when they're free for all of it.
+spec fn is_brought_along(
+  was: Interpreter,
+  now: Interpreter,
+  meetings: [Meeting],
+  original: Str,
+  name: Name,
+  time: Span?,
+) -> Bool {
+  held = was.seat_in(original) else return now == was
+  if any seat in was.seats { is_during(meetings, seat, time) } { return now == was }
+  now == Interpreter { ..was, seats: now.seats }
+    and now.seats == was.seats + [Seat { meeting: name, booth: held.booth }]
 }
 
 fn brought_along(
