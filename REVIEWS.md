@@ -48,3 +48,75 @@ All of it was in the built program, on a pseudo-terminal.
 - Signals, Ctrl-C, Ctrl-Z and closing the window, straight after a copy.
 - Days of up to 60 meetings, 24 languages and 800 people. The slowest key took 1.9 seconds.
 - Not tried: a full disk, a power cut and unwritable files.
+
+## 2027-01-09, a second review, at 9df3c0b
+Four small bugs were found. The two worst need keys that arrive together, as they do while the
+program is busy or over a slow link. No wrong route, mark, count or suggestion was found, and no
+panic or spoiled file.
+
+"The large day" is the day that test/large.py builds, but with all 800 people also speaking EN.
+There, Enter on Room 1's EN booth takes about 1.2 seconds. The window is 80 by 24.
+
+### Bugs
+1. **Escape is lost if another key is waiting behind it, so a cancelled move can be made.**
+   - Input: in the large day, on Room 1's EN booth, press Enter, Escape, Down and Enter, 0.3 seconds
+     apart. That's to change your mind, and open the menu of the person below.
+   - Right answer: that person's menu is open and the plan is unchanged, as happens if you wait for
+     the first menu before you press Escape.
+   - What it did: it ignored Escape and Down, and the last Enter made the first menu's first move.
+     The screen said "Done: 4 pairs made direct.", and plan.json had Person 281 in Room 1 EN, with
+     8:00 hours, over the limit. `u` is the only way back, if you notice.
+   - Escape is lost before `2` or `q` too. The sample shows it if the two keys are sent in one write:
+     Enter, then Escape and Down together, and then Enter.
+2. **Closing the window can lose an edit that's on the screen, if slow keys are queued behind it.**
+   - Input: in the large day, on Room 1's EN booth, press `e` and rename the meeting "Room 1Z". As
+     soon as the new name shows, send 40 Enters in one write, as a held key would arrive over a link
+     that had stalled. Close the window half a second later.
+   - Right answer: plan.json has "Room 1Z". Rule 7 in NOTES.md says that closing the window loses no
+     work while the folder can be written to.
+   - What it did: it ran on for 5 seconds, and ended with "stopped: the grace period after a signal
+     ran out". plan.json still had "Room 1", and there was no second file.
+   - With 20 Enters the edit was saved. It was also saved in all ten runs with Enter held at 30 a
+     second, though three of those ended with the same message.
+3. **Redoing a move loses pairs without saying so.**
+   - Input: in the sample, press Enter on Alice Hart, and choose "Take Alice Hart (Plenary EN) off
+     duty". A red message says "Done: 3 pairs lost, 3 riskier." Press `u`, and then `r`.
+   - Right answer: a red message that counts the 3 pairs. Rule 8 says that no move takes away a
+     covered pair without saying so, and a redo has no menu to warn first. Redoing her removal with
+     `x` does say "3 pairs lost", in red.
+   - What it did: it said "Redone: Take Alice Hart (Plenary EN) off duty.", in green.
+4. **A folder whose path ends in `/.` isn't opened.**
+   - Input: `tmp/main summit/.`, where summit has a plan.
+   - Right answer: it opens, as it does for `summit/`, `./summit` and `.`.
+   - What it did: it exited with 1, and "can't lock the folder: "(an invalid path, such as one with a
+     name that's empty, . or .., or contains a slash)": the path or the operation is invalid".
+
+### For the owner to decide
+Each of these was seen in the built program, and breaks nothing in README.md or NOTES.md.
+- **An afternoon typed as `2:00-5:00` is taken for the night, and hides a clash.** In the README's
+  day, once Agnès is in the Plenary, copy it to `2:00-5:00`. She comes along, though she's in Budget
+  at 14:00-17:00. The time is shown as 02:00-05:00, and nothing asks whether that was meant.
+- **`w` overwrites notes that were added to team-sheets.txt by hand.** It doesn't ask, or keep a copy.
+  The only sign beforehand is "sheets not saved", which any edit brings up too.
+- **Removing someone from the off-duty list doesn't mention their seats elsewhere.** In that day, `x`
+  on Nora Quinn in the Plenary's list says just "Removed Nora Quinn from the plan.", and Budget's EN
+  booth is down to one person.
+- **Clearing a meeting's time clears its people's flags, with no message.** With a limit of 3:30,
+  all five in Fisheries are over. With its time left blank, they have 0:00 hours and no `▲`.
+- **A private plan's second file isn't private.** With plan.json at mode 600, plan-unsaved-1.json
+  and team-sheets.txt were made with 644.
+
+### What was tried
+All of it was in the built program, on a pseudo-terminal.
+- The menus, which the first review's model didn't check. On 120 random days, a new model checked
+  about 3,300 choices and suggestions: which are listed, their order, wording, warnings and counts.
+- A read-only plan, folder and sheets, some made writable again while in use. Also an unreadable
+  plan, and a limit on a file's size.
+- 68 runs with "disk full", an I/O error or a kill injected at a write, a sync or a rename. plan.json
+  always opened afterwards. Unless the run was killed, its edits were saved, kept in a second file or
+  printed. If the very first sync fails, the program doesn't start.
+- Keys typed ahead of a slow one, held keys, and a hangup or SIGTERM among them. The wheel, clicks
+  under a menu, pastes of spreadsheet cells, forms in 5 to 8 rows, NO_COLOR and TERM=dumb.
+- About 30 odd folder paths, names that look like JSON, and one person on whom 92 pairs depend.
+- Speed with 800 long Cyrillic names, and memory over 100 removals (67 MB).
+- Not tried: a real power cut or full disk, and a network folder.
