@@ -6,6 +6,8 @@ import shutil
 
 from terminal import Terminal
 
+ESCAPE, DOWN = "\x1b", "\x1b[B"
+
 terminal = Terminal("--sample", "summit")
 terminal.press("", "Plenary")
 terminal.press("s", "Swap Agnès Nowak (Budget FR) and Claire Dubois (Plenary FR)")
@@ -32,13 +34,33 @@ terminal.close_window()
 with open("summit/plan-unsaved-1.json", encoding="utf-8") as file:
     assert [meeting["name"] for meeting in json.load(file)["meetings"]] == ["Budget", "Fisheries"]
 
+# Escape cancels even if the next key arrives with it, and that key acts as usual.
+terminal = Terminal("--sample", "hurried")
+terminal.press("", "Plenary")
+terminal.quit()
+sample = pathlib.Path("hurried/plan.json").read_bytes()
+
+terminal = Terminal("hurried")
+terminal.press("", "Plenary")
+terminal.press(DOWN + "\r", "╭ Move Alice Hart")
+terminal.press(ESCAPE + DOWN, "Tom Reed speaks EN")
+terminal.press("\r", "╭ Move Tom Reed")
+terminal.quit(ESCAPE + "q")
+
+terminal = Terminal("hurried")
+terminal.press("", "Plenary")
+terminal.press("eZ", "PlenaryZ")
+terminal.press(ESCAPE + "2", "Nora Quinn")
+terminal.quit()
+assert pathlib.Path("hurried/plan.json").read_bytes() == sample
+
 # The README's hand-written day opens.
 readme = (pathlib.Path(__file__).parent.parent / "README.md").read_text(encoding="utf-8")
 pathlib.Path("by-hand").mkdir()
 example = readme[readme.index("\n    {\n") : readme.index("\n    }\n")] + "}"
 pathlib.Path("by-hand/plan.json").write_text(example, encoding="utf-8")
 terminal = Terminal("by-hand")
-terminal.press("\x1b[B", "Plenary FR at 09:00-12:00, then Budget EN at 14:00-17:00. 6:00 hours.")
+terminal.press(DOWN, "Plenary FR at 09:00-12:00, then Budget EN at 14:00-17:00. 6:00 hours.")
 terminal.quit()
 
 # The program saved this folder before meetings had times. Its sheets come out as they did then.

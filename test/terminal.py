@@ -48,8 +48,8 @@ class Terminal:
                 raise AssertionError(f"it didn't show {expected!r}, but\n{self.screen()}")
             self.output += os.read(self.keyboard, 1 << 16)
 
-    def quit(self):
-        os.write(self.keyboard, b"q")
+    def quit(self, keys="q"):
+        os.write(self.keyboard, keys.encode())
         try:
             while os.read(self.keyboard, 1 << 16):
                 pass
