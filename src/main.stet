@@ -40,8 +40,7 @@ type State { app: App, saver: Saver }
 // Takes over the terminal, runs the view until it ends, and then puts the terminal back.
 fn run_on_screen(path: Path, edit state: State) -> ui.Ending {
   (ending, received) = terminal.full_screen(time_to_stop, screen => with ScreenIo = screen.io() {
-    options = ui.Options { theme: view.theme }
-    ui.run(edit state, options, (edit draft, edit provider) => with ui.View = edit provider {
+    ui.run(edit state, view.options(), (edit draft, edit provider) => with ui.View = edit provider {
       view.show(edit draft.app)
       draft.saver.attend(path, edit draft.app)
     })

@@ -18,7 +18,7 @@ pub data Screen { state: App, session: ui.Session, frame: tui.Frame }
 pub fn Screen.new(opened: Plan = plan_file.sample(), size: (Int, Int) = (80, 24)) -> Screen {
   var screen = Screen {
     state: App(opened),
-    session: ui.Session.new(size, view.theme),
+    session: ui.Session.new(size, view.options().theme),
     frame: tui.Frame.new(size),
   }
 
@@ -27,7 +27,7 @@ pub fn Screen.new(opened: Plan = plan_file.sample(), size: (Int, Int) = (80, 24)
 }
 
 pub fn Screen.press(edit self, keys: Str) {
-  @session.send_keys(keys)
+  @session.send_keys(keys, view.options().uses_alt)
   @frame =
     @session.render((edit provider) => with ui.View = edit provider { view.show(edit @state) })
 }

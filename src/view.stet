@@ -7,7 +7,9 @@ import ./explain
 import ./lanes
 
 // The lanes draw their own cursor, since it's on one cell and not on a whole row.
-pub const theme = ui.Theme { selection: Style {}, inactive_selection: Style {} }
+const theme = ui.Theme { selection: Style {}, inactive_selection: Style {} }
+
+pub fn options() -> ui.Options { ui.Options { theme } }
 
 const notice_time = 6s
 
