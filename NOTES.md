@@ -4,6 +4,9 @@
 - A copy's team "comes along", but some of them may already have a seat that clashes with the copy's
   time, and rule 2 comes first. For now the copy goes through without just those people, and a red
   message counts them. Should such a copy be refused instead?
+- Rule 12 has a gap that a terminal leaves. Escape, `[` or `O`, and a letter can be the very bytes of
+  another key: Escape, `[`, `A` is Up. If all three arrive together, they're taken for that key.
+  Neither `[` nor `O` does anything in the lanes, so it takes a slip. Is that good enough?
 
 ## Rules that must always hold
 1. A pair of languages is shown as covered exactly when the speech reaches that audience directly
@@ -24,6 +27,7 @@
     further over.
 11. Copying a meeting leaves every other meeting, and its team, as it was. The counts in its message
     are exact, and one `u` takes the whole copy back.
+12. A menu or a form that's cancelled with Escape changes nothing, however soon the next key follows.
 
 ## Other rules
 - A plan is one day. Two meetings clash if their times overlap, and one may start as another ends. A
@@ -91,6 +95,8 @@
   that's longer than it. Redoing an edit gives its counts again, and undoing gives none.
 - Someone who's added while the cursor is in a lane joins that booth, if they speak its language.
 - The people of a booth or a meeting that's removed lose that seat. Undo lasts until the program ends.
+- Escape closes a menu, a form or the help, and the next key acts as usual. A terminal sends Alt and
+  a letter as Escape and that letter, so that's what they do, and forms have no Alt keys.
 - A folder can be open in one window at a time.
 - If another program changes plan.json while it's open, the file is left alone and the screen says
   "Not saved" within about a second, even if nothing has been edited. If the file is removed, it's

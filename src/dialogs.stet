@@ -142,5 +142,22 @@ fn help(edit state: App) {
 
 fn close_on_escape(edit state: App) {
   if ui.is_pressed(:escape, help: "close") { state.close_dialog() }
+  ui.on_event(event => {
+    is_escape = hides_escape(event)
+    if is_escape { state.close_dialog() }
+    is_escape
+  })
+
   ui.key_help()
+}
+
+// Escape runs together with the keys behind it if they could begin a terminal's sequence, as O and
+// [ do. A whole sequence of Escape, [ and a last letter is a real key, even if it's an unknown one.
+fn hides_escape(event: tui.Event) -> Bool {
+  match event {
+    :key(:char('O' | '['), :alt) => true
+    :unknown(['\x1b', '[', .., '@'..='~']) => false
+    :unknown(['\x1b', ..]) => true
+    else => false
+  }
 }

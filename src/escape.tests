@@ -38,3 +38,9 @@ test "whatever key arrives with Escape acts as if nothing had been open" {
 test "Escape cancels even if it and the next two keys read like a terminal's sequence" {
   expect_escape_cancels(each(openings), each("Ol", "OO", "P0", "[0", "]0", "]L", "_G"))
 }
+
+test "a key that the program doesn't know, such as the keypad's 5, leaves a form open" {
+  var shown = Screen()
+  shown.press("eZ\x1b[E")
+  expect shown.shows("PlenaryZ")
+}

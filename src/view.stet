@@ -9,7 +9,8 @@ import ./lanes
 // The lanes draw their own cursor, since it's on one cell and not on a whole row.
 const theme = ui.Theme { selection: Style {}, inactive_selection: Style {} }
 
-pub fn options() -> ui.Options { ui.Options { theme } }
+// A terminal sends Alt and a key as Escape and that key, so with Alt a quick Escape would be lost.
+pub fn options() -> ui.Options { ui.Options { theme, uses_alt: false } }
 
 const notice_time = 6s
 
