@@ -105,3 +105,28 @@ for name, keys, expected in [
     terminal.press(keys, expected, seconds=20)
     print(f"day, {name}: {time.monotonic() - start:.2f} s")
 terminal.quit()
+
+# Once everyone speaks EN, the menu of an EN booth is the slowest of all. The program is ended while
+# many such keys are waiting behind an edit.
+for person in people:
+    if "EN" not in person["speaks"]:
+        person["speaks"].append("EN")
+        person["understands"] = [code for code in person["understands"] if code != "EN"]
+for folder, end in [("closed", Terminal.close_window), ("terminated", Terminal.terminate)]:
+    os.mkdir(folder)
+    with open(f"{folder}/plan.json", "w") as file:
+        json.dump({"meetings": meetings, "interpreters": people}, file)
+
+    terminal = Terminal(folder)
+    terminal.press("", "Room 1")
+    terminal.press(DOWN * 50, "→EN, for")
+    terminal.press("eZ\r\r\r\r", "Room 1Z 08:00")
+    terminal.press("\r" * 100, "")
+    time.sleep(0.5)
+    start = time.monotonic()
+    end(terminal)
+    print(f"day, {folder}: {time.monotonic() - start:.2f} s")
+
+    terminal = Terminal(folder)
+    terminal.press("", "Room 1Z", seconds=20)
+    terminal.quit()

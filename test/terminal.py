@@ -19,7 +19,14 @@ class Terminal:
         self.keyboard, terminal = pty.openpty()
         fcntl.ioctl(terminal, termios.TIOCSWINSZ, struct.pack("4H", rows, columns, 0, 0))
         command = [os.environ["PROGRAM"], *arguments]
-        self.program = subprocess.Popen(command, stdin=terminal, stdout=terminal)
+        # As in a real window, the program gets SIGHUP when its terminal is closed.
+        self.program = subprocess.Popen(
+            command,
+            stdin=terminal,
+            stdout=terminal,
+            start_new_session=True,
+            preexec_fn=lambda: fcntl.ioctl(0, termios.TIOCSCTTY, 0),
+        )
         os.close(terminal)
 
     def screen(self):
@@ -48,15 +55,22 @@ class Terminal:
                 raise AssertionError(f"it didn't show {expected!r}, but\n{self.screen()}")
             self.output += os.read(self.keyboard, 1 << 16)
 
-    def quit(self, keys="q"):
-        os.write(self.keyboard, keys.encode())
+    def wait_for_exit(self):
         try:
             while os.read(self.keyboard, 1 << 16):
                 pass
         except OSError:
             pass  # On Linux, this is how a read says that the program has closed the terminal.
-        assert self.program.wait() == 0
+        return self.program.wait()
+
+    def quit(self, keys="q"):
+        os.write(self.keyboard, keys.encode())
+        assert self.wait_for_exit() == 0
+
+    def terminate(self):
+        self.program.terminate()
+        return self.wait_for_exit()
 
     def close_window(self):
         os.close(self.keyboard)
-        self.program.wait(timeout=30)
+        return self.program.wait(timeout=30)
