@@ -56,21 +56,24 @@ test "a change is saved within a moment, and so is its undoing" with scenarios {
   })
 }
 
+// The keys for each kind of edit of the sample.
+const edits: List<Text> = [
+  "{down}\r\r",
+  "aOla\r\rpl\r",
+  "{down}e\r\r de\r",
+  "{down}x",
+  "nPress\rpl\ren 8\r\r",
+  "e 2\r\r\r\r",
+  "e\r\r\r9:00-12:00\r",
+  "e\r\r\r9:00-12:00\rc\r14:00-17:00\r",
+  "X",
+  "!0\r",
+  "h\x156:30\r",
+  "Xur",
+]
+
 test "every kind of edit reaches both files, and outlasts a power cut" with scenarios {
-  keys: Text = each(
-    "{down}\r\r",
-    "aOla\r\rpl\r",
-    "{down}e\r\r de\r",
-    "{down}x",
-    "nPress\rpl\ren 8\r\r",
-    "e 2\r\r\r\r",
-    "e\r\r\r9:00-12:00\r",
-    "e\r\r\r9:00-12:00\rc\r14:00-17:00\r",
-    "X",
-    "!0\r",
-    "h\x156:30\r",
-    "Xur",
-  )
+  keys = each(edits)
   var shown = offline.Screen()
   shown.press(keys)
   edited = shown.state.board.plan
@@ -81,6 +84,25 @@ test "every kind of edit reaches both files, and outlasts a power cut" with scen
     scenarios.wait(1s)
     scenarios.power_loss()
     expect saved_plan() == edited and saved_sheets() == sheets.render(board.Board(edited))
+  })
+}
+
+// Slow keys can keep the program from ever saving again, and a power cut stands in for those.
+test "any change is on the disk by the time that the screen shows it" with scenarios {
+  (keys, is_plan_taken) = (each(edits + ["s\r", "XXu"]), each(false, true))
+  var shown = offline.Screen()
+  shown.press(keys)
+  with_sample(() => {
+    process = start()
+    if is_plan_taken { _ = add_blank_line() }
+    process.type_text(keys[..keys.size - 1])
+    scenarios.wait(10s)  // From here on, only the last key changes the screen.
+    drawn = process.terminal_output()
+    scenarios.set_disk_fault(:slow(20ms), optional: true)
+    process.type_text(keys[keys.size - 1..])
+    while process.terminal_output() == drawn { scenarios.wait(1ms) }
+    scenarios.power_loss()
+    expect (if is_plan_taken { second_plan(1) } else { saved_plan() }) == shown.state.board.plan
   })
 }
 
