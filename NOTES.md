@@ -18,8 +18,9 @@
 5. A suggested exchange never takes a covered pair away from any audience, in any meeting.
 6. The saved plan and team sheets say what the screen said, and a failed save never spoils the
    last good one.
-7. While the folder can be written to, closing the window loses no work. The program never
-   overwrites a plan that someone else, or an earlier run's rescue, left there.
+7. While the folder can be written to, closing the window or SIGTERM loses no change that the
+   screen has shown, however many keys are waiting. The program never overwrites a plan that someone
+   else, or an earlier run's rescue, left there.
 8. No move, swap, edit or removal takes away a seat or a covered pair, in any meeting, without saying
    so, and the counts are exact.
 9. Two people never look the same in the lanes.
@@ -103,7 +104,8 @@
   put back. Saving also goes on if plan.json is given the very plan that's on the screen.
 - A run's second file is put back too if it's removed while it's needed. If another program changes
   it, or makes it unwritable, the run leaves it alone and starts one with the lowest free number.
-- The "Not saved" line leaves out the second file's name in the moment between an edit and its save.
+- A change is saved before the screen shows it. After SIGTERM or a closed window, keys that are
+  still waiting are dropped.
 - The warning about an earlier run's second file lasts six seconds, as other messages do. If
   plan.json can't be opened, it's added to the message that says why.
 - The team sheets are saved only by `w`. The screen says when they're behind the plan, or when

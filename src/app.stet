@@ -20,8 +20,8 @@ pub type Dialog = menu(Frozen<Menu>) | form(Form) | help
 // A message about what the last key did.
 pub data Notice { text: Text, is_warning: Bool = false }
 
-// Why plan.json couldn't be saved, and the second file that took that revision instead, if any did.
-pub data SaveProblem { reason: Text, revision: Size, second_file: Text? }
+// Why plan.json couldn't be saved, and the second file that took the plan instead, if any did.
+pub data SaveProblem { reason: Text, second_file: Text? }
 
 // The plan on the other side of an edit, for undo or redo, and the meeting that was being shown.
 // `team` is what the coordinator was told of a copy's people, and `cost` is what they were told

@@ -5,6 +5,7 @@ import cli
 import io
 import screen_io { ScreenIo }
 import system
+import tasks
 import terminal
 import extra/term_ui as ui
 import ./app { App, Notice }
@@ -41,6 +42,8 @@ type State { app: App, saver: Saver }
 fn run_on_screen(path: Path, edit state: State) -> ui.Ending {
   (ending, received) = terminal.full_screen(time_to_stop, screen => with ScreenIo = screen.io() {
     ui.run(edit state, view.options(), (edit draft, edit provider) => with ui.View = edit provider {
+      // After a signal, waiting keys are dropped, or they could use up the time to stop.
+      ui.intercept_keys(_ => not tasks.yield_now())
       view.show(edit draft.app)
       draft.saver.attend(path, edit draft.app)
     })

@@ -4,7 +4,7 @@ import ./app { App, Notice, SaveProblem }
 import ./folder { KnownFile, SecondFile }
 import ./sheets
 
-const save_interval = 250ms
+const retry_interval = 250ms
 
 // How often the saved files are read again, since another program may replace or remove them.
 const check_interval = 1s
@@ -25,7 +25,11 @@ pub fn Saver.new(take known: KnownFile, is_sample: Bool) -> Saver {
 // This is part of the view. After a failure the work goes on, and the save is tried again.
 pub fn Saver.attend(edit self, path: Path, edit state: App) {
   if ui.is_pressed(:char('w'), help: "sheets") { save_sheets(path, edit state) }
-  is_save_due = @saved_revision != state.revision and ui.every("save", save_interval)
+
+  // A timer with no delay fires before the next key and the next frame, so a change is saved before
+  // it's shown. Any later, and slow keys could hold the save up until the program is stopped.
+  is_save_due = @saved_revision != state.revision
+    and (ui.after("save {state.revision}", 0s) or ui.every("retry", retry_interval))
   is_check_due = ui.every("check", check_interval)
   if is_save_due or is_check_due { state.save_problem = @keep(path, state) }
   if is_check_due { check_sheets(path, edit state) }
@@ -36,13 +40,12 @@ pub fn Saver.keep(edit self, path: Path, state: App) -> SaveProblem? {
   // The coordinator is never told that the plan is in a file that it hasn't reached.
   claim (result is none) == (@saved_revision == state.revision)
   claim if result is some(problem) {
-    problem.revision == state.revision
-      and (problem.second_file is not none) == (@second_revision == state.revision)
+    (problem.second_file is not none) == (@second_revision == state.revision)
   }
 
   @ensure_saved(path, state) catch problem {
     second_file: Text? = some(@ensure_second_saved(path, state)) catch _ { none }
-    return SaveProblem { reason: problem.message, revision: state.revision, second_file }
+    return SaveProblem { reason: problem.message, second_file }
   }
 
   none

@@ -1,4 +1,5 @@
 // These tests run the real main on a simulated machine.
+import unix
 import extra/tui
 import server/scenarios { HostProcess, becomes_true, read_file, start_command, write_file }
 import ./board
@@ -121,6 +122,19 @@ test "the last change is saved however the program is ended" with scenarios {
   })
 }
 
+test "a signal drops the keys that are waiting, and keeps what the others did" with scenarios {
+  signal = each(unix.SignalKind.hup, :term)
+  with_sample(() => {
+    process = start()
+    scenarios.set_disk_fault(:slow(20ms))
+    process.type_text(down + "x".repeat(10))
+    scenarios.wait(10ms)
+    process.signal(signal)
+    expect process.wait_for_exit(5s) is not none and second_numbers().is_empty()
+    expect saved_plan().people == plan_file.sample().people[1..]
+  })
+}
+
 test "a second coordinator is kept out until the first has left" with scenarios {
   with_sample(() => {
     first = start()
@@ -200,7 +214,7 @@ test "a power cut at any moment leaves the old plan or the new one" (delay: u8) 
     process = start()
     scenarios.set_disk_fault(:slow(20ms), optional: true)
     process.type_text("s\r")
-    scenarios.wait(200ms + 1ms * Int(delay))
+    scenarios.wait(250us * Int(delay))
     scenarios.power_loss()
     expect saved_plan() == plan_file.sample() or saved_plan() == improved()
   })
@@ -611,17 +625,14 @@ test "a second file is named even if plan.json no longer opens" with scenarios {
   })
 }
 
-test "an edit is in the second file within a moment, and the file isn't named until then" (
-  delay: u8,
-) with scenarios {
+test "an edit is in the second file as soon as it's shown, and the file stays named" (delay: u8)
+    with scenarios {
   with_sample(() => {
     process = start()
     _ = add_blank_line()
     press(process, "", "Kept in plan-unsaved-1.json")
     scenarios.wait(1ms * Int(delay))
     press(process, "s\r", "Done")
-    expect second_plan(1) == improved() or not screen(process).contains("plan-unsaved")
-    scenarios.wait(save_interval + 50ms)
     expect screen(process).contains("Kept in plan-unsaved-1.json")
     scenarios.power_loss()
     expect second_plan(1) == improved()
@@ -657,6 +668,18 @@ test "a second file that this run may no longer write gives way to a new one" wi
   })
 }
 
+test "undoing as far as the plan that another program put in plan.json lets saving go on"
+    with scenarios {
+  with_sample(() => {
+    process = start()
+    press(process, "s\rX", "Removed")
+    write_file("summit/plan.json", plan_file.encode(improved()))
+    press(process, "", "Not saved")
+    process.type_text("uuq")
+    expect process.wait_for_exit(1s) == 0 and saved_plan() == plan_file.sample()
+  })
+}
+
 test "a second file that's copied over plan.json is taken up only if it's the plan on the screen"
     with scenarios {
   with_sample(() => {
@@ -667,7 +690,7 @@ test "a second file that's copied over plan.json is taken up only if it's the pl
     write_file("summit/plan.json", plan_file.encode(improved()))
     scenarios.wait(2s)
     expect screen(process).contains("Not saved") and saved_plan() == improved()
-    process.type_text("uuq")
+    process.type_text("Xuq")
     expect process.wait_for_exit(1s) == 1 and saved_plan() == improved()
 
     next = start()

@@ -25,7 +25,7 @@ pub fn show(edit state: App) {
 
   lanes.show(edit state)
   if state.save_problem is some(problem) {
-    ui.text(not_saved(problem, state.revision), style: Style { color: :red, bold: true })
+    ui.text(not_saved(problem), style: Style { color: :red, bold: true })
   }
 
   notice_or_legend(edit state)
@@ -39,10 +39,9 @@ pub fn show(edit state: App) {
   dialogs.show(edit state)
 }
 
-// The second file isn't named in the moment between an edit and its save.
-fn not_saved(problem: SaveProblem, revision: Size) -> Text {
+fn not_saved(problem: SaveProblem) -> Text {
   "Not saved: {problem.reason}" + match problem.second_file {
-    some(name) => if problem.revision == revision { ". Kept in {name}" } else { "" }
+    some(name) => ". Kept in {name}"
     none => ".\nA second file couldn't be written either, so the plan is in neither file."
   }
 }
