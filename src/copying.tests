@@ -200,3 +200,18 @@ test "any copy gives the model's plan and counts, and one u takes it back" (seed
   shown.press("r")
   expect shown.state.board.plan == now and message(shown) == "{color}Redone: Copy {words}"
 }
+
+test "a copy to an afternoon that could be the night is refused, with both ways to write it" {
+  var shown = staffed_day()
+  (time, night, afternoon): (Str, Str, Str) =
+    each(("2:00-5:00", "02:00", "14:00"), ("6:59-8:00", "06:59", "18:59"))
+  shown.press(copying(time))
+  expect meeting_names(shown) == "Plenary, Budget, Fisheries" and shown.line("Time").contains(time)
+  expect shown.red_text().contains(night) and shown.red_text().contains(afternoon)
+  shown.press("\x1514:00-17:00\r")
+  expect message(shown).contains("with 8 people: 1 person left out for a clash.")
+  shown.press("u" + copying("02:00-05:00"))
+  expect message(shown).contains("with 9 people: 1 person newly over the limit.")
+  shown.press("u" + copying("7:00-8:00"))
+  expect message(shown) == "Copied Plenary as Plenary 2, with 9 people."
+}
