@@ -55,3 +55,48 @@ test "whatever is typed is refused, or makes a plan that can be saved" (a: Text,
   made = submitted(each(Subject.person(0), :meeting(0)), [a, b, c]) catch _ { return }
   expect plan_file.decode(plan_file.encode(made)) == made
 }
+
+// Returns the time that the form gives to its meeting, or else its mistake.
+fn outcome_of_time(subject: Subject, typed: Str) -> Text {
+  values: List<Str> = if subject is :copy_of(_) {
+    ["Press", typed]
+  } else {
+    ["Press", "", "", typed]
+  }
+
+  made = submitted(subject, values) catch mistake { return mistake.message }
+  made.meetings.first_where(meeting => meeting.name == "Press")?.time?.text() else "no time"
+}
+
+test "every form takes a start as it's typed, unless it may mean the afternoon" (pick: u8) {
+  subject = each(Subject.new_meeting, :meeting(1), :copy_of(1))
+  (minutes, space) = ((pick % 60).zero_pad(2), ["", " ", "\u{a0}"][pick % 3])
+  for hour in 0..24 {
+    in_full = "{hour.zero_pad(2)}:{minutes}"
+    expect outcome_of_time(subject, "{space}{in_full}-24:00") == "{in_full}-24:00"
+    outcome = outcome_of_time(subject, "{space}{hour}:{minutes}-24:00")
+    if 1 <= hour <= 6 {
+      expect outcome.contains(" {in_full} ") and outcome.contains(" {hour + 12}:{minutes} ")
+    } else {
+      expect outcome == "{in_full}-24:00"
+    }
+  }
+}
+
+test "only a start can be unclear, and it's explained even if the end is wrong too" {
+  subject = each(Subject.new_meeting, :meeting(1), :copy_of(1))
+  expect outcome_of_time(subject, "0:30-2:00") == "00:30-02:00"
+  expect outcome_of_time(subject, each("1:30-4:00", "1:30-1:00", "1:30")).contains("13:30")
+}
+
+test "the limit and a saved plan may have a one-digit hour, and that meeting can be renamed" {
+  expect submitted(:daily_limit, ["5:00"]).daily_limit.minutes == 5 * 60
+  saved = `{"meetings": [{"name": "A", "time": "2:00-5:00", "spoken": [], "booths": []}], `
+    + `"interpreters": []}`
+  opened = plan_file.decode(saved)
+  var form = Form(opened, :meeting(0))
+  form.fields[0].value = "B"
+  expect form.submit(opened).meetings
+      .map(meeting => "{meeting.name} {meeting.time?.text() else ""}")
+    == ["B 02:00-05:00"]
+}
