@@ -34,7 +34,8 @@
 - A plan is one day. Two meetings clash if their times overlap, and one may start as another ends. A
   meeting with no time clashes with every other, and adds nothing to anyone's hours.
 - A time or a limit has one or two digits for the hour, and two for the minutes. A form ignores
-  spaces around it, and refuses any inside it.
+  spaces around it, and refuses any inside it. A start that could be the afternoon is the first
+  mistake that it gives for a time. An end, as in `0:30-2:00`, is never taken for the afternoon.
 - A move takes away just the person's seats in that meeting and in those that clash. Taking someone
   off duty takes just their seat in the shown meeting.
 - A swap trades one seat for one, or hands one to someone who's off duty for it, and never leaves a

@@ -121,6 +121,10 @@ fn read_meeting(fields: [Field]) -> Meeting {
 
 fn read_time(typed: Str) -> Span? {
   if typed.is_empty() { return none }
+  if times.unclear_start(typed) is some((early, late)) {
+    fail Mistake { message: "Write the start as {early} if it's a.m., or as {late} if it's p.m." }
+  }
+
   span = Span.read(typed) else fail Mistake {
     message: "Write the time as in 09:30-12:30, or leave it blank. It has to end after it starts, and by 24:00.",
   }

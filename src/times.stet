@@ -45,6 +45,13 @@ fn read_minutes(text: Str) -> Minute? {
   if minutes < 60 { Minute.of(hours * 60 + minutes) } else { none }
 }
 
+// If a time starts with a one-digit hour from 1 to 6, it may be meant for the afternoon. Returns
+// both ways to write that start, such as 02:00 and 14:00.
+pub fn unclear_start(text: Str) -> (Text, Text)? {
+  start = try read_minutes(text.first_bytes("H:MM".size))
+  if 1 <= start / 60 <= 6 { (clock_text(start), clock_text(start + 12 * 60)) } else { none }
+}
+
 // A meeting with no time may be running at any moment.
 pub spec fn is_running(time: Span?, minute: Int) -> Bool {
   span = time else return true
