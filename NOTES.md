@@ -1,9 +1,6 @@
 # Notes
 
 ## Open questions about the spec
-- A copy's team "comes along", but some of them may already have a seat that clashes with the copy's
-  time, and rule 2 comes first. For now the copy goes through without just those people, and a red
-  message counts them. Should such a copy be refused instead?
 - Rule 12 has a gap that a terminal leaves. Escape, `[` or `O`, and a letter can be the very bytes of
   another key: Escape, `[`, `A` is Up. If all three arrive together, they're taken for that key.
   Neither `[` nor `O` does anything in the lanes, so it takes a slip. Is that good enough?
@@ -46,7 +43,7 @@
   becomes the last meeting and is shown, and has no tie to the original.
 - Each of the original's people gets the same booth in the copy, unless a seat of theirs clashes with
   it. Their seat in the original counts too, so nobody comes along if the two meetings overlap, or if
-  either has no time. Going over the daily limit keeps nobody out.
+  either has no time. A clash never refuses the copy, and going over the limit keeps nobody out.
 - The name that's offered for a copy is the meeting's, a space, and the lowest number from 2 that
   makes it read like no other meeting's. So a copy of "Plenary 2" is offered "Plenary 2 2".
 - A copy's message counts the people seated in it. It's red, and counts them too, if any were left
