@@ -20,7 +20,7 @@ fn meeting_names(shown: Screen) -> Text {
 }
 
 // Returns the whole message that the screen has, after "red: " if it's red.
-fn message(shown: Screen) -> Text {
+pub fn message(shown: Screen) -> Text {
   notice = shown.state.notice else return ""
   expect shown.frame.text().words().list().join(" ").contains(notice.text)
   is_red = shown.red_text().replace(" ", "").contains(notice.text.replace(" ", ""))
