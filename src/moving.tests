@@ -1,5 +1,9 @@
 // What a move or a swap says before it's made, afterwards, and when it's redone.
+import random
+import ./choices
 import ./copying { message }
+import ./model
+import ./plan { Change }
 import ./screen { Screen, down }
 
 test "redoing a move or a suggestion gives its counts again, in red if they were" {
@@ -16,4 +20,32 @@ test "redoing a move or a suggestion gives its counts again, in red if they were
   shown.press("us\rur")
   expect message(shown).starts_with("Redone: Swap Agnès Nowak")
     and message(shown).ends_with(": 1 pair covered, 3 safer.")
+}
+
+// Opens the menu of some row or the suggestions, and moves its cursor. Returns the change that's
+// chosen, unless there's no menu or it's empty.
+fn choose_any(edit shown: Screen, edit rng: random.Rng) -> Change? {
+  shown.press("\t".repeat(rng.below(4)))
+  shown.press(down.repeat(rng.below(shown.state.rows().size)) + ["\r", "\r", "s"][rng.below(3)])
+  some(:menu(menu)) = copy shown.state.dialog else return none
+  if menu.effects.is_empty() { return none }
+  shown.press(down.repeat(rng.below(menu.effects.size)))
+  menu.effects[shown.state.choice].change
+}
+
+test "any move, swap or suggestion says what it did, and so does redoing it" (seed: u64) {
+  start = each(model.random_plan(seed), model.busy_plan(seed), model.day_plan(seed))
+  var rng = random.new(seed +% 1), shown = Screen(start)
+  change = choose_any(edit shown, edit rng) else return
+  shown.press("\r")
+  done = message(shown)
+  lost = model.lost_pair_count(start, shown.state.board.plan)
+  expect done.starts_with("red: ") == (lost > 0)
+  expect done.contains(": {lost.with_noun("pair", "pairs")} lost") == (lost > 0)
+
+  // Each redo has to give its own step's message, and not the latest.
+  shown.press("Xuur")
+  expect message(shown) == done.replace("Done", "Redone: {choices.describe(start, change)}")
+  shown.press("ur")
+  expect message(shown) == done.replace("Done", "Redone: {choices.describe(start, change)}")
 }
