@@ -19,7 +19,7 @@
    screen has shown, however many keys are waiting. The program never overwrites a plan that someone
    else, or an earlier run's rescue, left there.
 8. No move, swap, edit or removal takes away a seat or a covered pair, in any meeting, without saying
-   so, and the counts are exact.
+   so, whether it's made or redone, and the counts are exact.
 9. Two people never look the same in the lanes.
 10. Everyone over the daily limit is flagged, and nobody else. No suggestion puts anyone over it, or
     further over.
@@ -92,6 +92,8 @@
   as sent off duty, even if they keep another, but someone who is removed from the plan doesn't.
 - An edit also counts those who are newly over the limit, including someone who's added to a meeting
   that's longer than it. Redoing an edit gives its counts again, and undoing gives none.
+- Redoing a move, a swap or a suggestion names it, and gives all the counts and warnings of its
+  first message, in red if that was.
 - Someone who's added while the cursor is in a lane joins that booth, if they speak its language.
 - The people of a booth or a meeting that's removed lose that seat. Undo lasts until the program ends.
 - Escape closes a menu, a form or the help, and the next key acts as usual. A terminal sends Alt and

@@ -24,15 +24,8 @@ pub data Notice { text: Text, is_warning: Bool = false }
 pub data SaveProblem { reason: Text, second_file: Text? }
 
 // The plan on the other side of an edit, for undo or redo, and the meeting that was being shown.
-// `team` is what the coordinator was told of a copy's people, and `cost` is what they were told
-// that the edit lost.
-type Step {
-  plan: Frozen<Plan>,
-  meeting: Size,
-  description: Text,
-  team: Text = "",
-  cost: Text? = none,
-}
+// `redone` is the message for a redo, which has all the counts and warnings of the edit's own.
+type Step { plan: Frozen<Plan>, meeting: Size, description: Text, redone: Notice }
 
 pub type App {
   // The state is copied for each key, so its large parts are shared.
@@ -173,14 +166,18 @@ pub fn App.apply(edit self, chosen: Effect) {
 
   // allow(slow-guard): it looks through two people's seats, once for a key.
   next.apply(chosen.change) catch _ { panic("a menu offers only changes that the plan allows") }
-  @adopt(next, choices.describe(@board.plan, chosen.change))
+  description = choices.describe(@board.plan, chosen.change)
+  @adopt(Board(next), description, move_notice("Redone: {description}", chosen))
+  @notice = move_notice("Done", chosen)
+  @follow(chosen.change.people()[0])
+}
+
+fn move_notice(done: Str, chosen: Effect) -> Notice {
   summary = choices.counts(chosen).map(((_, phrase)) => phrase).join(", ")
-  @notice = Notice {
-    text: if summary.is_empty() { "Done." } else { "Done: {summary}." },
+  Notice {
+    text: if summary.is_empty() { "{done}." } else { "{done}: {summary}." },
     is_warning: chosen.loses_a_pair(),
   }
-
-  @follow(chosen.change.people()[0])
 }
 
 pub fn App.open_form(edit self, subject: Subject) { @dialog = :form(Form(@board.plan, subject)) }
@@ -210,7 +207,7 @@ pub fn App.submit(edit self, form: Form) {
 
   if next == @board.plan { return @close_dialog() }
   if form.subject is :copy_of(index) { return @adopt_copy(next, index) }
-  if @adopt_edit(next, form.title) is some(cost) { @offer_undo("Edited: {cost}") }
+  if @adopt_edit(next, form.title) is some(cost) { @notice = undo_offer("Edited: {cost}") }
   match form.subject {
     :new_person(_) => @follow(@board.plan.people.size - 1)
     :new_meeting => @show_meeting(@board.plan.meetings.size - 1)
@@ -225,9 +222,8 @@ fn App.adopt_copy(edit self, next: Plan, index: Size) {
   seated = next.team_size(added)
   left_out = next.team_size(original) - seated
   team = ", with {seated.with_noun("person", "people")}"
-  cost = @adopt_edit(next, "Copy {original} as {added}", left_out)
-  @past[@past.size - 1].team = team
-  @report("Copied {original} as {added}{team}", cost)
+  cost = @adopt_edit(next, "Copy {original} as {added}", team, left_out)
+  @notice = edit_notice("Copied {original} as {added}{team}", cost)
   @show_meeting(last)
 }
 
@@ -247,28 +243,33 @@ pub fn App.remove_meeting(edit self) {
 
 fn App.adopt_removal(edit self, take next: Plan, name: Str) {
   cost = @adopt_edit(next, "Remove {name}").map(words => ": {words}") else ""
-  @offer_undo("Removed {name} from the plan{cost}")
+  @notice = undo_offer("Removed {name} from the plan{cost}")
 }
 
-// Returns what the edit or the removal lost, if anything.
-fn App.adopt_edit(edit self, take next: Plan, description: Str, left_out: Int = 0) -> Text? {
-  before = copy @board
-  @adopt(next, description)
-  cost = Losses { ..Losses(before, @board), left_out }.summary()
-  @past[@past.size - 1].cost = cost
+// Returns what the edit or the removal lost, if anything. `team` and `left_out` are for a copy.
+fn App.adopt_edit(
+  edit self,
+  take next: Plan,
+  description: Str,
+  team: Str = "",
+  left_out: Int = 0,
+) -> Text? {
+  after = Board(next)
+  cost = Losses { ..Losses(@board, after), left_out }.summary()
+  @adopt(after, description, edit_notice("Redone: {description}{team}", cost))
   cost
 }
 
 // The message is a warning if what was done had a cost.
-fn App.report(edit self, done: Str, cost: Text?) {
+fn edit_notice(done: Str, cost: Text?) -> Notice {
   match cost {
-    some(words) => @offer_undo("{done}: {words}")
-    none => @notice = Notice { text: "{done}." }
+    some(words) => undo_offer("{done}: {words}")
+    none => Notice { text: "{done}." }
   }
 }
 
-fn App.offer_undo(edit self, warning: Str) {
-  @notice = Notice { text: "{warning}. Press u to undo that.", is_warning: true }
+fn undo_offer(warning: Str) -> Notice {
+  Notice { text: "{warning}. Press u to undo that.", is_warning: true }
 }
 
 // Puts the cursor on this person, if they're on the screen.
@@ -276,9 +277,9 @@ fn App.follow(edit self, id: Size) {
   if @rows().find_where(row => @person_in(row) == id) is some(index) { @row = index }
 }
 
-// Every edit of the plan comes through here, so that it can be undone.
-fn App.adopt(edit self, take next: Plan, description: Str) {
-  @past.push(Step { plan: Frozen.of(@board.plan), meeting: @meeting, description })
+// Every edit of the plan comes through here, so that it can be undone and redone.
+fn App.adopt(edit self, take next: Board, description: Str, take redone: Notice) {
+  @past.push(Step { plan: Frozen.of(@board.plan), meeting: @meeting, description, redone })
   @future.clear()
   (@dialog, @notice) = (none, none)
   @show_plan(next, @meeting)
@@ -291,7 +292,7 @@ pub fn App.undo(edit self) {
   }
 
   @future.push(Step { ..step, plan: Frozen.of(@board.plan) })
-  @show_plan(step.plan.value, step.meeting)
+  @show_plan(Board(step.plan.value), step.meeting)
   @notice = Notice { text: "Undone: {step.description}." }
 }
 
@@ -302,13 +303,13 @@ pub fn App.redo(edit self) {
   }
 
   @past.push(Step { ..step, plan: Frozen.of(@board.plan) })
-  @show_plan(step.plan.value, step.meeting)
-  @report("Redone: {step.description}{step.team}", step.cost)
+  @show_plan(Board(step.plan.value), step.meeting)
+  @notice = step.redone
 }
 
-fn App.show_plan(edit self, take next: Plan, meeting: Size) {
-  @meeting = nearest(meeting, next.meetings.size)
-  @board = Frozen.of(Board(next))
+fn App.show_plan(edit self, take next: Board, meeting: Size) {
+  @meeting = nearest(meeting, next.plan.meetings.size)
+  @board = Frozen.of(next)
   @revision += 1
   @select_row(@row)
   @select_column(@column)
