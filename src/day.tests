@@ -181,7 +181,7 @@ test "a long day's seats are all listed, below the lanes and in a move that give
     and shown.shows("12 pairs lost")
 }
 
-fn limiting(hours: Str) -> Text { "h\x15{hours}\r" }
+pub fn limiting(hours: Str) -> Text { "h\x15{hours}\r" }
 
 fn warning(shown: Screen) -> Text {
   notice = shown.state.notice else return ""

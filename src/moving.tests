@@ -2,6 +2,7 @@
 import random
 import ./choices
 import ./copying { message }
+import ./day { day, limiting }
 import ./model
 import ./plan { Change }
 import ./screen { Screen, down }
@@ -20,6 +21,41 @@ test "redoing a move or a suggestion gives its counts again, in red if they were
   shown.press("us\rur")
   expect message(shown).starts_with("Redone: Swap Agnès Nowak")
     and message(shown).ends_with(": 1 pair covered, 3 safer.")
+}
+
+// The day with this daily limit, in a window of 80 columns, with the menu of Alice Hart open.
+fn alices_menu(limit: Str, rows: Int) -> Screen {
+  var planned = day()
+  planned.press(limiting(limit))
+  var shown = Screen(planned.state.board.plan, (80, rows))
+  shown.press("{down}\r")
+  shown
+}
+
+test "a short window's menu warns of the daily limit" {
+  shown = alices_menu("5:00", 10)
+  expect shown.shows("Bring Alice Hart to Budget EN, giving up no seat")
+  expect shown.red_text().contains("Alice Hart would be over the daily limit, with 6:00 hours")
+  expect shown.shows("no pair is better or worse off")
+}
+
+test "a move that goes over the daily limit says so in red, and so does redoing it" {
+  var shown = alices_menu("5:00", each(10, 5))
+  warning = "Alice Hart is over the daily limit, with 6:00 hours."
+  shown.press("\r")
+  expect message(shown) == "red: Done. {warning}"
+  shown.press("ur")
+  expect message(shown)
+    == "red: Redone: Bring Alice Hart to Budget EN, giving up no seat. {warning}"
+}
+
+test "a swap gives both its lost pairs and whoever goes over, but exactly the limit isn't over" {
+  (limit, warning): (Str, Str) =
+    each(("5:00", " Nora Quinn is over the daily limit, with 6:00 hours."), ("6:00", ""))
+  var shown = alices_menu(limit, 24)
+  shown.choose("Swap Alice Hart (Plenary EN) and Nora Quinn (off duty)")
+  shown.press("\r")
+  expect message(shown) == "red: Done: 3 pairs lost.{warning}"
 }
 
 // Opens the menu of some row or the suggestions, and moves its cursor. Returns the change that's
