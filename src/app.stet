@@ -2,7 +2,7 @@
 // about keys or the screen.
 import ./board { Board }
 import ./choices
-import ./effect { Effect }
+import ./effect { Effect, overworks }
 import ./forms { Form, Subject }
 import ./losses { Losses }
 import ./plan { Plan, Seat }
@@ -161,7 +161,16 @@ pub fn App.offer_suggestions(edit self) {
   })
 }
 
+// Whether the change loses a pair, or raises anyone's hours to more than the limit.
+spec fn does_harm(now: Plan, chosen: Effect) -> Bool {
+  chosen.loses_a_pair() or any id in 0..now.people.size { overworks(now, chosen.change, id) }
+}
+
 pub fn App.apply(edit self, chosen: Effect) {
+  // The message is red exactly if there's harm, and so is the one that's kept for a redo.
+  claim @notice?.is_warning == does_harm(old @board.plan, chosen)
+  claim @past.last()?.redone.is_warning == does_harm(old @board.plan, chosen)
+
   var next = copy @board.plan
 
   // allow(slow-guard): it looks through two people's seats, once for a key.

@@ -1,10 +1,11 @@
 // What a move or a swap says before it's made, afterwards, and when it's redone.
 import random
+import extra/tui
 import ./choices
 import ./copying { message }
 import ./day { day, limiting }
 import ./model
-import ./plan { Change }
+import ./plan { Change, Meeting }
 import ./screen { Screen, down }
 
 test "redoing a move or a suggestion gives its counts again, in red if they were" {
@@ -65,23 +66,86 @@ fn choose_any(edit shown: Screen, edit rng: random.Rng) -> Change? {
   shown.press(down.repeat(rng.below(shown.state.rows().size)) + ["\r", "\r", "s"][rng.below(3)])
   some(:menu(menu)) = copy shown.state.dialog else return none
   if menu.effects.is_empty() { return none }
-  shown.press(down.repeat(rng.below(menu.effects.size)))
+
+  // Few choices overwork anyone, so those that do are favored.
+  overworking = menu.effects.find_max_by(
+    outcome => model.overworked(shown.state.board.plan, outcome.change).size
+  )
+  steps = if overworking is some(at) and rng.below(2) == 0 {
+    at
+  } else {
+    rng.below(menu.effects.size)
+  }
+
+  shown.press(down.repeat(steps))
   menu.effects[shown.state.choice].change
 }
 
 test "any move, swap or suggestion says what it did, and so does redoing it" (seed: u64) {
-  start = each(model.random_plan(seed), model.busy_plan(seed), model.day_plan(seed))
-  var rng = random.new(seed +% 1), shown = Screen(start)
+  var strict_day = model.day_plan(seed)
+  strict_day.daily_limit.minutes = 120
+  start = each(model.random_plan(seed), model.busy_plan(seed), model.day_plan(seed), strict_day)
+  var rng = random.new(seed +% 1)
+  var shown = Screen(start, (80, [5, 24][rng.below(2)]))
   change = choose_any(edit shown, edit rng) else return
   shown.press("\r")
   done = message(shown)
   lost = model.lost_pair_count(start, shown.state.board.plan)
-  expect done.starts_with("red: ") == (lost > 0)
+  overworked = model.overworked(start, change)
+  expect done.starts_with("red: ") == (lost > 0 or not overworked.is_empty())
   expect done.contains(": {lost.with_noun("pair", "pairs")} lost") == (lost > 0)
+  for person in shown.state.board.plan.people {
+    minutes = model.minutes_worked(start, person)
+    hours = "{minutes / 60}:{(minutes % 60).zero_pad(2)}"
+    warning = " {person.name} is over the daily limit, with {hours} hours."
+    expect if overworked.has(person.name) {
+      done.contains(warning)
+    } else {
+      not done.contains(" {person.name} ")
+    }
+  }
 
   // Each redo has to give its own step's message, and not the latest.
   shown.press("Xuur")
   expect message(shown) == done.replace("Done", "Redone: {choices.describe(start, change)}")
   shown.press("ur")
   expect message(shown) == done.replace("Done", "Redone: {choices.describe(start, change)}")
+}
+
+// Returns the words inside the open menu, without its border and scrollbars.
+fn menu_text(shown: Screen) -> Text {
+  shown.frame.text()
+    .lines()
+    .filter_map(line => {
+      (_, some(inside)) = line.cut_text("│") else return none
+      inside.replace("┃", "│").cut_text("│").0.words().list().join(" ")
+    })
+    .join(" ")
+}
+
+test "in any window that has room for it, the whole of a menu's choice is shown" (seed: u64) {
+  var start = model.day_plan(seed), rng = random.new(seed +% 1)
+  for index, meeting in copy start.meetings {
+    name = meeting.name + " and more".repeat(rng.below(8))
+    start.replace_meeting(index, Meeting { ..meeting, name })
+  }
+
+  columns = each(60, 80, 120)
+  var shown = Screen(start, (columns, 5 + rng.below(10)))
+  change = choose_any(edit shown, edit rng) else return
+  some(:menu(menu)) = copy shown.state.dialog else panic("it's open")
+  counts = choices.counts(menu.effects[shown.state.choice]).map(((_, phrase)) => phrase)
+  lines = [choices.describe(start, change)]
+    + choices.warnings(start, change).map(warning => "  {warning}")
+    + [if counts.is_empty() { "  no pair is better or worse off" } else { "  {counts[0]}" }]
+  words = lines.map(line => copy line.trim()).join(" ")
+
+  // The border and the scrollbar take five columns, and the border takes two rows.
+  needed = lines.sum(text => tui.wrap([tui.Run { text }], min(columns, 80) - 5).size) + 2
+  if shown.frame.rows >= needed { expect menu_text(shown).contains(words) }
+  for rows in needed..needed + 10 {
+    shown.session.resize((columns, rows))
+    shown.press("")
+    expect menu_text(shown).contains(words)
+  }
 }
