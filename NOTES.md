@@ -26,6 +26,8 @@
 11. Copying a meeting leaves every other meeting, and its team, as it was. The counts in its message
     are exact, and one `u` takes the whole copy back.
 12. A menu or a form that's cancelled with Escape changes nothing, however soon the next key follows.
+13. No move or swap, made or redone, loses a pair or raises someone's hours to more than the limit
+    without a red message that says so.
 
 ## Other rules
 - A plan is one day. Two meetings clash if their times overlap, and one may start as another ends. A
@@ -51,7 +53,8 @@
 - A person's edit has to suit every seat of theirs.
 - The daily limit is 7:00 unless it's set, from 0:01 to 24:00. Exactly the limit isn't over.
 - A menu warns of a change that raises someone's hours to more than the limit, and such a change is
-  never suggested. Someone who is over may be given as many hours as they have, or fewer.
+  never suggested. The message after it names each of those people with their hours, even one who
+  was over already. Someone who is over may be given as many hours as they have, or fewer.
 - Until some meeting has a time, neither the screen nor the sheets list anyone's seats and hours.
 - "Many" listeners are 100 or more, unless the coordinator sets another number for the plan.
 - A booth speaks one language, and never works back into a second (retour).
@@ -87,6 +90,8 @@
   for each listener. A swap isn't suggested if moving just one of the two does as well, and keeps
   to the daily limit.
 - The coordinator may make a move that loses pairs. The menu says so in red first.
+- In a short window, a menu's chosen line, its warnings and its counts get their rows before the list
+  of pairs does. A message gets its rows before the lanes and the lines below it do.
 - An edit loses a pair if it was covered, its meeting still has that language of speeches and that
   booth, and it's now a gap. A renamed meeting is the same meeting. Whoever loses a seat counts once
   as sent off duty, even if they keep another, but someone who is removed from the plan doesn't.

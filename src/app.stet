@@ -176,17 +176,23 @@ pub fn App.apply(edit self, chosen: Effect) {
   // allow(slow-guard): it looks through two people's seats, once for a key.
   next.apply(chosen.change) catch _ { panic("a menu offers only changes that the plan allows") }
   description = choices.describe(@board.plan, chosen.change)
-  @adopt(Board(next), description, move_notice("Redone: {description}", chosen))
-  @notice = move_notice("Done", chosen)
+  done = move_notice("Done", @board.plan, chosen)
+  @adopt(Board(next), description, move_notice("Redone: {description}", @board.plan, chosen))
+  @notice = done
   @follow(chosen.change.people()[0])
 }
 
-fn move_notice(done: Str, chosen: Effect) -> Notice {
+// `now` is the plan before the change.
+fn move_notice(done: Str, now: Plan, chosen: Effect) -> Notice {
+  require chosen.change.is_within(now.people)
+
+  claim result.is_warning == does_harm(now, chosen)
+
   summary = choices.counts(chosen).map(((_, phrase)) => phrase).join(", ")
-  Notice {
-    text: if summary.is_empty() { "{done}." } else { "{done}: {summary}." },
-    is_warning: chosen.loses_a_pair(),
-  }
+  warnings = choices.warnings(now, chosen.change, "is")
+  var text = if summary.is_empty() { "{done}." } else { "{done}: {summary}." }
+  for warning in warnings { text.add(" {warning}.") }
+  Notice { text, is_warning: chosen.loses_a_pair() or not warnings.is_empty() }
 }
 
 pub fn App.open_form(edit self, subject: Subject) { @dialog = :form(Form(@board.plan, subject)) }

@@ -64,10 +64,11 @@ fn given_up(now: Plan, change: Change, id: Size) -> List<Seat> {
 }
 
 // Returns a line for each person whom the change would put over the daily limit, or further over.
-pub fn warnings(now: Plan, change: Change) -> List<Text> {
+// The verb is "is" once the change has been made.
+pub fn warnings(now: Plan, change: Change, verb: Str = "would be") -> List<Text> {
   effect.overworked(now, change).map(id => {
     hours = times.length_text(now.minutes_in(now.seats_after(change, id)))
-    "{now.people[id].name} would be over the daily limit, with {hours} hours"
+    "{now.people[id].name} {verb} over the daily limit, with {hours} hours"
   })
 }
 

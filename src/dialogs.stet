@@ -6,36 +6,42 @@ import ./choices
 import ./effect { Effect, Shift }
 import ./forms { Form }
 
-const width = ui.Length.fixed(80)
+const max_columns = 80
+const width = ui.Length.fixed(max_columns)
 
-pub fn show(edit state: App) {
+const max_list_rows = 12
+const max_pair_rows = 5
+
+// `columns` and `rows` are the window's.
+pub fn show(edit state: App, columns: Size, rows: Size) {
   match copy state.dialog else return {
-    :menu(offered) => menu(edit state, offered)
+    :menu(offered) => menu(edit state, offered, columns, rows)
     :form(typed) => form(edit state, typed)
     :help => help(edit state)
   }
 }
 
-fn menu(edit state: App, offered: Menu) {
+fn menu(edit state: App, offered: Menu, columns: Size, rows: Size) {
   ui.dialog("menu", offered.title, width: width, () => {
     if offered.effects.is_empty() {
       ui.text(offered.if_empty)
     } else {
+      // The chosen item gets its rows first. The border, the separator and the keys take four more.
+      item_rows = item_height(state, offered.effects[state.choice], columns)
+      spare_rows = rows - item_rows - 4
       state.choice = ui.list(
         "changes",
         offered.effects.size,
         state.choice,
-        height: :at_most(12),
+        height: if spare_rows > max_pair_rows {
+          :at_most(max(item_rows, max_list_rows))
+        } else {
+          :fixed(item_rows)
+        },
         index => menu_item(state, offered.effects[index], index == state.choice),
       )
       chosen = offered.effects[state.choice]
-      ui.separator()
-      ui.column(height: :fixed(5), () => {
-        for (shift, line) in choices.pairs(state.board.plan, chosen) {
-          ui.text(line, style: shift_style(shift))
-        }
-      })
-
+      if spare_rows > 0 { pairs(state, chosen, min(spare_rows, max_pair_rows)) }
       if ui.is_pressed(:enter, help: "do it") { state.apply(chosen) }
     }
 
@@ -43,11 +49,32 @@ fn menu(edit state: App, offered: Menu) {
   })
 }
 
-fn menu_item(state: App, outcome: Effect, is_selected: Bool) {
+fn pairs(state: App, chosen: Effect, rows: Size) {
+  ui.separator()
+  ui.column(height: :fixed(rows), () => {
+    for (shift, line) in choices.pairs(state.board.plan, chosen) {
+      ui.text(line, style: shift_style(shift))
+    }
+  })
+}
+
+// What an item has above its one row of counts.
+fn paragraphs(state: App, outcome: Effect, is_selected: Bool) -> List<Run> {
   description = choices.describe(state.board.plan, outcome.change)
-  ui.text(description, style: Style { reverse: is_selected })
-  for warning in choices.warnings(state.board.plan, outcome.change) {
-    ui.text("  {warning}", style: Style { color: :red, bold: true })
+  warnings = choices.warnings(state.board.plan, outcome.change)
+    .map(warning => Run { text: "  {warning}", style: Style { color: :red, bold: true } })
+  [Run { text: description, style: Style { reverse: is_selected } }] + warnings
+}
+
+fn item_height(state: App, outcome: Effect, window_columns: Size) -> Size {
+  // The border, its padding and the scrollbar take five columns.
+  columns = max(min(window_columns, max_columns) - 5, 1)
+  paragraphs(state, outcome, true).sum(paragraph => tui.wrap([paragraph], columns).size) + 1
+}
+
+fn menu_item(state: App, outcome: Effect, is_selected: Bool) {
+  for paragraph in paragraphs(state, outcome, is_selected) {
+    ui.text(paragraph.text, style: paragraph.style)
   }
 
   var runs = choices.counts(outcome)

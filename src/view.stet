@@ -1,6 +1,6 @@
 // What the screen shows, and what each key does.
 import extra/term_ui as ui
-import extra/tui { Style }
+import extra/tui { Run, Style }
 import ./app { App, SaveProblem }
 import ./dialogs
 import ./explain
@@ -15,20 +15,22 @@ pub fn options() -> ui.Options { ui.Options { theme, uses_alt: false } }
 const notice_time = 6s
 
 pub fn show(edit state: App) {
-  ui.with_size(height: :fixed(1), (width, _) => {
-    if state.board.plan.meetings.is_empty() {
-      ui.label("There are no meetings yet. Press n to add one, or a to add an interpreter.")
-    } else {
-      ui.styled_text(lanes.tabs(state, width), wraps: false)
-    }
-  })
+  ui.with_size((columns, rows) => show_in(edit state, columns, rows))
+}
+
+fn show_in(edit state: App, columns: Size, rows: Size) {
+  if state.board.plan.meetings.is_empty() {
+    ui.label("There are no meetings yet. Press n to add one, or a to add an interpreter.")
+  } else {
+    ui.styled_text(lanes.tabs(state, columns), wraps: false)
+  }
 
   lanes.show(edit state)
   if state.save_problem is some(problem) {
     ui.text(not_saved(problem), style: Style { color: :red, bold: true })
   }
 
-  notice_or_legend(edit state)
+  notice_or_legend(edit state, columns)
   sheets_rule(state)
   show_details(state)
   if state.dialog is none { ui.key_help() } else { ui.label("") }
@@ -36,7 +38,7 @@ pub fn show(edit state: App) {
   editing_keys(edit state)
   if ui.is_pressed(:char('?'), help: "help") { state.open_help() }
   if ui.is_pressed(:char('q'), help: "quit") { ui.quit() }
-  dialogs.show(edit state)
+  dialogs.show(edit state, columns, rows)
 }
 
 fn not_saved(problem: SaveProblem) -> Text {
@@ -55,10 +57,14 @@ fn sheets_rule(state: App) {
   })
 }
 
-fn notice_or_legend(edit state: App) {
+fn notice_or_legend(edit state: App, columns: Size) {
   notice = copy state.notice
     else return ui.styled_text(lanes.legend(state.board.plan.many_listeners), wraps: false)
-  ui.text(notice.text, style: Style { color: if notice.is_warning { :red } else { :green } })
+  style = Style { color: if notice.is_warning { :red } else { :green } }
+
+  // With a fixed height, it gets its rows in a short window before the lines below it do.
+  height = tui.wrap([Run { text: notice.text }], columns).size
+  ui.column(height: :fixed(height), () => ui.text(notice.text, style: style))
 
   // The timer is named after the notice and the revision, so that a new one gets its full time.
   if ui.after("notice {state.revision} {notice.text}", notice_time) { state.notice = none }
