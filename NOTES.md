@@ -1,9 +1,9 @@
 # Notes
 
 ## Open questions about the spec
-- Rule 12 has a gap that a terminal leaves. Escape, `[` or `O`, and a letter can be the very bytes of
-  another key: Escape, `[`, `A` is Up. If all three arrive together, they're taken for that key.
-  Neither `[` nor `O` does anything in the lanes, so it takes a slip. Is that good enough?
+- Rule 12 has a gap that the terminal leaves. Escape, `[` and a letter are how it sends keys such as
+  Up, and so are Escape, `O` and some letters. If all three arrive together, they're taken for such
+  a key. Neither `[` nor `O` does anything in the lanes, so it takes a slip. Is that good enough?
 
 ## Rules that must always hold
 1. A pair of languages is shown as covered exactly when the speech reaches that audience directly
