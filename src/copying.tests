@@ -1,6 +1,6 @@
 // Copies a meeting from the keyboard, in a window of 80 by 24.
 import random
-import ./day { day, off_duty, places, staffed_day }
+import ./day { day, staffed_day }
 import ./model
 import ./plan { Meeting, Plan }
 import ./screen { Screen, down, end, escape }
@@ -19,14 +19,6 @@ fn meeting_names(shown: Screen) -> Text {
   shown.state.board.plan.meetings.map(meeting => meeting.name).join(", ")
 }
 
-// Returns the whole message that the screen has, after "red: " if it's red.
-pub fn message(shown: Screen) -> Text {
-  notice = shown.state.notice else return ""
-  expect shown.frame.text().words().list().join(" ").contains(notice.text)
-  is_red = shown.red_text().replace(" ", "").contains(notice.text.replace(" ", ""))
-  if is_red { "red: {notice.text}" } else { notice.text }
-}
-
 // The heading, and the lanes of a meeting with four booths of two, without the scrollbar.
 fn lane_lines(shown: Screen) -> List<Text> {
   shown.frame.text()
@@ -41,7 +33,7 @@ test "a copy is shown as the last meeting, with the original's lanes and team" {
   shown.press("c")
   expect shown.shows("Copy Plenary") and shown.line("Name") == "│ Name Plenary 2 │"
   shown.press("\r14:00-17:00\r")
-  expect message(shown) == "Copied Plenary as Plenary 2, with 8 people."
+  expect shown.message() == "Copied Plenary as Plenary 2, with 8 people."
   expect shown.state.meeting == 3 and shown.shows("4 Plenary 2 14:00-17:00")
   expect lane_lines(shown) == plenary
   expect shown.state.board.surveys[3].gap_count() == 1 and shown.cell("ES", "PL") == "✗"
@@ -49,9 +41,9 @@ test "a copy is shown as the last meeting, with the original's lanes and team" {
   expect shown.line("Jonas").starts_with("! Jonas") and shown.line("Jonas").contains(" 60 depend")
   shown.choose("Alice Hart")
   expect shown.shows("Plenary EN at 09:00-12:00, then Plenary 2 EN at 14:00-17:00. 6:00 hours.")
-  expect off_duty(shown) == ["Beatriz Lopes", "Hanna Roth"]
+  expect shown.off_duty() == ["Beatriz Lopes", "Hanna Roth"]
   shown.press("2")
-  expect off_duty(shown) == ["Beatriz Lopes", "Hanna Roth"]
+  expect shown.off_duty() == ["Beatriz Lopes", "Hanna Roth"]
 }
 
 test "c copies the shown meeting, wherever the cursor is" {
@@ -63,9 +55,9 @@ test "c copies the shown meeting, wherever the cursor is" {
 test "a copy may come before its original, and someone with two languages keeps their booth" {
   var shown = day()
   shown.press("2c\x15Budget preview\r9:00-10:30\r")
-  expect message(shown) == "Copied Budget as Budget preview, with 6 people."
+  expect shown.message() == "Copied Budget as Budget preview, with 6 people."
   expect meeting_names(shown) == "Plenary, Budget, Fisheries, Budget preview"
-  expect places(shown, "Sam Okafor") == ["Budget EN", "Budget preview EN"]
+  expect shown.places("Sam Okafor") == ["Budget EN", "Budget preview EN"]
   shown.choose("Sam Okafor")
   expect shown.shows("Budget preview EN at 09:00-10:30, then Budget EN at 14:00-17:00. 4:30 hours.")
 }
@@ -78,7 +70,7 @@ test "a copy has no tie to its original" {
   shown.choose("Take Alice Hart (Plenary 2 EN) off duty")
   shown.press("\r")
   expect shown.shows("Done: 3 pairs lost") and shown.state.board.surveys[0] == plenary
-  expect places(shown, "Alice Hart") == ["Plenary EN"]
+  expect shown.places("Alice Hart") == ["Plenary EN"]
   shown.press("u1X")
   expect shown.shows("Removed Plenary from the plan: 8 people sent off duty.")
   expect meeting_names(shown) == "Budget, Fisheries, Plenary 2"
@@ -114,7 +106,7 @@ test "c does nothing in an empty plan, and a meeting with no team can be copied"
   shown.press("c")
   expect shown.frame.text() == empty and shown.state.dialog is none
   shown.press("nPress\rPL\rEN 8\r9:00-10:00\r" + copying("16:00-17:00"))
-  expect message(shown) == "Copied Press as Press 2, with 0 people."
+  expect shown.message() == "Copied Press as Press 2, with 0 people."
   expect shown.state.meeting == 1 and shown.state.board.surveys[1].gap_count() == 1
   expect shown.cell("EN", "PL") == "✗"
 }
@@ -122,17 +114,17 @@ test "c does nothing in an empty plan, and a meeting with no team can be copied"
 test "Agnès is left out of a copy that clashes with Budget, and the message says so" {
   var shown = staffed_day()
   shown.press(copying("14:00-17:00"))
-  expect message(shown)
+  expect shown.message()
     == "red: Copied Plenary as Plenary 2, with 8 people: "
       + "1 person left out for a clash. Press u to undo that."
-  expect places(shown, "Agnès Nowak") == ["Budget FR", "Plenary FR"]
+  expect shown.places("Agnès Nowak") == ["Budget FR", "Plenary FR"]
   expect shown.cell("ES", "PL") == "✗"
 }
 
 test "nobody comes along if a copy overlaps its original, or either has no time" {
   var shown = day()
   shown.press(each(copying("11:59-13:00"), copying(""), "e\r\r\r\x15\r" + copying("18:00-19:00")))
-  expect message(shown)
+  expect shown.message()
     == "red: Copied Plenary as Plenary 2, with 0 people: "
       + "8 people left out for a clash. Press u to undo that."
   expect shown.state.board.plan.people == day().state.board.plan.people
@@ -147,20 +139,20 @@ fn flag_count(edit shown: Screen, meeting: Int) -> Int {
 test "a copy may go over the limit, and undo and redo take its flags and counts with it" {
   var shown = day()
   shown.press(copying("13:00-17:00"))
-  expect message(shown) == "Copied Plenary as Plenary 2, with 8 people."
+  expect shown.message() == "Copied Plenary as Plenary 2, with 8 people."
   at_limit = copy shown.state.board.plan
   expect at_limit.people[..8].all(person => model.minutes_worked(at_limit, person) == 7 * 60)
   expect flag_count(edit shown, 1) == 0 and flag_count(edit shown, 4) == 0
 
   shown.press("u" + copying("13:00-17:01"))
   counts = "with 8 people: 8 people newly over the limit. Press u to undo that."
-  expect message(shown) == "red: Copied Plenary as Plenary 2, {counts}"
+  expect shown.message() == "red: Copied Plenary as Plenary 2, {counts}"
   expect flag_count(edit shown, 1) == 8 and flag_count(edit shown, 4) == 8
   shown.press("u")
-  expect message(shown) == "Undone: Copy Plenary as Plenary 2."
+  expect shown.message() == "Undone: Copy Plenary as Plenary 2."
   expect shown.state.board.plan == day().state.board.plan and not shown.shows("▲")
   shown.press("r")
-  expect message(shown) == "red: Redone: Copy Plenary as Plenary 2, {counts}"
+  expect shown.message() == "red: Redone: Copy Plenary as Plenary 2, {counts}"
   expect flag_count(edit shown, 1) == 8 and flag_count(edit shown, 4) == 8
 }
 
@@ -194,11 +186,11 @@ test "any copy gives the model's plan and counts, and one u takes it back" (seed
   }
 
   words = "{original.name} as Again, with {people(seated)}{ending}"
-  expect message(shown) == "{color}Copied {words}"
+  expect shown.message() == "{color}Copied {words}"
   shown.press("u")
   expect shown.state.board.plan == start and shown.state.meeting == index
   shown.press("r")
-  expect shown.state.board.plan == now and message(shown) == "{color}Redone: Copy {words}"
+  expect shown.state.board.plan == now and shown.message() == "{color}Redone: Copy {words}"
 }
 
 test "a copy to an afternoon that could be the night is refused, with both ways to write it" {
@@ -209,9 +201,9 @@ test "a copy to an afternoon that could be the night is refused, with both ways 
   expect meeting_names(shown) == "Plenary, Budget, Fisheries" and shown.line("Time").contains(time)
   expect shown.red_text().contains(night) and shown.red_text().contains(afternoon)
   shown.press("\x1514:00-17:00\r")
-  expect message(shown).contains("with 8 people: 1 person left out for a clash.")
+  expect shown.message().contains("with 8 people: 1 person left out for a clash.")
   shown.press("u" + copying("02:00-05:00"))
-  expect message(shown).contains("with 9 people: 1 person newly over the limit.")
+  expect shown.message().contains("with 9 people: 1 person newly over the limit.")
   shown.press("u" + copying("7:00-8:00"))
-  expect message(shown) == "Copied Plenary as Plenary 2, with 9 people."
+  expect shown.message() == "Copied Plenary as Plenary 2, with 9 people."
 }

@@ -1,5 +1,4 @@
 // Plans a day from the keyboard, in a window of 80 by 24.
-import ./choices
 import ./model
 import ./plan { Booth, Interpreter, Meeting, Plan, Seat }
 import ./plan_file
@@ -50,19 +49,12 @@ test "a wrong time is refused, and the form stays open" {
   expect shown.state.dialog is none and shown.shows("Plenary 09:00-24:00")
 }
 
-pub fn off_duty(shown: Screen) -> List<Text> {
-  shown.state.rows().filter_map(row => match row {
-    :off_duty(id) => some(copy shown.state.board.plan.people[id].name)
-    else => none
-  })
-}
-
 test "a meeting's off-duty list has everyone with no seat in it or in one that clashes" {
   var shown = day()
   budget: List<Text> = plan_file.sample().people[8..14].map(person => person.name)
-  expect off_duty(shown) == budget + ["Beatriz Lopes", "Hanna Roth"]
+  expect shown.off_duty() == budget + ["Beatriz Lopes", "Hanna Roth"]
   shown.press("3")
-  expect off_duty(shown) == ["Beatriz Lopes", "Hanna Roth"]
+  expect shown.off_duty() == ["Beatriz Lopes", "Hanna Roth"]
 }
 
 test "on any day, the off-duty lists are the model's" (seed: u64) {
@@ -72,20 +64,9 @@ test "on any day, the off-duty lists are the model's" (seed: u64) {
     free = made.people.filter(
       person => not person.seats.any(seat => model.overlap(made, seat.meeting, meeting.name))
     )
-    expect off_duty(shown).join(" ") == free.map(person => person.name).join(" ")
+    expect shown.off_duty().join(" ") == free.map(person => person.name).join(" ")
     shown.press("\t")
   }
-}
-
-pub fn places(shown: Screen, name: Str) -> List<Text> {
-  person =
-    shown.state.board.plan.people.first_where(one => one.name == name) else panic("no {name}")
-  person.seats.map(seat => seat.place()).sorted()
-}
-
-fn offered(shown: Screen) -> List<Text> {
-  some(:menu(menu)) = shown.state.dialog else panic("no menu is open")
-  menu.effects.map(outcome => choices.describe(shown.state.board.plan, outcome.change))
 }
 
 const agnes = "Agnès Nowak"
@@ -117,7 +98,7 @@ test "Sam is never offered a clash, and a move names both seats that he'd give u
   shown.press("\r")
   shown.choose("Sam Okafor")
   shown.press("\r")
-  expect places(shown, "Sam Okafor") == ["Budget EN", "Plenary FR"]
+  expect shown.places("Sam Okafor") == ["Budget EN", "Plenary FR"]
   shown.press("2")
   shown.choose("Sam Okafor")
   shown.press("e\r\x15EN\r\r")
@@ -126,13 +107,13 @@ test "Sam is never offered a clash, and a move names both seats that he'd give u
   shown.press("3")
   shown.choose("Grace Lim")
   shown.press("\r")
-  expect offered(shown).has("Swap Grace Lim (Fisheries EN) and Nora Quinn (Budget EN)")
-  expect not offered(shown).any(offer => offer.contains("Sam"))
+  expect shown.offered().has("Swap Grace Lim (Fisheries EN) and Nora Quinn (Budget EN)")
+  expect not shown.offered().any(offer => offer.contains("Sam"))
   shown.press(escape)
   shown.press("3\r")
   shown.choose("Move Sam Okafor (Budget EN and Plenary FR) to Fisheries EN")
   shown.press("\r")
-  expect places(shown, "Sam Okafor") == ["Fisheries EN"]
+  expect shown.places("Sam Okafor") == ["Fisheries EN"]
   expect shown.shows("Fisheries EN at 11:00-15:00. 4:00 hours.")
 }
 
@@ -143,11 +124,11 @@ test "going off duty or removing a meeting takes one seat, and removing a person
   shown.press("\r")
   shown.choose("Take Agnès Nowak (Budget FR) off duty")
   shown.press("\r")
-  expect places(shown, agnes) == ["Plenary FR"] and shown.shows("off duty for this meeting")
+  expect shown.places(agnes) == ["Plenary FR"] and shown.shows("off duty for this meeting")
   expect shown.shows("Plenary FR at 09:00-12:00. 3:00 hours.")
   shown.press("uX")
   expect shown.shows("Removed Budget from the plan: 6 people sent off duty.")
-  expect places(shown, agnes) == ["Plenary FR"]
+  expect shown.places(agnes) == ["Plenary FR"]
   shown.press("u")
   shown.choose(agnes)
   shown.press("x")
@@ -183,29 +164,24 @@ test "a long day's seats are all listed, below the lanes and in a move that give
 
 pub fn limiting(hours: Str) -> Text { "h\x15{hours}\r" }
 
-fn warning(shown: Screen) -> Text {
-  notice = shown.state.notice else return ""
-  expect notice.is_warning and shown.shows(notice.text)
-  notice.text.trim_suffix(" Press u to undo that.")
-}
-
 test "a longer meeting puts Agnès over the limit, and one that clashes takes her seat" {
   var shown = staffed_day()
   shown.press(timing(1, "09:00-14:00"))
-  expect warning(shown) == "Edited: 1 person newly over the limit."
+  expect shown.message() == "red: Edited: 1 person newly over the limit. Press u to undo that."
   expect shown.line(agnes) == "▲! Agnès Nowak en fr de pl ▲ over 45 depend ┃"
   shown.press("2")
   shown.choose(agnes)
   expect shown.line(agnes) == "▲ Agnès Nowak en fr de ▲ over ┃"
-  expect shown.shows("8:00 hours, OVER") and places(shown, agnes) == ["Budget FR", "Plenary FR"]
+  expect shown.shows("8:00 hours, OVER") and shown.places(agnes) == ["Budget FR", "Plenary FR"]
 
   shown.press("u" + timing(1, each("09:00-14:01", "")))
-  expect warning(shown) == "Edited: 1 pair lost, 1 person sent off duty."
-  expect places(shown, agnes) == ["Budget FR"] and shown.cell("ES", "PL") == "✗"
+  expect shown.message()
+    == "red: Edited: 1 pair lost, 1 person sent off duty. Press u to undo that."
+  expect shown.places(agnes) == ["Budget FR"] and shown.cell("ES", "PL") == "✗"
   shown.press("2")
   expect not shown.shows("▲")
   shown.press("u")
-  expect places(shown, agnes) == ["Budget FR", "Plenary FR"]
+  expect shown.places(agnes) == ["Budget FR", "Plenary FR"]
 }
 
 test "h sets the limit, counts those newly over it, and can be undone" {
@@ -214,11 +190,11 @@ test "h sets the limit, counts those newly over it, and can be undone" {
   expect shown.line("Hours").contains("7:00")
   shown.press(escape)
   shown.press(limiting("6:00"))
-  expect warning(shown) == "" and not shown.shows("▲")
+  expect shown.message() == "" and not shown.shows("▲")
   shown.press(limiting("5:59"))
-  expect warning(shown) == "Edited: 1 person newly over the limit."
+  expect shown.message() == "red: Edited: 1 person newly over the limit. Press u to undo that."
   shown.press(limiting("3:00"))
-  expect warning(shown) == "Edited: 5 people newly over the limit."
+  expect shown.message() == "red: Edited: 5 people newly over the limit. Press u to undo that."
   shown.press("uu")
   expect shown.state.board.plan.daily_limit.text() == "6:00" and not shown.shows("▲")
 }
@@ -235,7 +211,7 @@ test "a wrong limit is refused, and the form stays open" {
 test "someone who's added to a meeting that's longer than the limit is counted" {
   var shown = day()
   shown.press(limiting("2:00") + "aOla\r\r\r")
-  expect warning(shown) == "Edited: 1 person newly over the limit."
+  expect shown.message() == "red: Edited: 1 person newly over the limit. Press u to undo that."
 }
 
 test "in any window, the rows flag everyone who's over the limit, and nobody else" (seed: u64) {
@@ -243,7 +219,7 @@ test "in any window, the rows flag everyone who's over the limit, and nobody els
   var shown = Screen(made, (each(12, 80), 60))
   for meeting in made.meetings {
     for person in made.people {
-      if not person.is_in(meeting.name) and not off_duty(shown).has(person.name) { continue }
+      if not person.is_in(meeting.name) and not shown.off_duty().has(person.name) { continue }
       expect shown.line(person.name).starts_with("▲") == model.is_over(made, person)
     }
 
@@ -254,12 +230,11 @@ test "in any window, the rows flag everyone who's over the limit, and nobody els
 test "suggestions keep to the limit, and a move by hand warns of it in red" {
   var shown = day()
   shown.press(limiting("6:00") + "s")
-  expect offered(shown)[0] == second_seat and not shown.shows("over the daily limit")
+  expect shown.offered()[0] == second_seat and not shown.shows("over the daily limit")
   shown.press(escape)
   shown.press(limiting("5:59") + "s")
-  expect offered(shown)[0] == "Swap Agnès Nowak (Budget FR) and Claire Dubois (Plenary FR)"
-  some(:menu(menu)) = copy shown.state.dialog else panic("no menu is open")
-  for outcome in menu.effects {
+  expect shown.offered()[0] == "Swap Agnès Nowak (Budget FR) and Claire Dubois (Plenary FR)"
+  for outcome in shown.menu().effects {
     expect model.people_after(shown.state.board.plan, outcome.change)
       .all(person => person.seats.size <= 1)
   }

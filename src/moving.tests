@@ -2,7 +2,6 @@
 import random
 import extra/tui
 import ./choices
-import ./copying { message }
 import ./day { day, limiting }
 import ./model
 import ./plan { Change, Meeting }
@@ -13,15 +12,15 @@ test "redoing a move or a suggestion gives its counts again, in red if they were
   shown.press("{down}\r")
   shown.choose("Take Alice Hart (Plenary EN) off duty")
   shown.press("\r")
-  expect message(shown) == "red: Done: 3 pairs lost, 3 riskier."
+  expect shown.message() == "red: Done: 3 pairs lost, 3 riskier."
   shown.press("u")
-  expect message(shown) == "Undone: Take Alice Hart (Plenary EN) off duty."
+  expect shown.message() == "Undone: Take Alice Hart (Plenary EN) off duty."
   shown.press("r")
-  expect message(shown)
+  expect shown.message()
     == "red: Redone: Take Alice Hart (Plenary EN) off duty: 3 pairs lost, 3 riskier."
   shown.press("us\rur")
-  expect message(shown).starts_with("Redone: Swap Agnès Nowak")
-    and message(shown).ends_with(": 1 pair covered, 3 safer.")
+  expect shown.message().starts_with("Redone: Swap Agnès Nowak")
+    and shown.message().ends_with(": 1 pair covered, 3 safer.")
 }
 
 // The day with this daily limit, in a window of 80 columns, with the menu of Alice Hart open.
@@ -44,9 +43,9 @@ test "a move that goes over the daily limit says so in red, and so does redoing 
   var shown = alices_menu("5:00", each(10, 5))
   warning = "Alice Hart is over the daily limit, with 6:00 hours."
   shown.press("\r")
-  expect message(shown) == "red: Done. {warning}"
+  expect shown.message() == "red: Done. {warning}"
   shown.press("ur")
-  expect message(shown)
+  expect shown.message()
     == "red: Redone: Bring Alice Hart to Budget EN, giving up no seat. {warning}"
 }
 
@@ -56,7 +55,7 @@ test "a swap gives both its lost pairs and whoever goes over, but exactly the li
   var shown = alices_menu(limit, 24)
   shown.choose("Swap Alice Hart (Plenary EN) and Nora Quinn (off duty)")
   shown.press("\r")
-  expect message(shown) == "red: Done: 3 pairs lost.{warning}"
+  expect shown.message() == "red: Done: 3 pairs lost.{warning}"
 }
 
 // Opens the menu of some row or the suggestions, and moves its cursor. Returns the change that's
@@ -64,7 +63,8 @@ test "a swap gives both its lost pairs and whoever goes over, but exactly the li
 fn choose_any(edit shown: Screen, edit rng: random.Rng) -> Change? {
   shown.press("\t".repeat(rng.below(4)))
   shown.press(down.repeat(rng.below(shown.state.rows().size)) + ["\r", "\r", "s"][rng.below(3)])
-  some(:menu(menu)) = copy shown.state.dialog else return none
+  if shown.state.dialog is none { return none }
+  menu = shown.menu()
   if menu.effects.is_empty() { return none }
 
   // Few choices overwork anyone, so those that do are favored.
@@ -89,7 +89,7 @@ test "any move, swap or suggestion says what it did, and so does redoing it" (se
   var shown = Screen(start, (80, [5, 24][rng.below(2)]))
   change = choose_any(edit shown, edit rng) else return
   shown.press("\r")
-  done = message(shown)
+  done = shown.message()
   lost = model.lost_pair_count(start, shown.state.board.plan)
   overworked = model.overworked(start, change)
   expect done.starts_with("red: ") == (lost > 0 or not overworked.is_empty())
@@ -107,20 +107,9 @@ test "any move, swap or suggestion says what it did, and so does redoing it" (se
 
   // Each redo has to give its own step's message, and not the latest.
   shown.press("Xuur")
-  expect message(shown) == done.replace("Done", "Redone: {choices.describe(start, change)}")
+  expect shown.message() == done.replace("Done", "Redone: {choices.describe(start, change)}")
   shown.press("ur")
-  expect message(shown) == done.replace("Done", "Redone: {choices.describe(start, change)}")
-}
-
-// Returns the words inside the open menu, without its border and scrollbars.
-fn menu_text(shown: Screen) -> Text {
-  shown.frame.text()
-    .lines()
-    .filter_map(line => {
-      (_, some(inside)) = line.cut_text("│") else return none
-      inside.replace("┃", "│").cut_text("│").0.words().list().join(" ")
-    })
-    .join(" ")
+  expect shown.message() == done.replace("Done", "Redone: {choices.describe(start, change)}")
 }
 
 test "in any window that has room for it, the whole of a menu's choice is shown" (seed: u64) {
@@ -133,8 +122,7 @@ test "in any window that has room for it, the whole of a menu's choice is shown"
   columns = each(60, 80, 120)
   var shown = Screen(start, (columns, 5 + rng.below(10)))
   change = choose_any(edit shown, edit rng) else return
-  some(:menu(menu)) = copy shown.state.dialog else panic("it's open")
-  counts = choices.counts(menu.effects[shown.state.choice]).map(((_, phrase)) => phrase)
+  counts = choices.counts(shown.menu().effects[shown.state.choice]).map(((_, phrase)) => phrase)
   lines = [choices.describe(start, change)]
     + choices.warnings(start, change).map(warning => "  {warning}")
     + [if counts.is_empty() { "  no pair is better or worse off" } else { "  {counts[0]}" }]
@@ -142,10 +130,10 @@ test "in any window that has room for it, the whole of a menu's choice is shown"
 
   // The border and the scrollbar take five columns, and the border takes two rows.
   needed = lines.sum(text => tui.wrap([tui.Run { text }], min(columns, 80) - 5).size) + 2
-  if shown.frame.rows >= needed { expect menu_text(shown).contains(words) }
+  if shown.frame.rows >= needed { expect shown.menu_text().contains(words) }
   for rows in needed..needed + 10 {
     shown.session.resize((columns, rows))
     shown.press("")
-    expect menu_text(shown).contains(words)
+    expect shown.menu_text().contains(words)
   }
 }

@@ -1,7 +1,8 @@
-// Runs the view with no terminal, for tests.
+// Runs the view with no terminal, and reads back what it shows, for tests.
 import extra/term_ui as ui
 import extra/tui
-import ./app { App }
+import ./app { App, Menu }
+import ./choices
 import ./plan { Plan }
 import ./plan_file
 import ./view
@@ -79,4 +80,49 @@ pub fn Screen.cell(self, booth: Str, language: Str) -> Text {
   }
 
   cell
+}
+
+// Returns the whole message that the screen has, after "red: " if it's red, or "" if it has none.
+pub fn Screen.message(self) -> Text {
+  notice = @state.notice else return ""
+  expect @frame.text().replace("\n", " ").contains(notice.text)
+  if tui.display_width(notice.text) <= @frame.columns { expect @shows(notice.text) }
+  is_red = @red_text().replace(" ", "").contains(notice.text.replace(" ", ""))
+  expect is_red == notice.is_warning
+  if is_red { "red: {notice.text}" } else { notice.text }
+}
+
+pub fn Screen.menu(self) -> Menu {
+  some(:menu(menu)) = @state.dialog else panic("no menu is open in\n{@frame.text()}")
+  menu.value
+}
+
+// Returns the first line of each choice in the open menu, even of those that are scrolled away.
+pub fn Screen.offered(self) -> List<Text> {
+  @menu().effects.map(outcome => choices.describe(@state.board.plan, outcome.change))
+}
+
+// Returns the words inside the open menu, without its border and scrollbars.
+pub fn Screen.menu_text(self) -> Text {
+  @frame.text()
+    .lines()
+    .filter_map(line => {
+      (_, some(inside)) = line.cut_text("│") else return none
+      inside.replace("┃", "│").cut_text("│").0.words().list().join(" ")
+    })
+    .join(" ")
+}
+
+// Returns the names in the shown meeting's off-duty list.
+pub fn Screen.off_duty(self) -> List<Text> {
+  @state.rows().filter_map(row => match row {
+    :off_duty(id) => some(copy @state.board.plan.people[id].name)
+    else => none
+  })
+}
+
+// Returns this person's seats, such as "Plenary EN", in alphabetical order.
+pub fn Screen.places(self, name: Str) -> List<Text> {
+  person = @state.board.plan.people.first_where(one => one.name == name) else panic("no {name}")
+  person.seats.map(seat => seat.place()).sorted()
 }

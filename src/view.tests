@@ -218,17 +218,11 @@ test "the screen gives the model's reason exactly when there's nothing to sugges
   expect says_none_can == not can_help
 }
 
-// Returns the red message that the screen has, or "" if it has no message.
-fn warning(shown: Screen) -> Text {
-  notice = shown.state.notice else return ""
-  expect notice.is_warning and shown.frame.text().replace("\n", " ").contains(notice.text)
-  notice.text
-}
-
 test "an edit of a meeting says what it lost, whatever the meeting's name and order" {
   var shown = Screen()
   shown.press("e\x15Opening\r\r\x15ES 45, DE 60, FR 90, EM 220\r\r")
-  expect warning(shown) == "Edited: 2 pairs lost, 2 people sent off duty. Press u to undo that."
+  expect shown.message()
+    == "red: Edited: 2 pairs lost, 2 people sent off duty. Press u to undo that."
   shown.press("u")
   expect shown.state.board.plan == plan_file.sample()
 }
@@ -236,22 +230,23 @@ test "an edit of a meeting says what it lost, whatever the meeting's name and or
 test "an edit or a removal leaves out a count of zero" {
   var shown = Screen()
   shown.press("{down}e\r\r\x15FR\r")
-  expect warning(shown) == "Edited: 3 pairs lost. Press u to undo that."
+  expect shown.message() == "red: Edited: 3 pairs lost. Press u to undo that."
   shown.press("ux")
-  expect warning(shown) == "Removed Alice Hart from the plan: 3 pairs lost. Press u to undo that."
+  expect shown.message()
+    == "red: Removed Alice Hart from the plan: 3 pairs lost. Press u to undo that."
   shown.press("u2X")
-  expect warning(shown)
-    == "Removed Budget from the plan: 6 people sent off duty. Press u to undo that."
+  expect shown.message()
+    == "red: Removed Budget from the plan: 6 people sent off duty. Press u to undo that."
   shown.press("u1{down.repeat(13)}x")
-  expect warning(shown) == "Removed Beatriz Lopes from the plan. Press u to undo that."
+  expect shown.message() == "red: Removed Beatriz Lopes from the plan. Press u to undo that."
 }
 
 test "a new language's gaps aren't lost pairs, and nor are a closed booth's" {
   var shown = Screen()
   shown.press("e\r IT\r\r\r")
-  expect shown.shows("✗5") and warning(shown) == ""
+  expect shown.shows("✗5") and shown.message() == ""
   shown.press("ue\r\r\x15EN 220, FR 90, DE 60\r\r")
-  expect warning(shown) == "Edited: 2 people sent off duty. Press u to undo that."
+  expect shown.message() == "red: Edited: 2 people sent off duty. Press u to undo that."
 }
 
 type Edit = edit_meeting | edit_person | remove_meeting | remove_person
@@ -315,25 +310,25 @@ test "any edit or removal gives the model's counts, and so does redoing it" (see
 
   if counts.is_empty() {
     is_removal = kind is :remove_meeting | :remove_person
-    expect warning(shown) == if is_removal { "{heading}. Press u to undo that." } else { "" }
+    expect shown.message() == if is_removal { "red: {heading}. Press u to undo that." } else { "" }
     return
   }
 
   ending = ": {counts.join(", ")}. Press u to undo that."
-  expect warning(shown) == heading + ending
+  expect shown.message() == "red: {heading}{ending}"
   shown.press("u")
   expect shown.state.board.plan == start
   shown.press("r")
-  expect warning(shown).ends_with(ending)
+  expect shown.message().starts_with("red: Redone: ") and shown.message().ends_with(ending)
 }
 
 test "a warning gets its full time, even straight after one with the same words" {
   var shown = Screen()
   shown.press("e\r\r\x15EN 220, FR 90, DE 60\r\r")
-  first = warning(shown)
+  first = shown.message()
   shown.session.advance(notice_time - 1s)
   shown.press("e\r\r\x15EN 220, FR 90\r\r")
   shown.session.advance(notice_time - 1s)
   shown.press("")
-  expect warning(shown) == first and first != ""
+  expect shown.message() == first and first.starts_with("red: ")
 }
