@@ -1,12 +1,9 @@
 // Copies a meeting from the keyboard, in a window of 80 by 24.
 import random
-import ./day { day, staffed_day }
 import ./model
 import ./plan { Meeting, Plan }
+import ./scenes { copying, day, staffed_day }
 import ./screen { Screen, down, end, escape }
-
-// Returns the keys that copy the shown meeting to this time, under the name that's offered.
-fn copying(time: Str) -> Text { "c\r{time}\r" }
 
 // The day, with the Plenary sitting again after lunch.
 fn doubled_day() -> Screen {

@@ -2,24 +2,10 @@
 import ./model
 import ./plan { Booth, Interpreter, Meeting, Plan, Seat }
 import ./plan_file
+import ./scenes { day, limiting, second_seat, staffed_day, timing }
 import ./screen { Screen, escape }
 import ./sheets
 import ./times
-
-// Returns the keys that give a time to the meeting with this number.
-fn timing(meeting: Int, time: Str) -> Text { "{meeting}e\r\r\r\x15{time}\r" }
-
-// The sample with a time for each meeting, and the Plenary shown.
-pub fn day() -> Screen {
-  var shown = Screen()
-  for index, time in ["09:00-12:00", "14:00-17:00", "11:00-15:00"] {
-    shown.press(timing(index + 1, time))
-    expect shown.state.dialog is none and shown.state.notice is none
-  }
-
-  shown.press("1")
-  shown
-}
 
 test "a meeting's time is on its tab while it's shown, on its sheet and in the file" {
   var shown = day()
@@ -70,17 +56,7 @@ test "on any day, the off-duty lists are the model's" (seed: u64) {
 }
 
 const agnes = "Agnès Nowak"
-const second_seat = "Bring Agnès Nowak to Plenary FR, giving up no seat"
 const both_seats = "Plenary FR at 09:00-12:00, then Budget FR at 14:00-17:00. 6:00 hours."
-
-// The day, after the Plenary's first suggestion.
-pub fn staffed_day() -> Screen {
-  var shown = day()
-  shown.press("s")
-  expect shown.highlighted().contains(second_seat)
-  shown.press("\r")
-  shown
-}
 
 test "the first suggestion gives Agnès a second seat, and she's marked in each meeting by itself" {
   var shown = staffed_day()
@@ -161,8 +137,6 @@ test "a long day's seats are all listed, below the lanes and in a move that give
   expect seats.all(seat => shown.highlighted().contains(seat.meeting))
     and shown.shows("12 pairs lost")
 }
-
-pub fn limiting(hours: Str) -> Text { "h\x15{hours}\r" }
 
 test "a longer meeting puts Agnès over the limit, and one that clashes takes her seat" {
   var shown = staffed_day()

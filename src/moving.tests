@@ -2,9 +2,9 @@
 import random
 import extra/tui
 import ./choices
-import ./day { day, limiting }
 import ./model
 import ./plan { Change, Meeting }
+import ./scenes { day, limiting }
 import ./screen { Screen, down }
 
 test "redoing a move or a suggestion gives its counts again, in red if they were" {

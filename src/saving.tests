@@ -6,6 +6,7 @@ import ./board
 import ./main as program
 import ./plan { Plan }
 import ./plan_file
+import ./scenes
 import ./screen as offline { down }
 
 fn with_sample(scene: fn()) {
@@ -237,9 +238,7 @@ test "w saves the sheets, and the screen says when they're behind the plan" with
 // Opens the sample, and gives it three times.
 fn start_a_day() -> HostProcess {
   process = start()
-  for index, time in ["09:00-12:00", "14:00-17:00", "11:00-15:00"] {
-    press(process, "{index + 1}e\r\r\r{time}\r", time)
-  }
+  for index, time in scenes.day_times { press(process, scenes.timing(index + 1, time), time) }
 
   process
 }

@@ -1,6 +1,7 @@
 import ./choices
 import ./model
 import ./plan_file
+import ./scenes
 
 fn after(now: Plan, change: Change) -> Plan {
   var next = copy now
@@ -17,23 +18,7 @@ test "the sample's gap is closed by a swap with another meeting" {
 }
 
 test "a gap isn't closed by opening another, however few listeners that has" {
-  var made = Plan.new()
-  for (name, listeners) in [("Large", 900), ("Small", 1)] {
-    made.add_meeting(Meeting {
-      name,
-      spoken: ["FR"],
-      booths: [plan.Booth { language: "EN", listeners }],
-    })
-  }
-
-  seat = Seat { meeting: "Small", booth: "EN" }
-  made.add_person(plan.Interpreter {
-    name: "Ann",
-    speaks: ["EN"],
-    understands: ["FR"],
-    seats: [seat],
-  })
-
+  made = scenes.large_and_small()
   expect exchanges(Board(made), made.meetings[0]).is_empty()
 }
 

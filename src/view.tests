@@ -3,6 +3,7 @@ import ./board { Board }
 import ./model
 import ./plan
 import ./plan_file
+import ./scenes
 import ./screen { Screen, down, escape }
 
 test "a move that would lose pairs says so before and after it's made" {
@@ -188,21 +189,7 @@ test "Enter makes the suggestion that's highlighted, and no pair is lost" (seed:
 }
 
 test "a move that would cover 900 listeners and lose 1 isn't said to do greater harm" {
-  var made = plan.Plan.new()
-  for (name, listeners) in [("Large", 900), ("Small", 1)] {
-    booths: List<plan.Booth> = [plan.Booth { language: "EN", listeners }]
-    made.add_meeting(plan.Meeting { name, spoken: ["FR"], booths })
-  }
-
-  seat = plan.Seat { meeting: "Small", booth: "EN" }
-  made.add_person(plan.Interpreter {
-    name: "Ann",
-    speaks: ["EN"],
-    understands: ["FR"],
-    seats: [seat],
-  })
-
-  var shown = Screen(made)
+  var shown = Screen(scenes.large_and_small())
   shown.press("s")
   expect shown.shows("No single move or swap") and not shown.shows("greater harm")
 }
