@@ -153,6 +153,15 @@ test "a copy may go over the limit, and undo and redo take its flags and counts 
   expect flag_count(edit shown, 1) == 8 and flag_count(edit shown, 4) == 8
 }
 
+test "a copy doesn't warn of those who were already over the limit, and they keep their flags" {
+  var shown = day()
+  shown.press(copying("13:00-17:01") + copying("18:00-23:00"))
+  expect shown.message() == "Copied Plenary 2 as Plenary 2 2, with 8 people."
+  expect flag_count(edit shown, 5) == 8
+  shown.choose("Alice Hart")
+  expect shown.details().join(" ").ends_with(" 12:01 hours, OVER the daily limit of 7:00.")
+}
+
 fn people(count: Int) -> Text {
   if count == 1 { "1 person" } else { "{count} people" }
 }

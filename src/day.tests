@@ -222,3 +222,19 @@ test "suggestions keep to the limit, and a move by hand warns of it in red" {
   expect shown.line(agnes).starts_with("▲! Agnès")
   expect sheets.render(shown.state.board).contains("6:00 hours, OVER the daily limit of 5:59.")
 }
+
+test "once there are times, an empty menu and the off-duty list speak of the limit and of clashes" {
+  var shown = Screen(Plan.new())
+  shown.press("nPress\rFR\rEN 8\r9:00-10:00\rs")
+  expect shown.menu_text().contains(
+    "No single move or swap helps both this meeting and the whole plan "
+      + "without losing a pair or going over the daily limit."
+  )
+
+  shown.press(escape)
+  shown.choose("Off duty")
+  expect shown.details()
+    == ["These interpreters have no seat in this meeting, or in one that clashes."]
+  shown.press("aAnn\rEN\rFR\r")
+  expect shown.details().last() == "No seat. 0:00 hours."
+}

@@ -23,6 +23,29 @@ test "redoing a move or a suggestion gives its counts again, in red if they were
     and shown.message().ends_with(": 1 pair covered, 3 safer.")
 }
 
+test "a swap that loses no pair gives its counts, and isn't red" {
+  var shown = Screen()
+  for (name, swap, message) in [
+    (
+      "Tom Reed",
+      "Swap Tom Reed (Plenary EN) and Nora Quinn (Budget EN)",
+      "Done: 1 pair put on relay.",
+    ),
+    (
+      "Inés Ortega",
+      "Swap Inés Ortega (Plenary ES) and Lucía Vega (Fisheries ES)",
+      "Done: 1 pair covered, 2 safer, 1 made direct.",
+    ),
+  ] {
+    shown.choose(name)
+    shown.press("\r")
+    shown.choose(swap)
+    shown.press("\r")
+    expect shown.message() == message
+    shown.press("u")
+  }
+}
+
 // The day with this daily limit, in a window of 80 columns, with the menu of Alice Hart open.
 fn alices_menu(limit: Str, rows: Int) -> Screen {
   var planned = day()

@@ -235,6 +235,21 @@ test "w saves the sheets, and the screen says when they're behind the plan" with
   })
 }
 
+test "the sheets say so if a meeting has no speeches, and if nobody is off duty" with scenarios {
+  scenarios.run(program.main, autostart: false, () => {
+    process = start_command("summit", has_terminal: true)
+    press(process, "", "There are no meetings yet")
+    press(
+      process,
+      "nPress\r\rEN 8\r\raAnn\r\r\rw",
+      "Saved the sheets as team-sheets.txt, in the plan's folder.",
+    )
+
+    expect saved_sheets().starts_with("Press\n=====\nNo speeches are planned.\n")
+    expect saved_sheets().contains("Ann speaks EN.\n\nOff duty\n========\nNobody.\n")
+  })
+}
+
 // Opens the sample, and gives it three times.
 fn start_a_day() -> HostProcess {
   process = start()

@@ -47,6 +47,13 @@ pub fn Screen.person_line(self, name: Str) -> Text {
 
 pub fn Screen.shows(self, text: Str) -> Bool { @frame.text().contains(text) }
 
+// Returns the lines below the lanes, which are between the rule and the list of keys.
+pub fn Screen.details(self) -> List<Text> {
+  lines = @frame.text().lines()
+  rule = lines.find_where(line => line.contains("─ sheets ")) else panic("no rule")
+  lines[rule + 1..lines.size - 1].filter(line => not line.is_blank()).map(line => copy line)
+}
+
 pub fn Screen.highlighted(self) -> Text { ui.highlighted_text(@frame) }
 
 pub fn Screen.red_text(self) -> Text {

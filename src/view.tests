@@ -73,6 +73,22 @@ test "a plan can be typed in from nothing" {
   expect shown.line("Ann") == "! Ann pl 128 depend" and shown.shows("129+ listeners")
 }
 
+test "someone whose language has no booth is in no meeting, and their menu says why" {
+  var shown = Screen()
+  shown.press("aKai\r\x15JA\r\r")
+  expect shown.details() == ["Kai speaks JA.", "They aren't in any meeting."]
+  shown.press("\r")
+  expect shown.menu_text().contains("No meeting has a booth for a language that they speak.")
+}
+
+test "a meeting with no speeches says so, and so does a booth that nobody could join" {
+  var shown = Screen(plan.Plan.new())
+  shown.press("nPress\r\rEN 8\r\r")
+  expect shown.details() == ["No speeches are planned."]
+  shown.press("\r")
+  expect shown.menu_text().contains("Nobody else speaks EN.")
+}
+
 test "a form with a mistake stays open, and its letters aren't shortcuts" {
   var shown = Screen()
   shown.press("{down}e\r\r qux?\r")
