@@ -2,9 +2,9 @@
 // about keys or the screen.
 import ./board { Board }
 import ./choices
-import ./effect { Effect, overworks }
+import ./effect { Effect }
 import ./forms { Form, Subject }
-import ./losses { Losses }
+import ./messages { Messages, Notice, does_harm }
 import ./plan { Plan, Seat }
 import ./suggest
 
@@ -17,15 +17,11 @@ pub data Menu { title: Text, effects: List<Effect>, if_empty: Text }
 
 pub type Dialog = menu(Frozen<Menu>) | form(Form) | help
 
-// A message about what the last key did.
-pub data Notice { text: Text, is_warning: Bool = false }
-
 // Why plan.json couldn't be saved, and the second file that took the plan instead, if any did.
 pub data SaveProblem { reason: Text, second_file: Text? }
 
 // The plan on the other side of an edit, for undo or redo, and the meeting that was being shown.
-// `redone` is the message for a redo, which has all the counts and warnings of the edit's own.
-type Step { plan: Frozen<Plan>, meeting: Size, description: Text, redone: Notice }
+type Step { plan: Frozen<Plan>, meeting: Size, says: Frozen<Messages> }
 
 pub type App {
   // The state is copied for each key, so its large parts are shared.
@@ -161,38 +157,17 @@ pub fn App.offer_suggestions(edit self) {
   })
 }
 
-// Whether the change loses a pair, or raises anyone's hours to more than the limit.
-spec fn does_harm(now: Plan, chosen: Effect) -> Bool {
-  chosen.loses_a_pair() or any id in 0..now.people.size { overworks(now, chosen.change, id) }
-}
-
 pub fn App.apply(edit self, chosen: Effect) {
   // The message is red exactly if there's harm, and so is the one that's kept for a redo.
   claim @notice?.is_warning == does_harm(old @board.plan, chosen)
-  claim @past.last()?.redone.is_warning == does_harm(old @board.plan, chosen)
+  claim @past.last()?.says.redone.is_warning == does_harm(old @board.plan, chosen)
 
   var next = copy @board.plan
 
   // allow(slow-guard): it looks through two people's seats, once for a key.
   next.apply(chosen.change) catch _ { panic("a menu offers only changes that the plan allows") }
-  description = choices.describe(@board.plan, chosen.change)
-  done = move_notice("Done", @board.plan, chosen)
-  @adopt(Board(next), description, move_notice("Redone: {description}", @board.plan, chosen))
-  @notice = done
+  @adopt(Board(next), messages.for_move(@board.plan, chosen))
   @follow(chosen.change.people()[0])
-}
-
-// `now` is the plan before the change.
-fn move_notice(done: Str, now: Plan, chosen: Effect) -> Notice {
-  require chosen.change.is_within(now.people)
-
-  claim result.is_warning == does_harm(now, chosen)
-
-  summary = choices.counts(chosen).map(((_, phrase)) => phrase).join(", ")
-  warnings = choices.warnings(now, chosen.change, "is")
-  var text = if summary.is_empty() { "{done}." } else { "{done}: {summary}." }
-  for warning in warnings { text.add(" {warning}.") }
-  Notice { text, is_warning: chosen.loses_a_pair() or not warnings.is_empty() }
 }
 
 pub fn App.open_form(edit self, subject: Subject) { @dialog = :form(Form(@board.plan, subject)) }
@@ -221,25 +196,13 @@ pub fn App.submit(edit self, form: Form) {
   }
 
   if next == @board.plan { return @close_dialog() }
-  if form.subject is :copy_of(index) { return @adopt_copy(next, index) }
-  if @adopt_edit(next, form.title) is some(cost) { @notice = undo_offer("Edited: {cost}") }
+  after = Board(next)
+  @adopt(after, messages.for_form(form, @board, after))
   match form.subject {
     :new_person(_) => @follow(@board.plan.people.size - 1)
-    :new_meeting => @show_meeting(@board.plan.meetings.size - 1)
-    :person(_) | :meeting(_) | :copy_of(_) | :many_listeners | :daily_limit => {}
+    :new_meeting | :copy_of(_) => @show_meeting(@board.plan.meetings.size - 1)
+    :person(_) | :meeting(_) | :many_listeners | :daily_limit => {}
   }
-}
-
-// The last meeting of `next` is a copy of the one at `index`.
-fn App.adopt_copy(edit self, next: Plan, index: Size) {
-  last = next.meetings.size - 1
-  (original, added) = (next.meetings[index].name, next.meetings[last].name)
-  seated = next.team_size(added)
-  left_out = next.team_size(original) - seated
-  team = ", with {seated.with_noun("person", "people")}"
-  cost = @adopt_edit(next, "Copy {original} as {added}", team, left_out)
-  @notice = edit_notice("Copied {original} as {added}{team}", cost)
-  @show_meeting(last)
 }
 
 pub fn App.remove_person(edit self) {
@@ -257,34 +220,8 @@ pub fn App.remove_meeting(edit self) {
 }
 
 fn App.adopt_removal(edit self, take next: Plan, name: Str) {
-  cost = @adopt_edit(next, "Remove {name}").map(words => ": {words}") else ""
-  @notice = undo_offer("Removed {name} from the plan{cost}")
-}
-
-// Returns what the edit or the removal lost, if anything. `team` and `left_out` are for a copy.
-fn App.adopt_edit(
-  edit self,
-  take next: Plan,
-  description: Str,
-  team: Str = "",
-  left_out: Int = 0,
-) -> Text? {
   after = Board(next)
-  cost = Losses { ..Losses(@board, after), left_out }.summary()
-  @adopt(after, description, edit_notice("Redone: {description}{team}", cost))
-  cost
-}
-
-// The message is a warning if what was done had a cost.
-fn edit_notice(done: Str, cost: Text?) -> Notice {
-  match cost {
-    some(words) => undo_offer("{done}: {words}")
-    none => Notice { text: "{done}." }
-  }
-}
-
-fn undo_offer(warning: Str) -> Notice {
-  Notice { text: "{warning}. Press u to undo that.", is_warning: true }
+  @adopt(after, messages.for_removal(name, @board, after))
 }
 
 // Puts the cursor on this person, if they're on the screen.
@@ -293,33 +230,33 @@ fn App.follow(edit self, id: Size) {
 }
 
 // Every edit of the plan comes through here, so that it can be undone and redone.
-fn App.adopt(edit self, take next: Board, description: Str, take redone: Notice) {
-  @past.push(Step { plan: Frozen.of(@board.plan), meeting: @meeting, description, redone })
+fn App.adopt(edit self, take next: Board, take says: Messages) {
+  (@dialog, @notice) = (none, says.made)
+  @past.push(Step { plan: Frozen.of(@board.plan), meeting: @meeting, says: Frozen.of(says) })
   @future.clear()
-  (@dialog, @notice) = (none, none)
   @show_plan(next, @meeting)
 }
 
 pub fn App.undo(edit self) {
   step = @past.pop() else {
-    @notice = Notice { text: "There's nothing to undo." }
+    @notice = messages.nothing_to_undo
     return
   }
 
   @future.push(Step { ..step, plan: Frozen.of(@board.plan) })
   @show_plan(Board(step.plan.value), step.meeting)
-  @notice = Notice { text: "Undone: {step.description}." }
+  @notice = step.says.undone
 }
 
 pub fn App.redo(edit self) {
   step = @future.pop() else {
-    @notice = Notice { text: "There's nothing to redo." }
+    @notice = messages.nothing_to_redo
     return
   }
 
   @past.push(Step { ..step, plan: Frozen.of(@board.plan) })
   @show_plan(Board(step.plan.value), step.meeting)
-  @notice = step.redone
+  @notice = step.says.redone
 }
 
 fn App.show_plan(edit self, take next: Board, meeting: Size) {

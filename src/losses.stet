@@ -3,9 +3,11 @@ import ./board { Board }
 import ./coverage { is_covered, team_of }
 import ./plan { Meeting, Name, Plan }
 
-// The pairs that have become gaps, the people who have lost a seat, those whom a clash has kept out
-// of a copy, and those who have gone over the daily limit.
-pub data Losses { pairs: Int = 0, people: Int = 0, left_out: Int = 0, newly_over: Int = 0 }
+pub data Losses {
+  pairs: Int = 0,          // that were covered, and have become gaps
+  sent_off_duty: Int = 0,  // people who are still in the plan, and have lost a seat
+  newly_over: Int = 0,     // people who have gone over the daily limit
+}
 
 // The two plans differ by one edit or one removal.
 pub fn Losses.new(before: Board, after: Board) -> Losses {
@@ -19,7 +21,7 @@ pub fn Losses.new(before: Board, after: Board) -> Losses {
   people_names = before.plan.people.map(person => person.name)
   for id, person in after.plan.people {
     was = earlier_position(people_names, person.name, id).map(at => before.plan.people[at])
-    if was is some(earlier) and person.seats.size < earlier.seats.size { found.people += 1 }
+    if was is some(earlier) and person.seats.size < earlier.seats.size { found.sent_off_duty += 1 }
     was_over = was is some(earlier) and before.plan.is_over_limit(earlier)
     if after.plan.is_over_limit(person) and not was_over { found.newly_over += 1 }
   }
@@ -85,23 +87,4 @@ fn has_covered(shown: Board, index: Size, from: Str, to: Str) -> Bool {
   lane = meeting.booths.find_where(booth => booth.language == to) else return false
   column = meeting.spoken.find_where(language => language == from) else return false
   shown.surveys[index].lanes[lane][column] is :covered(_, _)
-}
-
-// Returns words such as "2 pairs lost, 1 person sent off duty", or none if nothing was lost.
-pub fn Losses.summary(self) -> Text? {
-  var counts = List<Text>()
-  if @pairs > 0 { counts.push("{@pairs.with_noun("pair", "pairs")} lost") }
-  if @people > 0 {
-    counts.push("{@people.with_noun("person", "people")} sent off duty")
-  }
-
-  if @left_out > 0 {
-    counts.push("{@left_out.with_noun("person", "people")} left out for a clash")
-  }
-
-  if @newly_over > 0 {
-    counts.push("{@newly_over.with_noun("person", "people")} newly over the limit")
-  }
-
-  if counts.is_empty() { none } else { counts.join(", ") }
 }

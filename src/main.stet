@@ -8,8 +8,9 @@ import system
 import tasks
 import terminal
 import extra/term_ui as ui
-import ./app { App, Notice }
+import ./app { App }
 import ./folder { Problem }
+import ./messages { Notice }
 import ./plan_file
 import ./saving { Saver }
 import ./sheets

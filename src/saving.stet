@@ -1,7 +1,8 @@
 // Keeps the folder up to date with what's on the screen.
 import extra/term_ui as ui
-import ./app { App, Notice, SaveProblem }
+import ./app { App, SaveProblem }
 import ./folder { KnownFile, SecondFile }
+import ./messages { Notice }
 import ./sheets
 
 const retry_interval = 250ms
