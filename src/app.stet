@@ -1,19 +1,15 @@
 // The state of the interface, and what the coordinator can do to it. This module knows nothing
-// about keys or the screen.
+// about keys or the screen, and takes its words from menus, forms and messages.
 import ./board { Board }
-import ./choices
 import ./effect { Effect }
 import ./forms { Form, Subject }
+import ./menus { Menu }
 import ./messages { Messages, Notice, does_harm }
 import ./plan { Plan, Seat }
-import ./suggest
 
 // A line of the lanes. Booths and members are positions in the meeting that's shown and in its
 // team, and someone who is off duty is a position among the plan's people.
 pub type Row = booth(Size) | member(booth: Size, at: Size) | off_duty_heading | off_duty(Size)
-
-// Changes to pick one of.
-pub data Menu { title: Text, effects: List<Effect>, if_empty: Text }
 
 pub type Dialog = menu(Frozen<Menu>) | form(Form) | help
 
@@ -124,37 +120,15 @@ fn App.open_menu(edit self, take menu: Menu) { (@dialog, @choice) = (:menu(Froze
 pub fn App.offer_moves(edit self) {
   row = @selected_row()
   if @person_in(row) is some(id) {
-    @open_menu(Menu {
-      title: "Move {@board.plan.people[id].name}",
-      effects: choices.for_person(@board, id, @seat_of(row)),
-      if_empty: if @board.plan.people[id].seats.is_empty() {
-        "No meeting has a booth for a language that they speak."
-      } else {
-        "They're already in every booth for a language that they speak."
-      },
-    })
+    @open_menu(menus.for_person(@board, id, @seat_of(row)))
   } else if @seat_of(row) is some(seat) {
-    @open_menu(Menu {
-      title: "Bring someone to {seat.place()}",
-      effects: choices.for_booth(@board, seat),
-      if_empty: "Nobody else speaks {seat.booth}.",
-    })
+    @open_menu(menus.for_booth(@board, seat))
   }
 }
 
 pub fn App.offer_suggestions(edit self) {
-  shown = copy @board.plan.meetings.get(@meeting) else return
-  harm = if @board.plan.has_times() {
-    "losing a pair or going over the daily limit"
-  } else {
-    "losing a pair"
-  }
-
-  @open_menu(Menu {
-    title: "Suggestions for {shown.name}",
-    effects: suggest.exchanges(@board, shown),
-    if_empty: "No single move or swap helps both this meeting and the whole plan without {harm}.",
-  })
+  meeting = @board.plan.meetings.get(@meeting) else return
+  @open_menu(menus.of_suggestions(@board, meeting))
 }
 
 pub fn App.apply(edit self, chosen: Effect) {

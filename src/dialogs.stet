@@ -1,10 +1,11 @@
 // The boxes that open over the lanes.
 import extra/term_ui as ui
 import extra/tui { Run, Style }
-import ./app { App, Menu }
+import ./app { App }
 import ./choices
 import ./effect { Effect, Shift }
 import ./forms { Form }
+import ./menus { Menu }
 
 const max_columns = 80
 const width = ui.Length.fixed(max_columns)

@@ -1,8 +1,9 @@
 // Runs the view with no terminal, and reads back what it shows, for tests.
 import extra/term_ui as ui
 import extra/tui
-import ./app { App, Menu }
+import ./app { App }
 import ./choices
+import ./menus { Menu }
 import ./plan { Plan }
 import ./plan_file
 import ./view
