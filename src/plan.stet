@@ -1,4 +1,6 @@
 // The meetings of one day, the interpreters, and who sits where.
+part plan/clashes, plan/hours, plan/refusals, plan/seats
+
 import unicode
 import ./names
 import ./times { Limit, Span }
@@ -69,31 +71,6 @@ pub data Offer { id: Size, seat: Seat? = none }
 // The numbers are positions among the plan's people. To leave a meeting is to go off duty for it.
 pub type Change = move(Size, Seat) | leave(Size, meeting: Name) | swap(Offer, Offer)
 
-// Why a plan can't be changed in some way.
-pub type Refusal =
-  | name_taken(Name)
-  | unreadable_name
-  | repeated_language(Language)
-  | speaks_nothing(Name)
-  | does_not_speak(Name, Language)
-  | no_such_booth(Seat)
-  | clash(Name, Seat, Seat)
-
-pub fn Refusal.message(self) -> Text {
-  match self {
-    :name_taken(name) => "The name {name} is already taken."
-    :unreadable_name =>
-      "A name can't be invisible, break its line or override the text's direction."
-    :repeated_language(language) => "{language} is listed twice."
-    :speaks_nothing(name) => "{name} has to speak at least one language."
-    :does_not_speak(name, language) =>
-      "{name} can't be in the {language} booth without speaking it."
-    :no_such_booth(seat) => "There's no {seat.booth} booth in {seat.meeting}."
-    :clash(name, first, second) =>
-      "{name} can't be in {first.place()} and {second.place()} at the same time."
-  }
-}
-
 fn is_language_code(text: Str) -> Bool {
   text.get(0) is some('A'..='Z') and text.bytes.all(byte => byte is 'A'..='Z' | '0'..='9' | '-')
 }
@@ -123,64 +100,6 @@ pub fn Meeting.has_booth(self, language: Str) -> Bool {
   @booths.any(booth => booth.language == language)
 }
 
-spec fn booth_exists(meetings: [Meeting], seat: Seat) -> Bool {
-  any meeting in meetings {
-    any booth in meeting.booths {
-      seat == Seat { meeting: meeting.name, booth: booth.language }
-    }
-  }
-}
-
-spec fn can_sit(meetings: [Meeting], person: Interpreter, seat: Seat) -> Bool {
-  person.speaks.has(seat.booth) and booth_exists(meetings, seat)
-}
-
-// Whether whoever has this seat is at work in this minute.
-spec fn is_busy(meetings: [Meeting], seat: Seat, minute: Int) -> Bool {
-  any meeting in meetings {
-    meeting.name == seat.meeting and times.is_running(meeting.time, minute)
-  }
-}
-
-pub proof fn nobody_is_in_two_places(now: Plan, id: Size, first: Size, second: Size, minute: Int) {
-  require id < now.people.size, first < second < now.people[id].seats.size
-
-  spec seats = now.people[id].seats
-
-  claim not (is_busy(now.meetings, seats[first], minute)
-    and is_busy(now.meetings, seats[second], minute))
-}
-
-// Whether the seat's meeting runs for any of this time.
-fn is_during(meetings: [Meeting], seat: Seat, time: Span?) -> Bool {
-  claim result == any minute: Int {
-    is_busy(meetings, seat, minute) and times.is_running(time, minute)
-  }
-
-  meetings.any(meeting => meeting.name == seat.meeting and times.clash(meeting.time, time))
-}
-
-// Two seats in one meeting clash too.
-fn clash(meetings: [Meeting], first: Seat, second: Seat) -> Bool {
-  claim result == any minute: Int {
-    is_busy(meetings, first, minute) and is_busy(meetings, second, minute)
-  }
-
-  meetings.any(
-    meeting => meeting.name == first.meeting and is_during(meetings, second, meeting.time)
-  )
-}
-
-spec fn has_no_clash(meetings: [Meeting], seats: [Seat]) -> Bool {
-  every i in 0..seats.size {
-    every j in 0..i { not clash(meetings, seats[j], seats[i]) }
-  }
-}
-
-fn has_seat(meetings: [Meeting], seat: Seat) -> Bool {
-  meetings.any(meeting => meeting.name == seat.meeting and meeting.has_booth(seat.booth))
-}
-
 pub fn Plan.new() -> Plan { Plan {} }
 
 spec fn Plan.settings(self) -> (Listeners, Limit) { (@many_listeners, @daily_limit) }
@@ -191,36 +110,6 @@ pub fn Plan.team_size(self, meeting: Str) -> Int {
   claim result == @people.count(person => any seat in person.seats { seat.meeting == meeting })
 
   @people.count(person => person.is_in(meeting))
-}
-
-// The total length of the meetings that have one of these seats.
-pub spec fn total_length(meetings: [Meeting], seats: [Seat]) -> Int {
-  meetings.sum(meeting => match meeting.time {
-    some(time) if any seat in seats { seat.meeting == meeting.name } => time.end - time.start
-    else => 0
-  })
-}
-
-pub fn Plan.minutes_in(self, seats: [Seat]) -> Int {
-  claim result == total_length(@meetings, seats)
-
-  var total = 0
-  for meeting in @meetings {
-    time = meeting.time else continue
-    if seats.any(seat => seat.meeting == meeting.name) { total += time.end - time.start }
-  }
-
-  total
-}
-
-pub fn Plan.is_over_limit(self, person: Interpreter) -> Bool {
-  claim result == (total_length(@meetings, person.seats) > @daily_limit.minutes)
-
-  @minutes_in(person.seats) > @daily_limit.minutes
-}
-
-pub fn Plan.is_off_duty(self, person: Interpreter, meeting: Meeting) -> Bool {
-  not person.seats.any(seat => is_during(@meetings, seat, meeting.time))
 }
 
 // Returns each thing that each person could give in a swap: nothing, or one of their seats.
@@ -530,10 +419,6 @@ pub fn Plan.apply(edit self, change: Change) {
   @people = @reseated(change)
 }
 
-spec fn is_well_seated(meetings: [Meeting], person: Interpreter, seats: [Seat]) -> Bool {
-  has_no_clash(meetings, seats) and every seat in seats { can_sit(meetings, person, seat) }
-}
-
 proof fn stays_well_seated(now: Plan, change: Change, id: Size) {
   require id < now.people.size, change.is_within(now.people), now.allows(change)
 
@@ -715,19 +600,6 @@ fn Plan.check_person(self, person: Interpreter, replacing: Size?) {
   if person.speaks.is_empty() { fail Refusal.speaks_nothing(person.name) }
   check_no_repeats(person.speaks + person.understands)
   for index, seat in person.seats { @check_seat(person, seat, beside: person.seats[..index]) }
-}
-
-// `beside` has the other seats that they'd have.
-fn Plan.check_seat(self, person: Interpreter, seat: Seat, beside: [Seat]) {
-  claim succeeds
-    == (can_sit(@meetings, person, seat)
-      and every other in beside { not clash(@meetings, other, seat) })
-
-  if not has_seat(@meetings, seat) { fail Refusal.no_such_booth(seat) }
-  if not person.speaks.has(seat.booth) { fail Refusal.does_not_speak(person.name, seat.booth) }
-  if beside.first_where(other => clash(@meetings, other, seat)) is some(other) {
-    fail Refusal.clash(person.name, other, seat)
-  }
 }
 
 fn check_no_repeats(languages: [Language]) {

@@ -52,19 +52,6 @@ test "a name is free again once its owner is renamed or removed" {
   expect plan.add_person(Interpreter { ..ann, name: "ANNE" }) fails Refusal.name_taken("Anne")
 }
 
-test "a seat has to exist, and be in a language that the person speaks" {
-  person = Interpreter { name: "Ann", speaks: ["EN", "DE"], understands: ["FR"] }
-  german = Seat { meeting: "Plenary", booth: "DE" }
-  elsewhere = Seat { meeting: "Budget", booth: "EN" }
-  expect plan_with([Interpreter { ..person, seats: [english] }]).people[0].seats == [english]
-  expect plan_with([Interpreter { ..person, seats: [french] }]) fails Refusal.does_not_speak(
-    "Ann",
-    "FR",
-  )
-  expect plan_with([Interpreter { ..person, seats: [german] }]) fails Refusal.no_such_booth(_)
-  expect plan_with([Interpreter { ..person, seats: [elsewhere] }]) fails Refusal.no_such_booth(_)
-}
-
 test "an interpreter speaks something, and lists each language once" {
   expect plan_with([Interpreter { name: "Ann", speaks: [] }]) fails Refusal.speaks_nothing("Ann")
   expect plan_with([
