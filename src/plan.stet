@@ -1,5 +1,5 @@
 // The meetings of one day, the interpreters, and who sits where.
-part plan/clashes, plan/hours, plan/refusals, plan/seats
+part plan/clashes, plan/hours, plan/meetings, plan/people, plan/refusals, plan/seats
 
 import unicode
 import ./names
@@ -135,15 +135,6 @@ fn Plan.could_take(self, offer: Offer, wanted: Seat?) -> Bool {
     and person.seats.all(held => offer.seat == held or not clash(@meetings, held, seat))
 }
 
-pub fn Plan.add_meeting(edit self, take meeting: Meeting) {
-  claim succeeds == (old self).accepts_meeting(old meeting, none)
-  claim @meetings == if succeeds { old @meetings + [old meeting] } else { old @meetings }
-  claim @people == old @people and @settings() == (old self).settings()
-
-  @check_meeting(meeting, replacing: none)
-  @meetings.push(meeting)
-}
-
 // Returns the meeting's name with the lowest number from 2 that makes it free.
 pub fn Plan.name_for_copy(self, index: Size) -> Text {
   taken = @meetings.map(meeting => names.key(meeting.name))
@@ -213,185 +204,6 @@ fn brought_along(
   held = person.seat_in(original) else return person
   if person.seats.any(seat => is_during(meetings, seat, added.time)) { return person }
   Interpreter { ..person, seats: person.seats + [Seat { ..held, meeting: added.name }] }
-}
-
-pub fn Plan.add_person(edit self, take person: Interpreter) {
-  claim succeeds == (old self).accepts_person(old person, none)
-  claim @people == if succeeds { old @people + [old person] } else { old @people }
-  claim @meetings == old @meetings and @settings() == (old self).settings()
-
-  @check_person(person, replacing: none)
-  @name_keys.push(names.key(person.name))
-  @people.push(person)
-}
-
-pub fn Plan.replace_person(edit self, id: Size, take person: Interpreter) {
-  require id < @people.size
-
-  claim succeeds == (old self).accepts_person(old person, id)
-  claim @meetings == old @meetings and @settings() == (old self).settings()
-  claim @people.size == old @people.size
-  claim every other, was in old @people {
-    @people[other] == if succeeds and other == id { old person } else { was }
-  }
-
-  @check_person(person, replacing: id)
-  @name_keys[id] = names.key(person.name)
-  @people[id] = person
-}
-
-pub fn Plan.remove_person(edit self, id: Size) {
-  require id < @people.size
-
-  claim @people == (old @people).without(id)
-  claim @meetings == old @meetings and @settings() == (old self).settings()
-
-  _ = @name_keys.remove(id)
-  _ = @people.remove(id)
-}
-
-// The meeting's people keep their seats, even under a new name, unless their booth has gone or the
-// new time clashes with another seat of theirs.
-pub fn Plan.replace_meeting(edit self, index: Size, take meeting: Meeting) {
-  require index < @meetings.size
-
-  claim succeeds == (old self).accepts_meeting(old meeting, index)
-  claim if fails { self == old self }
-  claim if succeeds {
-    @meetings == (old @meetings).with_item_at(index, old meeting)
-  }
-
-  claim @people.size == old @people.size and @settings() == (old self).settings()
-  claim if succeeds {
-    every id, was in old @people {
-      is_carried_over(was, @people[id], old @meetings, (old @meetings)[index].name, old meeting)
-    }
-  }
-
-  @check_meeting(meeting, replacing: index)
-  prove every person in @people {
-    is_well_seated(
-      @meetings.with_item_at(index, meeting),
-      person,
-      carried_over(person, @meetings, @meetings[index].name, meeting).seats,
-    )
-  } by {
-    edit_leaves_well_seated(@meetings, index, meeting, person)
-  }
-
-  @people = @people.map(person => carried_over(person, @meetings, @meetings[index].name, meeting))
-  @meetings[index] = meeting
-}
-
-// Only a seat in the edited meeting changes, and never to another booth.
-spec fn is_carried_over(
-  was: Interpreter,
-  now: Interpreter,
-  meetings: [Meeting],
-  old_name: Str,
-  edited: Meeting,
-) -> Bool {
-  before = was.seat_in(old_name) else return now == was
-  others = was.seats.filter(seat => seat.meeting != old_name)
-  is_lost = every booth in edited.booths { booth.language != before.booth }
-    or any seat in others { is_during(meetings, seat, edited.time) }
-  now == Interpreter { ..was, seats: now.seats }
-    and if is_lost {
-      now.seats == others
-    } else {
-      now.seats.size == was.seats.size and every at, seat in was.seats {
-        now.seats[at].booth == seat.booth
-          and now.seats[at].meeting
-            == if seat.meeting == old_name { edited.name } else { seat.meeting }
-      }
-    }
-}
-
-fn carried_over(
-  person: Interpreter,
-  meetings: [Meeting],
-  old_name: Str,
-  edited: Meeting,
-) -> Interpreter {
-  held = person.seat_in(old_name) else return person
-  others = person.seats.filter(seat => seat.meeting != old_name)
-  if not edited.has_booth(held.booth)
-      or others.any(seat => is_during(meetings, seat, edited.time)) {
-    return Interpreter { ..person, seats: others }
-  }
-
-  seats = person.seats.map(seat => if seat.meeting == old_name {
-    Seat { ..seat, meeting: edited.name }
-  } else {
-    seat
-  })
-
-  Interpreter { ..person, seats }
-}
-
-proof fn edit_leaves_well_seated(
-  meetings: [Meeting],
-  index: Size,
-  edited: Meeting,
-  person: Interpreter,
-) {
-  require index < meetings.size, is_well_seated(meetings, person, person.seats)
-  require every at, other in meetings {
-    at == index or other.name != edited.name and other.name != meetings[index].name
-  }
-
-  spec after = meetings.with_item_at(index, edited)
-  spec old_name = meetings[index].name
-  spec others = person.seats.filter(seat => seat.meeting != old_name)
-
-  claim has_no_clash(after, carried_over(person, meetings, old_name, edited).seats)
-  claim every seat in carried_over(person, meetings, old_name, edited).seats {
-    can_sit(after, person, seat)
-  }
-
-  prove every seat in others { booth_exists(after, seat) }
-  prove every seat in others { seat.meeting != edited.name }
-  prove every a in others {
-    every b in others {
-      if clash(after, a, b) { clash(meetings, a, b) }
-    }
-  }
-
-  prove has_no_clash(meetings, others)
-  prove has_no_clash(after, others)
-  prove every i in 0..person.seats.size {
-    every j in 0..i { person.seats[i].meeting != person.seats[j].meeting }
-  }
-
-  prove every a in others {
-    every b: Seat {
-      if b.meeting == edited.name and (clash(after, a, b) or clash(after, b, a)) {
-        is_during(meetings, a, edited.time)
-      }
-    }
-  }
-}
-
-// The meeting's people keep their other seats.
-pub fn Plan.remove_meeting(edit self, index: Size) {
-  require index < @meetings.size
-
-  claim @meetings == (old @meetings).without(index)
-  claim @people.size == old @people.size and @settings() == (old self).settings()
-  claim every id, was in old @people {
-    @people[id] == Interpreter {
-      ..was,
-      seats: was.seats.filter(seat => seat.meeting != (old @meetings)[index].name),
-    }
-  }
-
-  name = copy @meetings[index].name
-  @people = @people.map(person => Interpreter {
-    ..person,
-    seats: person.seats.filter(seat => seat.meeting != name),
-  })
-
-  _ = @meetings.remove(index)
 }
 
 pub fn Plan.apply(edit self, change: Change) {
@@ -548,58 +360,6 @@ spec fn has_no_repeats(languages: [Language]) -> Bool {
   every i in 0..languages.size {
     every j in 0..i { languages[j] != languages[i] }
   }
-}
-
-spec fn lists_each_language_once(meeting: Meeting) -> Bool {
-  has_no_repeats(meeting.spoken) and every i in 0..meeting.booths.size {
-    every j in 0..i { meeting.booths[j].language != meeting.booths[i].language }
-  }
-}
-
-spec fn Plan.accepts_meeting(self, meeting: Meeting, replacing: Size?) -> Bool {
-  names.is_readable(meeting.name)
-    and lists_each_language_once(meeting)
-    and every index, other in @meetings {
-      replacing == index or names.key(other.name) != names.key(meeting.name)
-    }
-}
-
-spec fn Plan.accepts_person(self, person: Interpreter, replacing: Size?) -> Bool {
-  names.is_readable(person.name)
-    and person.speaks.size > 0
-    and has_no_repeats(person.speaks + person.understands)
-    and every seat in person.seats { can_sit(@meetings, person, seat) }
-    and has_no_clash(@meetings, person.seats)
-    and every id, other in @people {
-      replacing == id or names.key(other.name) != names.key(person.name)
-    }
-}
-
-fn Plan.check_meeting(self, meeting: Meeting, replacing: Size?) {
-  claim succeeds == @accepts_meeting(meeting, replacing)
-
-  if not names.is_readable(meeting.name) { fail Refusal.unreadable_name }
-  key = names.key(meeting.name)
-  for index, other in @meetings {
-    if replacing != index and names.key(other.name) == key { fail Refusal.name_taken(other.name) }
-  }
-
-  check_no_repeats(meeting.spoken)
-  check_no_repeats(meeting.booths.map(booth => booth.language))
-}
-
-fn Plan.check_person(self, person: Interpreter, replacing: Size?) {
-  claim succeeds == @accepts_person(person, replacing)
-
-  if not names.is_readable(person.name) { fail Refusal.unreadable_name }
-  key = names.key(person.name)
-  for id, other in @people {
-    if replacing != id and @name_keys[id] == key { fail Refusal.name_taken(other.name) }
-  }
-
-  if person.speaks.is_empty() { fail Refusal.speaks_nothing(person.name) }
-  check_no_repeats(person.speaks + person.understands)
-  for index, seat in person.seats { @check_seat(person, seat, beside: person.seats[..index]) }
 }
 
 fn check_no_repeats(languages: [Language]) {
