@@ -2,7 +2,7 @@
 // hours.
 import ./board { Board }
 import ./coverage { is_covered }
-import ./plan { Change, Interpreter, Meeting, Plan, total_length }
+import ./plan { Change, Interpreter, Meeting, Plan, rule_minutes_in }
 import ./survey { Link, Survey }
 
 // What can happen to one pair. If several things do, the first of these names it.
@@ -33,8 +33,8 @@ pub data Effect { change: Change, shifts: List<PairShift>, cost: Cost }
 
 // Whether the change would put this person over the daily limit, or further over.
 pub spec fn overworks(now: Plan, change: Change, id: Size) -> Bool {
-  after = total_length(now.meetings, now.due_seats(change, id))
-  after > now.daily_limit.minutes and after > total_length(now.meetings, now.people[id].seats)
+  after = rule_minutes_in(now.meetings, now.rule_seats_after(change, id))
+  after > now.daily_limit.minutes and after > rule_minutes_in(now.meetings, now.people[id].seats)
 }
 
 // Returns the positions of the people whose hours the change would raise to more than the limit.

@@ -1,4 +1,9 @@
-// The meetings of one day, the interpreters, and who sits where.
+// The meetings of one day, the interpreters, and who sits where. This file has the data, and each
+// part has one subject's rules and code.
+//
+// A name that starts with `rule_` is a spec function, which says what some code near it has to do.
+// So `check_trade` is proved to follow `rule_allows_trade`, and `seats_after` to follow
+// `rule_seats_after`. Never have one call the other, or one slip would change both.
 part plan/changes
 part plan/clashes
 part plan/copies
@@ -68,7 +73,7 @@ pub type Plan {
   claim every meeting in @meetings { lists_each_language_once(meeting) }
   // Every seat is in a booth that exists, and its holder speaks that booth's language.
   claim every person in @people {
-    every seat in person.seats { can_sit(@meetings, person, seat) }
+    every seat in person.seats { rule_allows_seat(@meetings, person, seat) }
   }
   // Nobody has two seats at the same moment.
   claim every person in @people { has_no_clash(@meetings, person.seats) }
@@ -77,14 +82,14 @@ fn is_language_code(text: Str) -> Bool {
   text.get(0) is some('A'..='Z') and text.bytes.all(byte => byte is 'A'..='Z' | '0'..='9' | '-')
 }
 
-spec fn has_no_repeats(languages: [Language]) -> Bool {
+spec fn rule_finds_no_repeats(languages: [Language]) -> Bool {
   every i in 0..languages.size {
     every j in 0..i { languages[j] != languages[i] }
   }
 }
 
 fn check_no_repeats(languages: [Language]) {
-  claim succeeds == has_no_repeats(languages)
+  claim succeeds == rule_finds_no_repeats(languages)
 
   for index, language in languages {
     if languages[..index].has(language) { fail Refusal.repeated_language(language) }

@@ -25,18 +25,18 @@ pub fn Interpreter.could_move_to(self, seat: Seat) -> Bool {
 }
 
 // A move is never refused for a clash, since it gives up the seats that are in its way.
-spec fn Plan.allows(self, change: Change) -> Bool {
+spec fn Plan.rule_allows_change(self, change: Change) -> Bool {
   match change {
-    :move(id, seat) => can_sit(@meetings, @people[id], seat)
+    :move(id, seat) => rule_allows_seat(@meetings, @people[id], seat)
     :leave(_, _) => true
-    :swap(a, b) => @can_take(a, b.seat) and @can_take(b, a.seat)
+    :swap(a, b) => @rule_allows_trade(a, b.seat) and @rule_allows_trade(b, a.seat)
   }
 }
 
 pub fn Plan.apply(edit self, change: Change) {
   require change.is_within(@people)
 
-  claim succeeds == (old self).allows(change)
+  claim succeeds == (old self).rule_allows_change(change)
   claim @people == if succeeds { (old self).reseated(change) } else { old @people }
   claim @meetings == old @meetings and @settings() == (old self).settings()
 
@@ -50,7 +50,7 @@ pub fn Plan.apply(edit self, change: Change) {
   }
 
   prove every id, person in @people {
-    is_well_seated(@meetings, person, @due_seats(change, id))
+    is_well_seated(@meetings, person, @rule_seats_after(change, id))
   } by {
     stays_well_seated(self, change, id)
   }
@@ -59,9 +59,9 @@ pub fn Plan.apply(edit self, change: Change) {
 }
 
 proof fn stays_well_seated(now: Plan, change: Change, id: Size) {
-  require id < now.people.size, change.is_within(now.people), now.allows(change)
+  require id < now.people.size, change.is_within(now.people), now.rule_allows_change(change)
 
-  claim is_well_seated(now.meetings, now.people[id], now.due_seats(change, id))
+  claim is_well_seated(now.meetings, now.people[id], now.rule_seats_after(change, id))
 
   spec kept = now.people[id].seats.filter(held => not now.takes_away(change, id, held))
   prove has_no_clash(now.meetings, kept)
@@ -71,7 +71,7 @@ proof fn stays_well_seated(now: Plan, change: Change, id: Size) {
 }
 
 // A person keeps every seat but those that the change is meant to take, and gains at most one.
-pub spec fn Plan.due_seats(self, change: Change, id: Size) -> [Seat] {
+pub spec fn Plan.rule_seats_after(self, change: Change, id: Size) -> [Seat] {
   kept = @people[id].seats.filter(held => not @takes_away(change, id, held))
   if change.gives(id) is some(seat) { kept + [seat] } else { kept }
 }
@@ -96,7 +96,7 @@ spec fn Change.gives(self, id: Size) -> Seat? {
 pub fn Plan.seats_after(self, change: Change, id: Size) -> List<Seat> {
   require id < @people.size, change.is_within(@people)
 
-  claim result == @due_seats(change, id)
+  claim result == @rule_seats_after(change, id)
 
   seats = @people[id].seats
   match change {
@@ -117,7 +117,7 @@ pub fn Plan.reseated(self, change: Change) -> List<Interpreter> {
   claim result.size == @people.size
   claim every id, person in @people {
     result[id] == Interpreter { ..person, seats: result[id].seats }
-      and result[id].seats == @due_seats(change, id)
+      and result[id].seats == @rule_seats_after(change, id)
   }
 
   var after = copy @people

@@ -31,7 +31,7 @@ pub fn Plan.copy_meeting(edit self, index: Size, name: Name, time: Span?) {
   claim @people.size == old @people.size and @settings() == (old self).settings()
   claim if succeeds {
     every id, was in old @people {
-      is_brought_along(was, @people[id], old @meetings, source.name, name, time)
+      rule_brings_along(was, @people[id], old @meetings, source.name, name, time)
     }
   }
 
@@ -47,7 +47,7 @@ pub fn Plan.copy_meeting(edit self, index: Size, name: Name, time: Span?) {
 }
 
 // Someone in the original gains its booth in the copy, exactly when they're free for all of it.
-spec fn is_brought_along(
+spec fn rule_brings_along(
   was: Interpreter,
   now: Interpreter,
   meetings: [Meeting],

@@ -2,7 +2,7 @@
 part of plan
 
 // The total length of the meetings that have one of these seats.
-pub spec fn total_length(meetings: [Meeting], seats: [Seat]) -> Int {
+pub spec fn rule_minutes_in(meetings: [Meeting], seats: [Seat]) -> Int {
   meetings.sum(meeting => match meeting.time {
     some(time) if any seat in seats { seat.meeting == meeting.name } => time.end - time.start
     else => 0
@@ -10,7 +10,7 @@ pub spec fn total_length(meetings: [Meeting], seats: [Seat]) -> Int {
 }
 
 pub fn Plan.minutes_in(self, seats: [Seat]) -> Int {
-  claim result == total_length(@meetings, seats)
+  claim result == rule_minutes_in(@meetings, seats)
 
   var total = 0
   for meeting in @meetings {
@@ -22,7 +22,7 @@ pub fn Plan.minutes_in(self, seats: [Seat]) -> Int {
 }
 
 pub fn Plan.is_over_limit(self, person: Interpreter) -> Bool {
-  claim result == (total_length(@meetings, person.seats) > @daily_limit.minutes)
+  claim result == (rule_minutes_in(@meetings, person.seats) > @daily_limit.minutes)
 
   @minutes_in(person.seats) > @daily_limit.minutes
 }

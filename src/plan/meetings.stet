@@ -2,12 +2,12 @@
 part of plan
 
 spec fn lists_each_language_once(meeting: Meeting) -> Bool {
-  has_no_repeats(meeting.spoken) and every i in 0..meeting.booths.size {
+  rule_finds_no_repeats(meeting.spoken) and every i in 0..meeting.booths.size {
     every j in 0..i { meeting.booths[j].language != meeting.booths[i].language }
   }
 }
 
-spec fn Plan.accepts_meeting(self, meeting: Meeting, replacing: Size?) -> Bool {
+spec fn Plan.rule_allows_meeting(self, meeting: Meeting, replacing: Size?) -> Bool {
   names.is_readable(meeting.name)
     and lists_each_language_once(meeting)
     and every index, other in @meetings {
@@ -16,7 +16,7 @@ spec fn Plan.accepts_meeting(self, meeting: Meeting, replacing: Size?) -> Bool {
 }
 
 fn Plan.check_meeting(self, meeting: Meeting, replacing: Size?) {
-  claim succeeds == @accepts_meeting(meeting, replacing)
+  claim succeeds == @rule_allows_meeting(meeting, replacing)
 
   if not names.is_readable(meeting.name) { fail Refusal.unreadable_name }
   key = names.key(meeting.name)
@@ -29,7 +29,7 @@ fn Plan.check_meeting(self, meeting: Meeting, replacing: Size?) {
 }
 
 pub fn Plan.add_meeting(edit self, take meeting: Meeting) {
-  claim succeeds == (old self).accepts_meeting(old meeting, none)
+  claim succeeds == (old self).rule_allows_meeting(old meeting, none)
   claim @meetings == if succeeds { old @meetings + [old meeting] } else { old @meetings }
   claim @people == old @people and @settings() == (old self).settings()
 
@@ -42,7 +42,7 @@ pub fn Plan.add_meeting(edit self, take meeting: Meeting) {
 pub fn Plan.replace_meeting(edit self, index: Size, take meeting: Meeting) {
   require index < @meetings.size
 
-  claim succeeds == (old self).accepts_meeting(old meeting, index)
+  claim succeeds == (old self).rule_allows_meeting(old meeting, index)
   claim if fails { self == old self }
   claim if succeeds {
     @meetings == (old @meetings).with_item_at(index, old meeting)
@@ -51,7 +51,7 @@ pub fn Plan.replace_meeting(edit self, index: Size, take meeting: Meeting) {
   claim @people.size == old @people.size and @settings() == (old self).settings()
   claim if succeeds {
     every id, was in old @people {
-      is_carried_over(was, @people[id], old @meetings, (old @meetings)[index].name, old meeting)
+      rule_carries_over(was, @people[id], old @meetings, (old @meetings)[index].name, old meeting)
     }
   }
 
@@ -71,7 +71,7 @@ pub fn Plan.replace_meeting(edit self, index: Size, take meeting: Meeting) {
 }
 
 // Only a seat in the edited meeting changes, and never to another booth.
-spec fn is_carried_over(
+spec fn rule_carries_over(
   was: Interpreter,
   now: Interpreter,
   meetings: [Meeting],
@@ -133,10 +133,10 @@ proof fn edit_leaves_well_seated(
 
   claim has_no_clash(after, carried_over(person, meetings, old_name, edited).seats)
   claim every seat in carried_over(person, meetings, old_name, edited).seats {
-    can_sit(after, person, seat)
+    rule_allows_seat(after, person, seat)
   }
 
-  prove every seat in others { booth_exists(after, seat) }
+  prove every seat in others { rule_finds_booth(after, seat) }
   prove every seat in others { seat.meeting != edited.name }
   prove every a in others {
     every b in others {

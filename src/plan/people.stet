@@ -1,11 +1,11 @@
 // Adding, editing and removing a person.
 part of plan
 
-spec fn Plan.accepts_person(self, person: Interpreter, replacing: Size?) -> Bool {
+spec fn Plan.rule_allows_person(self, person: Interpreter, replacing: Size?) -> Bool {
   names.is_readable(person.name)
     and person.speaks.size > 0
-    and has_no_repeats(person.speaks + person.understands)
-    and every seat in person.seats { can_sit(@meetings, person, seat) }
+    and rule_finds_no_repeats(person.speaks + person.understands)
+    and every seat in person.seats { rule_allows_seat(@meetings, person, seat) }
     and has_no_clash(@meetings, person.seats)
     and every id, other in @people {
       replacing == id or names.key(other.name) != names.key(person.name)
@@ -13,7 +13,7 @@ spec fn Plan.accepts_person(self, person: Interpreter, replacing: Size?) -> Bool
 }
 
 fn Plan.check_person(self, person: Interpreter, replacing: Size?) {
-  claim succeeds == @accepts_person(person, replacing)
+  claim succeeds == @rule_allows_person(person, replacing)
 
   if not names.is_readable(person.name) { fail Refusal.unreadable_name }
   key = names.key(person.name)
@@ -27,7 +27,7 @@ fn Plan.check_person(self, person: Interpreter, replacing: Size?) {
 }
 
 pub fn Plan.add_person(edit self, take person: Interpreter) {
-  claim succeeds == (old self).accepts_person(old person, none)
+  claim succeeds == (old self).rule_allows_person(old person, none)
   claim @people == if succeeds { old @people + [old person] } else { old @people }
   claim @meetings == old @meetings and @settings() == (old self).settings()
 
@@ -39,7 +39,7 @@ pub fn Plan.add_person(edit self, take person: Interpreter) {
 pub fn Plan.replace_person(edit self, id: Size, take person: Interpreter) {
   require id < @people.size
 
-  claim succeeds == (old self).accepts_person(old person, id)
+  claim succeeds == (old self).rule_allows_person(old person, id)
   claim @meetings == old @meetings and @settings() == (old self).settings()
   claim @people.size == old @people.size
   claim every other, was in old @people {

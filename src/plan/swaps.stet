@@ -20,9 +20,9 @@ pub fn Plan.offers(self) -> List<Offer> {
   offers
 }
 
-spec fn Plan.can_take(self, offer: Offer, wanted: Seat?) -> Bool {
+spec fn Plan.rule_allows_trade(self, offer: Offer, wanted: Seat?) -> Bool {
   seat = wanted else return true
-  can_sit(@meetings, @people[offer.id], seat) and every held in @people[offer.id].seats {
+  rule_allows_seat(@meetings, @people[offer.id], seat) and every held in @people[offer.id].seats {
     offer.seat == held or not clash(@meetings, held, seat)
   }
 }
@@ -30,7 +30,7 @@ spec fn Plan.can_take(self, offer: Offer, wanted: Seat?) -> Bool {
 fn Plan.check_trade(self, offer: Offer, wanted: Seat?) {
   require offer.id < @people.size
 
-  claim succeeds == @can_take(offer, wanted)
+  claim succeeds == @rule_allows_trade(offer, wanted)
 
   seat = wanted else return
   person = @people[offer.id]
@@ -39,10 +39,15 @@ fn Plan.check_trade(self, offer: Offer, wanted: Seat?) {
 
 // Whether a swap would be a change, suit both people's languages and leave neither with a clash.
 pub fn Plan.could_swap(self, a: Offer, b: Offer) -> Bool {
-  a.id != b.id and a.seat != b.seat and @could_take(a, b.seat) and @could_take(b, a.seat)
+  a.id != b.id and a.seat != b.seat and @suits_trade(a, b.seat) and @suits_trade(b, a.seat)
 }
 
-fn Plan.could_take(self, offer: Offer, wanted: Seat?) -> Bool {
+// A quicker `check_trade`, for a seat that someone holds, whose booth is known to exist.
+fn Plan.suits_trade(self, offer: Offer, wanted: Seat?) -> Bool {
+  claim if wanted is some(seat) and rule_finds_booth(@meetings, seat) {
+    result == @rule_allows_trade(offer, wanted)
+  }
+
   seat = wanted else return true
   person = @people[offer.id]
   person.speaks.has(seat.booth)
