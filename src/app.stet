@@ -13,9 +13,6 @@ pub type Row = booth(Size) | member(booth: Size, at: Size) | off_duty_heading | 
 
 pub type Dialog = menu(Frozen<Menu>) | form(Form) | help
 
-// Why plan.json couldn't be saved, and the second file that took the plan instead, if any did.
-pub data SaveProblem { reason: Text, second_file: Text? }
-
 // The plan on the other side of an edit, for undo or redo, and the meeting that was being shown.
 type Step { plan: Frozen<Plan>, meeting: Size, says: Frozen<Messages> }
 
@@ -30,12 +27,8 @@ pub type App {
   // The cursor in a menu.
   pub choice: Size = 0,
   pub notice: Notice? = none,
-  // This is set for as long as the plan on the screen can't be saved as plan.json.
-  pub save_problem: SaveProblem? = none,
   // Goes up each time that the plan changes.
   pub readonly revision: Size = 0,
-  // The revision that the saved team sheets show, if they show any.
-  pub sheets_revision: Size? = none,
   past: List<Step> = [],
   future: List<Step> = [],
 }

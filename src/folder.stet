@@ -78,9 +78,9 @@ fn replace_known(path: Path, edit known: KnownFile, current: Plan) {
 
 fn KnownFile.has(self, found: [u8]) -> Bool { @versions.any(version => version.value == found) }
 
-// Saves the plan in this run's second file, and returns the file's name. If the run has none yet,
-// or another program has taken it over, it starts a new one.
-pub fn save_second(folder: Path, edit own: SecondFile?, current: Plan) -> Text {
+// Saves the plan in this run's second file. If the run has none yet, or another program has taken
+// it over, it starts a new one.
+pub fn save_second(folder: Path, edit own: SecondFile?, current: Plan) {
   claim if succeeds { io.update returned _ or io.save_new returned _ }
 
   if edit own is some(file) {
@@ -90,14 +90,14 @@ pub fn save_second(folder: Path, edit own: SecondFile?, current: Plan) -> Text {
       return start_second(folder, edit own, current)
     }
 
-    return file.name
+    return
   }
 
   start_second(folder, edit own, current)
 }
 
 // Uses the lowest number that's free.
-fn start_second(folder: Path, edit own: SecondFile?, current: Plan) -> Text {
+fn start_second(folder: Path, edit own: SecondFile?, current: Plan) {
   claim never uses files except [files.read, io.save_new]
 
   bytes = Frozen.of(plan_file.encode(current).into_bytes())
@@ -117,7 +117,7 @@ fn start_second(folder: Path, edit own: SecondFile?, current: Plan) -> Text {
     }
 
     own = started
-    return name
+    return
   }
 }
 

@@ -13,7 +13,6 @@ import ./folder { Problem }
 import ./messages { Notice }
 import ./plan_file
 import ./saving { Saver }
-import ./sheets
 import ./view
 
 // Files are written only by calls that replace all of one or none of it, and none is removed.
@@ -45,8 +44,9 @@ fn run_on_screen(path: Path, edit state: State) -> ui.Ending {
     ui.run(edit state, view.options(), (edit draft, edit provider) => with ui.View = edit provider {
       // After a signal, waiting keys are dropped, or they could use up the time to stop.
       ui.intercept_keys(_ => not tasks.yield_now())
-      view.show(edit draft.app)
-      draft.saver.attend(path, edit draft.app)
+      status = draft.saver.status(draft.app)
+      view.show(edit draft.app, status, (edit app) => draft.saver.save_sheets(path, edit app))
+      draft.saver.attend(path, draft.app)
     })
   })
 
@@ -78,12 +78,9 @@ fn run(path: Path, wants_sample: Bool) -> ui.Ending {
     fail Problem { message: "{problem.message}. {text}" }
   }
 
-  var state = State { app: App(opened), saver: Saver(known, wants_sample) }
-  state.app.notice = warning.map(text => Notice { text, is_warning: true })
-  if folder.has_sheets(path, sheets.render(state.app.board)) {
-    state.app.sheets_revision = state.app.revision
-  }
-
+  var app = App(opened)
+  app.notice = warning.map(text => Notice { text, is_warning: true })
+  var state = State { saver: Saver(path, app, known, wants_sample), app }
   ending = run_on_screen(path, edit state) catch e {
     if state.app.revision > 0 { save_before_exit(path, edit state) }
     fail Problem { message: "can't use the terminal: {e}" }

@@ -6,6 +6,7 @@ import ./choices
 import ./menus { Menu }
 import ./plan { Plan }
 import ./plan_file
+import ./saving { SaveStatus }
 import ./view
 
 pub const up = "\x1b[A"
@@ -30,8 +31,9 @@ pub fn Screen.new(opened: Plan = plan_file.sample(), size: (Int, Int) = (80, 24)
 
 pub fn Screen.press(edit self, keys: Str) {
   @session.send_keys(keys, view.options().uses_alt)
-  @frame =
-    @session.render((edit provider) => with ui.View = edit provider { view.show(edit @state) })
+  @frame = @session.render((edit provider) => with ui.View = edit provider {
+    view.show(edit @state, SaveStatus {}, (edit _) => {})
+  })
 }
 
 // Returns the first line that has this text, with single spaces between its words.

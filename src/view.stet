@@ -1,10 +1,11 @@
 // What the screen shows, and what each key does.
 import extra/term_ui as ui
 import extra/tui { Run, Style }
-import ./app { App, SaveProblem }
+import ./app { App }
 import ./dialogs
 import ./explain
 import ./lanes
+import ./saving { SaveProblem, SaveStatus }
 
 // The lanes draw their own cursor, since it's on one cell and not on a whole row.
 const theme = ui.Theme { selection: Style {}, inactive_selection: Style {} }
@@ -14,11 +15,20 @@ pub fn options() -> ui.Options { ui.Options { theme, uses_alt: false } }
 
 const notice_time = 6s
 
-pub fn show(edit state: App) {
-  ui.with_size((columns, rows) => show_in(edit state, columns, rows))
+// The view uses no files, so it's told their status and given the way to save the sheets.
+pub fn show(edit state: App, status: SaveStatus, save_sheets: fn(edit App)) {
+  ui.with_size((columns, rows) => {
+    draw(edit state, status, columns)
+    cursor_keys(edit state)
+    editing_keys(edit state)
+    if ui.is_pressed(:char('?'), help: "help") { state.open_help() }
+    if ui.is_pressed(:char('q'), help: "quit") { ui.quit() }
+    if ui.is_pressed(:char('w'), help: "sheets") { save_sheets(edit state) }
+    dialogs.show(edit state, columns, rows)
+  })
 }
 
-fn show_in(edit state: App, columns: Size, rows: Size) {
+fn draw(edit state: App, status: SaveStatus, columns: Size) {
   if state.board.plan.meetings.is_empty() {
     ui.label("There are no meetings yet. Press n to add one, or a to add an interpreter.")
   } else {
@@ -26,19 +36,14 @@ fn show_in(edit state: App, columns: Size, rows: Size) {
   }
 
   lanes.show(edit state)
-  if state.save_problem is some(problem) {
+  if status.problem is some(problem) {
     ui.text(not_saved(problem), style: Style { color: :red, bold: true })
   }
 
   notice_or_legend(edit state, columns)
-  sheets_rule(state)
+  sheets_rule(status.are_sheets_saved)
   show_details(state)
   if state.dialog is none { ui.key_help() } else { ui.label("") }
-  cursor_keys(edit state)
-  editing_keys(edit state)
-  if ui.is_pressed(:char('?'), help: "help") { state.open_help() }
-  if ui.is_pressed(:char('q'), help: "quit") { ui.quit() }
-  dialogs.show(edit state, columns, rows)
 }
 
 fn not_saved(problem: SaveProblem) -> Text {
@@ -49,11 +54,11 @@ fn not_saved(problem: SaveProblem) -> Text {
 }
 
 // The line above the details also says whether the team sheets are behind the plan.
-fn sheets_rule(state: App) {
-  status = if state.sheets_revision == state.revision { "sheets saved" } else { "sheets not saved" }
+fn sheets_rule(are_saved: Bool) {
+  words = if are_saved { "sheets saved" } else { "sheets not saved" }
   ui.canvas(height: :fixed(1), (edit frame) => {
     frame.put(0, 0, "─".repeat(frame.columns), Style { dim: true })
-    frame.put(frame.columns - status.size - 4, 0, " {status} ", Style { dim: true })
+    frame.put(frame.columns - words.size - 4, 0, " {words} ", Style { dim: true })
   })
 }
 

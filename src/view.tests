@@ -107,6 +107,11 @@ test "removing a person or a meeting can be undone" {
   expect shown.state.board.plan == plan_file.sample()
 }
 
+test "the last line lists the commonest keys" {
+  expect Screen().line("quit")
+    == "tab meeting enter move s suggest e edit u undo ? help q quit w sheets"
+}
+
 test "? lists the keys" {
   var shown = Screen()
   shown.press("?")
