@@ -14,13 +14,13 @@ pub type Row = booth(Size) | member(booth: Size, at: Size) | off_duty_heading | 
 pub type Dialog = menu(Frozen<Menu>) | form(Form) | help
 
 // The plan on the other side of an edit, for undo or redo, and the meeting that was being shown.
-type Step { plan: Frozen<Plan>, meeting: Size, says: Frozen<Messages> }
+type Step { plan: Frozen<Plan>, meeting_index: Size, says: Frozen<Messages> }
 
 pub type App {
   // The state is copied for each key, so its large parts are shared.
   pub readonly board: Frozen<Board>,
   // These are 0 if there's nothing to point at.
-  pub readonly meeting: Size = 0,
+  pub readonly meeting_index: Size = 0,
   pub readonly row: Size = 0,
   pub readonly column: Size = 0,
   pub readonly dialog: Dialog? = none,
@@ -41,11 +41,11 @@ pub fn App.new(opened: Plan) -> App { App { board: Frozen.of(Board(opened)) } }
 
 pub fn App.rows(self) -> List<Row> {
   var rows = List<Row>()
-  meeting = @board.plan.meetings.get(@meeting)
+  meeting = @board.plan.meetings.get(@meeting_index)
   if meeting is some(shown) {
     for index, booth in shown.booths {
       rows.push(:booth(index))
-      for at, member in @board.surveys[@meeting].team {
+      for at, member in @board.surveys[@meeting_index].team {
         if member.booth == booth.language { rows.push(:member(index, at)) }
       }
     }
@@ -65,7 +65,7 @@ pub fn App.selected_row(self) -> Row { @rows()[@row] }
 // The person that a row is about, as a position among the plan's people.
 pub fn App.person_in(self, row: Row) -> Size? {
   match row {
-    :member(_, at) => @board.surveys[@meeting].team[at].id
+    :member(_, at) => @board.surveys[@meeting_index].team[at].id
     :off_duty(id) => id
     :booth(_) | :off_duty_heading => none
   }
@@ -75,7 +75,7 @@ pub fn App.person_in(self, row: Row) -> Size? {
 fn App.seat_of(self, row: Row) -> Seat? {
   match row {
     :booth(lane) | :member(lane, _) => {
-      shown = @board.plan.meetings[@meeting]
+      shown = @board.plan.meetings[@meeting_index]
       Seat { meeting: shown.name, booth: shown.booths[lane].language }
     }
     :off_duty_heading | :off_duty(_) => none
@@ -83,7 +83,7 @@ fn App.seat_of(self, row: Row) -> Seat? {
 }
 
 fn App.column_count(self) -> Size {
-  if @board.plan.meetings.get(@meeting) is some(shown) { shown.spoken.size } else { 0 }
+  if @board.plan.meetings.get(@meeting_index) is some(shown) { shown.spoken.size } else { 0 }
 }
 
 // The cursor stops at the edges.
@@ -94,13 +94,13 @@ pub fn App.select_column(edit self, column: Int) { @column = nearest(column, @co
 fn nearest(position: Int, count: Size) -> Size { max(min(position, count - 1), 0) }
 
 pub fn App.show_meeting(edit self, index: Size) {
-  if index < @board.plan.meetings.size { (@meeting, @row, @column) = (index, 0, 0) }
+  if index < @board.plan.meetings.size { (@meeting_index, @row, @column) = (index, 0, 0) }
 }
 
 // Goes round from the last meeting to the first.
 pub fn App.step_meeting(edit self, step: Int) {
   count = @board.plan.meetings.size
-  if count > 0 { @show_meeting((@meeting + step).floor_mod(count)) }
+  if count > 0 { @show_meeting((@meeting_index + step).floor_mod(count)) }
 }
 
 pub fn App.close_dialog(edit self) { @dialog = none }
@@ -120,7 +120,7 @@ pub fn App.offer_moves(edit self) {
 }
 
 pub fn App.offer_suggestions(edit self) {
-  meeting = @board.plan.meetings.get(@meeting) else return
+  meeting = @board.plan.meetings.get(@meeting_index) else return
   @open_menu(menus.of_suggestions(@board, meeting))
 }
 
@@ -146,12 +146,12 @@ pub fn App.edit_selected(edit self) {
   if @person_in(@selected_row()) is some(id) {
     @open_form(:person(id))
   } else if not @board.plan.meetings.is_empty() {
-    @open_form(:meeting(@meeting))
+    @open_form(:meeting(@meeting_index))
   }
 }
 
 pub fn App.copy_meeting(edit self) {
-  if not @board.plan.meetings.is_empty() { @open_form(:copy_of(@meeting)) }
+  if not @board.plan.meetings.is_empty() { @open_form(:copy_of(@meeting_index)) }
 }
 
 pub fn App.update_form(edit self, take form: Form) { @dialog = :form(form) }
@@ -182,8 +182,8 @@ pub fn App.remove_person(edit self) {
 pub fn App.remove_meeting(edit self) {
   if @board.plan.meetings.is_empty() { return }
   var next = copy @board.plan
-  next.remove_meeting(@meeting)
-  @adopt_removal(next, @board.plan.meetings[@meeting].name)
+  next.remove_meeting(@meeting_index)
+  @adopt_removal(next, @board.plan.meetings[@meeting_index].name)
 }
 
 fn App.adopt_removal(edit self, take next: Plan, name: Str) {
@@ -199,9 +199,14 @@ fn App.follow(edit self, id: Size) {
 // Every edit of the plan comes through here, so that it can be undone and redone.
 fn App.adopt(edit self, take next: Board, take says: Messages) {
   (@dialog, @notice) = (none, says.made)
-  @past.push(Step { plan: Frozen.of(@board.plan), meeting: @meeting, says: Frozen.of(says) })
+  @past.push(Step {
+    plan: Frozen.of(@board.plan),
+    meeting_index: @meeting_index,
+    says: Frozen.of(says),
+  })
+
   @future.clear()
-  @show_plan(next, @meeting)
+  @show_plan(next, @meeting_index)
 }
 
 pub fn App.undo(edit self) {
@@ -211,7 +216,7 @@ pub fn App.undo(edit self) {
   }
 
   @future.push(Step { ..step, plan: Frozen.of(@board.plan) })
-  @show_plan(Board(step.plan.value), step.meeting)
+  @show_plan(Board(step.plan.value), step.meeting_index)
   @notice = step.says.undone
 }
 
@@ -222,12 +227,12 @@ pub fn App.redo(edit self) {
   }
 
   @past.push(Step { ..step, plan: Frozen.of(@board.plan) })
-  @show_plan(Board(step.plan.value), step.meeting)
+  @show_plan(Board(step.plan.value), step.meeting_index)
   @notice = step.says.redone
 }
 
-fn App.show_plan(edit self, take next: Board, meeting: Size) {
-  @meeting = nearest(meeting, next.plan.meetings.size)
+fn App.show_plan(edit self, take next: Board, meeting_index: Size) {
+  @meeting_index = nearest(meeting_index, next.plan.meetings.size)
   @board = Frozen.of(next)
   @revision += 1
   @select_row(@row)

@@ -90,7 +90,7 @@ pub fn pairs(now: Plan, outcome: Effect) -> List<(Shift, Text)> {
   for shift in Shift.all {
     for index, meeting in now.meetings {
       names = outcome.shifts
-        .filter(pair => pair.shift == shift and pair.meeting == index)
+        .filter(pair => pair.shift == shift and pair.meeting_index == index)
         .map(pair => "{meeting.spoken[pair.column]}→{meeting.booths[pair.lane].language}")
       if not names.is_empty() {
         lines.push((shift, "{meeting.name}, {shift.label}: {names.join(", ")}"))

@@ -13,7 +13,7 @@ test "a person is offered every move, and every swap of the shown seat or for a 
     for here in person.seats.map(seat => some(seat)) + [none] {
       expected = allowed.filter(change => match change {
         :move(moved, _) => moved == id
-        :leave(moved, meeting) => moved == id and here?.meeting == meeting
+        :leave(moved, meeting_name) => moved == id and here?.meeting == meeting_name
         :swap(a, b) => a.id == id and if here is none { b.seat is not none } else { a.seat == here }
       })
 

@@ -31,7 +31,7 @@ test "a copy is shown as the last meeting, with the original's lanes and team" {
   expect shown.shows("Copy Plenary") and shown.line("Name") == "│ Name Plenary 2 │"
   shown.press("\r14:00-17:00\r")
   expect shown.message() == "Copied Plenary as Plenary 2, with 8 people."
-  expect shown.state.meeting == 3 and shown.shows("4 Plenary 2 14:00-17:00")
+  expect shown.state.meeting_index == 3 and shown.shows("4 Plenary 2 14:00-17:00")
   expect lane_lines(shown) == plenary
   expect shown.state.board.surveys[3].gap_count() == 1 and shown.cell("ES", "PL") == "✗"
   expect shown.line("Alice").starts_with("!! Alice") and shown.line("Alice").contains(" 370 depend")
@@ -46,7 +46,7 @@ test "a copy is shown as the last meeting, with the original's lanes and team" {
 test "c copies the shown meeting, wherever the cursor is" {
   var shown = day()
   shown.press(each("", down, down.repeat(12), end) + copying(" 14:00-17:00 "))
-  expect shown.state.board.plan == doubled_day().state.board.plan and shown.state.meeting == 3
+  expect shown.state.board.plan == doubled_day().state.board.plan and shown.state.meeting_index == 3
 }
 
 test "a copy may come before its original, and someone with two languages keeps their booth" {
@@ -104,7 +104,7 @@ test "c does nothing in an empty plan, and a meeting with no team can be copied"
   expect shown.frame.text() == empty and shown.state.dialog is none
   shown.press("nPress\rPL\rEN 8\r9:00-10:00\r" + copying("16:00-17:00"))
   expect shown.message() == "Copied Press as Press 2, with 0 people."
-  expect shown.state.meeting == 1 and shown.state.board.surveys[1].gap_count() == 1
+  expect shown.state.meeting_index == 1 and shown.state.board.surveys[1].gap_count() == 1
   expect shown.cell("EN", "PL") == "✗"
 }
 
@@ -128,8 +128,8 @@ test "nobody comes along if a copy overlaps its original, or either has no time"
 }
 
 // Counts the rows that have a flag, in the meeting with this number.
-fn flag_count(edit shown: Screen, meeting: Int) -> Int {
-  shown.press("{meeting}")
+fn flag_count(edit shown: Screen, number: Int) -> Int {
+  shown.press("{number}")
   shown.frame.text().lines().count(line => line.starts_with("▲"))
 }
 
@@ -176,7 +176,7 @@ test "any copy gives the model's plan and counts, and one u takes it back" (seed
   var unstaffed = copy start
   unstaffed.add_meeting(Meeting { ..original, name: "Again", time })
   now = copy shown.state.board.plan
-  expect now.meetings == unstaffed.meetings and shown.state.meeting == start.meetings.size
+  expect now.meetings == unstaffed.meetings and shown.state.meeting_index == start.meetings.size
   expect now.people == model.people_after_copy(unstaffed, original.name, "Again")
 
   seated = now.people.count(person => person.is_in("Again"))
@@ -194,7 +194,7 @@ test "any copy gives the model's plan and counts, and one u takes it back" (seed
   words = "{original.name} as Again, with {people(seated)}{ending}"
   expect shown.message() == "{color}Copied {words}"
   shown.press("u")
-  expect shown.state.board.plan == start and shown.state.meeting == index
+  expect shown.state.board.plan == start and shown.state.meeting_index == index
   shown.press("r")
   expect shown.state.board.plan == now and shown.message() == "{color}Redone: Copy {words}"
 }

@@ -44,20 +44,20 @@ pub spec fn is_key(team: [Member], at: Size, from: Str, to: Str) -> Bool {
   is_covered(team, from, to, none) and not is_covered(team, from, to, at)
 }
 
-spec fn is_at_work(person: Interpreter, meeting: Str, member: Member) -> Bool {
-  person.seat_in(meeting) is some(seat)
+spec fn is_at_work(person: Interpreter, meeting_name: Str, member: Member) -> Bool {
+  person.seat_in(meeting_name) is some(seat)
     and seat.booth == member.booth
     and member.understands == person.speaks + person.understands
 }
 
 // Returns the people who sit in this meeting.
-pub fn team_of(people: [Interpreter], meeting: Str) -> List<Member> {
+pub fn team_of(people: [Interpreter], meeting_name: Str) -> List<Member> {
   claim every member in result {
-    member.id < people.size and is_at_work(people[member.id], meeting, member)
+    member.id < people.size and is_at_work(people[member.id], meeting_name, member)
   }
 
   claim every id, person in people {
-    if any seat in person.seats { seat.meeting == meeting } {
+    if any seat in person.seats { seat.meeting == meeting_name } {
       result.any(member => member.id == id)
     }
   }
@@ -69,7 +69,7 @@ pub fn team_of(people: [Interpreter], meeting: Str) -> List<Member> {
 
   var team = List<Member>()
   for id, person in people {
-    if person.seat_in(meeting) is some(seat) {
+    if person.seat_in(meeting_name) is some(seat) {
       team.push(Member { id, booth: seat.booth, understands: person.speaks + person.understands })
     }
   }
@@ -148,16 +148,22 @@ proof fn absence_is_leaving(rest: [Member], team: [Member], at: Size, from: Str,
 
 // Leaving out a position in the team, as the search for key people does, is just what happens when
 // that person is taken off duty in the plan.
-pub proof fn absence_is_going_off_duty(now: Plan, meeting: Name, at: Size, from: Str, to: Str) {
-  spec team = team_of(now.people, meeting)
+pub proof fn absence_is_going_off_duty(
+  now: Plan,
+  meeting_name: Name,
+  at: Size,
+  from: Str,
+  to: Str,
+) {
+  spec team = team_of(now.people, meeting_name)
 
   require at < team.size
 
-  spec rest = team_of(now.reseated(:leave(team[at].id, meeting)), meeting)
+  spec rest = team_of(now.reseated(:leave(team[at].id, meeting_name)), meeting_name)
 
   claim is_covered(rest, from, to, none) == is_covered(team, from, to, at)
 
-  spec after = now.reseated(:leave(team[at].id, meeting))
+  spec after = now.reseated(:leave(team[at].id, meeting_name))
   prove every id, person in now.people { id == team[at].id or after[id] == person }
   prove every i, one in team { i == at or rest.any(other => other.id == one.id) }
   absence_is_leaving(rest, team, at, from, to)

@@ -108,7 +108,8 @@ test "going off duty or removing a meeting takes one seat, and removing a person
   shown.press("u")
   shown.choose(agnes)
   shown.press("x")
-  expect shown.state.meeting == 1 and shown.shows("Removed Agnès Nowak from the plan: 1 pair lost.")
+  expect shown.state.meeting_index == 1
+    and shown.shows("Removed Agnès Nowak from the plan: 1 pair lost.")
   expect not sheets.render(shown.state.board).contains(agnes)
 }
 

@@ -15,7 +15,7 @@ pub table Shift | label: Str {
   made_direct   | "made direct"
 }
 
-pub data PairShift { meeting: Size, lane: Size, column: Size, shift: Shift }
+pub data PairShift { meeting_index: Size, lane: Size, column: Size, shift: Shift }
 
 // What's wrong with some pairs, or how much worse a change makes them. Each pair counts once for
 // each of its listeners. The parts are compared in order, so a gap outweighs any risk, and a risk
@@ -105,7 +105,7 @@ fn Effect.compare(edit self, index: Size, meeting: Meeting, before: Survey, afte
       was = cost_of(before.lanes[lane][column])
       becomes = cost_of(after.lanes[lane][column])
       shift = shift_between(was, becomes) else continue
-      @shifts.push(PairShift { meeting: index, lane, column, shift })
+      @shifts.push(PairShift { meeting_index: index, lane, column, shift })
       @cost.add(becomes, booth.listeners)
       @cost.add(was, -booth.listeners)
     }

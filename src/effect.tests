@@ -17,8 +17,8 @@ test "sending a key person home loses their pairs" {
 
 test "a move shows what it does to both meetings" {
   effect = effect_on_sample("Agnès Nowak", Seat { meeting: "Plenary", booth: "FR" })
-  expect effect.shifts.has(PairShift { meeting: 0, lane: 3, column: 4, shift: :covered })
-  expect effect.shifts.has(PairShift { meeting: 1, lane: 1, column: 2, shift: :riskier })
+  expect effect.shifts.has(PairShift { meeting_index: 0, lane: 3, column: 4, shift: :covered })
+  expect effect.shifts.has(PairShift { meeting_index: 1, lane: 1, column: 2, shift: :riskier })
   expect not effect.loses_a_pair() and effect.cost < Cost {}
 }
 
@@ -41,7 +41,7 @@ test "the pairs that are said to be lost or covered are the model's" (seed: u64)
 fn pairs_with(shift: Shift, effect: Effect, index: Size, meeting: Meeting) -> Set<(Text, Text)> {
   var pairs = Set<(Text, Text)>()
   for pair in effect.shifts {
-    if pair.meeting == index and pair.shift == shift {
+    if pair.meeting_index == index and pair.shift == shift {
       pairs.add((meeting.spoken[pair.column], meeting.booths[pair.lane].language))
     }
   }

@@ -5,10 +5,10 @@ import ./plan { Interpreter, Language, Plan }
 import ./times
 
 // Returns a heading, and then a line for each thing to know about this booth and spoken language.
-pub fn link(shown: Board, meeting: Size, lane: Size, column: Size) -> List<Text> {
-  found = shown.surveys[meeting]
-  from = shown.plan.meetings[meeting].spoken[column]
-  booth = shown.plan.meetings[meeting].booths[lane]
+pub fn link(shown: Board, meeting_index: Size, lane: Size, column: Size) -> List<Text> {
+  found = shown.surveys[meeting_index]
+  from = shown.plan.meetings[meeting_index].spoken[column]
+  booth = shown.plan.meetings[meeting_index].booths[lane]
   to = booth.language
   heading = "{from}→{to}, for {listeners(booth.listeners)}:"
   (route, keys) = match found.lanes[lane][column] {
@@ -36,9 +36,9 @@ pub fn link(shown: Board, meeting: Size, lane: Size, column: Size) -> List<Text>
   lines
 }
 
-pub fn member(shown: Board, meeting: Size, at: Size) -> List<Text> {
-  found = shown.surveys[meeting]
-  lost = pairs_depending_on(shown, meeting, at)
+pub fn member(shown: Board, meeting_index: Size, at: Size) -> List<Text> {
+  found = shown.surveys[meeting_index]
+  lost = pairs_depending_on(shown, meeting_index, at)
   [
     skills(shown.plan.people[found.team[at].id]),
     if lost.is_empty() {
@@ -75,11 +75,11 @@ pub fn day(whole: Plan, person: Interpreter) -> Text {
   "{if places.is_empty() { "No seat" } else { places.join(", then ") }}. {hours} hours{flag}."
 }
 
-pub fn pairs_depending_on(shown: Board, meeting: Size, at: Size) -> List<Text> {
+pub fn pairs_depending_on(shown: Board, meeting_index: Size, at: Size) -> List<Text> {
   var pairs = List<Text>()
-  for lane, booth in shown.plan.meetings[meeting].booths {
-    for column, from in shown.plan.meetings[meeting].spoken {
-      if shown.surveys[meeting].lanes[lane][column].depends_on(at) {
+  for lane, booth in shown.plan.meetings[meeting_index].booths {
+    for column, from in shown.plan.meetings[meeting_index].spoken {
+      if shown.surveys[meeting_index].lanes[lane][column].depends_on(at) {
         pairs.push("{from}→{booth.language}")
       }
     }

@@ -39,7 +39,7 @@ data Columns {
 // `longest_name` is the width of the longest name in the rows.
 fn visible_columns(state: App, screen_width: Size, longest_name: Size) -> Columns {
   wanted_width = min(mark_width + longest_name + 1, screen_width - end_width)
-  meeting = state.board.plan.meetings.get(state.meeting)
+  meeting = state.board.plan.meetings.get(state.meeting_index)
     else return Columns { label_width: max(wanted_width, min_label_width) }
   longest_title = meeting.booths.map(booth => booth_title(booth.language).size).max() else 0
   codes = meeting.spoken + meeting.booths.map(booth => booth.language)
@@ -88,7 +88,7 @@ pub fn tabs(state: App, screen_width: Size) -> List<Run> {
   var runs = List<Run>()
   for index, meeting in state.board.plan.meetings {
     found = state.board.surveys[index]
-    is_shown = index == state.meeting
+    is_shown = index == state.meeting_index
     style = Style { reverse: is_shown, bold: is_shown }
     var marks = List<Run>()
     if found.gap_count() > 0 { marks.push(run(" ✗{found.gap_count()}", gap_style)) }
@@ -159,9 +159,9 @@ fn line(
   match row {
     :booth(index) => booth_line(state, index, cursor, columns)
     :member(_, at) => {
-      found = state.board.surveys[state.meeting]
+      found = state.board.surveys[state.meeting_index]
       dependents = found.dependents[at]
-      mark = state.board.member_mark(state.meeting, at)
+      mark = state.board.member_mark(state.meeting_index, at)
       id = found.team[at].id
       name = run(shown_names[id], Style { reverse: is_selected })
       var runs = person_line(state.board.plan, id, mark, name, columns)
@@ -186,8 +186,8 @@ fn line(
 }
 
 fn booth_line(state: App, index: Size, cursor: Row, columns: Columns) -> List<Run> {
-  booth = state.board.plan.meetings[state.meeting].booths[index]
-  links = state.board.surveys[state.meeting].lanes[index]
+  booth = state.board.plan.meetings[state.meeting_index].booths[index]
+  links = state.board.surveys[state.meeting_index].lanes[index]
   is_selected = cursor == :booth(index)
   title = run(booth_title(booth.language), Style { bold: true, reverse: is_selected })
   var runs = filled([title, run(" ")], columns.label_width, "─")
@@ -209,7 +209,7 @@ fn booth_line(state: App, index: Size, cursor: Row, columns: Columns) -> List<Ru
 }
 
 fn link_cell(state: App, lane: Size, column: Size) -> List<Run> {
-  found = state.board.surveys[state.meeting]
+  found = state.board.surveys[state.meeting_index]
   symbol = match found.lanes[lane][column] {
     :floor => run("·", faint)
     :gap => run("✗", gap_style)
@@ -217,7 +217,7 @@ fn link_cell(state: App, lane: Size, column: Size) -> List<Run> {
     :covered(:relay(giver, _), _) => run("↳{found.team[giver].booth}", relay_style)
   }
 
-  mark = state.board.pair_mark(state.meeting, lane, column)
+  mark = state.board.pair_mark(state.meeting_index, lane, column)
   [symbol, run(mark.sign, mark_style(mark))]
 }
 

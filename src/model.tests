@@ -265,7 +265,7 @@ pub fn people_after(made: Plan, change: Change) -> List<Interpreter> {
       after[id].seats.retain(held => not overlap(made, held.meeting, seat.meeting))
       after[id].seats.push(seat)
     }
-    :leave(id, meeting) => after[id].seats.retain(held => held.meeting != meeting)
+    :leave(id, meeting_name) => after[id].seats.retain(held => held.meeting != meeting_name)
     :swap(a, b) => for (giver, taker) in [(a, b), (b, a)] {
       seat = giver.seat else continue
       _ = after[giver.id].seats.remove(after[giver.id].seats.find(seat) else panic("not theirs"))

@@ -35,7 +35,7 @@ pub data Booth { language: Language, listeners: Listeners }
 // `spoken` has the languages in which speeches may be given.
 pub data Meeting { name: Name, spoken: List<Language>, booths: List<Booth>, time: Span? = none }
 
-// A booth, named by its meeting and its language.
+// A booth, named by its meeting and its language. The fields have the names that plan.json has.
 pub data Seat { meeting: Name, booth: Language }
 
 // An interpreter works into the languages in `speaks`, from those and the ones in `understands`.
@@ -103,13 +103,15 @@ fn is_name(text: Str) -> Bool {
 
 pub fn Seat.place(self) -> Text { "{@meeting} {@booth}" }
 
-pub fn Interpreter.is_in(self, meeting: Str) -> Bool { @seats.any(seat => seat.meeting == meeting) }
+pub fn Interpreter.is_in(self, meeting_name: Str) -> Bool {
+  @seats.any(seat => seat.meeting == meeting_name)
+}
 
-pub fn Interpreter.seat_in(self, meeting: Str) -> read Seat? {
-  claim (result is none) == every seat in @seats { seat.meeting != meeting }
-  claim if result is some(seat) { @seats.has(seat) and seat.meeting == meeting }
+pub fn Interpreter.seat_in(self, meeting_name: Str) -> read Seat? {
+  claim (result is none) == every seat in @seats { seat.meeting != meeting_name }
+  claim if result is some(seat) { @seats.has(seat) and seat.meeting == meeting_name }
 
-  @seats.first_where(seat => seat.meeting == meeting)
+  @seats.first_where(seat => seat.meeting == meeting_name)
 }
 
 pub fn Meeting.has_booth(self, language: Str) -> Bool {
@@ -122,8 +124,8 @@ spec fn Plan.settings(self) -> (Listeners, Limit) { (@many_listeners, @daily_lim
 
 pub fn Plan.has_times(self) -> Bool { @meetings.any(meeting => meeting.time is not none) }
 
-pub fn Plan.team_size(self, meeting: Str) -> Int {
-  claim result == @people.count(person => any seat in person.seats { seat.meeting == meeting })
+pub fn Plan.team_size(self, meeting_name: Str) -> Int {
+  claim result == @people.count(person => any seat in person.seats { seat.meeting == meeting_name })
 
-  @people.count(person => person.is_in(meeting))
+  @people.count(person => person.is_in(meeting_name))
 }

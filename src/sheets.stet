@@ -64,18 +64,18 @@ fn meeting_sheet(shown: Board, index: Size) -> List<Text> {
   lines
 }
 
-fn team_lines(shown: Board, meeting: Size, booth: Str) -> List<Text> {
-  found = shown.surveys[meeting]
+fn team_lines(shown: Board, meeting_index: Size, booth: Str) -> List<Text> {
+  found = shown.surveys[meeting_index]
   var lines = List<Text>()
   for at, member in found.team {
     if member.booth != booth { continue }
     dependents = found.dependents[at]
-    mark = shown.member_mark(meeting, at)
+    mark = shown.member_mark(meeting_index, at)
     person = shown.plan.people[member.id]
     flag = if shown.plan.is_over_limit(person) { " OVER the daily limit." } else { "" }
     lines.push("  {mark.sign.pad_start(2)} {explain.skills(person)}{flag}")
     if dependents > 0 {
-      pairs = explain.pairs_depending_on(shown, meeting, at).join(", ")
+      pairs = explain.pairs_depending_on(shown, meeting_index, at).join(", ")
       lines.push("       Needed by {explain.listeners(dependents)}, for {pairs}.")
     }
   }
@@ -85,10 +85,10 @@ fn team_lines(shown: Board, meeting: Size, booth: Str) -> List<Text> {
 }
 
 // What the booth should listen to when a speech is in this language, and who can interpret it.
-fn instruction(shown: Board, meeting: Size, lane: Size, column: Size) -> Text {
-  found = shown.surveys[meeting]
-  from = shown.plan.meetings[meeting].spoken[column]
-  to = shown.plan.meetings[meeting].booths[lane].language
+fn instruction(shown: Board, meeting_index: Size, lane: Size, column: Size) -> Text {
+  found = shown.surveys[meeting_index]
+  from = shown.plan.meetings[meeting_index].spoken[column]
+  to = shown.plan.meetings[meeting_index].booths[lane].language
   match found.lanes[lane][column] {
     :floor => "nothing to interpret"
     :gap => "NOT COVERED"

@@ -32,10 +32,10 @@ pub fn Tally.new(now: Plan) -> Tally {
   }
 
   for id, person in now.people { tally.shift(id, person, [], person.seats) }
-  for _, edit meeting in tally.meetings {
-    meeting.costs_before = List.filled_by(
-      meeting.groups.size,
-      to => List.filled_by(meeting.numbers.size, from => meeting.pair_cost(from, to)),
+  for _, edit counted in tally.meetings {
+    counted.costs_before = List.filled_by(
+      counted.groups.size,
+      to => List.filled_by(counted.numbers.size, from => counted.pair_cost(from, to)),
     )
   }
 
@@ -44,7 +44,7 @@ pub fn Tally.new(now: Plan) -> Tally {
 
 // Returns none if the change would lose a pair. `now` is the plan that was tallied.
 // The change is tried out in place, and then taken back.
-pub fn Tally.price(edit self, now: Plan, change: Change, meeting: Str) -> Price? {
+pub fn Tally.price(edit self, now: Plan, change: Change, meeting_name: Str) -> Price? {
   people = now.people
   moves = change.people().map(id => (id, now.seats_after(change, id)))
   var touched = List<Text>()
@@ -55,17 +55,17 @@ pub fn Tally.price(edit self, now: Plan, change: Change, meeting: Str) -> Price?
     }
   }
 
-  price = @price_of(touched, meeting)
+  price = @price_of(touched, meeting_name)
   for (id, seats) in moves { @shift(id, people[id], seats, people[id].seats) }
   price
 }
 
-fn Tally.price_of(self, touched: [Text], meeting: Str) -> Price? {
+fn Tally.price_of(self, touched: [Text], meeting_name: Str) -> Price? {
   var price = Price {}
   for name in touched {
     cost = try @meetings[name].added_cost()
     price.overall.add(cost, 1)
-    if name == meeting { price.here = cost }
+    if name == meeting_name { price.here = cost }
   }
 
   price
@@ -82,11 +82,11 @@ fn Tally.shift(edit self, id: Size, person: Interpreter, from: [Seat], to: [Seat
 }
 
 fn Tally.count(edit self, id: Size, person: Interpreter, seat: Seat, step: Int) {
-  edit meeting = @meetings[seat.meeting]
-  booth = meeting.numbers[seat.booth]
+  edit counted = @meetings[seat.meeting]
+  booth = counted.numbers[seat.booth]
   for language in person.speaks + person.understands {
-    number = meeting.numbers.get(language) else continue
-    edit group = meeting.groups[booth][number]
+    number = counted.numbers.get(language) else continue
+    edit group = counted.groups[booth][number]
     group.count += step
     group.id_total += step * id
   }

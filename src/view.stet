@@ -89,11 +89,11 @@ fn show_details(state: App) {
 // Says more about whatever the cursor is on.
 fn details(state: App) -> List<Text> {
   match state.selected_row() {
-    :booth(_) if state.board.plan.meetings[state.meeting].spoken.is_empty() => [
+    :booth(_) if state.board.plan.meetings[state.meeting_index].spoken.is_empty() => [
       "No speeches are planned.",
     ]
-    :booth(lane) => explain.link(state.board, state.meeting, lane, state.column)
-    :member(_, at) => explain.member(state.board, state.meeting, at)
+    :booth(lane) => explain.link(state.board, state.meeting_index, lane, state.column)
+    :member(_, at) => explain.member(state.board, state.meeting_index, at)
     :off_duty_heading if state.board.plan.has_times() => [
       "These interpreters have no seat in this meeting, or in one that clashes.",
     ]

@@ -36,7 +36,7 @@ test "undo and redo go back to the meeting in which the change was made" {
   shown.press("{down}\r\r")
   moved = copy shown.state.board.plan
   shown.press("3u")
-  expect shown.state.board.plan == plan_file.sample() and shown.state.meeting == 0
+  expect shown.state.board.plan == plan_file.sample() and shown.state.meeting_index == 0
   expect shown.shows("Undone: Move Alice Hart (Plenary EN) to Budget EN.")
   shown.press("r")
   expect shown.state.board.plan == moved

@@ -2,7 +2,7 @@
 part of plan
 
 // The numbers are positions among the plan's people. To leave a meeting is to go off duty for it.
-pub type Change = move(Size, Seat) | leave(Size, meeting: Name) | swap(Offer, Offer)
+pub type Change = move(Size, Seat) | leave(Size, meeting_name: Name) | swap(Offer, Offer)
 
 pub fn Change.people(self) -> List<Size> {
   match self {
@@ -79,7 +79,7 @@ pub spec fn Plan.rule_seats_after(self, change: Change, id: Size) -> [Seat] {
 spec fn Plan.takes_away(self, change: Change, id: Size, held: Seat) -> Bool {
   match change {
     :move(moved, seat) => moved == id and clash(@meetings, held, seat)
-    :leave(moved, meeting) => moved == id and held.meeting == meeting
+    :leave(moved, meeting_name) => moved == id and held.meeting == meeting_name
     :swap(a, b) => a.id == id and a.seat == held or b.id == id and b.seat == held
   }
 }
@@ -102,7 +102,7 @@ pub fn Plan.seats_after(self, change: Change, id: Size) -> List<Seat> {
   match change {
     :move(moved, seat) if moved == id =>
       seats.filter(held => not clash(@meetings, held, seat)) + [seat]
-    :leave(moved, meeting) if moved == id => seats.filter(held => held.meeting != meeting)
+    :leave(moved, meeting_name) if moved == id => seats.filter(held => held.meeting != meeting_name)
     :swap(a, b) if a.id == id => traded(seats, a.seat, b.seat)
     :swap(a, b) if b.id == id => traded(seats, b.seat, a.seat)
     else => seats
