@@ -5,7 +5,7 @@ import ./effect { Effect }
 import ./forms { Form, Subject }
 import ./menus { Menu }
 import ./messages { Messages, Notice, does_harm }
-import ./plan { Plan, Seat }
+import ./plan { Meeting, Plan, Seat }
 
 // A line of the lanes. Booths and members are positions in the meeting that's shown and in its
 // team, and someone who is off duty is a position among the plan's people.
@@ -39,11 +39,13 @@ pub type App {
 
 pub fn App.new(opened: Plan) -> App { App { board: Frozen.of(Board(opened)) } }
 
+// The meeting that's shown, unless the plan has none.
+pub fn App.meeting(self) -> read Meeting? { @board.plan.meetings.get(@meeting_index) }
+
 pub fn App.rows(self) -> List<Row> {
   var rows = List<Row>()
-  meeting = @board.plan.meetings.get(@meeting_index)
-  if meeting is some(shown) {
-    for index, booth in shown.booths {
+  if @meeting() is some(meeting) {
+    for index, booth in meeting.booths {
       rows.push(:booth(index))
       for at, member in @board.surveys[@meeting_index].team {
         if member.booth == booth.language { rows.push(:member(index, at)) }
@@ -53,7 +55,7 @@ pub fn App.rows(self) -> List<Row> {
 
   rows.push(:off_duty_heading)
   for id, person in @board.plan.people {
-    if meeting is some(shown) and not @board.plan.is_off_duty(person, shown) { continue }
+    if @meeting() is some(meeting) and not @board.plan.is_off_duty(person, meeting) { continue }
     rows.push(:off_duty(id))
   }
 
@@ -75,15 +77,15 @@ pub fn App.person_in(self, row: Row) -> Size? {
 fn App.seat_of(self, row: Row) -> Seat? {
   match row {
     :booth(lane) | :member(lane, _) => {
-      shown = @board.plan.meetings[@meeting_index]
-      Seat { meeting: shown.name, booth: shown.booths[lane].language }
+      meeting = @board.plan.meetings[@meeting_index]
+      Seat { meeting: meeting.name, booth: meeting.booths[lane].language }
     }
     :off_duty_heading | :off_duty(_) => none
   }
 }
 
 fn App.column_count(self) -> Size {
-  if @board.plan.meetings.get(@meeting_index) is some(shown) { shown.spoken.size } else { 0 }
+  if @meeting() is some(meeting) { meeting.spoken.size } else { 0 }
 }
 
 // The cursor stops at the edges.
@@ -120,7 +122,7 @@ pub fn App.offer_moves(edit self) {
 }
 
 pub fn App.offer_suggestions(edit self) {
-  meeting = @board.plan.meetings.get(@meeting_index) else return
+  meeting = @meeting() else return
   @open_menu(menus.of_suggestions(@board, meeting))
 }
 

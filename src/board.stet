@@ -8,17 +8,17 @@ pub type Board { pub readonly plan: Plan, pub readonly surveys: List<Survey> }
   claim @surveys.size == @plan.meetings.size
   claim every index, meeting in @plan.meetings { @surveys[index].is_right(@plan.people, meeting) }
 
-pub fn Board.new(take current: Plan) -> Board {
-  claim result.plan == old current
+pub fn Board.new(take plan: Plan) -> Board {
+  claim result.plan == old plan
 
-  surveys = current.meetings.map(meeting => Survey(current.people, meeting))
-  Board { plan: current, surveys }
+  surveys = plan.meetings.map(meeting => Survey(plan.people, meeting))
+  Board { plan: plan, surveys }
 }
 
 // The listeners who would lose a language without the member at this position in a meeting's team.
 spec fn Board.relying_on(self, meeting_index: Size, at: Size) -> Int {
-  shown = @plan.meetings[meeting_index]
-  listeners_relying(shown.booths, at, @surveys[meeting_index].team, shown)
+  meeting = @plan.meetings[meeting_index]
+  listeners_relying(meeting.booths, at, @surveys[meeting_index].team, meeting)
 }
 
 // Whether a pair would be lost without the member at this position.
@@ -40,32 +40,33 @@ pub fn Board.member_mark(self, meeting_index: Size, at: Size) -> Mark {
 // Someone is unmarked exactly when their meeting would lose no pair if they were taken off duty.
 // `rest` is the team that would be left.
 pub proof fn only_the_unmarked_can_go_home(
-  now: Board,
+  board: Board,
   meeting_index: Size,
   at: Size,
   rest: [Member],
 ) {
-  require meeting_index < now.surveys.size, at < now.surveys[meeting_index].team.size
+  require meeting_index < board.surveys.size, at < board.surveys[meeting_index].team.size
 
-  spec shown = now.plan.meetings[meeting_index]
-  spec team = now.surveys[meeting_index].team
+  spec meeting = board.plan.meetings[meeting_index]
+  spec team = board.surveys[meeting_index].team
 
-  require rest == coverage.team_of(now.plan.reseated(:leave(team[at].id, shown.name)), shown.name)
+  require rest
+    == coverage.team_of(board.plan.reseated(:leave(team[at].id, meeting.name)), meeting.name)
 
-  claim (now.member_mark(meeting_index, at) is :spare) == every booth in shown.booths {
-    every from in shown.spoken {
+  claim (board.member_mark(meeting_index, at) is :spare) == every booth in meeting.booths {
+    every from in meeting.spoken {
       if from != booth.language and is_covered(team, from, booth.language, none) {
         is_covered(rest, from, booth.language, none)
       }
     }
   }
 
-  prove every booth in shown.booths {
-    every from in shown.spoken {
+  prove every booth in meeting.booths {
+    every from in meeting.spoken {
       is_covered(rest, from, booth.language, none) == is_covered(team, from, booth.language, at)
     }
   } by {
-    coverage.absence_is_going_off_duty(now.plan, shown.name, at, from, booth.language)
+    coverage.absence_is_going_off_duty(board.plan, meeting.name, at, from, booth.language)
   }
 }
 

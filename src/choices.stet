@@ -7,22 +7,22 @@ import ./times
 // Returns the booths that this person could go to, in the plan's order, and then the colleagues
 // that they could swap with, the best first. `here` is their seat in the meeting that's shown. If
 // they have one, it's the seat to swap, and if not, they're offered any swap that gives them one.
-pub fn for_person(now: Board, id: Size, here: Seat?) -> List<Effect> {
-  person = now.plan.people[id]
+pub fn for_person(board: Board, id: Size, here: Seat?) -> List<Effect> {
+  person = board.plan.people[id]
   var moves = List<Effect>(), swaps = List<Effect>()
-  for meeting in now.plan.meetings {
+  for meeting in board.plan.meetings {
     for booth in meeting.booths {
       seat = Seat { meeting: meeting.name, booth: booth.language }
-      if person.could_move_to(seat) { moves.push(Effect(now, :move(id, seat))) }
+      if person.could_move_to(seat) { moves.push(Effect(board, :move(id, seat))) }
     }
   }
 
-  if here is some(seat) { moves.push(Effect(now, :leave(id, seat.meeting))) }
-  offers = now.plan.offers()
+  if here is some(seat) { moves.push(Effect(board, :leave(id, seat.meeting))) }
+  offers = board.plan.offers()
   for own in offers.filter(offer => offer.id == id and (here is none or offer.seat == here)) {
     for other in offers {
       if here is none and other.seat is none { continue }
-      if now.plan.could_swap(own, other) { swaps.push(Effect(now, :swap(own, other))) }
+      if board.plan.could_swap(own, other) { swaps.push(Effect(board, :swap(own, other))) }
     }
   }
 
@@ -31,44 +31,44 @@ pub fn for_person(now: Board, id: Size, here: Seat?) -> List<Effect> {
 }
 
 // Returns the people who could come to this booth, the best first.
-pub fn for_booth(now: Board, seat: Seat) -> List<Effect> {
+pub fn for_booth(board: Board, seat: Seat) -> List<Effect> {
   var moves = List<Effect>()
-  for id, person in now.plan.people {
-    if person.could_move_to(seat) { moves.push(Effect(now, :move(id, seat))) }
+  for id, person in board.plan.people {
+    if person.could_move_to(seat) { moves.push(Effect(board, :move(id, seat))) }
   }
 
   moves.sort_by(move => move.cost)
   moves
 }
 
-// Names each seat that's given up. `now` is the plan before the change.
-pub fn describe(now: Plan, change: Change) -> Text {
+// Names each seat that's given up. `plan` is as it was before the change.
+pub fn describe(plan: Plan, change: Change) -> Text {
   match change {
     :move(id, seat)
-      if given_up(now, change, id).is_empty() and not now.people[id].seats.is_empty() =>
-        "Bring {now.people[id].name} to {seat.place()}, giving up no seat"
-    :move(id, seat) => "Move {with_places(now, change, id)} to {seat.place()}"
-    :leave(id, _) => "Take {with_places(now, change, id)} off duty"
-    :swap(a, b) => "Swap {with_places(now, change, a.id)} and {with_places(now, change, b.id)}"
+      if given_up(plan, change, id).is_empty() and not plan.people[id].seats.is_empty() =>
+        "Bring {plan.people[id].name} to {seat.place()}, giving up no seat"
+    :move(id, seat) => "Move {with_places(plan, change, id)} to {seat.place()}"
+    :leave(id, _) => "Take {with_places(plan, change, id)} off duty"
+    :swap(a, b) => "Swap {with_places(plan, change, a.id)} and {with_places(plan, change, b.id)}"
   }
 }
 
-fn with_places(now: Plan, change: Change, id: Size) -> Text {
-  places = given_up(now, change, id).map(seat => seat.place())
-  "{now.people[id].name} ({if places.is_empty() { "off duty" } else { places.join(" and ") }})"
+fn with_places(plan: Plan, change: Change, id: Size) -> Text {
+  places = given_up(plan, change, id).map(seat => seat.place())
+  "{plan.people[id].name} ({if places.is_empty() { "off duty" } else { places.join(" and ") }})"
 }
 
-fn given_up(now: Plan, change: Change, id: Size) -> List<Seat> {
-  kept = now.seats_after(change, id)
-  now.people[id].seats.filter(seat => not kept.has(seat))
+fn given_up(plan: Plan, change: Change, id: Size) -> List<Seat> {
+  kept = plan.seats_after(change, id)
+  plan.people[id].seats.filter(seat => not kept.has(seat))
 }
 
 // Returns a line for each person whom the change would put over the daily limit, or further over.
 // The verb is "is" once the change has been made.
-pub fn warnings(now: Plan, change: Change, verb: Str = "would be") -> List<Text> {
-  effect.overworked(now, change).map(id => {
-    hours = times.length_text(now.minutes_in(now.seats_after(change, id)))
-    "{now.people[id].name} {verb} over the daily limit, with {hours} hours"
+pub fn warnings(plan: Plan, change: Change, verb: Str = "would be") -> List<Text> {
+  effect.overworked(plan, change).map(id => {
+    hours = times.length_text(plan.minutes_in(plan.seats_after(change, id)))
+    "{plan.people[id].name} {verb} over the daily limit, with {hours} hours"
   })
 }
 
@@ -85,10 +85,10 @@ pub fn counts(outcome: Effect) -> List<(Shift, Text)> {
 }
 
 // Returns a line for each thing that happens in each meeting, with any losses first.
-pub fn pairs(now: Plan, outcome: Effect) -> List<(Shift, Text)> {
+pub fn pairs(plan: Plan, outcome: Effect) -> List<(Shift, Text)> {
   var lines = List<(Shift, Text)>()
   for shift in Shift.all {
-    for index, meeting in now.meetings {
+    for index, meeting in plan.meetings {
       names = outcome.shifts
         .filter(pair => pair.shift == shift and pair.meeting_index == index)
         .map(pair => "{meeting.spoken[pair.column]}→{meeting.booths[pair.lane].language}")

@@ -3,13 +3,13 @@ import ./model
 test "a person is offered every move, and every swap of the shown seat or for a new one" (
   seed: u64,
 ) {
-  now = Board(each(model.random_plan(seed), model.day_plan(seed)))
-  allowed = model.all_changes(now.plan).flat_map(change => match change {
+  board = Board(each(model.random_plan(seed), model.day_plan(seed)))
+  allowed = model.all_changes(board.plan).flat_map(change => match change {
     :swap(a, b) => [change, Change.swap(b, a)]
     else => [change]
   })
 
-  for id, person in now.plan.people {
+  for id, person in board.plan.people {
     for here in person.seats.map(seat => some(seat)) + [none] {
       expected = allowed.filter(change => match change {
         :move(moved, _) => moved == id
@@ -17,7 +17,7 @@ test "a person is offered every move, and every swap of the shown seat or for a 
         :swap(a, b) => a.id == id and if here is none { b.seat is not none } else { a.seat == here }
       })
 
-      offered = for_person(now, id, here).map(outcome => outcome.change)
+      offered = for_person(board, id, here).map(outcome => outcome.change)
       expect offered.size == expected.size and expected.all(change => offered.has(change))
     }
   }
@@ -36,10 +36,10 @@ test "a change names each seat that it takes away or gives, and no other" (seed:
 }
 
 test "a booth is offered everyone else who speaks its language" (seed: u64) {
-  now = Board(each(model.random_plan(seed), model.day_plan(seed)))
-  for seat in model.all_seats(now.plan) {
-    expected = model.all_changes(now.plan).filter(change => change is :move(_, to) and to == seat)
-    offered = for_booth(now, seat).map(outcome => outcome.change)
+  board = Board(each(model.random_plan(seed), model.day_plan(seed)))
+  for seat in model.all_seats(board.plan) {
+    expected = model.all_changes(board.plan).filter(change => change is :move(_, to) and to == seat)
+    offered = for_booth(board, seat).map(outcome => outcome.change)
     expect offered.size == expected.size and expected.all(change => offered.has(change))
   }
 }

@@ -175,13 +175,13 @@ test "any copy gives the model's plan and counts, and one u takes it back" (seed
 
   var unstaffed = copy start
   unstaffed.add_meeting(Meeting { ..original, name: "Again", time })
-  now = copy shown.state.board.plan
-  expect now.meetings == unstaffed.meetings and shown.state.meeting_index == start.meetings.size
-  expect now.people == model.people_after_copy(unstaffed, original.name, "Again")
+  plan = copy shown.state.board.plan
+  expect plan.meetings == unstaffed.meetings and shown.state.meeting_index == start.meetings.size
+  expect plan.people == model.people_after_copy(unstaffed, original.name, "Again")
 
-  seated = now.people.count(person => person.is_in("Again"))
-  left_out = now.people.count(person => person.is_in(original.name) and not person.is_in("Again"))
-  over = model.newly_over_count(start, now)
+  seated = plan.people.count(person => person.is_in("Again"))
+  left_out = plan.people.count(person => person.is_in(original.name) and not person.is_in("Again"))
+  over = model.newly_over_count(start, plan)
   var costs = List<Text>()
   if left_out > 0 { costs.push("{people(left_out)} left out for a clash") }
   if over > 0 { costs.push("{people(over)} newly over the limit") }
@@ -196,7 +196,7 @@ test "any copy gives the model's plan and counts, and one u takes it back" (seed
   shown.press("u")
   expect shown.state.board.plan == start and shown.state.meeting_index == index
   shown.press("r")
-  expect shown.state.board.plan == now and shown.message() == "{color}Redone: Copy {words}"
+  expect shown.state.board.plan == plan and shown.message() == "{color}Redone: Copy {words}"
 }
 
 test "a copy to an afternoon that could be the night is refused, with both ways to write it" {

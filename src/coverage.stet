@@ -149,22 +149,22 @@ proof fn absence_is_leaving(rest: [Member], team: [Member], at: Size, from: Str,
 // Leaving out a position in the team, as the search for key people does, is just what happens when
 // that person is taken off duty in the plan.
 pub proof fn absence_is_going_off_duty(
-  now: Plan,
+  plan: Plan,
   meeting_name: Name,
   at: Size,
   from: Str,
   to: Str,
 ) {
-  spec team = team_of(now.people, meeting_name)
+  spec team = team_of(plan.people, meeting_name)
 
   require at < team.size
 
-  spec rest = team_of(now.reseated(:leave(team[at].id, meeting_name)), meeting_name)
+  spec rest = team_of(plan.reseated(:leave(team[at].id, meeting_name)), meeting_name)
 
   claim is_covered(rest, from, to, none) == is_covered(team, from, to, at)
 
-  spec after = now.reseated(:leave(team[at].id, meeting_name))
-  prove every id, person in now.people { id == team[at].id or after[id] == person }
+  spec after = plan.reseated(:leave(team[at].id, meeting_name))
+  prove every id, person in plan.people { id == team[at].id or after[id] == person }
   prove every i, one in team { i == at or rest.any(other => other.id == one.id) }
   absence_is_leaving(rest, team, at, from, to)
 }

@@ -32,20 +32,20 @@ pub fn Cost.add(edit self, other: Cost, times: Int) {
 pub data Effect { change: Change, shifts: List<PairShift>, cost: Cost }
 
 // Whether the change would put this person over the daily limit, or further over.
-pub spec fn overworks(now: Plan, change: Change, id: Size) -> Bool {
-  after = rule_minutes_in(now.meetings, now.rule_seats_after(change, id))
-  after > now.daily_limit.minutes and after > rule_minutes_in(now.meetings, now.people[id].seats)
+pub spec fn overworks(plan: Plan, change: Change, id: Size) -> Bool {
+  after = rule_minutes_in(plan.meetings, plan.rule_seats_after(change, id))
+  after > plan.daily_limit.minutes and after > rule_minutes_in(plan.meetings, plan.people[id].seats)
 }
 
 // Returns the positions of the people whose hours the change would raise to more than the limit.
-pub fn overworked(now: Plan, change: Change) -> List<Size> {
-  require change.is_within(now.people)
+pub fn overworked(plan: Plan, change: Change) -> List<Size> {
+  require change.is_within(plan.people)
 
-  claim every id in 0..now.people.size { result.has(id) == overworks(now, change, id) }
+  claim every id in 0..plan.people.size { result.has(id) == overworks(plan, change, id) }
 
   change.people().filter(
-    id => now.minutes_in(now.seats_after(change, id))
-      > max(now.minutes_in(now.people[id].seats), now.daily_limit.minutes)
+    id => plan.minutes_in(plan.seats_after(change, id))
+      > max(plan.minutes_in(plan.people[id].seats), plan.daily_limit.minutes)
   )
 }
 
@@ -61,30 +61,30 @@ spec fn keeps_meeting(before: [Interpreter], after: [Interpreter], meeting: Meet
 }
 
 // Whether every pair that's covered now, in any meeting, would still be covered after the change.
-pub spec fn keeps_coverage(now: Plan, change: Change) -> Bool {
-  every meeting in now.meetings { keeps_meeting(now.people, now.reseated(change), meeting) }
+pub spec fn keeps_coverage(plan: Plan, change: Change) -> Bool {
+  every meeting in plan.meetings { keeps_meeting(plan.people, plan.reseated(change), meeting) }
 }
 
-pub fn Effect.new(now: Board, change: Change) -> Effect {
-  require change.is_within(now.plan.people)
+pub fn Effect.new(board: Board, change: Change) -> Effect {
+  require change.is_within(board.plan.people)
 
   claim result.change == change
-  claim if not result.loses_a_pair() { keeps_coverage(now.plan, change) }
+  claim if not result.loses_a_pair() { keeps_coverage(board.plan, change) }
 
-  people = now.plan.reseated(change)
+  people = board.plan.reseated(change)
   var effect = Effect { change, shifts: [], cost: Cost {} }
-  for index, meeting in now.plan.meetings {
+  for index, meeting in board.plan.meetings {
     invariant if not effect.loses_a_pair() {
       every done in 0..index {
-        keeps_meeting(now.plan.people, people, now.plan.meetings[done])
+        keeps_meeting(board.plan.people, people, board.plan.meetings[done])
       }
     }
 
-    before = now.surveys[index]
+    before = board.surveys[index]
     if coverage.team_of(people, meeting.name) == before.team { continue }
     after = Survey(people, meeting)
     effect.compare(index, meeting, before, after)
-    prove if not effect.loses_a_pair() { keeps_meeting(now.plan.people, people, meeting) }
+    prove if not effect.loses_a_pair() { keeps_meeting(board.plan.people, people, meeting) }
   }
 
   effect

@@ -3,10 +3,10 @@ import ./plan { Seat }
 import ./plan_file
 
 fn effect_on_sample(name: Str, seat: Seat?) -> Effect {
-  now = Board(plan_file.sample())
-  id = now.plan.people.find_where(person => person.name == name) else panic("not in the sample")
-  to = seat else return Effect(now, :leave(id, now.plan.people[id].seats[0].meeting))
-  Effect(now, :move(id, to))
+  board = Board(plan_file.sample())
+  id = board.plan.people.find_where(person => person.name == name) else panic("not in the sample")
+  to = seat else return Effect(board, :leave(id, board.plan.people[id].seats[0].meeting))
+  Effect(board, :move(id, to))
 }
 
 test "sending a key person home loses their pairs" {
@@ -23,14 +23,14 @@ test "a move shows what it does to both meetings" {
 }
 
 test "the pairs that are said to be lost or covered are the model's" (seed: u64) {
-  now = Board(each(model.random_plan(seed), model.day_plan(seed)))
-  for change in model.all_changes(now.plan) {
-    effect = Effect(now, change)
-    var after = copy now.plan
+  board = Board(each(model.random_plan(seed), model.day_plan(seed)))
+  for change in model.all_changes(board.plan) {
+    effect = Effect(board, change)
+    var after = copy board.plan
     after.apply(change)
-    expect after.people == model.people_after(now.plan, change)
-    for index, meeting in now.plan.meetings {
-      was = Set.of(model.covered_pairs(now.plan.people, meeting))
+    expect after.people == model.people_after(board.plan, change)
+    for index, meeting in board.plan.meetings {
+      was = Set.of(model.covered_pairs(board.plan.people, meeting))
       becomes = Set.of(model.covered_pairs(after.people, meeting))
       expect pairs_with(:lost, effect, index, meeting) == was.difference(becomes)
       expect pairs_with(:covered, effect, index, meeting) == becomes.difference(was)

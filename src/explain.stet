@@ -5,10 +5,10 @@ import ./plan { Interpreter, Language, Plan }
 import ./times
 
 // Returns a heading, and then a line for each thing to know about this booth and spoken language.
-pub fn link(shown: Board, meeting_index: Size, lane: Size, column: Size) -> List<Text> {
-  found = shown.surveys[meeting_index]
-  from = shown.plan.meetings[meeting_index].spoken[column]
-  booth = shown.plan.meetings[meeting_index].booths[lane]
+pub fn link(board: Board, meeting_index: Size, lane: Size, column: Size) -> List<Text> {
+  found = board.surveys[meeting_index]
+  from = board.plan.meetings[meeting_index].spoken[column]
+  booth = board.plan.meetings[meeting_index].booths[lane]
   to = booth.language
   heading = "{from}→{to}, for {listeners(booth.listeners)}:"
   (route, keys) = match found.lanes[lane][column] {
@@ -21,26 +21,26 @@ pub fn link(shown: Board, meeting_index: Size, lane: Size, column: Size) -> List
     if route is :direct(_) { "{heading} direct." } else { "{heading} by relay." },
   ]
   if not keys.is_empty() {
-    lines.push("Lost without {names(shown, keys.map(at => found.team[at]))}.")
+    lines.push("Lost without {names(board, keys.map(at => found.team[at]))}.")
   }
 
   direct = working(found.team, from, to)
-  if not direct.is_empty() { lines.push("Direct: {names(shown, direct)}.") }
+  if not direct.is_empty() { lines.push("Direct: {names(board, direct)}.") }
   for through in direct_booths(found.team, from) {
     takers = working(found.team, through, to)
     if through == to or takers.is_empty() { continue }
     givers = working(found.team, from, through)
-    lines.push("Via {through}: {names(shown, givers)}, and then {names(shown, takers)}.")
+    lines.push("Via {through}: {names(board, givers)}, and then {names(board, takers)}.")
   }
 
   lines
 }
 
-pub fn member(shown: Board, meeting_index: Size, at: Size) -> List<Text> {
-  found = shown.surveys[meeting_index]
-  lost = pairs_depending_on(shown, meeting_index, at)
+pub fn member(board: Board, meeting_index: Size, at: Size) -> List<Text> {
+  found = board.surveys[meeting_index]
+  lost = pairs_depending_on(board, meeting_index, at)
   [
-    skills(shown.plan.people[found.team[at].id]),
+    skills(board.plan.people[found.team[at].id]),
     if lost.is_empty() {
       "No pair would be lost without them."
     } else {
@@ -56,18 +56,18 @@ pub fn skills(person: Interpreter) -> Text {
 }
 
 // Gives a person's seats in time order, their hours, and whether those are too many.
-pub fn day(whole: Plan, person: Interpreter) -> Text {
+pub fn day(plan: Plan, person: Interpreter) -> Text {
   var places = List<Text>()
-  for meeting in whole.meetings
+  for meeting in plan.meetings
       .filter(one => person.is_in(one.name))
       .sorted_by(one => one.time?.start else 0) {
     seat = person.seat_in(meeting.name) else panic("they're in it")
     places.push(seat.place() + if meeting.time is some(time) { " at {time}" } else { " (no time)" })
   }
 
-  hours = times.length_text(whole.minutes_in(person.seats))
-  flag = if whole.is_over_limit(person) {
-    ", OVER the daily limit of {whole.daily_limit}"
+  hours = times.length_text(plan.minutes_in(person.seats))
+  flag = if plan.is_over_limit(person) {
+    ", OVER the daily limit of {plan.daily_limit}"
   } else {
     ""
   }
@@ -75,11 +75,11 @@ pub fn day(whole: Plan, person: Interpreter) -> Text {
   "{if places.is_empty() { "No seat" } else { places.join(", then ") }}. {hours} hours{flag}."
 }
 
-pub fn pairs_depending_on(shown: Board, meeting_index: Size, at: Size) -> List<Text> {
+pub fn pairs_depending_on(board: Board, meeting_index: Size, at: Size) -> List<Text> {
   var pairs = List<Text>()
-  for lane, booth in shown.plan.meetings[meeting_index].booths {
-    for column, from in shown.plan.meetings[meeting_index].spoken {
-      if shown.surveys[meeting_index].lanes[lane][column].depends_on(at) {
+  for lane, booth in board.plan.meetings[meeting_index].booths {
+    for column, from in board.plan.meetings[meeting_index].spoken {
+      if board.surveys[meeting_index].lanes[lane][column].depends_on(at) {
         pairs.push("{from}→{booth.language}")
       }
     }
@@ -120,6 +120,6 @@ fn why_not_covered(team: [Member], from: Str, to: Str) -> Text {
   "Nobody in the {to} booth understands {from}, or could take a relay from {booths.join(" or ")}."
 }
 
-pub fn names(shown: Board, members: [Member]) -> Text {
-  members.map(each_one => shown.plan.people[each_one.id].name).join(" or ")
+pub fn names(board: Board, members: [Member]) -> Text {
+  members.map(each_one => board.plan.people[each_one.id].name).join(" or ")
 }

@@ -54,7 +54,7 @@ test "a person's lines say what would be lost without them" {
 
 test "a pair's lines list everyone who could do it directly, and every relay" (seed: u64) {
   made = each(model.random_plan(seed), model.busy_plan(seed))
-  shown = Board(made)
+  board = Board(made)
   for index, meeting in made.meetings {
     for lane, booth in meeting.booths {
       for column, from in meeting.spoken {
@@ -64,7 +64,7 @@ test "a pair's lines list everyone who could do it directly, and every relay" (s
         )
         direct = model.interpreters(made.people, meeting, from, booth.language)
         if not direct.is_empty() { expected.push("Direct: {direct.join(" or ")}.") }
-        routes = link(shown, index, lane, column)
+        routes = link(board, index, lane, column)
           .filter(line => line.starts_with("Via") or line.starts_with("Direct"))
         expect routes.sorted() == expected.sorted()
       }

@@ -52,11 +52,11 @@ pub fn open(folder: Path, wants_sample: Bool) -> (Plan, KnownFile) {
   (opened, KnownFile { versions: [Frozen.of(bytes)] })
 }
 
-pub fn save_plan(folder: Path, edit known: KnownFile, current: Plan) {
+pub fn save_plan(folder: Path, edit known: KnownFile, plan: Plan) {
   claim if succeeds { io.update returned _ }
   claim never uses files except [io.update]
 
-  replace_known(plan_path(folder), edit known, current) catch e {
+  replace_known(plan_path(folder), edit known, plan) catch e {
     match e {
       Changed(_) => fail Problem { message: "another program has changed plan.json" }
       io.Error(reason) => fail Problem { message: "{reason}" }
@@ -65,8 +65,8 @@ pub fn save_plan(folder: Path, edit known: KnownFile, current: Plan) {
 }
 
 // Replaces the whole file or none of it, and never replaces someone else's edit.
-fn replace_known(path: Path, edit known: KnownFile, current: Plan) {
-  bytes = Frozen.of(plan_file.encode(current).into_bytes())
+fn replace_known(path: Path, edit known: KnownFile, plan: Plan) {
+  bytes = Frozen.of(plan_file.encode(plan).into_bytes())
   io.update(path, wait: 1s, contents => {
     if contents is some(found) and found != bytes.value and not known.has(found) { fail Changed {} }
     _ = known.versions.push_unique(bytes)
@@ -80,27 +80,27 @@ fn KnownFile.has(self, found: [u8]) -> Bool { @versions.any(version => version.v
 
 // Saves the plan in this run's second file. If the run has none yet, or another program has taken
 // it over, it starts a new one.
-pub fn save_second(folder: Path, edit own: SecondFile?, current: Plan) {
+pub fn save_second(folder: Path, edit own: SecondFile?, plan: Plan) {
   claim if succeeds { io.update returned _ or io.save_new returned _ }
 
   if edit own is some(file) {
-    replace_known("{folder}/{file.name}", edit file.known, current) catch e {
+    replace_known("{folder}/{file.name}", edit file.known, plan) catch e {
       // A new file would meet the same trouble, and could be left behind at each try.
       if e is io.Error(error) and error.reason is :full | :other | :busy | :canceled { fail error }
-      return start_second(folder, edit own, current)
+      return start_second(folder, edit own, plan)
     }
 
     return
   }
 
-  start_second(folder, edit own, current)
+  start_second(folder, edit own, plan)
 }
 
 // Uses the lowest number that's free.
-fn start_second(folder: Path, edit own: SecondFile?, current: Plan) {
+fn start_second(folder: Path, edit own: SecondFile?, plan: Plan) {
   claim never uses files except [files.read, io.save_new]
 
-  bytes = Frozen.of(plan_file.encode(current).into_bytes())
+  bytes = Frozen.of(plan_file.encode(plan).into_bytes())
   var number = 0
   loop {
     number += 1

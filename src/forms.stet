@@ -20,11 +20,11 @@ pub data Form { subject: Subject, title: Text, fields: List<Field>, mistake: Tex
 pub data Mistake { message: Text }
 
 // Returns a form that's filled in with what the plan has now.
-pub fn Form.new(now: Plan, subject: Subject) -> Form {
+pub fn Form.new(plan: Plan, subject: Subject) -> Form {
   (title, fields): (Text, List<Field>) = match subject {
     :new_person(seat) => ("Add an interpreter", person_fields("", seat?.booth else "", ""))
     :person(id) => {
-      person = now.people[id]
+      person = plan.people[id]
       (
         "Edit {person.name}",
         person_fields(person.name, person.speaks.join(" "), person.understands.join(" ")),
@@ -32,25 +32,25 @@ pub fn Form.new(now: Plan, subject: Subject) -> Form {
     }
     :new_meeting => ("Add a meeting", meeting_fields("", "", "", ""))
     :meeting(index) => {
-      meeting = now.meetings[index]
+      meeting = plan.meetings[index]
       booths = meeting.booths.map(booth => "{booth.language} {booth.listeners}").join(", ")
       time = meeting.time?.text() else ""
       ("Edit {meeting.name}", meeting_fields(meeting.name, meeting.spoken.join(" "), booths, time))
     }
     :copy_of(index) => (
-      "Copy {now.meetings[index].name}",
+      "Copy {plan.meetings[index].name}",
       [
-        Field { label: "Name", example: "Plenary 2", value: now.name_for_copy(index) },
+        Field { label: "Name", example: "Plenary 2", value: plan.name_for_copy(index) },
         Field { label: "Time", example: "14:00-17:00", value: "" },
       ],
     )
     :many_listeners => (
       "Set how many listeners earn a !!",
-      [Field { label: "Listeners", example: "100", value: "{now.many_listeners}" }],
+      [Field { label: "Listeners", example: "100", value: "{plan.many_listeners}" }],
     )
     :daily_limit => (
       "Set the daily limit",
-      [Field { label: "Hours", example: "7:00", value: "{now.daily_limit}" }],
+      [Field { label: "Hours", example: "7:00", value: "{plan.daily_limit}" }],
     )
   }
 
@@ -75,8 +75,8 @@ fn meeting_fields(name: Str, spoken: Str, booths: Str, time: Str) -> List<Field>
 }
 
 // Returns the plan with what was typed in it.
-pub fn Form.submit(self, now: Plan) -> Plan {
-  var next = copy now
+pub fn Form.submit(self, plan: Plan) -> Plan {
+  var next = copy plan
   @enter_into(edit next) catch plan.Refusal(refusal) { fail Mistake { message: refusal.message() } }
   next
 }

@@ -6,11 +6,11 @@ import ./plan { Name }
 
 // Returns a label for each name. One that's too long loses its end. If that leaves it reading like
 // another, it loses its middle instead, and if that doesn't help either, it's numbered.
-pub fn fit(whole: [Name], width: Size) -> List<Text> {
-  var labels = whole.map(name => tui.truncate(name, width))
+pub fn fit(full_names: [Name], width: Size) -> List<Text> {
+  var labels = full_names.map(name => tui.truncate(name, width))
   var readings = labels.map(label => reading(label, width))
   for at in repeated(readings) {
-    labels[at] = without_middle(whole[at], width)
+    labels[at] = without_middle(full_names[at], width)
     readings[at] = reading(labels[at], width)
   }
 
@@ -21,7 +21,7 @@ pub fn fit(whole: [Name], width: Size) -> List<Text> {
     loop {
       number += 1
       tag = " #{number}"
-      labels[at] = tui.truncate(whole[at], max(width - tag.size, 0)) + tag
+      labels[at] = tui.truncate(full_names[at], max(width - tag.size, 0)) + tag
       if taken.add(reading(labels[at], width + tag.size)) { break }
     }
   }

@@ -39,8 +39,7 @@ data Columns {
 // `longest_name` is the width of the longest name in the rows.
 fn visible_columns(state: App, screen_width: Size, longest_name: Size) -> Columns {
   wanted_width = min(mark_width + longest_name + 1, screen_width - end_width)
-  meeting = state.board.plan.meetings.get(state.meeting_index)
-    else return Columns { label_width: max(wanted_width, min_label_width) }
+  meeting = state.meeting() else return Columns { label_width: max(wanted_width, min_label_width) }
   longest_title = meeting.booths.map(booth => booth_title(booth.language).size).max() else 0
   codes = meeting.spoken + meeting.booths.map(booth => booth.language)
   width = (codes.map(code => code.size).max() else 0) + "↳!! ".char_count() + 1
@@ -63,14 +62,14 @@ pub fn show(edit state: App) {
   ui.with_size((screen_width, _) => {
     rows = state.rows()
     ids = rows.filter_map(row => state.person_in(row)).sorted()
-    whole = ids.map(id => state.board.plan.people[id].name)
-    longest_name = whole.map(name => tui.display_width(name)).max() else 0
+    full_names = ids.map(id => state.board.plan.people[id].name)
+    longest_name = full_names.map(name => tui.display_width(name)).max() else 0
     columns = visible_columns(state, screen_width, longest_name)
 
     // A window that's too narrow for the labels ends each line with an ellipsis and a scrollbar.
     name_width = max(min(columns.label_width - 1, screen_width - 2) - mark_width, 0)
     var shown_names = Map<Size, Text>()
-    for at, label in labels.fit(whole, name_width) { shown_names[ids[at]] = label }
+    for at, label in labels.fit(full_names, name_width) { shown_names[ids[at]] = label }
     ui.styled_text(heading(columns), wraps: false)
     selected = ui.list("lanes", rows.size, state.row, index => {
       runs = line(state, rows[index], rows[state.row], columns, shown_names)
@@ -223,9 +222,9 @@ fn link_cell(state: App, lane: Size, column: Size) -> List<Run> {
 
 // A person's mark and name, and then the languages of the speeches that they understand. Someone
 // who is over the daily limit is flagged at both ends, since a narrow window cuts off the words.
-fn person_line(whole: Plan, id: Size, mark: Mark, name: Run, columns: Columns) -> List<Run> {
-  person = whole.people[id]
-  is_over = whole.is_over_limit(person)
+fn person_line(plan: Plan, id: Size, mark: Mark, name: Run, columns: Columns) -> List<Run> {
+  person = plan.people[id]
+  is_over = plan.is_over_limit(person)
   signs: List<Run> = if is_over {
     [run("▲", over_style), run(mark.sign.pad_end(mark_width - 1), mark_style(mark))]
   } else {

@@ -14,8 +14,8 @@ pub fn Losses.new(before: Board, after: Board) -> Losses {
   var found = Losses {}
   meeting_names = before.plan.meetings.map(meeting => meeting.name)
   for index, meeting in after.plan.meetings {
-    was = earlier_position(meeting_names, meeting.name, index) else continue
-    found.pairs += lost_pairs(before, was, after, index)
+    earlier_index = earlier_position(meeting_names, meeting.name, index) else continue
+    found.pairs += lost_pairs(before, earlier_index, after, index)
   }
 
   people_names = before.plan.people.map(person => person.name)
@@ -37,23 +37,31 @@ fn earlier_position(earlier_names: [Name], name: Str, position: Size) -> Size? {
 }
 
 // Whether this is one of the meeting's pairs, and is covered.
-spec fn covers(whole: Plan, meeting: Meeting, from: Str, to: Str) -> Bool {
+spec fn covers(plan: Plan, meeting: Meeting, from: Str, to: Str) -> Bool {
   from != to
     and meeting.spoken.any(language => language == from)
     and meeting.booths.any(booth => booth.language == to)
-    and is_covered(team_of(whole.people, meeting.name), from, to, none)
+    and is_covered(team_of(plan.people, meeting.name), from, to, none)
 }
 
-spec fn is_lost(before: Plan, was: Meeting, after: Plan, now: Meeting, from: Str, to: Str) -> Bool {
-  covers(before, was, from, to) and not is_covered(team_of(after.people, now.name), from, to, none)
+spec fn is_lost(
+  before: Plan,
+  earlier: Meeting,
+  after: Plan,
+  later: Meeting,
+  from: Str,
+  to: Str,
+) -> Bool {
+  covers(before, earlier, from, to)
+    and not is_covered(team_of(after.people, later.name), from, to, none)
 }
 
-// `was` and `now` are the positions of one meeting in the two plans.
-fn lost_pairs(before: Board, was: Size, after: Board, now: Size) -> Int {
-  require was < before.plan.meetings.size, now < after.plan.meetings.size
+// The indexes are the positions of one meeting in the two plans.
+fn lost_pairs(before: Board, earlier_index: Size, after: Board, later_index: Size) -> Int {
+  require earlier_index < before.plan.meetings.size, later_index < after.plan.meetings.size
 
-  spec earlier = before.plan.meetings[was]
-  spec later = after.plan.meetings[now]
+  spec earlier = before.plan.meetings[earlier_index]
+  spec later = after.plan.meetings[later_index]
 
   claim result == later.booths.sum(
     booth => later.spoken.count(
@@ -61,13 +69,13 @@ fn lost_pairs(before: Board, was: Size, after: Board, now: Size) -> Int {
     )
   )
 
-  meeting = after.plan.meetings[now]
+  meeting = after.plan.meetings[later_index]
   var total = 0
   for lane, booth in meeting.booths {
     var count = 0
     for column, from in meeting.spoken {
-      has_gone = after.surveys[now].lanes[lane][column] is :gap
-        and has_covered(before, was, from, booth.language)
+      has_gone = after.surveys[later_index].lanes[lane][column] is :gap
+        and has_covered(before, earlier_index, from, booth.language)
       prove has_gone == is_lost(before.plan, earlier, after.plan, later, from, booth.language)
       if has_gone { count += 1 }
     }
@@ -78,13 +86,13 @@ fn lost_pairs(before: Board, was: Size, after: Board, now: Size) -> Int {
   total
 }
 
-fn has_covered(shown: Board, index: Size, from: Str, to: Str) -> Bool {
-  require index < shown.plan.meetings.size
+fn has_covered(board: Board, index: Size, from: Str, to: Str) -> Bool {
+  require index < board.plan.meetings.size
 
-  claim result == covers(shown.plan, shown.plan.meetings[index], from, to)
+  claim result == covers(board.plan, board.plan.meetings[index], from, to)
 
-  meeting = shown.plan.meetings[index]
+  meeting = board.plan.meetings[index]
   lane = meeting.booths.find_where(booth => booth.language == to) else return false
   column = meeting.spoken.find_where(language => language == from) else return false
-  shown.surveys[index].lanes[lane][column] is :covered(_, _)
+  board.surveys[index].lanes[lane][column] is :covered(_, _)
 }

@@ -168,12 +168,13 @@ fn is_same(old_name: Str, new_name: Str, new_names: [Text]) -> Bool {
 // Counts the pairs that were covered, that their meeting still has, and that are now gaps.
 pub fn lost_pair_count(before: Plan, after: Plan) -> Int {
   names: List<Text> = after.meetings.map(meeting => meeting.name)
-  before.meetings.sum(was => {
-    now = after.meetings.first_where(other => is_same(was.name, other.name, names)) else return 0
-    left = covered_pairs(after.people, now)
-    covered_pairs(before.people, was).count(
-      ((from, to)) => now.spoken.has(from)
-        and now.booths.any(booth => booth.language == to)
+  before.meetings.sum(earlier => {
+    later =
+      after.meetings.first_where(other => is_same(earlier.name, other.name, names)) else return 0
+    left = covered_pairs(after.people, later)
+    covered_pairs(before.people, earlier).count(
+      ((from, to)) => later.spoken.has(from)
+        and later.booths.any(booth => booth.language == to)
         and not left.has((from, to))
     )
   })
@@ -183,8 +184,8 @@ pub fn lost_pair_count(before: Plan, after: Plan) -> Int {
 pub fn sent_off_duty_count(before: Plan, after: Plan) -> Int {
   names: List<Text> = after.people.map(person => person.name)
   before.people.count(
-    was => after.people.any(
-      now => is_same(was.name, now.name, names) and now.seats.size < was.seats.size
+    earlier => after.people.any(
+      later => is_same(earlier.name, later.name, names) and later.seats.size < earlier.seats.size
     )
   )
 }
@@ -192,8 +193,10 @@ pub fn sent_off_duty_count(before: Plan, after: Plan) -> Int {
 pub fn newly_over_count(before: Plan, after: Plan) -> Int {
   names: List<Text> = after.people.map(person => person.name)
   after.people.count(
-    now => is_over(after, now)
-      and not before.people.any(was => is_same(was.name, now.name, names) and is_over(before, was))
+    later => is_over(after, later)
+      and not before.people.any(
+        earlier => is_same(earlier.name, later.name, names) and is_over(before, earlier)
+      )
   )
 }
 

@@ -369,8 +369,8 @@ test "a power cut at any moment leaves the old sheets or the new ones" (delay: u
     process.type_text("w")
     scenarios.wait(250us * Int(delay))
     scenarios.power_loss()
-    whole = [plan_file.sample(), improved()].map(made => sheets.render(board.Board(made)))
-    expect whole.has(saved_sheets())
+    versions = [plan_file.sample(), improved()].map(made => sheets.render(board.Board(made)))
+    expect versions.has(saved_sheets())
   })
 }
 

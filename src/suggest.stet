@@ -7,17 +7,17 @@ import ./tally { Tally }
 const max_suggestions = 10
 
 // Returns the best changes first.
-pub fn exchanges(now: Board, meeting: Meeting) -> List<Effect> {
+pub fn exchanges(board: Board, meeting: Meeting) -> List<Effect> {
   // Whatever the quick prices said, the survey has the last word.
   claim every suggestion in result {
-    suggestion.change.is_within(now.plan.people) and keeps_coverage(now.plan, suggestion.change)
+    suggestion.change.is_within(board.plan.people) and keeps_coverage(board.plan, suggestion.change)
   }
 
-  claim every suggestion in result { keeps_to_limit(now.plan, suggestion.change) }
+  claim every suggestion in result { keeps_to_limit(board.plan, suggestion.change) }
 
   var suggestions = List<Effect>()
-  for change in ranked(now.plan, meeting).first_items(max_suggestions) {
-    suggestion = Effect(now, change)
+  for change in ranked(board.plan, meeting).first_items(max_suggestions) {
+    suggestion = Effect(board, change)
     if suggestion.loses_a_pair() { panic("the tally and the survey agree on what's lost") }
     suggestions.push(suggestion)
   }
@@ -25,22 +25,23 @@ pub fn exchanges(now: Board, meeting: Meeting) -> List<Effect> {
   suggestions
 }
 
-spec fn keeps_to_limit(now: Plan, change: Change) -> Bool {
-  every id in 0..now.people.size { not overworks(now, change, id) }
+spec fn keeps_to_limit(plan: Plan, change: Change) -> Bool {
+  every id in 0..plan.people.size { not overworks(plan, change, id) }
 }
 
-fn ranked(now: Plan, meeting: Meeting) -> List<Change> {
-  claim every change in result { keeps_to_limit(now, change) }
+fn ranked(plan: Plan, meeting: Meeting) -> List<Change> {
+  claim every change in result { keeps_to_limit(plan, change) }
 
-  var tally = Tally(now), helpful = List<(Cost, Change)>()
-  for change in candidates(now, meeting) {
-    invariant every found in helpful { keeps_to_limit(now, found.1) }
+  var tally = Tally(plan), helpful = List<(Cost, Change)>()
+  for change in candidates(plan, meeting) {
+    invariant every found in helpful { keeps_to_limit(plan, found.1) }
 
-    cost = cost_if_helpful(edit tally, now, change, meeting) else continue
+    cost = cost_if_helpful(edit tally, plan, change, meeting) else continue
 
     // There's no point in disturbing two people if moving one does as well.
-    is_needless = halves(change)
-      .any(half => cost_if_helpful(edit tally, now, half, meeting) is some(alone) and alone <= cost)
+    is_needless = halves(change).any(
+      half => cost_if_helpful(edit tally, plan, half, meeting) is some(alone) and alone <= cost
+    )
     if not is_needless { helpful.push((cost, change)) }
   }
 
@@ -50,12 +51,12 @@ fn ranked(now: Plan, meeting: Meeting) -> List<Change> {
 
 // A change has to help the plan as a whole too, or two meetings would keep asking for one person.
 // One that overworks someone doesn't count, so it doesn't make a swap needless either.
-fn cost_if_helpful(edit tally: Tally, now: Plan, change: Change, meeting: Meeting) -> Cost? {
-  claim if result is not none { keeps_to_limit(now, change) }
+fn cost_if_helpful(edit tally: Tally, plan: Plan, change: Change, meeting: Meeting) -> Cost? {
+  claim if result is not none { keeps_to_limit(plan, change) }
 
-  price = try tally.price(now, change, meeting.name)
+  price = try tally.price(plan, change, meeting.name)
   helps = price.here < Cost {} and price.overall < Cost {}
-  if helps and overworked(now, change).is_empty() { price.overall } else { none }
+  if helps and overworked(plan, change).is_empty() { price.overall } else { none }
 }
 
 // Taking someone off duty never helps, so that half of a swap is left out.
@@ -68,21 +69,21 @@ fn halves(change: Change) -> List<Change> {
 }
 
 // Returns every change that brings someone to one of the meeting's booths, with the moves first.
-fn candidates(now: Plan, meeting: Meeting) -> List<Change> {
+fn candidates(plan: Plan, meeting: Meeting) -> List<Change> {
   var changes = List<Change>()
   for booth in meeting.booths {
     seat = Seat { meeting: meeting.name, booth: booth.language }
-    for id, person in now.people {
+    for id, person in plan.people {
       if person.could_move_to(seat) { changes.push(:move(id, seat)) }
     }
   }
 
-  offers = now.offers()
-  for id, member in now.people {
+  offers = plan.offers()
+  for id, member in plan.people {
     own = Offer { id, seat: member.seat_in(meeting.name) else continue }
     for other in offers {
       is_listed = other.id < id and other.seat?.meeting == meeting.name
-      if not is_listed and now.could_swap(own, other) { changes.push(:swap(other, own)) }
+      if not is_listed and plan.could_swap(own, other) { changes.push(:swap(other, own)) }
     }
   }
 

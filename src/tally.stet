@@ -26,12 +26,12 @@ pub data Price { here: Cost = Cost {}, overall: Cost = Cost {} }
 
 pub type Tally { meetings: Map<Text, MeetingTally> }
 
-pub fn Tally.new(now: Plan) -> Tally {
+pub fn Tally.new(plan: Plan) -> Tally {
   var tally = Tally {
-    meetings: Map.of(now.meetings, meeting => (meeting.name, MeetingTally(meeting))),
+    meetings: Map.of(plan.meetings, meeting => (meeting.name, MeetingTally(meeting))),
   }
 
-  for id, person in now.people { tally.shift(id, person, [], person.seats) }
+  for id, person in plan.people { tally.shift(id, person, [], person.seats) }
   for _, edit counted in tally.meetings {
     counted.costs_before = List.filled_by(
       counted.groups.size,
@@ -42,11 +42,11 @@ pub fn Tally.new(now: Plan) -> Tally {
   tally
 }
 
-// Returns none if the change would lose a pair. `now` is the plan that was tallied.
+// Returns none if the change would lose a pair. `plan` is the one that was tallied.
 // The change is tried out in place, and then taken back.
-pub fn Tally.price(edit self, now: Plan, change: Change, meeting_name: Str) -> Price? {
-  people = now.people
-  moves = change.people().map(id => (id, now.seats_after(change, id)))
+pub fn Tally.price(edit self, plan: Plan, change: Change, meeting_name: Str) -> Price? {
+  people = plan.people
+  moves = change.people().map(id => (id, plan.seats_after(change, id)))
   var touched = List<Text>()
   for (id, seats) in moves {
     @shift(id, people[id], people[id].seats, seats)

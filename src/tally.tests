@@ -3,13 +3,13 @@ import ./effect { Effect }
 import ./model
 
 test "the quick price of every change is what a full survey finds" (seed: u64) {
-  now = Board(each(model.random_plan(seed), model.day_plan(seed)))
-  var tally = Tally(now.plan)
-  for change in model.all_changes(now.plan) {
-    surveyed = Effect(now, change)
+  board = Board(each(model.random_plan(seed), model.day_plan(seed)))
+  var tally = Tally(board.plan)
+  for change in model.all_changes(board.plan) {
+    surveyed = Effect(board, change)
     var total = Cost {}
-    for meeting in now.plan.meetings {
-      price = tally.price(now.plan, change, meeting.name)
+    for meeting in board.plan.meetings {
+      price = tally.price(board.plan, change, meeting.name)
       expect price?.overall == if surveyed.loses_a_pair() { none } else { some(surveyed.cost) }
       if price is some(found) { total.add(found.here, 1) }
     }

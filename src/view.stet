@@ -77,13 +77,13 @@ fn notice_or_legend(edit state: App, columns: Size) {
 
 // A person's day takes the last of the four lines, and more if it needs them to list every seat.
 fn show_details(state: App) {
-  whole = state.board.plan
-  chosen: Size? = if whole.has_times() { state.person_in(state.selected_row()) } else { none }
+  plan = state.board.plan
+  chosen: Size? = if plan.has_times() { state.person_in(state.selected_row()) } else { none }
   ui.column(height: :fixed(if chosen is none { 4 } else { 3 }), () => {
     for index, line in details(state) { ui.text(line, style: Style { bold: index == 0 }) }
   })
 
-  if chosen is some(id) { ui.text(explain.day(whole, whole.people[id])) }
+  if chosen is some(id) { ui.text(explain.day(plan, plan.people[id])) }
 }
 
 // Says more about whatever the cursor is on.

@@ -129,9 +129,10 @@ test "no keys spoil the plan or lose the cursor, and undo takes it all back" (
     events = shown.session.active_events().filter(event => event is not :key(:char('q'), _))
     shown.session.send_event(events[step % events.size])
     shown.press("")
-    now = shown.state.board.plan
-    expect plan_file.decode(plan_file.encode(now)) == now and shown.state.board.value == Board(now)
-    expect now.people.all(person => model.fits(now, person, person.seats))
+    plan = shown.state.board.plan
+    expect plan_file.decode(plan_file.encode(plan)) == plan
+      and shown.state.board.value == Board(plan)
+    expect plan.people.all(person => model.fits(plan, person, person.seats))
     expect shown.state.row < shown.state.rows().size
   }
 
@@ -158,9 +159,9 @@ test "x removes the person under the cursor, and nobody else" (seed: u64, steps:
   shown.press("\t" + down.repeat(steps % 12))
   chosen = shown.highlighted().words().map(word => copy word)
   shown.press("x")
-  now = shown.state.board.plan
-  expect now.people == start.people.filter(person => not chosen.has(person.name))
-  expect now.meetings == start.meetings
+  plan = shown.state.board.plan
+  expect plan.people == start.people.filter(person => not chosen.has(person.name))
+  expect plan.meetings == start.meetings
 }
 
 test "X removes the meeting that's shown, and frees just its people" (seed: u64, tabs: u8) {
@@ -168,9 +169,9 @@ test "X removes the meeting that's shown, and frees just its people" (seed: u64,
   var shown = Screen(start)
   shown.press("\t".repeat(tabs % 3) + "X")
   removed = "M{tabs % 3 % start.meetings.size}"
-  now = shown.state.board.plan
-  expect now.meetings == start.meetings.filter(meeting => meeting.name != removed)
-  expect now.people == start.people.map(person => plan.Interpreter {
+  plan = shown.state.board.plan
+  expect plan.meetings == start.meetings.filter(meeting => meeting.name != removed)
+  expect plan.people == start.people.map(person => plan.Interpreter {
     ..person,
     seats: person.seats.filter(seat => seat.meeting != removed),
   })
@@ -180,10 +181,10 @@ test "e edits the meeting that's shown, and only the people of a closed booth lo
   start = plan_file.sample()
   var shown = Screen(start)
   shown.press("2e\x15Finance\r\r\x15de 12, en 30\r\r")
-  now = shown.state.board.plan
-  expect now.meetings.map(meeting => meeting.name) == ["Plenary", "Finance", "Fisheries"]
-  expect now.people[..8] == start.people[..8] and now.people[14..] == start.people[14..]
-  seats = now.people[8..14].map(person => person.seats.map(seat => seat.place()).join(", "))
+  plan = shown.state.board.plan
+  expect plan.meetings.map(meeting => meeting.name) == ["Plenary", "Finance", "Fisheries"]
+  expect plan.people[..8] == start.people[..8] and plan.people[14..] == start.people[14..]
+  seats = plan.people[8..14].map(person => person.seats.map(seat => seat.place()).join(", "))
   expect seats == ["Finance EN", "Finance EN", "", "", "Finance DE", "Finance DE"]
 }
 
@@ -194,8 +195,8 @@ test "Enter makes the suggestion that's highlighted, and no pair is lost" (seed:
   if shown.shows("No single move or swap") { return }
   offer = shown.highlighted()
   shown.press("\r")
-  now = shown.state.board.plan
-  for id, person in now.people {
+  plan = shown.state.board.plan
+  for id, person in plan.people {
     was = start.people[id]
     expect (person != was) == offer.contains(" {person.name} (")
     for seat in person.seats + was.seats {
@@ -204,7 +205,7 @@ test "Enter makes the suggestion that's highlighted, and no pair is lost" (seed:
   }
 
   for meeting in start.meetings {
-    left = model.covered_pairs(now.people, meeting)
+    left = model.covered_pairs(plan.people, meeting)
     expect model.covered_pairs(start.people, meeting).all(pair => left.has(pair))
   }
 }
@@ -295,17 +296,17 @@ test "any edit or removal gives the model's counts, and so does redoing it" (see
   }
 
   shown.press(edit_keys(kind, person, edit rng))
-  now = copy shown.state.board.plan
-  expect now != start
+  plan = copy shown.state.board.plan
+  expect plan != start
 
-  (pairs, people) = (model.lost_pair_count(start, now), model.sent_off_duty_count(start, now))
+  (pairs, people) = (model.lost_pair_count(start, plan), model.sent_off_duty_count(start, plan))
   var counts = List<Text>()
   if pairs > 0 { counts.push("{pairs.with_noun("pair", "pairs")} lost") }
   if people > 0 {
     counts.push("{people.with_noun("person", "people")} sent off duty")
   }
 
-  over = model.newly_over_count(start, now)
+  over = model.newly_over_count(start, plan)
   if over > 0 {
     counts.push("{over.with_noun("person", "people")} newly over the limit")
   }

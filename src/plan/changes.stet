@@ -58,15 +58,15 @@ pub fn Plan.apply(edit self, change: Change) {
   @people = @reseated(change)
 }
 
-proof fn stays_well_seated(now: Plan, change: Change, id: Size) {
-  require id < now.people.size, change.is_within(now.people), now.rule_allows_change(change)
+proof fn stays_well_seated(plan: Plan, change: Change, id: Size) {
+  require id < plan.people.size, change.is_within(plan.people), plan.rule_allows_change(change)
 
-  claim is_well_seated(now.meetings, now.people[id], now.rule_seats_after(change, id))
+  claim is_well_seated(plan.meetings, plan.people[id], plan.rule_seats_after(change, id))
 
-  spec kept = now.people[id].seats.filter(held => not now.takes_away(change, id, held))
-  prove has_no_clash(now.meetings, kept)
+  spec kept = plan.people[id].seats.filter(held => not plan.takes_away(change, id, held))
+  prove has_no_clash(plan.meetings, kept)
   prove if change.gives(id) is some(seat) {
-    every held in kept { not clash(now.meetings, held, seat) }
+    every held in kept { not clash(plan.meetings, held, seat) }
   }
 }
 

@@ -34,13 +34,13 @@ spec fn has_no_clash(meetings: [Meeting], seats: [Seat]) -> Bool {
   }
 }
 
-pub proof fn nobody_is_in_two_places(now: Plan, id: Size, first: Size, second: Size, minute: Int) {
-  require id < now.people.size, first < second < now.people[id].seats.size
+pub proof fn nobody_is_in_two_places(plan: Plan, id: Size, first: Size, second: Size, minute: Int) {
+  require id < plan.people.size, first < second < plan.people[id].seats.size
 
-  spec seats = now.people[id].seats
+  spec seats = plan.people[id].seats
 
-  claim not (is_busy(now.meetings, seats[first], minute)
-    and is_busy(now.meetings, seats[second], minute))
+  claim not (is_busy(plan.meetings, seats[first], minute)
+    and is_busy(plan.meetings, seats[second], minute))
 }
 
 pub fn Plan.is_off_duty(self, person: Interpreter, meeting: Meeting) -> Bool {

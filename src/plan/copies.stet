@@ -48,17 +48,17 @@ pub fn Plan.copy_meeting(edit self, index: Size, name: Name, time: Span?) {
 
 // Someone in the original gains its booth in the copy, exactly when they're free for all of it.
 spec fn rule_brings_along(
-  was: Interpreter,
-  now: Interpreter,
+  before: Interpreter,
+  after: Interpreter,
   meetings: [Meeting],
   original: Str,
   name: Name,
   time: Span?,
 ) -> Bool {
-  held = was.seat_in(original) else return now == was
-  if any seat in was.seats { is_during(meetings, seat, time) } { return now == was }
-  now == Interpreter { ..was, seats: now.seats }
-    and now.seats == was.seats + [Seat { meeting: name, booth: held.booth }]
+  held = before.seat_in(original) else return after == before
+  if any seat in before.seats { is_during(meetings, seat, time) } { return after == before }
+  after == Interpreter { ..before, seats: after.seats }
+    and after.seats == before.seats + [Seat { meeting: name, booth: held.booth }]
 }
 
 fn brought_along(

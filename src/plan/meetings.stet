@@ -72,23 +72,23 @@ pub fn Plan.replace_meeting(edit self, index: Size, take meeting: Meeting) {
 
 // Only a seat in the edited meeting changes, and never to another booth.
 spec fn rule_carries_over(
-  was: Interpreter,
-  now: Interpreter,
+  before: Interpreter,
+  after: Interpreter,
   meetings: [Meeting],
   old_name: Str,
   edited: Meeting,
 ) -> Bool {
-  before = was.seat_in(old_name) else return now == was
-  others = was.seats.filter(seat => seat.meeting != old_name)
-  is_lost = every booth in edited.booths { booth.language != before.booth }
+  held = before.seat_in(old_name) else return after == before
+  others = before.seats.filter(seat => seat.meeting != old_name)
+  is_lost = every booth in edited.booths { booth.language != held.booth }
     or any seat in others { is_during(meetings, seat, edited.time) }
-  now == Interpreter { ..was, seats: now.seats }
+  after == Interpreter { ..before, seats: after.seats }
     and if is_lost {
-      now.seats == others
+      after.seats == others
     } else {
-      now.seats.size == was.seats.size and every at, seat in was.seats {
-        now.seats[at].booth == seat.booth
-          and now.seats[at].meeting
+      after.seats.size == before.seats.size and every at, seat in before.seats {
+        after.seats[at].booth == seat.booth
+          and after.seats[at].meeting
             == if seat.meeting == old_name { edited.name } else { seat.meeting }
       }
     }
