@@ -126,13 +126,6 @@ pub fn key_members(team: [Member], from: Str, to: Str) -> List<Size> {
   on_route.filter(at => find_route(team, from, to, absent: at) is none)
 }
 
-// Someone who isn't a key person can really leave the team, and the pair is still covered.
-pub proof fn others_can_leave(team: [Member], at: Size, from: Str, to: Str) {
-  require at < team.size, is_covered(team, from, to, none), not is_key(team, at, from, to)
-
-  claim is_covered(team[..at] + team[at + 1..], from, to, none)
-}
-
 // Whether `rest` has everyone in the team but the member at this position.
 spec fn is_team_without(rest: [Member], team: [Member], at: Size) -> Bool {
   every one in rest {

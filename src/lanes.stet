@@ -3,6 +3,7 @@
 import extra/term_ui as ui
 import extra/tui { Run, Style }
 import ./app { App, Row }
+import ./explain
 import ./labels
 import ./plan { Language, Plan }
 import ./survey { Mark }
@@ -203,7 +204,7 @@ fn booth_line(state: App, index: Size, cursor: Row, columns: Columns) -> List<Ru
   }
 
   runs.push(run("▶ ", faint))
-  runs.push(run(booth.listeners.with_noun("listener", "listeners")))
+  runs.push(run(explain.listeners(booth.listeners)))
   runs
 }
 

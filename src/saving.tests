@@ -48,13 +48,13 @@ fn improved() -> Plan {
   made
 }
 
-test "a change is saved within a moment, and so is its undoing" with scenarios {
+test "a change is saved before it's shown, and so is its undoing" with scenarios {
   with_sample(() => {
     process = start()
     press(process, "s\r", "Done")
-    expect becomes_true(1s, () => saved_plan() == improved())
+    expect saved_plan() == improved()
     press(process, "u", "Undone")
-    expect becomes_true(1s, () => saved_plan() == plan_file.sample())
+    expect saved_plan() == plan_file.sample()
   })
 }
 

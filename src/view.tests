@@ -210,10 +210,12 @@ test "Enter makes the suggestion that's highlighted, and no pair is lost" (seed:
   }
 }
 
-test "a move that would cover 900 listeners and lose 1 isn't said to do greater harm" {
+test "if the only move that helps would lose a pair, s says that it has nothing to suggest" {
   var shown = Screen(scenes.large_and_small())
   shown.press("s")
-  expect shown.shows("No single move or swap") and not shown.shows("greater harm")
+  expect shown.menu_text()
+    == "No single move or swap helps both this meeting and the whole plan without losing a pair. "
+      + "escape close"
 }
 
 test "the screen gives the model's reason exactly when there's nothing to suggest" (seed: u64) {
