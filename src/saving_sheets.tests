@@ -14,7 +14,6 @@ import ./sheets
 fn start_a_day() -> HostProcess {
   process = start()
   for index, time in scenes.day_times { press(process, scenes.timing(index + 1, time), time) }
-
   process
 }
 
