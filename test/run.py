@@ -4,9 +4,7 @@ import json
 import pathlib
 import shutil
 
-from terminal import Terminal
-
-ESCAPE, DOWN = "\x1b", "\x1b[B"
+from terminal import DOWN, ESCAPE, Terminal
 
 terminal = Terminal("--sample", "summit")
 terminal.press("", "Plenary")

@@ -9,6 +9,7 @@ import subprocess
 import termios
 import time
 
+ESCAPE, UP, DOWN, END = "\x1b", "\x1b[A", "\x1b[B", "\x1b[F"
 CONTROL = re.compile(r"\x1b\[([0-9;?<>]*)([A-Za-z])")
 
 
