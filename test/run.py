@@ -6,10 +6,16 @@ import shutil
 
 from terminal import DOWN, ESCAPE, Terminal
 
+readme = (pathlib.Path(__file__).parent.parent / "README.md").read_text(encoding="utf-8")
+
+# The README's first example runs as it's shown.
+picture = readme.split("The screen begins like this:\n\n")[1].split("\n\n")[0].splitlines()
 terminal = Terminal("--sample", "summit")
-terminal.press("", "Plenary")
+terminal.press("", "q quit")
+top = terminal.screen().splitlines()[: len(picture)]
+assert ["    " + line.rstrip() for line in top] == picture, top
 terminal.press("s", "Swap Agnès Nowak (Budget FR) and Claire Dubois (Plenary FR)")
-terminal.press("\r", "Done: 1 pair covered")
+terminal.press("\r", "Done: 1 pair covered, 3 safer.")
 terminal.press("w", "sheets saved")
 terminal.quit()
 
@@ -53,7 +59,6 @@ terminal.quit()
 assert pathlib.Path("hurried/plan.json").read_bytes() == sample
 
 # The README's hand-written day opens.
-readme = (pathlib.Path(__file__).parent.parent / "README.md").read_text(encoding="utf-8")
 pathlib.Path("by-hand").mkdir()
 example = readme[readme.index("\n    {\n") : readme.index("\n    }\n")] + "}"
 pathlib.Path("by-hand/plan.json").write_text(example, encoding="utf-8")
