@@ -80,6 +80,8 @@ pub fn Saver.save_sheets(edit self, path: Path, edit state: App) {
       and text == sheets.render(state.board)
   }
 
+  claim @changes_only(:sheets, old self)
+
   @save(:sheets, path, state) catch problem {
     state.notice = Notice { text: "The sheets weren't saved: {problem.message}", is_warning: true }
     return
@@ -93,6 +95,7 @@ fn Saver.ensure_saved(edit self, file: File, path: Path, state: App) {
 
   // A revision counts as saved only once its plan has been, and while the file is found untouched.
   claim @revisions.get(file) == if succeeds { some(state.revision) } else { none }
+  claim @changes_only(file, old self)
   claim if succeeds and file is :plan {
     was_up_to_date and last folder.is_plan_untouched(_, _) returned true
       or last folder.save_plan(_, _, saved) returned _ and saved == state.board.plan
@@ -105,6 +108,13 @@ fn Saver.ensure_saved(edit self, file: File, path: Path, state: App) {
 
   @check(file, path, state)
   if not @is_up_to_date(file, state) { @save(file, path, state) }
+}
+
+// Saving one file never makes another count as saved, or as not saved.
+spec fn Saver.changes_only(self, file: File, before: Saver) -> Bool {
+  every other: File {
+    other == file or @revisions.get(other) == before.revisions.get(other)
+  }
 }
 
 fn Saver.is_up_to_date(self, file: File, state: App) -> Bool {
